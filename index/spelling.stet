@@ -1,0 +1,91 @@
+// Finds the words in a text. Books, the teaching order and a child's lists all come through here,
+// so they agree on when two spellings are the same word.
+import unicode
+
+// Turns up in text that was taken from print: ff, fi, fl and the like, each as one character.
+const first_ligature = '\u{fb00}'
+const last_ligature = '\u{fb06}'
+
+const zero_width_space = '\u{200b}'
+
+type Kind = letter | digit | accent | apostrophe | invisible | separator
+
+// Text that should have been a single word, and is several or none.
+pub data NotOneWord { text: Text }
+
+NotOneWord is Shown {
+  fn text(self) -> Text { "\"{@text}\" isn't exactly one word" }
+}
+
+// Calls visit with each word of the text, in its standard spelling: lower case, with composed
+// accents and a straight apostrophe.
+//
+// A word is a run of letters and digits that has a letter, and may have apostrophes inside it.
+pub fn each_word(text: Str, visit: fn(Str)) {
+  var word = "", has_letter = false, is_after_apostrophe = false
+  for c in text.chars {
+    kind = kind_of(c)
+    if kind is :invisible or (kind is :accent and word.is_empty()) { continue }
+    if kind is :letter | :digit | :accent {
+      if is_after_apostrophe { word.push('\'') }
+      push_lower(edit word, c)
+      has_letter = has_letter or kind is :letter
+      is_after_apostrophe = false
+    } else if kind is :apostrophe and not word.is_empty() and not is_after_apostrophe {
+      is_after_apostrophe = true
+    } else {
+      if has_letter { finish(word, visit) }
+      word.clear()
+      (has_letter, is_after_apostrophe) = (false, false)
+    }
+  }
+
+  if has_letter { finish(word, visit) }
+}
+
+// Returns the standard spelling of an entry in a list of words. An entry such as "ice cream" is
+// refused, since it could never match a word of a book and would be silently ignored.
+pub fn one_word(text: Str) -> Text fails NotOneWord {
+  var found = "", count = 0
+  each_word(text, word => {
+    found = word
+    count += 1
+  })
+
+  if count != 1 { fail NotOneWord { text } }
+  found
+}
+
+inline fn kind_of(c: Char) -> Kind {
+  match c {
+    'a'..='z' | 'A'..='Z' => :letter
+    '0'..='9' => :digit
+    '\'' | '’' | 'ʼ' => :apostrophe
+    else => if Int(c) < 128 { :separator } else { kind_beyond_ascii(c) }
+  }
+}
+
+fn kind_beyond_ascii(c: Char) -> Kind {
+  if c == zero_width_space { return :separator }
+  if unicode.is_default_ignorable(c) { return :invisible }
+  if unicode.is_letter(c) { return :letter }
+  match unicode.category(c) {
+    :decimal_number => :digit
+    :nonspacing_mark | :spacing_mark => :accent
+    else => :separator
+  }
+}
+
+// Letters beyond ASCII keep their case until the word is whole, since a Greek sigma's lower case
+// depends on its place.
+inline fn push_lower(edit word: Text, c: Char) {
+  if first_ligature <= c <= last_ligature {
+    word.add(unicode.nfkc("{c}"))
+  } else {
+    word.push_char(c.lower_ascii())
+  }
+}
+
+inline fn finish(word: Str, visit: fn(Str)) {
+  if word.is_ascii() { visit(word) } else { visit(unicode.nfc(unicode.lower(word))) }
+}
