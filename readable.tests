@@ -1,0 +1,48 @@
+const first_words: List<Text> = ["the", "a", "cat", "sat", "on", "mat", "dog", "ran"]
+
+fn Library.entries(self, book: BookNumber) -> List<(u32, u32)> {
+  @books[book].words.entries_from(0).map(entry => (entry.word, entry.uses))
+}
+
+test "words are numbered in teaching order, and the untaught ones follow" {
+  var library = Library.new(first_words)
+  expect library.add_book("Mog", "Mog the cat sat on the mat.") == 0
+  expect library.add_book("Rex", "Rex ran. Mog ran!") == 1
+  expect library.entries(0) == [(0, 2), (2, 1), (3, 1), (4, 1), (5, 1), (8, 1)]
+  expect library.entries(1) == [(7, 2), (8, 1), (9, 1)]
+  expect library.book_count() == 2 and library.title(1) == "Rex"
+  expect library.count_all(0) == Tally { words: 6, uses: 7 }
+  expect library.title(2) is none and library.count_all(2) is none
+}
+
+test "a word that's taught twice keeps its first place, and moves no other" {
+  var library = Library.new(["may", "May", "june"])
+  expect library.entries(library.add_book("Months", "May June")) == [(0, 1), (2, 1)]
+}
+
+test "a teaching order's entries have to be single words" {
+  expect Library.new(["the", "Santa Claus"]) fails NotOneWord { text: "Santa Claus" }
+}
+
+test "counted words are merged by spelling, and unused ones are left out" {
+  var library = Library.new(first_words)
+  book = library.add_counted_book("Counted", [
+    WordUse { word: "Dog", uses: 2 },
+    WordUse { word: "cat", uses: 0 },
+    WordUse { word: "the", uses: 1 },
+    WordUse { word: "dog", uses: 3 },
+  ])
+
+  expect library.entries(book) == [(0, 1), (6, 5)]
+}
+
+test "the longest book is accepted, and one more word is refused" {
+  var library = Library.new(first_words)
+  most = WordUse { word: "the", uses: 0xffff_ffff }
+  expect library.add_counted_book("Over", [most, WordUse { word: "end", uses: 1 }]) fails TooLong {
+    running_words: 0x1_0000_0000,
+  }
+
+  expect library.book_count() == 0 and library.vocabulary.find("end") is none
+  expect library.count_all(library.add_counted_book("Full", [most]))?.uses == 0xffff_ffff
+}
