@@ -5,6 +5,7 @@
 
 pub module
 
+import ./index/knowledge { Knowledge }
 import ./index/spelling
 import ./index/vocabulary { Vocabulary }
 import ./index/word_list { Entry, WordList }
@@ -29,6 +30,24 @@ pub type Tally = word_list.Tally
 
 // A word, and how often a book uses it.
 pub data WordUse { word: Text, uses: u32 }
+
+// A child knows the first `level` entries of the teaching order and the extra words, apart from the
+// troublesome ones. The lists hold words and not numbers, so a Child suits any library, and an
+// extra word still counts if it first turns up in a book that's added later.
+pub type Child {
+  pub readonly level: Size,
+  pub readonly extra: List<Text>,
+  pub readonly troublesome: List<Text>,
+}
+
+pub fn Child.new(level: Size, extra: [Text] = [], troublesome: [Text] = []) -> Child
+    fails NotOneWord {
+  Child {
+    level,
+    extra: extra.map(entry => spelling.one_word(entry)),
+    troublesome: troublesome.map(entry => spelling.one_word(entry)),
+  }
+}
 
 type Book { title: Text, words: WordList }
 
@@ -69,8 +88,24 @@ pub fn Library.title(self, book: BookNumber) -> Str? { (try @books.get(book)).ti
 // Counts all of a book's words, familiar or not.
 pub fn Library.count_all(self, book: BookNumber) -> Tally? { (try @books.get(book)).words.total }
 
+// Counts the words of a book that the child doesn't know. Returns none if there's no such book.
+pub fn Library.count_unfamiliar(self, book: BookNumber, child: Child) -> Tally? {
+  words = (try @books.get(book)).words
+  @knowledge_of(child).count_unfamiliar(words)
+}
+
 // The memory that the books' word lists and skip tables take.
 pub fn Library.index_bytes(self) -> Int { @books.sum(book => book.words.size_in_bytes()) }
+
+// A listed word that has no number is in no book, so it can't change a count. A level past the end
+// of the teaching order mustn't reach the untaught words, which are numbered from there.
+fn Library.knowledge_of(self, child: Child) -> Knowledge {
+  Knowledge.new(
+    u32(min(child.level, @vocabulary.taught)),
+    child.extra.filter_map(word => @vocabulary.find(word)),
+    child.troublesome.filter_map(word => @vocabulary.find(word)),
+  )
+}
 
 fn Library.add_counts(edit self, take title: Text, counts: Map<Text, Int>) -> BookNumber
     fails TooLong {

@@ -97,6 +97,18 @@ pub inline fn WordList.uses_of(self, word: u32) -> u32 {
   uses * u32(@distance(block, slot) == distance)
 }
 
+// Counts those of the words that the book uses, in one skip each. They mustn't repeat.
+pub fn WordList.tally(self, words: [u32]) -> Tally {
+  var tally = Tally {}
+  for word in words {
+    uses = @uses_of(word)
+    tally.words += u32(uses > 0)
+    tally.uses += uses
+  }
+
+  tally
+}
+
 // Unpacks the entries whose words are numbered `first` or higher.
 pub fn WordList.entries_from(self, first: u32) -> List<Entry> {
   skipped = Int(@below(first).words)

@@ -1,0 +1,65 @@
+// Compares the package with a plain version, which keeps each book's text and checks every word.
+import random { Rng }
+import readable { Child, Library, Tally }
+
+data PlainChild { level: Size, extra: List<Text>, troublesome: List<Text> }
+data PlainLibrary { teaching_order: List<Text>, texts: List<Text> = [] }
+
+// Returns each unfamiliar word of a book, as often as it's used.
+fn PlainLibrary.stumbles(self, book: Size, child: PlainChild) -> List<Text> {
+  taught = Set.of(@teaching_order.first_items(child.level))
+  var stumbles = List<Text>()
+  for word in @texts[book].words() {
+    is_known = if child.troublesome.has(word) {
+      false
+    } else {
+      child.extra.has(word) or taught.has(word)
+    }
+
+    if not is_known { stumbles.push(word) }
+  }
+
+  stumbles
+}
+
+fn PlainLibrary.count_unfamiliar(self, book: Size, child: PlainChild) -> Tally {
+  stumbles = @stumbles(book, child)
+  Tally { words: u32(Set.of(stumbles).size), uses: u32(stumbles.size) }
+}
+
+// Low numbers are the likeliest, as in a real language.
+fn any_words(edit rng: Rng, count: Size, language_size: Int) -> List<Text> {
+  List.filled_by(count, _ => "w{rng.below(1 + rng.below(language_size))}")
+}
+
+// Grows both libraries a book at a time, and compares them after each one. A small language makes
+// ties and overlapping lists common, and a large one gives books several blocks.
+fn compare_libraries(seed: u32, compare: fn(Library, Child, PlainLibrary, PlainChild)) {
+  var rng = random.new(seed)
+  language_size = [4, 30, 400][rng.below(3)]
+  teaching_order = any_words(edit rng, rng.below(2 * language_size), language_size)
+  plain_child = PlainChild {
+    level: rng.below(teaching_order.size + 5),
+    extra: any_words(edit rng, rng.below(min(language_size, 40)), language_size + 2),
+    troublesome: any_words(edit rng, rng.below(min(language_size, 10)), language_size + 2),
+  }
+
+  child = Child.new(plain_child.level, plain_child.extra, plain_child.troublesome)
+  var library = Library.new(teaching_order), plain = PlainLibrary { teaching_order }
+  for book in 0..8 {
+    text = any_words(edit rng, rng.below(1 + rng.below(3 * language_size)), language_size).join(" ")
+    expect library.add_book("Book {book}", text) == book
+    plain.texts.push(text)
+    compare(library, child, plain, plain_child)
+  }
+}
+
+test "the unfamiliar count matches checking every word" (seed: u32) {
+  compare_libraries(seed, (library, child, plain, plain_child) => {
+    for book in 0..plain.texts.size {
+      expect library.count_unfamiliar(book, child) == plain.count_unfamiliar(book, plain_child)
+    }
+
+    expect library.count_unfamiliar(plain.texts.size, child) is none
+  })
+}
