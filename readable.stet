@@ -94,6 +94,13 @@ pub fn Library.count_unfamiliar(self, book: BookNumber, child: Child) -> Tally? 
   @knowledge_of(child).count_unfamiliar(words)
 }
 
+// Names the words of a book that the child doesn't know, in teaching order and in lower case.
+// Untaught words come last. Returns none if there's no such book.
+pub fn Library.new_words(self, book: BookNumber, child: Child) -> List<WordUse>? {
+  words = (try @books.get(book)).words
+  @name_unfamiliar(words, @knowledge_of(child))
+}
+
 // The memory that the books' word lists and skip tables take.
 pub fn Library.index_bytes(self) -> Int { @books.sum(book => book.words.size_in_bytes()) }
 
@@ -105,6 +112,12 @@ fn Library.knowledge_of(self, child: Child) -> Knowledge {
     child.extra.filter_map(word => @vocabulary.find(word)),
     child.troublesome.filter_map(word => @vocabulary.find(word)),
   )
+}
+
+fn Library.name_unfamiliar(self, words: WordList, known: Knowledge) -> List<WordUse> {
+  known.unfamiliar_entries(words).map(entry => {
+    WordUse { word: @vocabulary.word(entry.word), uses: entry.uses }
+  })
 }
 
 fn Library.add_counts(edit self, take title: Text, counts: Map<Text, Int>) -> BookNumber

@@ -81,3 +81,15 @@ test "a child's lists hold single words" {
   expect Child.new(1, extra: ["ice cream"]) fails NotOneWord { text: "ice cream" }
   expect Child.new(1, troublesome: [""]) fails NotOneWord { text: "" }
 }
+
+test "new words come in teaching order, with the untaught ones last" {
+  var library = Library.new(first_words)
+  book = library.add_book("Mog", story)
+  child = Child.new(5, extra: ["dog"], troublesome: ["the", "a"])
+  expect library.new_words(book, child) == [
+    WordUse { word: "the", uses: 3 },
+    WordUse { word: "mat", uses: 1 },
+    WordUse { word: "ran", uses: 2 },
+    WordUse { word: "mog", uses: 1 },
+  ]
+}

@@ -1,5 +1,5 @@
 // What a child knows, in word numbers, and how much of a book falls outside it.
-import ./word_list { Tally, WordList }
+import ./word_list { Entry, Tally, WordList }
 
 // The lists hold only the exceptions to the level, once each. That's what lets a count start from
 // the level and correct it word by word.
@@ -43,6 +43,20 @@ pub fn Knowledge.count_unfamiliar(self, book: WordList) -> Tally {
     words: book.total.words - covered.words - extra.words + troublesome.words,
     uses: book.total.uses - covered.uses - extra.uses + troublesome.uses,
   }
+}
+
+// Lists the book's unfamiliar words, lowest number first. Only those past the level are unpacked.
+pub fn Knowledge.unfamiliar_entries(self, book: WordList) -> List<Entry> {
+  var entries = @troublesome.map(word => Entry { word, uses: book.uses_of(word) })
+  entries.retain(entry => entry.uses > 0)
+
+  var next_extra: Size = 0
+  for entry in book.entries_from(@level) {
+    while next_extra < @extra.size and @extra[next_extra] < entry.word { next_extra += 1 }
+    if @extra.get(next_extra) != entry.word { entries.push(entry) }
+  }
+
+  entries
 }
 
 fn rising(take words: List<u32>) -> List<u32> {

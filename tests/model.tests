@@ -1,6 +1,6 @@
 // Compares the package with a plain version, which keeps each book's text and checks every word.
 import random { Rng }
-import readable { Child, Library, Tally }
+import readable { Child, Library, Tally, WordUse }
 
 data PlainChild { level: Size, extra: List<Text>, troublesome: List<Text> }
 data PlainLibrary { teaching_order: List<Text>, texts: List<Text> = [] }
@@ -25,6 +25,17 @@ fn PlainLibrary.stumbles(self, book: Size, child: PlainChild) -> List<Text> {
 fn PlainLibrary.count_unfamiliar(self, book: Size, child: PlainChild) -> Tally {
   stumbles = @stumbles(book, child)
   Tally { words: u32(Set.of(stumbles).size), uses: u32(stumbles.size) }
+}
+
+// Untaught words come after all the taught ones, in the order that the library first met them.
+fn PlainLibrary.new_words(self, book: Size, child: PlainChild) -> List<WordUse> {
+  var order = Set.of(@teaching_order), uses = Map<Text, Int>()
+  for text in @texts {
+    for word in text.words() { order.add(word) }
+  }
+
+  for word in @stumbles(book, child) { uses.increment(word) }
+  order.keys().filter_map(word => WordUse { word, uses: u32(try uses.get(word)) })
 }
 
 // Low numbers are the likeliest, as in a real language.
@@ -61,5 +72,15 @@ test "the unfamiliar count matches checking every word" (seed: u32) {
     }
 
     expect library.count_unfamiliar(plain.texts.size, child) is none
+  })
+}
+
+test "the new words are those that checking every word finds" (seed: u32) {
+  compare_libraries(seed, (library, child, plain, plain_child) => {
+    for book in 0..plain.texts.size {
+      expect library.new_words(book, child) == plain.new_words(book, plain_child)
+    }
+
+    expect library.new_words(plain.texts.size, child) is none
   })
 }
