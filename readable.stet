@@ -6,6 +6,8 @@
 pub module
 
 import ./index/knowledge { Knowledge }
+import ./index/search { Book }
+import ./index/share
 import ./index/spelling
 import ./index/vocabulary { Vocabulary }
 import ./index/word_list { Entry, WordList }
@@ -49,7 +51,16 @@ pub fn Child.new(level: Size, extra: [Text] = [], troublesome: [Text] = []) -> C
   }
 }
 
-type Book { title: Text, words: WordList }
+// A limit on how many of a book's running words may be unfamiliar, as in `Share.percent(2)`.
+pub type Share = share.Share
+
+pub data Recommendation {
+  book: BookNumber,
+  title: Text,
+  running_words: u32,
+  unfamiliar: Tally,
+  new_words: List<WordUse>,
+}
 
 pub type Library { vocabulary: Vocabulary, books: List<Book> = [] }
 
@@ -99,6 +110,24 @@ pub fn Library.count_unfamiliar(self, book: BookNumber, child: Child) -> Tally? 
 pub fn Library.new_words(self, book: BookNumber, child: Child) -> List<WordUse>? {
   words = (try @books.get(book)).words
   @name_unfamiliar(words, @knowledge_of(child))
+}
+
+// Returns up to `limit` books that have at least one unfamiliar word and don't go over the share.
+// Those closest to the share come first, and among equals, those that were added first.
+pub fn Library.recommend(
+  self,
+  child: Child,
+  max_share: Share,
+  limit: Size,
+) -> List<Recommendation> {
+  known = @knowledge_of(child)
+  search.best(@books, known, max_share, limit).map(found => Recommendation {
+    book: found.book,
+    title: @books[found.book].title,
+    running_words: found.running_words,
+    unfamiliar: found.unfamiliar,
+    new_words: @name_unfamiliar(@books[found.book].words, known),
+  })
 }
 
 // The memory that the books' word lists and skip tables take.

@@ -1,6 +1,6 @@
 // Compares the package with a plain version, which keeps each book's text and checks every word.
 import random { Rng }
-import readable { Child, Library, Tally, WordUse }
+import readable { Child, Library, Recommendation, Share, Tally, WordUse }
 
 data PlainChild { level: Size, extra: List<Text>, troublesome: List<Text> }
 data PlainLibrary { teaching_order: List<Text>, texts: List<Text> = [] }
@@ -36,6 +36,27 @@ fn PlainLibrary.new_words(self, book: Size, child: PlainChild) -> List<WordUse> 
 
   for word in @stumbles(book, child) { uses.increment(word) }
   order.keys().filter_map(word => WordUse { word, uses: u32(try uses.get(word)) })
+}
+
+// Floats order these small books' shares exactly, and the sort keeps equal ones in order.
+fn PlainLibrary.recommend(
+  self,
+  child: PlainChild,
+  percent: Int,
+  limit: Size,
+) -> List<Recommendation> {
+  var offers = List<Recommendation>()
+  for book, text in @texts {
+    running_words = u32(text.words().count())
+    unfamiliar = @count_unfamiliar(book, child)
+    if unfamiliar.uses == 0 or Int(unfamiliar.uses) * 100 > percent * running_words { continue }
+    new_words = @new_words(book, child)
+    offers.push(Recommendation { book, title: "Book {book}", running_words, unfamiliar, new_words })
+  }
+
+  offers.sort_by(offer => -F64(offer.unfamiliar.uses) / F64(offer.running_words))
+  offers.truncate(limit)
+  offers
 }
 
 // Low numbers are the likeliest, as in a real language.
@@ -82,5 +103,15 @@ test "the new words are those that checking every word finds" (seed: u32) {
     }
 
     expect library.new_words(plain.texts.size, child) is none
+  })
+}
+
+test "the recommendations are those that checking every word finds" (seed: u32) {
+  var rng = random.stream(seed, 1)
+  compare_libraries(seed, (library, child, plain, plain_child) => {
+    percent = rng.between(0, 100)
+    limit = rng.below(9)
+    expect library.recommend(child, Share.percent(u32(percent)), limit)
+      == plain.recommend(plain_child, percent, limit)
   })
 }
