@@ -3,7 +3,7 @@ import ./word_list { Entry, Tally, WordList }
 
 // The lists hold only the exceptions to the level, once each. That's what lets a count start from
 // the level and correct it word by word.
-pub type Knowledge { level: u32, extra: List<u32>, troublesome: List<u32> }
+pub type Knowledge { pub readonly level: u32, extra: List<u32>, troublesome: List<u32> }
   claim is_rising(@extra) and every word in @extra { word >= @level }
   claim is_rising(@troublesome) and every word in @troublesome { word < @level }
 
@@ -34,20 +34,69 @@ pub spec fn Knowledge.knows(self, word: u32) -> Bool {
   if word < @level { not @troublesome.has(word) } else { @extra.has(word) }
 }
 
-// Takes one skip for the level, and one for each exception to it.
-pub fn Knowledge.count_unfamiliar(self, book: WordList) -> Tally {
-  covered = book.below(@level)
-  troublesome = book.tally(@troublesome)
-  extra = book.tally(@extra)
-  Tally {
-    words: book.total.words - covered.words - extra.words + troublesome.words,
-    uses: book.total.uses - covered.uses - extra.uses + troublesome.uses,
+pub simd fn Knowledge.count_unfamiliar(self, book: WordList) -> Tally {
+  @count_unfamiliar_between(book, 0, book.total.uses) else panic("a count is part of the total")
+}
+
+// Returns the count, or none if its uses are outside `least..=most`. It takes one skip for the
+// level and one for each exception to it, but stops as soon as the count can't be in that range.
+pub inline fn Knowledge.count_unfamiliar_between(
+  self,
+  book: WordList,
+  least: Int,
+  most: u32,
+) -> Tally? {
+  claim if result is some(tally) { least <= tally.uses <= most }
+
+  covered = book.skip_to(@level).below
+  var words = book.total.words - covered.words, uses = book.total.uses - covered.uses
+
+  // Extra words can only lower the count, and troublesome ones can only raise it. So a book that
+  // looks too hard gets the extra words first, and any other gets them last.
+  looks_too_hard = uses > most
+  if looks_too_hard {
+    extra = try @tally_extra(book, most)
+    (words, uses) = (words - extra.words, uses - extra.uses)
+    if uses > most { return none }
   }
+
+  for word in @troublesome {
+    found = book.skip_to(word).uses
+    (words, uses) = (words + u32(found > 0), uses + found)
+  }
+
+  if not looks_too_hard and uses >= least {
+    extra = try @tally_extra(book, most)
+    (words, uses) = (words - extra.words, uses - extra.uses)
+  }
+
+  if least <= uses <= most { Tally { words, uses } } else { none }
+}
+
+// Starts loading the blocks that counting this book will read first, after its skip to the level.
+pub inline fn Knowledge.prefetch_exceptions(self, book: WordList, most: u32) {
+  looks_too_hard = book.total.uses - book.skip_to(@level).below.uses > most
+  first_read = if looks_too_hard { @extra.last_items(4) } else { @troublesome.first_items(16) }
+  for word in first_read { book.prefetch_block(word) }
+}
+
+// Counts the extra words that the book uses, or returns none once more than `most` uses of other
+// words have been passed. Extra words are sparsest at the top, so it starts there.
+inline fn Knowledge.tally_extra(self, book: WordList, most: u32) -> Tally? {
+  var extra = Tally {}
+  for word in reverse @extra {
+    landing = book.skip_to(word)
+    extra.words += u32(landing.uses > 0)
+    extra.uses += landing.uses
+    if book.total.uses - landing.below.uses - extra.uses > most { return none }
+  }
+
+  extra
 }
 
 // Lists the book's unfamiliar words, lowest number first. Only those past the level are unpacked.
 pub fn Knowledge.unfamiliar_entries(self, book: WordList) -> List<Entry> {
-  var entries = @troublesome.map(word => Entry { word, uses: book.uses_of(word) })
+  var entries = @troublesome.map(word => Entry { word, uses: book.skip_to(word).uses })
   entries.retain(entry => entry.uses > 0)
 
   var next_extra: Size = 0

@@ -1,7 +1,12 @@
 // Picks the books that are just a little hard for a child.
+import parallel
 import ./knowledge { Knowledge }
 import ./share { Share }
 import ./word_list { Tally, WordList }
+
+// Each core takes this many books at a time. A batch needs a few hundred to find its first good
+// matches, after which most of the others can be ruled out early.
+const batch_size = 4096
 
 pub data Book { title: Text, words: WordList }
 
@@ -10,18 +15,56 @@ pub data Match { book: Size, unfamiliar: Tally, running_words: u32 }
 
 // Returns the best matches, best first.
 pub fn best(books: [Book], known: Knowledge, max_share: Share, limit: Size) -> List<Match> {
-  var matches = List<Match>()
-  for number, book in books {
-    unfamiliar = known.count_unfamiliar(book.words)
-    running_words = book.words.total.uses
-    if unfamiliar.uses > 0 and max_share.allows(unfamiliar.uses, running_words) {
-      matches.push(Match { book: number, unfamiliar, running_words })
-    }
-  }
+  var matches = parallel
+    .filled_by(books.size.ceil_div(batch_size), batch => {
+      start = batch * batch_size
+      best_in(books, start, min(start + batch_size, books.size), known, max_share, limit)
+    })
+    .flatten()
 
   matches.sort_with(is_better)
   matches.truncate(limit)
   matches
+}
+
+// Returns the best matches among the books from `start` up to `end`, in no particular order.
+simd fn best_in(
+  books: [Book],
+  start: Size,
+  end: Size,
+  known: Knowledge,
+  max_share: Share,
+  limit: Size,
+) -> List<Match> {
+  var kept = Heap<Match>()
+  for book in start..end {
+    prefetch(books[book..end], known, max_share)
+    words = books[book].words
+    running_words = words.total.uses
+    is_full = kept.size == limit
+    least = if is_full { uses_to_beat(kept.peek() else break, running_words) } else { 1 }
+    most = max_share.allowance(running_words)
+    unfamiliar = known.count_unfamiliar_between(words, least, most) else continue
+    found = Match { book, unfamiliar, running_words }
+    if is_full { kept.replace_first(found, is_worse) } else { kept.push(found, is_worse) }
+  }
+
+  kept.into_list()
+}
+
+// A large library's search mostly waits for memory. Each stage here reads what the one before it
+// asked for two books ago.
+inline fn prefetch(coming: [Book], known: Knowledge, max_share: Share) {
+  if coming.get(6) is some(book) { book.words.prefetch_table() }
+  if coming.get(4) is some(book) { book.words.prefetch_block(known.level) }
+  if coming.get(2) is some(book) {
+    known.prefetch_exceptions(book.words, max_share.allowance(book.words.total.uses))
+  }
+}
+
+// The fewest unfamiliar uses that give a later book of this length a larger share than its rival.
+inline fn uses_to_beat(rival: Match, running_words: u32) -> Int {
+  Int(u64(rival.unfamiliar.uses) * u64(running_words) / u64(rival.running_words)) + 1
 }
 
 // The larger share is the closer one to what was asked for. The earlier book wins a tie.
@@ -30,3 +73,5 @@ fn is_better(a: Match, b: Match) -> Bool {
   b_share = u64(b.unfamiliar.uses) * u64(a.running_words)
   a_share > b_share or (a_share == b_share and a.book < b.book)
 }
+
+fn is_worse(a: Match, b: Match) -> Bool { is_better(b, a) }

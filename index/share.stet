@@ -17,7 +17,10 @@ pub fn Share.percent(percent: u32) -> Share {
   Share { parts: percent, whole: 100 }
 }
 
-// A book that's exactly at the share is within it.
-pub fn Share.allows(self, uses: u32, running_words: u32) -> Bool {
-  u64(uses) * u64(@whole) <= u64(@parts) * u64(running_words)
+// Returns the most unfamiliar uses that a book of this length may have. A book that's exactly at
+// the share is within it.
+pub fn Share.allowance(self, running_words: u32) -> u32 {
+  claim result * @whole <= @parts * running_words < (result + 1) * @whole
+
+  u32(u64(@parts) * u64(running_words) / u64(@whole))
 }

@@ -14,8 +14,9 @@ fn expect_agreement(entries: [Entry]) {
   }
 
   for probe in probes {
-    expect list.below(probe) == plain_tally(entries.filter(entry => entry.word < probe))
-    expect list.uses_of(probe) == plain_tally(entries.filter(entry => entry.word == probe)).uses
+    expect list.skip_to(probe).below == plain_tally(entries.filter(entry => entry.word < probe))
+    expect list.skip_to(probe).uses
+      == plain_tally(entries.filter(entry => entry.word == probe)).uses
   }
 
   for probe in probes.first_items(8) + probes.last_items(3) {
@@ -30,15 +31,17 @@ fn plain_tally(entries: [Entry]) -> Tally {
 test "the layout, worked by hand" {
   list = WordList.pack([
     Entry { word: 4, uses: 2 },
-    Entry { word: 6, uses: 1 },
-    Entry { word: 7, uses: 3 },
+    Entry { word: 515, uses: 1 },
+    Entry { word: 517, uses: 3 },
   ])
 
-  // The distances are 3, 1 and 0, at two bits. The running counts are 2, 3 and 6, at three.
-  expect list.last_words == [7]
-  expect list.blocks == [Block { uses_before: 0, start: 0, word_width: 2, uses_width: 3 }]
-  expect list.packed[..10] == [0b00_01_11, 0, 0, 0, 0, 0, 0, 0, 0b10_011_010, 0b1]
-  expect list.size_in_bytes() == 4 + 12 + 8 + 12 + spare_bytes
+  // The distances are 513, 2 and 0, which leave two low bits each. The running counts are 2, 3 and
+  // 6, which take three more.
+  expect list.last_words == [517]
+  expect list.blocks == [Block { uses_before: 0, start: 0, low_width: 2, field_width: 5 }]
+  expect list.packed[..3] == [128, 0, 0]
+  expect list.packed.load_le64(32) == 0b110_00_011_10_010_01
+  expect list.size_in_bytes() == 4 + 12 + 32 + 20 + spare_bytes
 }
 
 test "skips agree with a scan, at the edges of blocks" {
@@ -56,7 +59,7 @@ test "skips agree with a scan, at every width of field" {
   entries[block_size - 1].word = largest
   entries[0].uses = largest - 31
   block = WordList.pack(entries).blocks[0]
-  expect block.word_width == width and block.uses_width == width
+  expect block.low_width == max(width - 8, 0) and block.field_width == block.low_width + width
   expect_agreement(entries)
 }
 
