@@ -120,6 +120,14 @@ pub fn Library.recommend(
   max_share: Share,
   limit: Size,
 ) -> List<Recommendation> {
+  claim result.size <= limit
+  claim every offer in result {
+    offer.book < @books.size
+      and offer.running_words == @books[offer.book].words.total.uses
+      and offer.unfamiliar.uses > 0
+      and offer.unfamiliar.uses * max_share.whole <= max_share.parts * offer.running_words
+  }
+
   known = @knowledge_of(child)
   search.best(@books, known, max_share, limit).map(found => Recommendation {
     book: found.book,
@@ -136,6 +144,16 @@ pub fn Library.index_bytes(self) -> Int { @books.sum(book => book.words.size_in_
 // A listed word that has no number is in no book, so it can't change a count. A level past the end
 // of the teaching order mustn't reach the untaught words, which are numbered from there.
 fn Library.knowledge_of(self, child: Child) -> Knowledge {
+  claim every word in child.troublesome {
+    if @vocabulary.find(word) is some(number) { not result.knows(number) }
+  }
+
+  claim every word in child.extra {
+    if @vocabulary.find(word) is some(number) {
+      result.knows(number) or child.troublesome.any(other => @vocabulary.find(other) == number)
+    }
+  }
+
   Knowledge.new(
     u32(min(child.level, @vocabulary.taught)),
     child.extra.filter_map(word => @vocabulary.find(word)),

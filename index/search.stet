@@ -13,8 +13,18 @@ pub data Book { title: Text, words: WordList }
 // A book that has something to teach the child, and isn't too hard.
 pub data Match { book: Size, unfamiliar: Tally, running_words: u32 }
 
+spec fn is_suitable(found: Match, books: [Book], max_share: Share) -> Bool {
+  found.book < books.size
+    and found.running_words == books[found.book].words.total.uses
+    and found.unfamiliar.uses > 0
+    and found.unfamiliar.uses * max_share.whole <= max_share.parts * found.running_words
+}
+
 // Returns the best matches, best first.
 pub fn best(books: [Book], known: Knowledge, max_share: Share, limit: Size) -> List<Match> {
+  claim result.size <= limit
+  claim every found in result { is_suitable(found, books, max_share) }
+
   var matches = parallel
     .filled_by(books.size.ceil_div(batch_size), batch => {
       start = batch * batch_size
@@ -36,8 +46,12 @@ simd fn best_in(
   max_share: Share,
   limit: Size,
 ) -> List<Match> {
+  claim every found in result { is_suitable(found, books, max_share) }
+
   var kept = Heap<Match>()
   for book in start..end {
+    invariant every found in kept.items() { is_suitable(found, books, max_share) }
+
     prefetch(books[book..end], known, max_share)
     words = books[book].words
     running_words = words.total.uses
