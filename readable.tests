@@ -142,3 +142,11 @@ test "a book with nothing to teach isn't recommended" {
   expect recommended([(0, 0), (5, 0), (0, 5)], Share.percent(0)).is_empty()
   expect recommended([], Share.percent(100)).is_empty()
 }
+
+test "a library can be rebuilt from its books' words, with no text" {
+  var library = Library.new(first_words), rebuilt = Library.new(first_words)
+  book = library.add_book("Mog", "{story} Rex didn’t see the CAFÉ.")
+  words = library.new_words(book, Child.new(0)) else panic("the book was just added")
+  expect rebuilt.add_counted_book("Mog", words) == book
+  expect rebuilt == library
+}
