@@ -16,3 +16,16 @@ SPEC.md leaves these open. Each has the answer that the package gives today.
 4. No book that suits my child is passed over for one that suits them less.
 5. The new words named for a book are all of its unfamiliar words, and no others.
 6. A book that's refused leaves the library as it was, and adding a book never changes another's counts.
+
+## Other rules
+- A level past the end of the teaching order covers all of it, and no untaught word.
+- A word that the teaching order lists twice is known from its first place. The repeat still counts as an entry, so no other word's level moves.
+- Each form of a word is its own word: "cat", "cats" and "cat's" are three.
+- Hyphens and all other punctuation separate words, so "well-known" is two. An apostrophe at either end of a word is dropped, and curly ones count as straight.
+- A number with no letter, such as a page number, isn't a word, and doesn't count toward a book's length.
+- Accents matter, but not how they were typed. Soft hyphens and other invisible characters are ignored, apart from the zero-width space, which separates words. Printers' ligatures such as "ﬁ" are spelled out.
+- Text in a language that's written without spaces has to be split into words by the caller.
+- Punctuation around a list's entry is dropped, so "Mr." is "mr".
+- A listed word that's in no book is accepted, and counts once a book that has it is added.
+- Untaught new words are named in the order that the library first met them.
+- Titles needn't be unique, and an empty book can be added but is never recommended.

@@ -1,3 +1,71 @@
 # readable
 
-A Stet package that finds books with only a few words that a particular child doesn't know.
+A Stet package that finds books with only a few words that a particular child doesn't know. It reads each book once, keeps a compact index of its vocabulary, and answers from that alone.
+
+Add it to a program with `stet add PATH/TO/THIS/FOLDER books/readable`, and then:
+
+```stet
+import books/readable { Child, Library, Share }
+
+fn main() {
+  // The words, in the order that they're taught.
+  var library = Library.new(["the", "a", "cat", "sat", "on", "mat", "dog", "ran"])
+  _ = library.add_book("Mog", "Mog the cat sat on the mat. The dog ran.")
+  _ = library.add_book("The Storm", "Thunder rolled across the valley.")
+
+  // This child knows the first six words and "Mog", but struggles with "on".
+  child = Child.new(level: 6, extra: ["Mog"], troublesome: ["on"])
+  for offer in library.recommend(child, Share.percent(30), limit: 10) {
+    words = offer.new_words.map(new => new.word).join(", ")
+    Console.print("{offer.title}: {offer.unfamiliar.uses} of {offer.running_words} ({words})")
+  }
+}
+```
+
+That prints `Mog: 3 of 10 (on, dog, ran)`. demo/main.stet is a longer example, which `stet build demo/main.stet -o tmp/demo && tmp/demo` builds and runs.
+
+## The calls
+
+| Call | What it does |
+|-|-|
+| `Library.new(teaching_order)` | Starts an empty library. |
+| `add_book(title, text)` | Indexes a text, and returns the book's number, counting from 0. |
+| `add_counted_book(title, words)` | The same, for words that you've counted yourself. |
+| `Child.new(level, extra, troublesome)` | A child who knows the first `level` entries of the teaching order and the extra words, but not the troublesome ones. |
+| `Share.percent(2)`, `Share.new(1, 200)` | An exact share of a book's running words. One over 100%, or out of 0, panics. |
+| `recommend(child, max_share, limit)` | The books that have something new and don't go over the share, closest to it first, each with its new words. |
+| `count_unfamiliar(book, child)` | How many different `words` the child doesn't know, and their `uses` in all. |
+| `new_words(book, child)` | Those words and their uses, in teaching order, with untaught ones last. |
+| `title(book)`, `count_all(book)`, `book_count()`, `index_bytes()` | What the library holds. |
+
+A call that takes a book's number returns none if there's no such book.
+
+A word is a run of letters and digits with at least one letter, and may have apostrophes inside. Case doesn't matter, and words are named in lower case. Each entry of a word list has to be exactly one word, so "ice cream" and "good-bye" fail with `NotOneWord`. A book of more than 4,294,967,295 running words fails with `TooLong`. NOTES.md has the finer rules.
+
+A library lives in memory, and only grows. To rebuild one without the texts, save each book's `new_words(book, Child.new(0))`, which is its whole vocabulary, and pass that to `add_counted_book`.
+
+## How it works
+
+A book's words are stored as rising numbers in packed blocks of 32, with running counts of use and a skip table (index/word_list.stet). One skip says how much of the book lies beyond a level, and one more for each word on the child's lists corrects that. A search drops a book as soon as it can't make the list, and uses every core.
+
+bench/main.stet makes up 100,000 books, with 900 million running words in 3.1 GB of text. They take 30 s to add, and their index is 273 MB, or 2.5 bytes for each different word of a book. On four cores of an AMD EPYC, recommending the best 20 takes:
+
+| The child's lists | Time |
+|-|-|
+| Empty | 3 ms |
+| 30 extra words and 10 troublesome | 5 to 11 ms, depending on the level |
+| 1,000 extra words and 100 troublesome | 110 ms |
+
+## What's proved
+
+- A recommended book's unfamiliar count is above zero and no more than the chosen share of its running words, with no rounding. No more books are returned than were asked for. That the count itself is right is only tested.
+- When a child is turned into word numbers, every troublesome word that the library has is marked unfamiliar, and every other extra word is marked known, whatever the level. That counting and naming follow those marks is only tested, as is matching a word's spellings.
+- A book that's refused leaves the library exactly as it was.
+
+## What's only tested
+
+- Counts, new words, and which books are recommended in what order are compared with a plain version that checks every word (tests/model.tests), as books are added. test/scale.stet makes a like check of 5,000 books in an optimized build.
+- Skips are compared with a scan, at the edges of blocks and at widths up to the largest.
+- Splitting text into words is tested on examples.
+
+Indexes and sums in the packed lists are checked at run time, so a bug there would panic and not read out of range.

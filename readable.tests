@@ -150,3 +150,16 @@ test "a library can be rebuilt from its books' words, with no text" {
   expect rebuilt.add_counted_book("Mog", words) == book
   expect rebuilt == library
 }
+
+test "a book of a thousand different words takes 32 blocks of about 72 bytes" {
+  words = List.filled_by(1000, number => "w{number}")
+  var library = Library.new(words)
+  _ = library.add_book("Every word once", words.join(" "))
+  expect library.index_bytes() == 32 * (16 + 32) + 31 * 24 + 16 + 8
+}
+
+test "a refusal says what was wrong" {
+  expect "{NotOneWord { text: "ice cream" }}" == "\"ice cream\" isn't exactly one word"
+  expect "{TooLong { running_words: 5_000_000_000 }}"
+    == "the book has 5000000000 running words, and the most is 4294967295"
+}
