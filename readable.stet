@@ -183,6 +183,10 @@ fn Library.add_counts(edit self, take title: Text, counts: Map<Text, Int>) -> Bo
   }
 
   entries.sort_by_int(entry => entry.word)
-  @books.push(Book { title, words: WordList.pack(entries) })
+  @books.push(Book {
+    title,
+    words: WordList.pack(entries.map(e => e.word), entries.map(e => e.uses)),
+  })
+
   @books.size - 1
 }

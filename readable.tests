@@ -1,7 +1,9 @@
 const first_words: List<Text> = ["the", "a", "cat", "sat", "on", "mat", "dog", "ran"]
 
 fn Library.entries(self, book: BookNumber) -> List<(u32, u32)> {
-  @books[book].words.entries_from(0).map(entry => (entry.word, entry.uses))
+  var entries = List<(u32, u32)>()
+  @books[book].words.each_between(0, u32.max_value(), it => entries.push((it.word, it.uses)))
+  entries
 }
 
 test "words are numbered in teaching order, and the untaught ones follow" {
@@ -151,11 +153,11 @@ test "a library can be rebuilt from its books' words, with no text" {
   expect rebuilt == library
 }
 
-test "a book of a thousand different words takes 32 blocks of about 72 bytes" {
+test "a book of a thousand different words takes 32 blocks of 14 bytes" {
   words = List.filled_by(1000, number => "w{number}")
   var library = Library.new(words)
   _ = library.add_book("Every word once", words.join(" "))
-  expect library.index_bytes() == 32 * (16 + 32) + 31 * 24 + 16 + 8
+  expect library.index_bytes() == 32 * 14
 }
 
 test "a refusal says what was wrong" {

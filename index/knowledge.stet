@@ -48,62 +48,38 @@ pub inline fn Knowledge.count_unfamiliar_between(
 ) -> Tally? {
   claim if result is some(tally) { least <= tally.uses <= most }
 
-  covered = book.skip_to(@level).below
+  covered = book.tally_below(@level)
   var words = book.total.words - covered.words, uses = book.total.uses - covered.uses
 
   // Extra words can only lower the count, and troublesome ones can only raise it. So a book that
   // looks too hard gets the extra words first, and any other gets them last.
   looks_too_hard = uses > most
   if looks_too_hard {
-    extra = try @tally_extra(book, most)
+    extra = book.tally_of(@extra)
     (words, uses) = (words - extra.words, uses - extra.uses)
     if uses > most { return none }
   }
 
-  for word in @troublesome {
-    found = book.skip_to(word).uses
-    (words, uses) = (words + u32(found > 0), uses + found)
-  }
-
+  troublesome = book.tally_of(@troublesome)
+  (words, uses) = (words + troublesome.words, uses + troublesome.uses)
   if not looks_too_hard and uses >= least {
-    extra = try @tally_extra(book, most)
+    extra = book.tally_of(@extra)
     (words, uses) = (words - extra.words, uses - extra.uses)
   }
 
   if least <= uses <= most { Tally { words, uses } } else { none }
 }
 
-// Starts loading the blocks that counting this book will read first, after its skip to the level.
-pub inline fn Knowledge.prefetch_exceptions(self, book: WordList, most: u32) {
-  looks_too_hard = book.total.uses - book.skip_to(@level).below.uses > most
-  first_read = if looks_too_hard { @extra.last_items(4) } else { @troublesome.first_items(16) }
-  for word in first_read { book.prefetch_block(word) }
-}
-
-// Counts the extra words that the book uses, or returns none once more than `most` uses of other
-// words have been passed. Extra words are sparsest at the top, so it starts there.
-inline fn Knowledge.tally_extra(self, book: WordList, most: u32) -> Tally? {
-  var extra = Tally {}
-  for word in reverse @extra {
-    landing = book.skip_to(word)
-    extra.words += u32(landing.uses > 0)
-    extra.uses += landing.uses
-    if book.total.uses - landing.below.uses - extra.uses > most { return none }
-  }
-
-  extra
-}
-
-// Lists the book's unfamiliar words, lowest number first. Only those past the level are unpacked.
-pub fn Knowledge.unfamiliar_entries(self, book: WordList) -> List<Entry> {
-  var entries = @troublesome.map(word => Entry { word, uses: book.skip_to(word).uses })
-  entries.retain(entry => entry.uses > 0)
+// Lists the book's unfamiliar words, lowest number first.
+pub simd fn Knowledge.unfamiliar_entries(self, book: WordList) -> List<Entry> {
+  var entries = List<Entry>()
+  for word in @troublesome { book.each_between(word, word, entry => entries.push(entry)) }
 
   var next_extra: Size = 0
-  for entry in book.entries_from(@level) {
+  book.each_between(@level, u32.max_value(), entry => {
     while next_extra < @extra.size and @extra[next_extra] < entry.word { next_extra += 1 }
     if @extra.get(next_extra) != entry.word { entries.push(entry) }
-  }
+  })
 
   entries
 }

@@ -2,7 +2,7 @@
 // its four places in a child's lists, at each level and for each range.
 test "a count is returned exactly when it's in the range" {
   entries = List.filled_by(4, i => Entry { word: u32(2 * i), uses: u32(1 << i) })
-  book = WordList.pack(entries)
+  book = WordList.pack(entries.map(entry => entry.word), entries.map(entry => entry.uses))
   level = each(0, 3, 4, 7)
   for choice in 0..256 {
     extra = entries.map(entry => entry.word).filter(word => (choice >> word) & 1 == 1)

@@ -52,7 +52,7 @@ simd fn best_in(
   for book in start..end {
     invariant every found in kept.items() { is_suitable(found, books, max_share) }
 
-    prefetch(books[book..end], known, max_share)
+    prefetch(books[book..end], known)
     words = books[book].words
     running_words = words.total.uses
     is_full = kept.size == limit
@@ -68,12 +68,9 @@ simd fn best_in(
 
 // A large library's search mostly waits for memory. Each stage here reads what the one before it
 // asked for two books ago.
-inline fn prefetch(coming: [Book], known: Knowledge, max_share: Share) {
-  if coming.get(6) is some(book) { book.words.prefetch_table() }
-  if coming.get(4) is some(book) { book.words.prefetch_block(known.level) }
-  if coming.get(2) is some(book) {
-    known.prefetch_exceptions(book.words, max_share.allowance(book.words.total.uses))
-  }
+inline fn prefetch(coming: [Book], known: Knowledge) {
+  if coming.get(4) is some(book) { book.words.prefetch_table() }
+  if coming.get(2) is some(book) { book.words.prefetch_block(known.level) }
 }
 
 // The fewest unfamiliar uses that give a later book of this length a larger share than its rival.

@@ -1,12 +1,6 @@
-import ./word_list { Entry }
-
 // Word 0 is known and word 1 isn't. The shares repeat, so there are ties across the batches.
 fn book_with_number(number: Size) -> Book {
-  entries = [
-    Entry { word: 0, uses: u32(40 + number % 61) },
-    Entry { word: 1, uses: u32(1 + number % 7) },
-  ]
-  Book { title: "", words: WordList.pack(entries) }
+  Book { title: "", words: WordList.pack([0, 1], [u32(40 + number % 61), u32(1 + number % 7)]) }
 }
 
 test "searching in batches finds what sorting every book does" {

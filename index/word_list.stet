@@ -1,29 +1,20 @@
 // One book's vocabulary: a compressed, rising list of word numbers, with running counts of use.
 //
-// The entries are cut into blocks of 32. A skip table holds each block's last word, and the number
-// of uses that come before the block. In the block, a word is stored as its distance below that
-// last word:
+// The entries are cut into blocks of 32 (block.stet), and a skip table comes before them:
 //
-//   32 bytes   the top eight bits of each distance
-//   32 fields  the rest of each distance, and above it the block's running count of uses, up to and
-//              including that word. They're packed lowest bit first, as narrow as the block allows
+//   4 bytes a block   its last word
+//   8 bytes a block   the running count of uses before it, and where it starts
+//   the blocks
 //
-// A short block is filled up with zeros. No entry depends on its neighbor, so a skip never unpacks
-// a block: one vector comparison with the 32 bytes takes it to the right entry, or very near.
+// It's all one allocation, since reaching a book that isn't in the cache is most of a skip's cost.
 import masks
+import ./block { Block, Draft, slots }
 
-const block_size = 32
-
-// Each field is read with one 64-bit load, which can reach this far past the last block.
-const spare_bytes = 8
-
+const table_bytes_per_block = 12
 const cache_line = 64
-const block_bytes = 12  // The size of a Block, in the skip table.
 
 // The most running words that a book can have, since the running counts are 32 bits.
 pub const max_uses = 0xffff_ffff
-
-type Slot = Int where 0 <= it < block_size
 
 // A word's number, and how often the book uses it.
 pub data Entry { word: u32, uses: u32 }
@@ -31,146 +22,139 @@ pub data Entry { word: u32, uses: u32 }
 // A number of different words, and how often they're used in all.
 pub data Tally { words: u32 = 0, uses: u32 = 0 }
 
-// What a skip to a word finds: the book's words with lower numbers, and the uses of that word.
-pub data Landing { below: Tally, uses: u32 }
+pub type WordList { bytes: List<u8>, pub readonly total: Tally }
 
-type Block {
-  uses_before: u32,
-  start: u32,  // This counts in fours, since each bit of the fields' width takes four bytes.
-  low_width: u8 where it <= 24,
-  field_width: u8 where it <= 56,
-}
+// Packs rising words, each with the uses at the same position.
+pub simd fn WordList.pack(words: [u32], uses: [u32]) -> WordList {
+  require uses.size == words.size
+  require every i in 1..words.size { words[i - 1] < words[i] }
+  require every count in uses { count > 0 }
 
-pub type WordList {
-  last_words: List<u32>,
-  blocks: List<Block>,
-  packed: List<u8>,
-  pub readonly total: Tally,
-}
+  block_count = words.size.ceil_div(slots)
+  var size = table_bytes_per_block * block_count
+  for first in 0..words.size by slots { size += Draft.of(words, uses, first).size_in_bytes() }
 
-pub fn WordList.pack(entries: [Entry]) -> WordList {
-  require every i in 1..entries.size { entries[i - 1].word < entries[i].word }
-  require entries.all(entry => entry.uses > 0)
-  require entries.sum(entry => Int(entry.uses)) <= max_uses
-
-  var last_words = List<u32>(), blocks = List<Block>(), packed = List<u8>(), uses_before = u32(0)
-  for chunk in entries.chunks(block_size) {
-    last_word = chunk[chunk.size - 1].word
-    uses = u32(chunk.sum(entry => entry.uses))
-    low_width = u8(max(u64(last_word - chunk[0].word).bit_width() - 8, 0))
-    field_width = u8(low_width + u64(uses).bit_width())
-    block = Block { uses_before, start: u32(packed.size / 4), low_width, field_width }
-    put_block(chunk, last_word, block, edit packed)
-    last_words.push(last_word)
-    blocks.push(block)
-    uses_before += uses
+  var bytes = List.filled(size, u8(0)), start = table_bytes_per_block * block_count, running = 0
+  for at in 0..block_count {
+    first = at * slots
+    end = min(first + slots, words.size)
+    bytes.store_le32(4 * at, words[end - 1])
+    bytes.store_le32(4 * block_count + 8 * at, u32(running))
+    bytes.store_le32(4 * block_count + 8 * at + 4, u32(start))
+    draft = Draft.of(words, uses, first)
+    draft.write(edit bytes, start)
+    start += draft.size_in_bytes()
+    running += draft.repeat_count() + end - first
   }
 
-  packed.grow_by(spare_bytes, 0)
-  last_words.shrink_to_fit()
-  blocks.shrink_to_fit()
-  packed.shrink_to_fit()
-  total = Tally { words: u32(entries.size), uses: uses_before }
-  WordList { last_words, blocks, packed, total }
+  WordList { bytes, total: Tally { words: u32(words.size), uses: u32(running) } }
 }
 
-pub inline fn WordList.skip_to(self, word: u32) -> Landing {
-  at = @find_block(word)
-  if at == @blocks.size { return Landing { below: @total, uses: 0 } }
-  block = @blocks[at]
-  wanted = @last_words[at] - word
+// Counts the book's words that are numbered below this one, with one skip.
+pub inline fn WordList.tally_below(self, word: u32) -> Tally {
+  at = @find_block(word, 0)
+  if at == @block_count() { return @total }
+  block = @block(at)
+  words = block.numbers(@floor(at))
+  below = masks.bitmask_x32(k => words[k] < word) & @filled_slots(at)
+  Tally {
+    words: u32(at * slots + below.count_ones()),
+    uses: u32(@uses_before(at) + block.uses_in(below)),
+  }
+}
 
-  // The last word's own distance is 0, so neither search runs into the filling. A word that's well
-  // below the block's first has a distance too large for a byte, and belongs at the first slot.
-  tops = @tops(block)
-  top = u8(min(wanted >> block.low_width, 255))
-  var slot: Slot = masks.bitmask_x32(k => tops[k] <= top).trailing_zeros()
-  while @distance(block, slot) > wanted { slot += 1 }
+// Counts those of the rising words that the book has, with one skip for each block that they reach.
+pub inline fn WordList.tally_of(self, wanted: [u32]) -> Tally {
+  var found_words = 0, found_uses = 0, next: Size = 0, at: Size = 0
+  while next < wanted.size {
+    at = @find_block(wanted[next], at)
+    if at == @block_count() { break }
+    block = @block(at)
+    words = block.numbers(@floor(at))
+    last_word = @last_word(at)
+    var found = u32(0)
+    while next < wanted.size and wanted[next] <= last_word {
+      word = wanted[next]
+      found |= masks.bitmask_x32(k => words[k] == word)
+      next += 1
+    }
 
-  before = @uses_before(block, slot)
-  Landing {
-    below: Tally { words: u32(at * block_size + slot), uses: block.uses_before + before },
-    uses: (@uses_through(block, slot) - before) * u32(@distance(block, slot) == wanted),
+    found &= @filled_slots(at)
+    found_words += found.count_ones()
+    found_uses += block.uses_in(found)
+    at += 1
+  }
+
+  Tally { words: u32(found_words), uses: u32(found_uses) }
+}
+
+// Calls visit with each entry whose word is numbered from `first` to `last`, lowest first.
+pub inline fn WordList.each_between(self, first: u32, last: u32, visit: fn(Entry)) {
+  for at in @find_block(first, 0)..@block_count() {
+    block = @block(at)
+    words = block.numbers(@floor(at))
+    uses = block.uses()
+    var left =
+      u64(masks.bitmask_x32(k => (first <= words[k]) & (words[k] <= last)) & @filled_slots(at))
+    while left != 0 {
+      slot = masks.first_set_bit(left)
+      visit(Entry { word: words[slot], uses: uses[slot] })
+      left = masks.clear_first_set_bit(left)
+    }
+
+    if @last_word(at) >= last { break }
   }
 }
 
 // Starts loading the skip table into the cache.
 pub inline fn WordList.prefetch_table(self) {
-  for at in 0..@last_words.size by cache_line / 4 { @last_words.prefetch(at) }
-  for at in 0..@blocks.size by cache_line / block_bytes { @blocks.prefetch(at) }
+  for at in 0..table_bytes_per_block * @block_count() by cache_line { @bytes.prefetch(at) }
 }
 
 // Starts loading the block that a skip to this word will read.
 pub inline fn WordList.prefetch_block(self, word: u32) {
-  block = @blocks.get(@find_block(word)) else return
-  @packed.prefetch(4 * Int(block.start))
-  @packed.prefetch(4 * Int(block.start) + cache_line)
-}
-
-// Unpacks the entries whose words are numbered `first` or higher.
-pub fn WordList.entries_from(self, first: u32) -> List<Entry> {
-  skipped = Int(@skip_to(first).below.words)
-  List.filled_by(@total.words - skipped, i => @entry(skipped + i))
+  at = @find_block(word, 0)
+  if at == @block_count() { return }
+  @bytes.prefetch(@start(at))
+  @bytes.prefetch(@start(at) + cache_line - 1)
 }
 
 // The memory that the list holds on the heap.
-pub fn WordList.size_in_bytes(self) -> Int {
-  4 * @last_words.size + block_bytes * @blocks.size + @packed.size
-}
+pub fn WordList.size_in_bytes(self) -> Int { @bytes.size }
 
-fn WordList.entry(self, position: Size) -> Entry {
-  at = position / block_size
-  slot = position % block_size
-  block = @blocks[at]
-  Entry {
-    word: @last_words[at] - @distance(block, slot),
-    uses: @uses_through(block, slot) - @uses_before(block, slot),
-  }
-}
-
-// Returns the first block that ends at or after the word, or else the number of blocks.
-inline fn WordList.find_block(self, word: u32) -> Size {
-  @last_words.partition_point(last_word => last_word < word)
-}
-
-inline fn WordList.distance(self, block: Block, slot: Slot) -> u32 {
-  low = @field(block, slot) & low_bits(block.low_width)
-  (u32(@tops(block)[slot]) << block.low_width) | u32(low)
-}
-
-inline fn WordList.uses_through(self, block: Block, slot: Slot) -> u32 {
-  u32(@field(block, slot) >> block.low_width)
-}
-
-// This has no branch, since the first slot comes up too often and too randomly to predict.
-inline fn WordList.uses_before(self, block: Block, slot: Slot) -> u32 {
-  @uses_through(block, max(slot - 1, 0)) * u32(slot > 0)
-}
-
-inline fn WordList.tops(self, block: Block) -> [u8] {
-  start = 4 * Int(block.start)
-  @packed[start..start + block_size]
-}
-
-inline fn WordList.field(self, block: Block, slot: Slot) -> u64 {
-  bit = slot * block.field_width
-  bits = @packed.load_le64(4 * Int(block.start) + block_size + bit / 8) >> (bit % 8)
-  bits & low_bits(block.field_width)
-}
-
-inline fn low_bits(width: u8) -> u64 { (u64(1) << width) - 1 }
-
-fn put_block(chunk: [Entry], last_word: u32, block: Block, edit packed: List<u8>) {
-  var tops = [u8(0); block_size], fields = [u8(0); 7 * block_size + spare_bytes], running = u64(0)
-  for slot, entry in chunk {
-    distance = last_word - entry.word
-    running += entry.uses
-    tops[slot] = u8(distance >> block.low_width)
-    field = (running << block.low_width) | (u64(distance) & low_bits(block.low_width))
-    bit = slot * block.field_width
-    fields.store_le64(bit / 8, u64(fields[bit / 8]) | (field << (bit % 8)))
+// Returns the first block from `from` on that ends at or after the word, or else the number of
+// blocks. It has no branch that depends on the words, since those couldn't be predicted.
+inline fn WordList.find_block(self, word: u32, from: Size) -> Size {
+  var at = from, left = @block_count() - from
+  if left <= 0 { return from }
+  while left > 1 {
+    half = left / 2
+    at += half * Int(@last_word(at + half - 1) < word)
+    left -= half
   }
 
-  packed.extend(tops)
-  packed.extend(fields[..4 * Int(block.field_width)])
+  at + Int(@last_word(at) < word)
+}
+
+inline fn WordList.block_count(self) -> Size { Int(@total.words).ceil_div(slots) }
+
+inline fn WordList.last_word(self, at: Size) -> u32 { @bytes.load_le32(4 * at) }
+
+inline fn WordList.floor(self, at: Size) -> u32 {
+  if at == 0 { 0 } else { @last_word(at - 1) + 1 }
+}
+
+inline fn WordList.uses_before(self, at: Size) -> Int {
+  @bytes.load_le32(4 * @block_count() + 8 * at)
+}
+
+inline fn WordList.start(self, at: Size) -> Size {
+  @bytes.load_le32(4 * @block_count() + 8 * at + 4)
+}
+
+inline fn WordList.block(self, at: Size) -> Block { Block.at(@bytes, @start(at)) }
+
+// A bit for each slot of the block that holds an entry.
+inline fn WordList.filled_slots(self, at: Size) -> u32 {
+  u32((u64(1) << min(@total.words - at * slots, slots)) - 1)
 }

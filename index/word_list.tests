@@ -2,10 +2,20 @@ import random
 
 const last_number: u32 = 0xffff_ffff
 
+fn packed(entries: [Entry]) -> WordList {
+  WordList.pack(entries.map(entry => entry.word), entries.map(entry => entry.uses))
+}
+
+fn WordList.entries_between(self, first: u32, last: u32) -> List<Entry> {
+  var entries = List<Entry>()
+  @each_between(first, last, entry => entries.push(entry))
+  entries
+}
+
 // Tries each word in the list, its neighbors and both ends of the range against a plain scan.
 fn expect_agreement(entries: [Entry]) {
-  list = WordList.pack(entries)
-  expect list.entries_from(0) == entries
+  list = packed(entries)
+  expect list.entries_between(0, last_number) == entries
   expect list.total == plain_tally(entries)
 
   var probes: List<u32> = [0, last_number]
@@ -14,13 +24,20 @@ fn expect_agreement(entries: [Entry]) {
   }
 
   for probe in probes {
-    expect list.skip_to(probe).below == plain_tally(entries.filter(entry => entry.word < probe))
-    expect list.skip_to(probe).uses
-      == plain_tally(entries.filter(entry => entry.word == probe)).uses
+    expect list.tally_below(probe) == plain_tally(entries.filter(entry => entry.word < probe))
+    expect list.tally_of([probe]) == plain_tally(entries.filter(entry => entry.word == probe))
   }
 
   for probe in probes.first_items(8) + probes.last_items(3) {
-    expect list.entries_from(probe) == entries.filter(entry => entry.word >= probe)
+    expect list.entries_between(probe, last_number) == entries.filter(entry => entry.word >= probe)
+    expect list.entries_between(0, probe) == entries.filter(entry => entry.word <= probe)
+  }
+
+  probes.sort()
+  probes.dedup()
+  for step in [1, 2, 7, 100] {
+    wanted = List.filled_by(probes.size.ceil_div(step), i => probes[i * step])
+    expect list.tally_of(wanted) == plain_tally(entries.filter(entry => wanted.has(entry.word)))
   }
 }
 
@@ -29,19 +46,12 @@ fn plain_tally(entries: [Entry]) -> Tally {
 }
 
 test "the layout, worked by hand" {
-  list = WordList.pack([
-    Entry { word: 4, uses: 2 },
-    Entry { word: 515, uses: 1 },
-    Entry { word: 517, uses: 3 },
-  ])
+  list = WordList.pack([4, 5, 8], [2, 1, 3])
 
-  // The distances are 513, 2 and 0, which leave two low bits each. The running counts are 2, 3 and
-  // 6, which take three more.
-  expect list.last_words == [517]
-  expect list.blocks == [Block { uses_before: 0, start: 0, low_width: 2, field_width: 5 }]
-  expect list.packed[..3] == [128, 0, 0]
-  expect list.packed.load_le64(32) == 0b110_00_011_10_010_01
-  expect list.size_in_bytes() == 4 + 12 + 32 + 20 + spare_bytes
+  // The gaps are 4, 0 and 2, which take three planes. The repeats are 1, 0 and 2, which take two.
+  expect list.bytes[..12].load_le32s(field => field) == [8, 0, 12]
+  expect list.bytes[12..14] == [3, 2]
+  expect list.bytes[14..].load_le32s(plane => plane) == [0b000, 0b100, 0b001, 0b001, 0b100]
 }
 
 test "skips agree with a scan, at the edges of blocks" {
@@ -55,11 +65,11 @@ test "skips agree with a scan, at every width of field" {
 
   // The last word is far above the rest, and the first has nearly all of the uses.
   largest = u32((1 << width) - 1)
-  var entries = List.filled_by(block_size, i => Entry { word: u32(i), uses: 1 })
-  entries[block_size - 1].word = largest
+  var entries = List.filled_by(slots, i => Entry { word: u32(i), uses: 1 })
+  entries[slots - 1].word = largest
   entries[0].uses = largest - 31
-  block = WordList.pack(entries).blocks[0]
-  expect block.low_width == max(width - 8, 0) and block.field_width == block.low_width + width
+  stored = packed(entries).bytes[12..14].list()
+  expect stored == [u8(u64(largest - 31).bit_width()), u8(u64(largest - 32).bit_width())]
   expect_agreement(entries)
 }
 
