@@ -5,6 +5,7 @@
 
 pub module
 
+import ./index/counting { Counter }
 import ./index/knowledge { Knowledge }
 import ./index/search { Book }
 import ./index/share
@@ -62,7 +63,11 @@ pub data Recommendation {
   new_words: List<WordUse>,
 }
 
-pub type Library { vocabulary: Vocabulary, books: List<Book> = [] }
+pub type Library {
+  vocabulary: Vocabulary,
+  books: List<Book> = [],
+  counter: Counter = Counter.new(),
+}
 
 // Starts an empty library. The teaching order has one word in each entry, first taught first.
 pub fn Library.new(teaching_order: [Text]) -> Library fails NotOneWord {
@@ -73,9 +78,12 @@ pub fn Library.new(teaching_order: [Text]) -> Library fails NotOneWord {
 pub fn Library.add_book(edit self, take title: Text, text: Str) -> BookNumber fails TooLong {
   claim if fails { identical(self, old self) }
 
-  var counts = Map<Text, Int>()
-  spelling.each_word(text, word => counts.increment(word))
-  @add_counts(title, counts)
+  if counting.length_if_over(text, word_list.max_uses) is some(running_words) {
+    fail TooLong { running_words }
+  }
+
+  @books.push(Book { title, words: @counter.count(text, edit @vocabulary) })
+  @books.size - 1
 }
 
 // Adds a book whose words have been counted already. They can be in any order, and can repeat.

@@ -150,7 +150,8 @@ test "a library can be rebuilt from its books' words, with no text" {
   book = library.add_book("Mog", "{story} Rex didn’t see the CAFÉ.")
   words = library.new_words(book, Child.new(0)) else panic("the book was just added")
   expect rebuilt.add_counted_book("Mog", words) == book
-  expect rebuilt == library
+  expect rebuilt.entries(book) == library.entries(book)
+  expect rebuilt.new_words(book, Child.new(0)) == words and rebuilt.title(book) == "Mog"
 }
 
 test "a book of a thousand different words takes 32 blocks of 14 bytes" {

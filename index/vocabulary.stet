@@ -1,30 +1,54 @@
 // Gives each word a number. The taught words come first, numbered from 0 by their places in the
 // teaching order. Other words follow in the order that books bring them, beyond every level.
+import ./form_table { FormTable }
 import ./spelling { NotOneWord }
 
-pub type Vocabulary { numbers: Map<Text, u32>, spellings: List<Text>, pub readonly taught: u32 }
+pub type Vocabulary {
+  // Each word's standard spelling, and the other forms that books have used for it, such as "don’t"
+  // for "don't". A standard spelling reads back as itself, so the two kinds never disagree.
+  pub readonly forms: FormTable,
 
-// A word that's listed twice keeps its first place. Its second stays empty, so that a level still
-// counts the entries of the caller's own list.
+  // The standard spellings, one after another, and where each starts and ends.
+  spellings: Text = "",
+  bounds: List<Size> = [0],
+
+  pub readonly taught: u32,
+}
+
+// A word that's listed twice keeps its first place. Its second is never found, so that a level
+// still counts the entries of the caller's own list.
 pub fn Vocabulary.new(teaching_order: [Text]) -> Vocabulary fails NotOneWord {
-  spellings = teaching_order.map(entry => spelling.one_word(entry))
-  var numbers = Map<Text, u32>()
-  for place, word in spellings {
-    if not numbers.has(word) { numbers[word] = u32(place) }
-  }
-
-  Vocabulary { numbers, taught: u32(spellings.size), spellings }
+  var vocabulary = Vocabulary { forms: FormTable.new(), taught: u32(teaching_order.size) }
+  for entry in teaching_order { _ = vocabulary.add(spelling.one_word(entry)) }
+  vocabulary
 }
 
 // The word has to be in its standard spelling, here and in `find_or_add`.
-pub fn Vocabulary.find(self, word: Str) -> u32? { try @numbers.get(word) }
+pub inline fn Vocabulary.find(self, word: Str) -> u32? { @forms.find(word) }
 
-pub fn Vocabulary.find_or_add(edit self, word: Str) -> u32 {
-  if @find(word) is some(number) { return number }
-  number = u32(@spellings.size)
-  @numbers[word] = number
-  @spellings.push(word)
-  number
+pub fn Vocabulary.find_or_add(edit self, word: Str) -> u32 { @find(word) else @add(word) }
+
+// Calls visit with the number of each word in a form, and adds those that are new. A form that's
+// one word is remembered, so that it needn't be spelled out again.
+pub fn Vocabulary.learn(edit self, form: Str, visit: fn(u32)) {
+  var word_count = 0, number = u32(0)
+  spelling.each_word(form, word => {
+    number = @find_or_add(word)
+    word_count += 1
+    visit(number)
+  })
+
+  if word_count == 1 { @forms.add(form, number) }
 }
 
-pub fn Vocabulary.word(self, number: u32) -> Str { @spellings[number] }
+pub fn Vocabulary.word(self, number: u32) -> Str {
+  @spellings[@bounds[number]..@bounds[Int(number) + 1]]
+}
+
+fn Vocabulary.add(edit self, word: Str) -> u32 {
+  number = u32(@bounds.size - 1)
+  @spellings.add(word)
+  @bounds.push(@spellings.size)
+  @forms.add(word, number)
+  number
+}

@@ -1,0 +1,134 @@
+// Turns a text into a book's word list, on several cores if it's long enough.
+import masks
+import sorted/numbers
+import ./bits
+import ./form_table { common_words }
+import ./forms
+import ./piece { Piece }
+import ./spelling
+import ./vocabulary { Vocabulary }
+import ./word_list { WordList }
+
+// A text that's shorter than this is counted sooner than other cores could join in.
+const least_to_share = 6000
+const piece_count = 4
+
+// Only a huge text needs more room than this, and the room is then given back.
+const most_kept = 1 << 18
+
+// Scratch space, which is kept between books because setting it up takes as long as a short book.
+pub type Counter {
+  pieces: List<Box<Piece>> = [],
+
+  // The uses of each common word, and the other words, once for each use.
+  common: List<u32> = [],
+  rare: List<u32> = [],
+
+  // The book's entries.
+  common_used: List<u16> = [],
+  words: List<u32> = [],
+  uses: List<u32> = [],
+}
+
+pub fn Counter.new() -> Counter { Counter {} }
+
+// Returns the text's running words, if it has more than `most`. Each but the last takes two bytes.
+pub fn length_if_over(text: Str, most: Size) -> Int? {
+  if text.size <= 2 * most { return none }
+  var length = 0
+  spelling.each_word(text, _ => { length += 1 })
+  if length > most { length } else { none }
+}
+
+// Adds the text's new words to the vocabulary. It mustn't have more than `word_list.max_uses`.
+pub fn Counter.count(edit self, text: Str, edit vocabulary: Vocabulary) -> WordList {
+  @common.clear()
+  @common.grow_to(common_words, 0)
+  @rare.clear()
+
+  var at: Size = 0
+  while at < text.size {
+    end = forms.cut_after(text, at + piece_count * piece.max_size)
+    @add_section(text.bytes[at..end], edit vocabulary)
+    at = end
+  }
+
+  list = @pack()
+  if @rare.size > most_kept { self = Counter.new() }
+  list
+}
+
+fn Counter.add_section(edit self, text: [u8], edit vocabulary: Vocabulary) {
+  count = if text.size < least_to_share { 1 } else { piece_count }
+  while @pieces.size < count { @pieces.push(Box.of(Piece.new())) }
+
+  // A section only runs over its size by its last form.
+  size = min(text.size.ceil_div(count), piece.max_size)
+  @pieces[..count].parallel_each((k, edit part) => {
+    start = if k == 0 { 0 } else { forms.cut_after(text, k * size) }
+    part.read(text[start..forms.cut_after(text, (k + 1) * size)], vocabulary.forms)
+  })
+
+  // Taking the pieces in order numbers the new words in the order that the text has them.
+  for part in @pieces[..count] {
+    add_counts(part.common, edit @common)
+    @rare.extend(part.rare)
+    for form, uses in part.strangers {
+      vocabulary.learn(form.utf8() else panic("a form has whole characters"), number => {
+        if number < common_words {
+          @common[number] += u32(uses)
+        } else {
+          @rare.grow_by(uses, number)
+        }
+      })
+    }
+  }
+}
+
+// No sum is more than the book's running words, so none wraps.
+simd fn add_counts(counts: [u16], edit totals: [u32]) {
+  require counts.size >= common_words, totals.size == common_words
+
+  for word in 0..common_words { totals[word] +%= u32(counts[word]) }
+}
+
+fn Counter.pack(edit self) -> WordList {
+  numbers.sort_u32s(edit @rare)
+  @common_used.grow_to(common_words + bits.spare, 0)
+  @words.grow_to(common_words + @rare.size, 0)
+  @uses.grow_to(@words.size, 0)
+  middle = put_common(@common, edit @common_used, edit @words, edit @uses)
+  end = middle + put_rare(@rare, edit @words[middle..], edit @uses[middle..])
+  WordList.pack(@words[..end], @uses[..end])
+}
+
+// Writes the entries of the common words that are used, and returns how many there are.
+simd fn put_common(totals: [u32], edit used: [u16], edit words: [u32], edit uses: [u32]) -> Size {
+  require totals.size == common_words
+
+  var count: Size = 0
+  for group in 0..common_words / 64 {
+    mask = masks.bitmask_x64(k => totals[64 * group + k] != 0)
+    count = bits.put_positions(mask, u16(64 * group), edit used, count)
+  }
+
+  edit some_words = words[..count]
+  edit some_uses = uses[..count]
+  for i, word in used[..count] { some_words[i] = word }
+  for i, word in used[..count] { some_uses[i] = totals[word] }
+  count
+}
+
+// The same for the sorted rare words, where each run of one word makes an entry.
+fn put_rare(rare: [u32], edit words: [u32], edit uses: [u32]) -> Size {
+  var count = 0, previous = u32(0), run = u32(0)
+  for word in rare {
+    is_new = word != previous
+    count += Int(is_new)
+    run = if is_new { 1 } else { run + 1 }
+    (words[count - 1], uses[count - 1]) = (word, run)
+    previous = word
+  }
+
+  count
+}

@@ -1,0 +1,86 @@
+import random { Rng }
+
+// The plain version, which spells out every word and numbers it by its place in a Set.
+fn plain_count(text: Str, edit met: Set<Text>) -> List<(Text, Int)> {
+  var uses = Map<Text, Int>()
+  spelling.each_word(text, word => {
+    met.add(word)
+    uses.increment(word)
+  })
+
+  met.keys().filter_map(word => (word, try uses.get(word)))
+}
+
+// Each text is counted twice, since its forms are strangers the first time and known the second.
+fn expect_agreement(teaching_order: [Text], texts: [Text]) {
+  var vocabulary = Vocabulary.new(teaching_order), counter = Counter.new()
+  var met = Set.of(teaching_order)
+  for text in texts {
+    expected = plain_count(text, edit met)
+    for _ in 0..2 {
+      var found = List<(Text, Int)>()
+      counter.count(text, edit vocabulary).each_between(0, u32.max_value(), entry => {
+        found.push((vocabulary.word(entry.word), Int(entry.uses)))
+      })
+
+      expect found == expected
+    }
+  }
+}
+
+// These are separated by bars.
+const scraps = "a|The|THE|cat|Z|42|3rd|sevenup|eighteen|eighteens|fifteenlettersx|sixteenlettersxy|"
+  + "é|É|e\u{301}|Σ|ΟΔΟΣ|Жук|किताब|\u{fb01}|'|’|ʼ|‘|“|”|—|…|🐈|\u{0}|@|[|`|\{|/|:|-|"
+  + "\u{200b}|\u{200d}|\u{ad}|\u{a0}|\u{2028}|, |.\n| | | | | | "
+
+fn any_text(edit rng: Rng, scrap_count: Size) -> Text {
+  choices = scraps.split('|').list()
+  List.filled_by(scrap_count, _ => choices[rng.below(choices.size)]).join("")
+}
+
+// This many words leave room for only a few more common ones.
+fn long_teaching_order() -> List<Text> { List.filled_by(common_words - 5, number => "w{number}") }
+
+test "any text is counted as the plain version counts it" (text: Text) {
+  expect_agreement(["the"], [text])
+}
+
+test "so are jumbles of awkward scraps, on one core or several" (seed: u32) {
+  var rng = random.new(seed)
+  texts = List.filled_by(3, _ => any_text(edit rng, rng.below(1 << rng.below(13))))
+  expect_agreement(["the", "cat", "a", "eighteen"], texts)
+}
+
+test "so are words that aren't common" {
+  var rng = random.new(1)
+  expect_agreement(long_teaching_order(), [any_text(edit rng, 5000), "w0 w63 w64 w8000 W4000 w0"])
+}
+
+test "so is each scrap at each place in a block, and at the end of a stretch" {
+  scrap = each("’", "”", "—é", "eighteens", "sixteenlettersxy")
+  for gap in [0, forms.stretch_size - 128] {
+    texts = List.filled_by(70, shift => "{".".repeat(gap + shift)}a{scrap}b {scrap}")
+    expect_agreement([], texts)
+  }
+}
+
+test "so is each character that starts with the same two bytes as a curly quote" {
+  marks = List.filled_by(64, k => Char.of(u32(0x2000 + k)) else panic("it's a character"))
+  expect_agreement([], marks.map(mark => "a{mark}b {mark}{mark}c{mark}"))
+}
+
+test "so is a text with no plain separator, or with as many words as can be" {
+  expect_agreement(["a"], ["x".repeat(9000), "b {"a\u{a0}".repeat(70_000)} c"])
+  expect_agreement(["a"], ["a ".repeat(2 * piece.max_size + 100)])
+}
+
+test "a Counter gives back the room that a huge text took" {
+  var vocabulary = Vocabulary.new(List.filled(common_words, "a")), counter = Counter.new()
+  expect counter.count("b ".repeat(most_kept + 1), edit vocabulary).total.uses == most_kept + 1
+  expect counter.rare.is_empty() and counter.pieces.is_empty()
+}
+
+test "a text that's too long is found before it's counted" {
+  expect length_if_over("a b c d", 3) == 4
+  expect length_if_over(each("a b c", "a b c ", "one two three 4 5"), 3) is none
+}

@@ -1,0 +1,183 @@
+// Cuts a text into forms, 64 bytes at a time.
+//
+// A form is a run of bytes between two characters that always separate words: ASCII that isn't a
+// letter, a digit or an apostrophe, and the usual dashes and curly quotes. So the words of a text
+// are those of its forms, and only spelling.stet has to know what a form says. Most are one word,
+// as "Don’t" is, but "42" is none and "a''b" is two.
+import hint
+import masks
+
+// The most text that's cut up at once. Its scratch space has to fit in the fastest cache.
+pub const stretch_size = 2048
+
+// The most forms that a stretch can have, and room for a loop to run past them.
+pub const max_forms = stretch_size / 2 + 64
+
+// A form of up to this many bytes fits in a Key.
+pub const max_key_size = 15
+
+const low_bits: u64 = 0x0101_0101_0101_0101
+const high_bits: u64 = 0x8080_8080_8080_8080
+
+// A form's bytes, lowest first, and then zeros. A longer form's is its first 16 bytes.
+pub data Key { low: u64, high: u64 }
+
+pub inline fn Key.of(form: [u8]) -> Key {
+  Key {
+    low: form.first_items(8).load_le64_padded(),
+    high: form[min(form.size, 8)..].first_items(8).load_le64_padded(),
+  }
+}
+
+pub fn Key.form(self) -> List<u8> { concat([@low.le_bytes(), @high.le_bytes()]).cut(0).0.list() }
+
+// The forms of a stretch of text.
+pub type Stretch {
+  // The text, with ASCII in lower case and zeros for the separators.
+  folded: [u8; stretch_size + 128] = [0; stretch_size + 128],
+
+  // A bit for each byte that starts a form.
+  starts: [u64; stretch_size / 64] = [0; stretch_size / 64],
+
+  // The 16 bytes from each of those on.
+  windows: [u8; 16 * max_forms] = [0; 16 * max_forms],
+  pub readonly count: Int where 0 <= it <= stretch_size / 2 = 0,
+}
+
+pub fn Stretch.new() -> Stretch { Stretch {} }
+
+// Finds the forms in the first `size` bytes of the text, which mustn't end inside one.
+pub inline fn Stretch.read(edit self, text: [u8], size: Size) {
+  require size <= text.size, size <= stretch_size
+
+  var in_form = u64(0), spill = u64(0), padded = [u8(0); 66]
+  for block in 0..size.ceil_div(64) {
+    at = 64 * block
+    var bytes = [u8(0); 64], second = [u8(0); 64], third = [u8(0); 64]
+    if at + 66 <= text.size {
+      for k in 0..64 {
+        (bytes[k], second[k], third[k]) = (text[at + k], text[at + k + 1], text[at + k + 2])
+      }
+    } else {
+      padded = pad(text[at..])
+      for k in 0..64 {
+        (bytes[k], second[k], third[k]) = (padded[k], padded[k + 1], padded[k + 2])
+      }
+    }
+
+    marks = masks.bitmask_x64(k => starts_mark(bytes[k], second[k], third[k]))
+    var inside = masks.bitmask_x64(k => is_form_byte(bytes[k]))
+    inside &= ~(marks | (marks <<% 1) | (marks <<% 2) | spill)
+    for k in 0..64 {
+      lower = if bytes[k] -% 'A' < 26 { bytes[k] | 32 } else { bytes[k] }
+      @folded[at + k] = if (inside >> k) & 1 != 0 { lower } else { 0 }
+    }
+
+    @starts[block] = inside & ~((inside <<% 1) | in_form)
+    (in_form, spill) = (inside >> 63, (marks >> 63) | (marks >> 62))
+  }
+
+  @folded[size] = 0
+  if size % 64 != 0 { @starts[size / 64] &= (u64(1) << (size % 64)) - 1 }
+
+  // The number of forms can't be predicted, so 16 are copied whether they exist or not.
+  var count = 0
+  for block in 0..size.ceil_div(64) {
+    text.prefetch(size + 64 * block)
+    starts = @starts[block]
+    bytes = @folded[64 * block..64 * block + 80]
+    edit windows = @windows[16 * count..16 * count + 512]
+    rest = copy_windows(bytes, starts, edit windows[..256])
+    if rest != 0 { _ = copy_windows(bytes, rest, edit windows[256..]) }
+    count += starts.count_ones()
+  }
+
+  @count = count
+}
+
+// Copies the windows for the first 16 starts, and returns the other starts. The compiler doesn't
+// unroll a loop of copies, so this is written out.
+inline fn copy_windows(bytes: [u8], starts: u64, edit windows: [u8]) -> u64 {
+  var left = copy_four(bytes, starts, edit windows[..64])
+  left = copy_four(bytes, left, edit windows[64..128])
+  left = copy_four(bytes, left, edit windows[128..192])
+  copy_four(bytes, left, edit windows[192..256])
+}
+
+inline fn copy_four(bytes: [u8], starts: u64, edit windows: [u8]) -> u64 {
+  var left = copy_one(bytes, starts, edit windows[..16])
+  left = copy_one(bytes, left, edit windows[16..32])
+  left = copy_one(bytes, left, edit windows[32..48])
+  copy_one(bytes, left, edit windows[48..64])
+}
+
+inline fn copy_one(bytes: [u8], starts: u64, edit window: [u8]) -> u64 {
+  start = masks.first_set_bit(starts)
+  window.copy_from(bytes[start..start + 16])
+  masks.clear_first_set_bit(starts)
+}
+
+fn pad(bytes: [u8]) -> [u8; 66] {
+  hint.no_inline()
+  var padded = [u8(0); 66]
+  padded[..bytes.size].copy_from(bytes)
+  padded
+}
+
+// A form's bytes, if it has at most 8. Otherwise it's 8 bytes that no form has: 0xff isn't UTF-8.
+pub inline fn Stretch.short_form(self, form: Size) -> u64 {
+  low = @windows.load_le64(16 * form)
+  high = @windows.load_le64(16 * form + 8)
+  zeros = zeros_in(low)
+  if (zeros == 0) & (high & 0xff != 0) { u64.max_value() } else { low & through_first_zero(zeros) }
+}
+
+pub inline fn Stretch.key(self, form: Size) -> Key {
+  low = @windows.load_le64(16 * form)
+  high = @windows.load_le64(16 * form + 8)
+  zeros = zeros_in(low)
+  Key {
+    low: low & through_first_zero(zeros),
+    high: high & through_first_zero(zeros_in(high)) & (u64(0) -% u64(zeros == 0)),
+  }
+}
+
+// A form's text, with its ASCII in lower case.
+pub simd fn Stretch.form(self, form: Size) -> [u8] {
+  window = @windows[16 * form..16 * form + 16]
+  zeros = masks.bitmask_x16(k => window[k] == 0)
+  if zeros != 0 { return window[..zeros.trailing_zeros()] }
+
+  var block = 0, skip = form
+  while skip >= @starts[block].count_ones() {
+    skip -= @starts[block].count_ones()
+    block += 1
+  }
+
+  var starts = @starts[block]
+  for _ in 0..skip { starts = masks.clear_first_set_bit(starts) }
+  rest = @folded[64 * block + masks.first_set_bit(starts)..]
+  rest[..rest.find_or_end(0)]
+}
+
+// Returns the first place from `at` on where the text can be cut without splitting a form.
+pub fn cut_after(text: [u8], at: Size) -> Size {
+  var cut = min(at, text.size)
+  while cut < text.size and is_form_byte(text[cut]) { cut += 1 }
+  cut
+}
+
+inline fn is_form_byte(byte: u8) -> Bool {
+  ((byte | 32) -% 'a' < 26) | (byte -% '0' < 10) | (byte == '\'') | (byte >= 128)
+}
+
+// U+2010 to U+2027 are dashes, quotes, dots and the like. U+2019 is left out, as it's an
+// apostrophe.
+inline fn starts_mark(first: u8, second: u8, third: u8) -> Bool {
+  (first == 0xe2) & (second == 0x80) & (third -% 0x90 < 0x18) & (third != 0x99)
+}
+
+// Its lowest set bit is the top bit of the first zero byte, if there is one.
+inline fn zeros_in(bytes: u64) -> u64 { (bytes -% low_bits) & ~bytes & high_bits }
+
+inline fn through_first_zero(zeros: u64) -> u64 { zeros ^ (zeros -% 1) }
