@@ -5,9 +5,12 @@
 
 pub module
 
+import parallel
 import ./index/counting { Counter }
 import ./index/knowledge { Knowledge }
-import ./index/search { Book }
+import ./index/postings
+import ./index/search
+import ./index/shelf { Shelf }
 import ./index/share
 import ./index/spelling
 import ./index/vocabulary { Vocabulary }
@@ -63,9 +66,16 @@ pub data Recommendation {
   new_words: List<WordUse>,
 }
 
+// New books are put on a small shelf once there are enough of them, and searched one by one until
+// then. Small shelves are in turn replaced by a large one, which is quicker to search.
+const small_shelf = 256
+const large_shelf = postings.max_books
+
 pub type Library {
   vocabulary: Vocabulary,
-  books: List<Book> = [],
+  titles: List<Text> = [],
+  books: List<WordList> = [],
+  shelves: List<Shelf> = [],
   counter: Counter = Counter.new(),
 }
 
@@ -82,8 +92,7 @@ pub fn Library.add_book(edit self, take title: Text, text: Str) -> BookNumber fa
     fail TooLong { running_words }
   }
 
-  @books.push(Book { title, words: @counter.count(text, edit @vocabulary) })
-  @books.size - 1
+  @store(title, @counter.count(text, edit @vocabulary))
 }
 
 // Adds a book whose words have been counted already. They can be in any order, and can repeat.
@@ -102,21 +111,21 @@ pub fn Library.add_counted_book(edit self, take title: Text, words: [WordUse]) -
 
 pub fn Library.book_count(self) -> Size { @books.size }
 
-pub fn Library.title(self, book: BookNumber) -> Str? { (try @books.get(book)).title }
+pub fn Library.title(self, book: BookNumber) -> Str? { try @titles.get(book) }
 
 // Counts all of a book's words, familiar or not.
-pub fn Library.count_all(self, book: BookNumber) -> Tally? { (try @books.get(book)).words.total }
+pub fn Library.count_all(self, book: BookNumber) -> Tally? { (try @books.get(book)).total }
 
 // Counts the words of a book that the child doesn't know. Returns none if there's no such book.
 pub fn Library.count_unfamiliar(self, book: BookNumber, child: Child) -> Tally? {
-  words = (try @books.get(book)).words
+  words = try @books.get(book)
   @knowledge_of(child).count_unfamiliar(words)
 }
 
 // Names the words of a book that the child doesn't know, in teaching order and in lower case.
 // Untaught words come last. Returns none if there's no such book.
 pub fn Library.new_words(self, book: BookNumber, child: Child) -> List<WordUse>? {
-  words = (try @books.get(book)).words
+  words = try @books.get(book)
   @name_unfamiliar(words, @knowledge_of(child))
 }
 
@@ -128,26 +137,28 @@ pub fn Library.recommend(
   max_share: Share,
   limit: Size,
 ) -> List<Recommendation> {
-  claim result.size <= limit
-  claim every offer in result {
+  tested claim result.size <= limit
+  tested claim every offer in result {
     offer.book < @books.size
-      and offer.running_words == @books[offer.book].words.total.uses
+      and offer.running_words == @books[offer.book].total.uses
       and offer.unfamiliar.uses > 0
       and offer.unfamiliar.uses * max_share.whole <= max_share.parts * offer.running_words
   }
 
   known = @knowledge_of(child)
-  search.best(@books, known, max_share, limit).map(found => Recommendation {
+  parallel.map(search.best(@books, @shelves, known, max_share, limit), found => Recommendation {
     book: found.book,
-    title: @books[found.book].title,
+    title: @titles[found.book],
     running_words: found.running_words,
-    unfamiliar: found.unfamiliar,
-    new_words: @name_unfamiliar(@books[found.book].words, known),
+    unfamiliar: known.count_unfamiliar(@books[found.book]),
+    new_words: @name_unfamiliar(@books[found.book], known),
   })
 }
 
-// The memory that the books' word lists and skip tables take.
-pub fn Library.index_bytes(self) -> Int { @books.sum(book => book.words.size_in_bytes()) }
+// The memory that the books' word lists, skip tables and shelves take.
+pub fn Library.index_bytes(self) -> Int {
+  @books.sum(book => book.size_in_bytes()) + @shelves.sum(each => each.size_in_bytes())
+}
 
 // A listed word that has no number is in no book, so it can't change a count. A level past the end
 // of the teaching order mustn't reach the untaught words, which are numbered from there.
@@ -191,10 +202,17 @@ fn Library.add_counts(edit self, take title: Text, counts: Map<Text, Int>) -> Bo
   }
 
   entries.sort_by_int(entry => entry.word)
-  @books.push(Book {
-    title,
-    words: WordList.pack(entries.map(e => e.word), entries.map(e => e.uses)),
-  })
+  @store(title, WordList.pack(entries.map(entry => entry.word), entries.map(entry => entry.uses)))
+}
+
+fn Library.store(edit self, take title: Text, take words: WordList) -> BookNumber {
+  @titles.push(title)
+  @books.push(words)
+  if @books.size % small_shelf == 0 {
+    first = @books.size - (if @books.size % large_shelf == 0 { large_shelf } else { small_shelf })
+    @shelves.retain(each => each.first_book < first)
+    @shelves.push(Shelf.new(@books[first..], first, @vocabulary.taught, u32(@vocabulary.size())))
+  }
 
   @books.size - 1
 }

@@ -2,7 +2,7 @@ const first_words: List<Text> = ["the", "a", "cat", "sat", "on", "mat", "dog", "
 
 fn Library.entries(self, book: BookNumber) -> List<(u32, u32)> {
   var entries = List<(u32, u32)>()
-  @books[book].words.each_between(0, u32.max_value(), it => entries.push((it.word, it.uses)))
+  @books[book].each_between(0, u32.max_value(), it => entries.push((it.word, it.uses)))
   entries
 }
 
@@ -137,6 +137,15 @@ test "the closest to the share come first, and ties go to the earlier book" {
   expect recommended(books, Share.percent(5)) == [1, 3, 2, 4, 0]
   expect recommended(books, Share.percent(5), limit: 3) == [1, 3, 2]
   expect recommended(books, Share.percent(5), limit: 0).is_empty()
+}
+
+test "books are found on a large shelf, on a small one, and before they're shelved" {
+  count = large_shelf + small_shelf + 2
+  books = List.filled_by(
+    count,
+    book => (u32(if book % 4096 == 257 or book == 4100 { 49 } else { 99 }), u32(1)),
+  )
+  expect recommended(books, Share.percent(2), limit: 5) == [257, 4100, count - 1, 0, 1]
 }
 
 test "a book with nothing to teach isn't recommended" {

@@ -3,7 +3,11 @@ import ./word_list { Entry, Tally, WordList }
 
 // The lists hold only the exceptions to the level, once each. That's what lets a count start from
 // the level and correct it word by word.
-pub type Knowledge { pub readonly level: u32, extra: List<u32>, troublesome: List<u32> }
+pub type Knowledge {
+  pub readonly level: u32,
+  pub readonly extra: List<u32>,
+  pub readonly troublesome: List<u32>,
+}
   claim is_rising(@extra) and every word in @extra { word >= @level }
   claim is_rising(@troublesome) and every word in @troublesome { word < @level }
 

@@ -1,88 +1,117 @@
 // Picks the books that are just a little hard for a child.
 import parallel
+import ./grades { Grade }
 import ./knowledge { Knowledge }
+import ./postings { Sums, max_books }
 import ./share { Share }
-import ./word_list { Tally, WordList }
+import ./shelf { Shelf }
+import ./shortlist { Match, Shortlist }
+import ./word_list { WordList }
 
-// Each core takes this many books at a time. A batch needs a few hundred to find its first good
-// matches, after which most of the others can be ruled out early.
-const batch_size = 4096
+// Each core takes this many of the books that aren't on a shelf yet at a time.
+const loose_batch = 64
 
-pub data Book { title: Text, words: WordList }
+// A skip mostly waits for memory, so it's asked for this many books at a time.
+const skip_batch = 32
 
-// A book that has something to teach the child, and isn't too hard.
-pub data Match { book: Size, unfamiliar: Tally, running_words: u32 }
+const minus_one: u32 = 0xffff_ffff
 
-spec fn is_suitable(found: Match, books: [Book], max_share: Share) -> Bool {
-  found.book < books.size
-    and found.running_words == books[found.book].words.total.uses
-    and found.unfamiliar.uses > 0
-    and found.unfamiliar.uses * max_share.whole <= max_share.parts * found.running_words
-}
-
-// Returns the best matches, best first.
-pub fn best(books: [Book], known: Knowledge, max_share: Share, limit: Size) -> List<Match> {
-  claim result.size <= limit
-  claim every found in result { is_suitable(found, books, max_share) }
-
-  var matches = parallel
-    .filled_by(books.size.ceil_div(batch_size), batch => {
-      start = batch * batch_size
-      best_in(books, start, min(start + batch_size, books.size), known, max_share, limit)
-    })
-    .flatten()
-
-  matches.sort_with(is_better)
-  matches.truncate(limit)
-  matches
-}
-
-// Returns the best matches among the books from `start` up to `end`, in no particular order.
-simd fn best_in(
-  books: [Book],
-  start: Size,
-  end: Size,
+// Returns the best matches, best first. The shelves hold the first books, in order.
+pub fn best(
+  books: [WordList],
+  shelves: [Shelf],
   known: Knowledge,
   max_share: Share,
   limit: Size,
 ) -> List<Match> {
-  claim every found in result { is_suitable(found, books, max_share) }
+  if limit == 0 { return [] }
+  shelved = shelves.sum(one => one.order.size)
+  parts = parallel.filled_by(shelves.size + (books.size - shelved).ceil_div(loose_batch), job => {
+    var part = Shortlist.new(max_share, limit)
+    if job < shelves.size {
+      search_shelf(shelves[job], books, known, edit part)
+    } else {
+      start = shelved + (job - shelves.size) * loose_batch
+      search_loose(books, start, min(start + loose_batch, books.size), known, edit part)
+    }
 
-  var kept = Heap<Match>()
-  for book in start..end {
-    invariant every found in kept.items() { is_suitable(found, books, max_share) }
+    part
+  })
 
-    prefetch(books[book..end], known)
-    words = books[book].words
-    running_words = words.total.uses
-    is_full = kept.size == limit
-    least = if is_full { uses_to_beat(kept.peek() else break, running_words) } else { 1 }
-    most = max_share.allowance(running_words)
-    unfamiliar = known.count_unfamiliar_between(words, least, most) else continue
-    found = Match { book, unfamiliar, running_words }
-    if is_full { kept.replace_first(found, is_worse) } else { kept.push(found, is_worse) }
+  var all = Shortlist.new(max_share, limit)
+  for part in parts {
+    for found in part.unordered() { all.offer(found) }
   }
 
-  kept.into_list()
+  all.best_first()
 }
 
-// A large library's search mostly waits for memory. Each stage here reads what the one before it
-// asked for two books ago.
-inline fn prefetch(coming: [Book], known: Knowledge) {
-  if coming.get(4) is some(book) { book.words.prefetch_table() }
-  if coming.get(2) is some(book) { book.words.prefetch_block(known.level) }
+simd fn search_loose(
+  books: [WordList],
+  start: Size,
+  end: Size,
+  known: Knowledge,
+  edit kept: Shortlist,
+) {
+  for book in start..end {
+    running_words = books[book].total.uses
+    least = if kept.rival() is some(rival) { uses_to_beat(rival, running_words) } else { 1 }
+    most = kept.max_share.allowance(running_words)
+    unfamiliar = known.count_unfamiliar_between(books[book], least, most) else continue
+    kept.offer(Match { book, unfamiliar_uses: unfamiliar.uses, running_words })
+  }
 }
 
 // The fewest unfamiliar uses that give a later book of this length a larger share than its rival.
 inline fn uses_to_beat(rival: Match, running_words: u32) -> Int {
-  Int(u64(rival.unfamiliar.uses) * u64(running_words) / u64(rival.running_words)) + 1
+  Int(u64(rival.unfamiliar_uses) * u64(running_words) / u64(rival.running_words)) + 1
 }
 
-// The larger share is the closer one to what was asked for. The earlier book wins a tie.
-fn is_better(a: Match, b: Match) -> Bool {
-  a_share = u64(a.unfamiliar.uses) * u64(b.running_words)
-  b_share = u64(b.unfamiliar.uses) * u64(a.running_words)
-  a_share > b_share or (a_share == b_share and a.book < b.book)
+// Tries the books in rounds, the highest grades first, until none that's left could be kept.
+simd fn search_shelf(one: Shelf, books: [WordList], known: Knowledge, edit kept: Shortlist) {
+  var corrections = [u32(0); max_books], all_grades = [Grade(0); max_books]
+  one.add_uses(known.extra, minus_one, edit corrections)
+  one.add_uses(known.troublesome, 1, edit corrections)
+  top = grades.grade_of(kept.max_share.parts, kept.max_share.whole) + 1
+  grades.grade_books(one, known.level, corrections, top, edit all_grades)
+
+  graded = all_grades[..one.order.size.round_up(grades.group_size)]
+  var ceiling = top, wanted = min(kept.limit, max_books), places = List<u16>()
+  loop {
+    floor = lowest_hope(kept)
+    if floor > ceiling { break }
+    cut = grades.cut_for(graded, floor, ceiling, wanted)
+    grades.list_between(graded, cut, ceiling, edit places)
+    for batch in places.chunks(skip_batch) {
+      try_books(one, batch, books, known.level, corrections, edit kept)
+    }
+
+    (ceiling, wanted) = (cut - 1, min(2 * wanted, max_books))
+  }
 }
 
-fn is_worse(a: Match, b: Match) -> Bool { is_better(b, a) }
+// The lowest grade that a book could have and still be kept.
+inline fn lowest_hope(kept: Shortlist) -> Grade {
+  rival = kept.rival() else return 1
+  grades.grade_of(rival.unfamiliar_uses, rival.running_words) - 1
+}
+
+// One skip to the level, and the book's correction, give its exact count.
+inline fn try_books(
+  one: Shelf,
+  places: [u16],
+  books: [WordList],
+  level: u32,
+  corrections: Sums,
+  edit kept: Shortlist,
+) {
+  for place in places { books.prefetch(one.book_at(place)) }
+  for place in places { books[one.book_at(place)].prefetch_table() }
+  for place in places { books[one.book_at(place)].prefetch_block(level) }
+  for place in places {
+    book = one.book_at(place)
+    running_words = books[book].total.uses
+    beyond = running_words - books[book].tally_below(level).uses
+    kept.offer(Match { book, unfamiliar_uses: beyond +% corrections[place], running_words })
+  }
+}

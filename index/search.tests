@@ -1,15 +1,102 @@
-// Word 0 is known and word 1 isn't. The shares repeat, so there are ties across the batches.
-fn book_with_number(number: Size) -> Book {
-  Book { title: "", words: WordList.pack([0, 1], [u32(40 + number % 61), u32(1 + number % 7)]) }
+import random { Rng }
+
+// The plain version, which counts every book by skips and sorts them all.
+fn plain_best(books: [WordList], known: Knowledge, max_share: Share) -> List<Match> {
+  var matches = List<Match>()
+  for book, words in books {
+    uses = known.count_unfamiliar(words).uses
+    if 0 < uses <= max_share.allowance(words.total.uses) {
+      matches.push(Match { book, unfamiliar_uses: uses, running_words: words.total.uses })
+    }
+  }
+
+  matches.sort_with((a, b) => {
+    i128(a.unfamiliar_uses) * b.running_words > i128(b.unfamiliar_uses) * a.running_words
+  })
+
+  matches
 }
 
-test "searching in batches finds what sorting every book does" {
-  books = List.filled_by(each(batch_size, 2 * batch_size + 1), book_with_number)
+// Puts the first books on shelves of these sizes, and leaves the rest loose.
+fn shelve(books: [WordList], sizes: [Int], taught: u32, word_count: u32) -> List<Shelf> {
+  var first = 0
+  sizes.map(size => {
+    first += size
+    Shelf.new(books[first - size..first], first - size, taught, word_count)
+  })
+}
+
+// Word 0 is known and word 1 isn't. The shares repeat, so there are ties across the shelves.
+fn book_with_number(number: Size) -> WordList {
+  WordList.pack([0, 1], [u32(40 + number % 61), u32(1 + number % 7)])
+}
+
+test "searching in parts finds what sorting every book does" {
+  books = List.filled_by(each(max_books + 256, 2 * max_books + 1), book_with_number)
+  shelves = shelve(books, if each(true, false) { [max_books, 256] } else { [] }, 2, 2)
   var expected = List.filled_by(books.size, number => number)
   expected.retain(number => 20 * (1 + number % 7) <= 41 + number % 61 + number % 7)
   expected.sort_by(number => F64(40 + number % 61) / F64(1 + number % 7))
   for limit in [0, 1, 25, 3000, 1 << 56] {
-    found = best(books, Knowledge.new(1, [], []), Share.percent(5), limit)
+    found = best(books, shelves, Knowledge.new(1, [], []), Share.percent(5), limit)
     expect found.map(each_match => each_match.book) == expected.first_items(limit)
   }
+}
+
+// Low numbers are the likeliest, as in a real language.
+fn any_word(edit rng: Rng, word_count: Size) -> u32 {
+  u32(rng.below(1 + rng.below(1 + rng.below(word_count))))
+}
+
+// Its counts have up to `use_bits` bits, as long as the total fits.
+fn any_book(edit rng: Rng, word_count: Size, use_bits: Size) -> WordList {
+  var words = List.filled_by(rng.below(1 << rng.below(8)), _ => any_word(edit rng, word_count))
+  words.sort()
+  words.dedup()
+  most = min(1 << rng.below(use_bits + 1), word_list.max_uses / max(words.size, 1))
+  WordList.pack(words, words.map(_ => u32(1 + rng.below(most))))
+}
+
+test "shelves of any books give what counting every book does" (seed: u32) {
+  var rng = random.new(seed)
+  word_count = [3, 40, 64, 700, 140_000][rng.below(5)]
+  use_bits = [1, 5, 17, 32][rng.below(4)]
+  taught = rng.between(0, word_count)
+  sizes = [rng.between(1, 140), rng.between(1, 10)]
+  books = List.filled_by(sizes.sum() + rng.below(5), _ => any_book(edit rng, word_count, use_bits))
+  shelves = shelve(books, sizes, u32(taught), u32(word_count))
+  for _ in 0..6 {
+    known = Knowledge.new(
+      u32([0, taught, rng.between(0, taught)][rng.below(3)]),
+      List.filled_by(rng.below(1 << rng.below(8)), _ => any_word(edit rng, word_count + 100)),
+      List.filled_by(rng.below(1 << rng.below(5)), _ => any_word(edit rng, word_count)),
+    )
+
+    // A share that's exactly some book's is where rounding would show.
+    model = books[rng.below(books.size)]
+    max_share = if model.total.uses > 0 and rng.chance(0.6) {
+      Share.new(known.count_unfamiliar(model).uses, model.total.uses)
+    } else {
+      Share.percent(u32(rng.between(0, 100)))
+    }
+
+    limit = 1 << rng.below(9)
+    expect best(books, shelves, known, max_share, limit)
+      == plain_best(books, known, max_share).first_items(limit)
+  }
+}
+
+test "a shelf tells apart shares that differ by less than a float can" {
+  length = each(1 << 24, (1 << 30) - 70, 0xffff_ff00)
+  hard = each(3, 65_534, 65_536, length / 2)
+  books = List.filled_by(100, i => WordList.pack([0, 16], [u32(length - hard + i), u32(hard)]))
+  found = best(
+    books,
+    shelve(books, [100], 17, 17),
+    Knowledge.new(1, [], []),
+    Share.new(u32(hard), u32(length + 50)),
+    3,
+  )
+
+  expect found.map(each_match => each_match.book) == [50, 51, 52]
 }

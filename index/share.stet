@@ -24,3 +24,7 @@ pub fn Share.allowance(self, running_words: u32) -> u32 {
 
   u32(u64(@parts) * u64(running_words) / u64(@whole))
 }
+
+pub inline fn Share.allows(self, unfamiliar_uses: u32, running_words: u32) -> Bool {
+  u64(unfamiliar_uses) * u64(@whole) <= u64(@parts) * u64(running_words)
+}

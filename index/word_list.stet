@@ -106,6 +106,34 @@ pub inline fn WordList.each_between(self, first: u32, last: u32, visit: fn(Entry
   }
 }
 
+// Unpacks the blocks that have the entries from position `start` up to `end`, and returns where the
+// first of those entries was put.
+pub inline fn WordList.unpack(
+  self,
+  start: u32,
+  end: u32,
+  edit words: [u32],
+  edit uses: [u32],
+) -> Size {
+  first = Int(start) / slots
+  for at in first..Int(end).ceil_div(slots) {
+    block = @block(at)
+    (some_words, some_uses) = (block.numbers(@floor(at)), block.uses())
+    edit words_out = words.chunk(at - first, slots)
+    edit uses_out = uses.chunk(at - first, slots)
+    for k in 0..slots { words_out[k] = some_words[k] }
+    for k in 0..slots { uses_out[k] = some_uses[k] }
+  }
+
+  Int(start) % slots
+}
+
+pub inline fn WordList.prefetch_entry(self, position: u32) {
+  if position >= @total.words { return }
+  start = @start(Int(position) / slots)
+  for line in 0..3 { @bytes.prefetch(start + line * cache_line) }
+}
+
 // Starts loading the skip table into the cache.
 pub inline fn WordList.prefetch_table(self) {
   for at in 0..table_bytes_per_block * @block_count() by cache_line { @bytes.prefetch(at) }
