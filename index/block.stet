@@ -14,6 +14,11 @@ pub const slots = 32
 // A value for each slot of a block.
 pub type Row = [u32; slots]
 
+// Most blocks are no wider than this, and are unpacked in 16 bits, which hold the sum of 32 values.
+const narrow_gap_width = 11
+const narrow_repeat_width = 6
+
+type NarrowRow = [u16; slots]
 type Width = Int where 0 <= it <= 32
 
 // A block that's ready to be written.
@@ -24,13 +29,22 @@ pub type Draft { gaps: Row, repeats: Row, gap_width: Width, repeat_width: Width 
 pub inline fn Draft.of(numbers: [u32], uses: [u32], first: Size) -> Draft {
   require uses.size == numbers.size
 
+  // The list rises and every count is above 0, so nothing wraps but the -1 before the first number.
   var gaps = [u32(0); slots], repeats = [u32(0); slots]
   if 0 < first <= numbers.size - slots {
-    // The list rises and every count is above 0, so nothing wraps.
     for k in 0..slots { gaps[k] = numbers[first + k] -% numbers[first + k - 1] -% 1 }
     for k in 0..slots { repeats[k] = uses[first + k] -% 1 }
   } else {
-    (gaps, repeats) = rows_at_edge(numbers, uses, first)
+    size = min(slots, numbers.size - first)
+    var padded = [u32.max_value(); slots + 1], padded_uses = [u32(1); slots]
+    if first > 0 { padded[0] = numbers[first - 1] }
+    padded[1..1 + size].copy_from(numbers[first..first + size])
+    padded_uses[..size].copy_from(uses[first..first + size])
+    for k in 0..slots {
+      gaps[k] = if u32(k) < u32(size) { padded[k + 1] -% padded[k] -% 1 } else { 0 }
+    }
+
+    for k in 0..slots { repeats[k] = padded_uses[k] -% 1 }
   }
 
   Draft { gaps, repeats, gap_width: width_of(gaps), repeat_width: width_of(repeats) }
@@ -52,56 +66,72 @@ pub inline fn Draft.write(self, edit bytes: [u8], at: Size) {
   write_planes(@repeats, @repeat_width, edit bytes[middle..middle + 4 * @repeat_width])
 }
 
-// A block that's been written.
-pub type Block { gap_planes: [u8], repeat_planes: [u8] }
+// A block that's been written. Its bytes run on to the end of the list that it's in.
+pub type Block { bytes: [u8], gap_width: u8, repeat_width: u8 }
 
-pub inline fn Block.at(bytes: [u8], at: Size) -> Block {
-  middle = at + 2 + 4 * Int(bytes[at])
-  Block {
-    gap_planes: bytes[at + 2..middle],
-    repeat_planes: bytes[middle..middle + 4 * Int(bytes[at + 1])],
-  }
+pub inline fn Block.at(list: [u8], at: Size) -> Block {
+  Block { bytes: list[at + 2..], gap_width: list[at], repeat_width: list[at + 1] }
 }
 
-pub inline fn Block.size_in_bytes(self) -> Size { 2 + @gap_planes.size + @repeat_planes.size }
+pub inline fn Block.size_in_bytes(self) -> Size { 2 + 4 * (Int(@gap_width) + @repeat_width) }
 
 // Unpacks the numbers, where `floor` is one more than the number before the block, or else 0. The
 // filling of a short block counts on from its last number, and may wrap.
 pub inline fn Block.numbers(self, floor: u32) -> Row {
-  gaps = read_planes(@gap_planes)
-  var row = add_earlier(add_earlier(add_earlier(add_earlier(add_earlier(gaps, 1), 2), 4), 8), 16)
+  var row = [u32(0); slots]
+  if is_narrow(@bytes, @gap_width, narrow_gap_width) {
+    var sums = read_narrow(@bytes, @gap_width, narrow_gap_width)
+    sums = add_earlier(add_earlier(add_earlier(add_earlier(add_earlier(sums, 1), 2), 4), 8), 16)
+    for k in 0..slots { row[k] = sums[k] }
+  } else {
+    row = read_wide(@bytes[..4 * Int(@gap_width)])
+    row = add_earlier_wide(
+      add_earlier_wide(add_earlier_wide(add_earlier_wide(add_earlier_wide(row, 1), 2), 4), 8),
+      16,
+    )
+  }
+
   for k in 0..slots { row[k] +%= floor +% u32(k) }
   row
 }
 
 // Unpacks the uses. The filling of a short block has one each.
 pub inline fn Block.uses(self) -> Row {
-  var row = read_planes(@repeat_planes)
+  planes = @repeat_planes()
+  var row = [u32(0); slots]
+  if is_narrow(planes, @repeat_width, narrow_repeat_width) {
+    repeats = read_narrow(planes, @repeat_width, narrow_repeat_width)
+    for k in 0..slots { row[k] = repeats[k] }
+  } else {
+    row = read_wide(planes[..4 * Int(@repeat_width)])
+  }
+
   for k in 0..slots { row[k] +%= 1 }
   row
 }
 
 // Adds up the uses of the slots whose bits are set.
 pub inline fn Block.uses_in(self, chosen: u32) -> Int {
+  planes = @repeat_planes()
   var repeats = 0
-  for bit in reverse 0..@repeat_planes.size / 4 {
-    repeats = 2 * repeats + (@repeat_planes.load_le32(4 * bit) & chosen).count_ones()
+  if is_narrow(planes, @repeat_width, narrow_repeat_width) {
+    row = read_narrow(planes, @repeat_width, narrow_repeat_width)
+    var sum = u16(0)
+    for k in 0..slots {
+      sum +%= if (chosen >> k) & 1 != 0 { row[k] } else { 0 }
+    }
+
+    repeats = sum
+  } else {
+    for bit in reverse 0..Int(@repeat_width) {
+      repeats = 2 * repeats + (planes.load_le32(4 * bit) & chosen).count_ones()
+    }
   }
 
   repeats + chosen.count_ones()
 }
 
-// The first and last blocks of a list lack a number before them, or some of their own.
-fn rows_at_edge(numbers: [u32], uses: [u32], first: Size) -> (Row, Row) {
-  var gaps = [u32(0); slots], repeats = [u32(0); slots]
-  for k in 0..min(slots, numbers.size - first) {
-    at = first + k
-    gaps[k] = if at == 0 { numbers[0] } else { numbers[at] - numbers[at - 1] - 1 }
-    repeats[k] = uses[at] - 1
-  }
-
-  (gaps, repeats)
-}
+inline fn Block.repeat_planes(self) -> [u8] { @bytes[4 * Int(@gap_width)..] }
 
 inline fn width_of(row: Row) -> Width {
   var bits = u32(0)
@@ -120,18 +150,51 @@ inline fn write_planes(row: Row, width: Width, edit planes: [u8]) {
   }
 }
 
-inline fn read_planes(planes: [u8]) -> Row {
+inline fn is_narrow(bytes: [u8], width: u8, most: Int) -> Bool {
+  (width <= most) & (bytes.size >= 4 * most)
+}
+
+// Reads `most` planes whatever the width, and drops those that aren't planes at all. That's quicker
+// than a loop whose length can't be predicted.
+inline fn read_narrow(bytes: [u8], width: u8, most: Int) -> NarrowRow {
+  planes = bytes[..4 * most]
+  var row = [u16(0); slots]
+  for bit in 0..most {
+    plane = planes.load_le32(4 * bit)
+    for k in 0..slots {
+      row[k] |= if (plane >> k) & 1 != 0 { u16(1 << bit) } else { 0 }
+    }
+  }
+
+  wanted = u16((1 << width) - 1)
+  for k in 0..slots { row[k] &= wanted }
+  row
+}
+
+inline fn read_wide(planes: [u8]) -> Row {
   var row = [u32(0); slots]
   for bit in reverse 0..planes.size / 4 {
     plane = planes.load_le32(4 * bit)
-    for k in 0..slots { row[k] = (row[k] <<% 1) | ((plane >> k) & 1) }
+    for k in 0..slots {
+      row[k] = if (plane >> k) & 1 != 0 { row[k] +% row[k] +% 1 } else { row[k] +% row[k] }
+    }
   }
 
   row
 }
 
 // One round of a running sum: adds to each slot the one that's `distance` before it.
-inline fn add_earlier(row: Row, distance: Int) -> Row {
+inline fn add_earlier(row: NarrowRow, distance: Int) -> NarrowRow {
+  var sums = [u16(0); slots]
+  for k in 0..slots {
+    sums[k] = if k >= distance { row[k - distance] } else { 0 }
+  }
+
+  for k in 0..slots { sums[k] +%= row[k] }
+  sums
+}
+
+inline fn add_earlier_wide(row: Row, distance: Int) -> Row {
   var sums = [u32(0); slots]
   for k in 0..slots {
     sums[k] = if k >= distance { row[k - distance] } else { 0 }

@@ -1,5 +1,6 @@
 // Ranks a shelf's books by the most that each could offer a child, without a skip in any of them.
 import masks
+import ./band
 import ./postings { Sums, max_books }
 import ./shelf { Shelf }
 
@@ -37,7 +38,7 @@ pub inline fn grade_books(
     per_word = 1.0 / F32(max(i32.wrap(length), 1))
     least = top_bits(corrected(least_beyond[place], sums[place]) * per_word)
     most = top_bits(corrected(most_beyond[place], sums[place]) * per_word)
-    highest = if most_beyond[place] == shelf.many { u32(top) } else { min(most, u32(top)) }
+    highest = if most_beyond[place] == band.many { u32(top) } else { min(most, u32(top)) }
     possible = if least > top { 0 } else { highest }
     graded[place] = u16.wrap(if length >= too_long_to_grade { u32(top) } else { possible })
   }

@@ -37,13 +37,8 @@ test "a shelf's bounds are the counts at the marks on either side of a level" {
   }
 }
 
-test "each word is in one band and after one mark, and each band starts at a mark" (word: u32) {
-  for steps in [mark_scale, band_scale] {
-    step = steps.step_of(word)
-    expect steps.start_of(step) <= word < steps.start_of(step + 1)
-    expect steps.start_of(step + 1) - steps.start_of(step) <= scale.max_width
-  }
-
-  start = band_scale.start_of(band_scale.step_of(word))
-  expect mark_scale.start_of(mark_scale.step_of(u32(start))) == start
+test "each word is in one band, and no band is too wide" (word: u32) {
+  step = scale.band_of(word)
+  expect scale.start_of(step) <= word < scale.start_of(step + 1)
+  expect scale.start_of(step + 1) - scale.start_of(step) <= scale.max_width
 }

@@ -8,7 +8,7 @@
 //
 // It's all one allocation, since reaching a book that isn't in the cache is most of a skip's cost.
 import masks
-import ./block { Block, Draft, slots }
+import ./block { Block, Draft, Row, slots }
 
 const table_bytes_per_block = 12
 const cache_line = 64
@@ -21,6 +21,9 @@ pub data Entry { word: u32, uses: u32 }
 
 // A number of different words, and how often they're used in all.
 pub data Tally { words: u32 = 0, uses: u32 = 0 }
+
+// A range of blocks, without its end.
+pub data Blocks { start: u32, end: u32 }
 
 pub type WordList { bytes: List<u8>, pub readonly total: Tally }
 
@@ -52,7 +55,7 @@ pub simd fn WordList.pack(words: [u32], uses: [u32]) -> WordList {
 
 // Counts the book's words that are numbered below this one, with one skip.
 pub inline fn WordList.tally_below(self, word: u32) -> Tally {
-  at = @find_block(word, 0)
+  at = @find_block(word)
   if at == @block_count() { return @total }
   block = @block(at)
   words = block.numbers(@floor(at))
@@ -65,9 +68,9 @@ pub inline fn WordList.tally_below(self, word: u32) -> Tally {
 
 // Counts those of the rising words that the book has, with one skip for each block that they reach.
 pub inline fn WordList.tally_of(self, wanted: [u32]) -> Tally {
-  var found_words = 0, found_uses = 0, next: Size = 0, at: Size = 0
+  var found_words = 0, found_uses = 0, next: Size = 0
   while next < wanted.size {
-    at = @find_block(wanted[next], at)
+    at = @find_block(wanted[next])
     if at == @block_count() { break }
     block = @block(at)
     words = block.numbers(@floor(at))
@@ -82,7 +85,6 @@ pub inline fn WordList.tally_of(self, wanted: [u32]) -> Tally {
     found &= @filled_slots(at)
     found_words += found.count_ones()
     found_uses += block.uses_in(found)
-    at += 1
   }
 
   Tally { words: u32(found_words), uses: u32(found_uses) }
@@ -90,7 +92,7 @@ pub inline fn WordList.tally_of(self, wanted: [u32]) -> Tally {
 
 // Calls visit with each entry whose word is numbered from `first` to `last`, lowest first.
 pub inline fn WordList.each_between(self, first: u32, last: u32, visit: fn(Entry)) {
-  for at in @find_block(first, 0)..@block_count() {
+  for at in @find_block(first)..@block_count() {
     block = @block(at)
     words = block.numbers(@floor(at))
     uses = block.uses()
@@ -106,32 +108,36 @@ pub inline fn WordList.each_between(self, first: u32, last: u32, visit: fn(Entry
   }
 }
 
-// Unpacks the blocks that have the entries from position `start` up to `end`, and returns where the
-// first of those entries was put.
-pub inline fn WordList.unpack(
-  self,
-  start: u32,
-  end: u32,
-  edit words: [u32],
-  edit uses: [u32],
-) -> Size {
-  first = Int(start) / slots
-  for at in first..Int(end).ceil_div(slots) {
-    block = @block(at)
-    (some_words, some_uses) = (block.numbers(@floor(at)), block.uses())
-    edit words_out = words.chunk(at - first, slots)
-    edit uses_out = uses.chunk(at - first, slots)
-    for k in 0..slots { words_out[k] = some_words[k] }
-    for k in 0..slots { uses_out[k] = some_uses[k] }
-  }
-
-  Int(start) % slots
+// The blocks that may have words from `first` to `last`.
+pub inline fn WordList.blocks_between(self, first: u32, last: u32) -> Blocks {
+  Blocks { start: u32(@find_block(first)), end: u32(min(@find_block(last) + 1, @block_count())) }
 }
 
-pub inline fn WordList.prefetch_entry(self, position: u32) {
-  if position >= @total.words { return }
-  start = @start(Int(position) / slots)
-  for line in 0..3 { @bytes.prefetch(start + line * cache_line) }
+// Unpacks a block's words and uses. A slot past the end of the list has no uses.
+pub inline fn WordList.unpack(self, at: Size) -> (Row, Row) {
+  block = @block(at)
+  filled = @filled_slots(at)
+  var uses = block.uses()
+  for k in 0..slots {
+    uses[k] = if (filled >> k) & 1 != 0 { uses[k] } else { 0 }
+  }
+
+  (block.numbers(@floor(at)), uses)
+}
+
+// The uses in this block and all later ones.
+pub inline fn WordList.uses_from(self, at: Size) -> u32 {
+  if at < @block_count() { u32(@total.uses - @uses_before(at)) } else { 0 }
+}
+
+pub inline fn WordList.prefetch_blocks(self, blocks: Blocks) {
+  if blocks.start == blocks.end { return }
+  for line in 0..3 { @bytes.prefetch(@start(blocks.start) + line * cache_line) }
+}
+
+// Starts loading the list into the cache, or the first part of a long one.
+pub inline fn WordList.prefetch(self) {
+  for at in 0..min(@bytes.size, 32 * cache_line) by cache_line { @bytes.prefetch(at) }
 }
 
 // Starts loading the skip table into the cache.
@@ -141,7 +147,7 @@ pub inline fn WordList.prefetch_table(self) {
 
 // Starts loading the block that a skip to this word will read.
 pub inline fn WordList.prefetch_block(self, word: u32) {
-  at = @find_block(word, 0)
+  at = @find_block(word)
   if at == @block_count() { return }
   @bytes.prefetch(@start(at))
   @bytes.prefetch(@start(at) + cache_line - 1)
@@ -150,18 +156,24 @@ pub inline fn WordList.prefetch_block(self, word: u32) {
 // The memory that the list holds on the heap.
 pub fn WordList.size_in_bytes(self) -> Int { @bytes.size }
 
-// Returns the first block from `from` on that ends at or after the word, or else the number of
-// blocks. It has no branch that depends on the words, since those couldn't be predicted.
-inline fn WordList.find_block(self, word: u32, from: Size) -> Size {
-  var at = from, left = @block_count() - from
-  if left <= 0 { return from }
-  while left > 1 {
+// Returns the first block that ends at or after the word, or else the number of blocks. It has no
+// branch that depends on the words, since those couldn't be predicted.
+inline fn WordList.find_block(self, word: u32) -> Size {
+  var at = 0, left = @block_count()
+  while left > slots {
     half = left / 2
     at += half * Int(@last_word(at + half - 1) < word)
     left -= half
   }
 
-  at + Int(@last_word(at) < word)
+  if 4 * (at + slots) > @bytes.size {
+    while at < @block_count() and @last_word(at) < word { at += 1 }
+    return at
+  }
+
+  last_words = @bytes[4 * at..4 * (at + slots)]
+  below = u64(masks.bitmask_x32(k => last_words.load_le32(4 * k) < word))
+  at + (below & ((u64(1) << left) - 1)).count_ones()
 }
 
 inline fn WordList.block_count(self) -> Size { Int(@total.words).ceil_div(slots) }
