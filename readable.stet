@@ -119,6 +119,7 @@ pub fn Library.count_all(self, book: BookNumber) -> Tally? { (try @books.get(boo
 // Counts the words of a book that the child doesn't know. Returns none if there's no such book.
 pub fn Library.count_unfamiliar(self, book: BookNumber, child: Child) -> Tally? {
   words = try @books.get(book)
+  words.prefetch()
   @knowledge_of(child).count_unfamiliar(words)
 }
 

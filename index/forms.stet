@@ -22,10 +22,21 @@ const high_bits: u64 = 0x8080_8080_8080_8080
 // A form's bytes, lowest first, and then zeros. A longer form's is its first 16 bytes.
 pub data Key { low: u64, high: u64 }
 
+// It reads the form's two ends, which may overlap, since that's quicker than copying it.
 pub inline fn Key.of(form: [u8]) -> Key {
-  Key {
-    low: form.first_items(8).load_le64_padded(),
-    high: form[min(form.size, 8)..].first_items(8).load_le64_padded(),
+  size = min(form.size, 16)
+  if size > 8 {
+    Key { low: form.load_le64(0), high: form.load_le64(size - 8) >> (8 * (16 - size)) }
+  } else if size >= 4 {
+    Key {
+      low: u64(form.load_le32(0)) | (u64(form.load_le32(size - 4)) << (8 * (size - 4))),
+      high: 0,
+    }
+  } else if size > 0 {
+    middle = u64(form[size / 2]) << (8 * (size / 2))
+    Key { low: u64(form[0]) | middle | (u64(form[size - 1]) << (8 * (size - 1))), high: 0 }
+  } else {
+    Key { low: 0, high: 0 }
   }
 }
 

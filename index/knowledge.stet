@@ -1,4 +1,5 @@
 // What a child knows, in word numbers, and how much of a book falls outside it.
+import sorted/numbers
 import ./word_list { Entry, Tally, WordList }
 
 // The lists hold only the exceptions to the level, once each. That's what lets a count start from
@@ -26,7 +27,7 @@ pub fn Knowledge.new(level: u32, extra: [u32], troublesome: [u32]) -> Knowledge 
     extra.has(word) or troublesome.has(word) or result.knows(word) == (word < level)
   }
 
-  trouble = Set.of(troublesome)
+  trouble = Set.of(troublesome.filter(word => word >= level))
   Knowledge {
     level,
     extra: rising(extra.filter(word => word >= level and not trouble.has(word))),
@@ -92,7 +93,7 @@ fn rising(take words: List<u32>) -> List<u32> {
   claim is_rising(result)
   claim every word: u32 { result.has(word) == (old words).has(word) }
 
-  words.sort()
+  numbers.sort_u32s(edit words)
   words.dedup()
   words
 }
