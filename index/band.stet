@@ -16,7 +16,7 @@ const group_bytes = 32
 const max_in_row = 15
 
 // A group of books gets rows if they use at least one word of the band in this many.
-const least_density = 4
+const least_density = 5
 
 const cache_line = 64
 const spare_cells = 4096

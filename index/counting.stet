@@ -10,7 +10,7 @@ import ./vocabulary { Vocabulary }
 import ./word_list { WordList }
 
 // A text that's shorter than this is counted sooner than other cores could join in.
-const least_to_share = 6000
+const least_to_share = 12_000
 const piece_count = 4
 
 // Only a huge text needs more room than this, and the room is then given back.
@@ -61,17 +61,23 @@ pub fn Counter.count(edit self, text: Str, edit vocabulary: Vocabulary) -> WordL
 fn Counter.add_section(edit self, text: [u8], edit vocabulary: Vocabulary) {
   count = if text.size < least_to_share { 1 } else { piece_count }
   while @pieces.size < count { @pieces.push(Box.of(Piece.new())) }
+  if count == 1 {
+    // A parallel loop goes by how long it took last time, so short texts would mislead it.
+    @pieces[0].read(text, vocabulary.forms)
+    add_counts(@pieces[0].common, edit @common)
+  } else {
+    // A section only runs over its size by its last form.
+    size = min(text.size.ceil_div(count), piece.max_size)
+    @pieces.parallel_each((k, edit part) => {
+      start = if k == 0 { 0 } else { forms.cut_after(text, k * size) }
+      part.read(text[start..forms.cut_after(text, (k + 1) * size)], vocabulary.forms)
+    })
 
-  // A section only runs over its size by its last form.
-  size = min(text.size.ceil_div(count), piece.max_size)
-  @pieces[..count].parallel_each((k, edit part) => {
-    start = if k == 0 { 0 } else { forms.cut_after(text, k * size) }
-    part.read(text[start..forms.cut_after(text, (k + 1) * size)], vocabulary.forms)
-  })
+    add_all_counts(@pieces, edit @common)
+  }
 
   // Taking the pieces in order numbers the new words in the order that the text has them.
   for part in @pieces[..count] {
-    add_counts(part.common, edit @common)
     @rare.extend(part.rare)
     for form, uses in part.strangers {
       vocabulary.learn(form.utf8() else panic("a form has whole characters"), number => {
@@ -82,6 +88,25 @@ fn Counter.add_section(edit self, text: [u8], edit vocabulary: Vocabulary) {
         }
       })
     }
+  }
+}
+
+// The counts are in other cores' caches, and come sooner if they're all asked for at once.
+simd fn add_all_counts(pieces: [Box<Piece>], edit totals: [u32]) {
+  require pieces.size == piece_count, totals.size == common_words
+
+  (a, b, c, d) =
+    (pieces[0].common[..], pieces[1].common[..], pieces[2].common[..], pieces[3].common[..])
+  for first in 0..common_words by 32 {
+    b.prefetch(first + 512)
+    c.prefetch(first + 512)
+    d.prefetch(first + 512)
+    var sums = [u32(0); 32]
+    for k in 0..32 {
+      sums[k] = u32(a[first + k]) + b[first + k] + c[first + k] + d[first + k]
+    }
+
+    for k in 0..32 { totals[first + k] +%= sums[k] }
   }
 }
 
@@ -119,16 +144,19 @@ simd fn put_common(totals: [u32], edit used: [u16], edit words: [u32], edit uses
   count
 }
 
-// The same for the sorted rare words, where each run of one word makes an entry.
-fn put_rare(rare: [u32], edit words: [u32], edit uses: [u32]) -> Size {
-  var count = 0, previous = u32(0), run = u32(0)
-  for word in rare {
-    is_new = word != previous
-    count += Int(is_new)
-    run = if is_new { 1 } else { run + 1 }
-    (words[count - 1], uses[count - 1]) = (word, run)
+// The same for the sorted rare words, where each run of one word makes an entry. Each count starts
+// as where its run ends, which takes no branch.
+simd fn put_rare(rare: [u32], edit words: [u32], edit uses: [u32]) -> Size {
+  require words.size == uses.size
+
+  var count = 0, previous = u32(0)
+  for i, word in rare {
+    count += Int(word != previous)
+    (words[count - 1], uses[count - 1]) = (word, u32(i + 1))
     previous = word
   }
 
+  var start = u32(0)
+  for edit end in uses[..count] { (end, start) = (end - start, end) }
   count
 }

@@ -5,7 +5,7 @@
 import ./forms { Key }
 
 // The words that are numbered below this are the common ones, which are most of any text.
-pub const common_words = 8192
+pub const common_words = 4096
 
 const cache_bits = 13
 const cache_size = 1 << cache_bits

@@ -14,6 +14,8 @@ pub const max_size = 120_000
 const lanes = 32
 const stranger: u32 = 0xffff_ffff
 
+type Place = u16 where it < common_words + lanes
+
 pub type Piece {
   // The uses of each common word. The places after those take the forms that aren't to be counted
   // here, which saves a branch. There are several, so that one addition needn't wait for the last.
@@ -22,7 +24,7 @@ pub type Piece {
   // What the steps hand on to each other, for each form of a stretch.
   hashes: [u64; max_forms] = [0; max_forms],
   cached: [u64; max_forms] = [0; max_forms],
-  places: [u16; max_forms] = [0; max_forms],
+  places: [Place; max_forms] = [0; max_forms],
 
   // The same, for each form that the cache missed.
   missed: [u16; max_forms] = [0; max_forms],
@@ -54,7 +56,7 @@ pub simd fn Piece.read(edit self, text: [u8], table: FormTable) {
       @stretch.read(text[at..], end - at)
       miss_count = @look_in_cache(table)
       @start_lookups(miss_count, table)
-      for place in @places[..@stretch.count] { @common[place] +%= 1 }
+      @count_places()
       @finish_lookups(miss_count, table)
     } else {
       // It ends in a form that's far longer than a word, so it's left to the plain code.
@@ -88,17 +90,14 @@ inline fn Piece.look_in_cache(edit self, table: FormTable) -> Size {
       numbers[k] = form_table.number_in(@cached[first + k], @hashes[first + k])
     }
 
+    in_stretch = u32((u64(1) << min(count - first, lanes)) - 1)
+    misses = masks.bitmask_x32(k => numbers[k] == common_words)
+    spare = misses | ~in_stretch
     for k in 0..lanes {
-      @places[first + k] = if numbers[k] == common_words {
-        u16(common_words + k)
-      } else {
-        numbers[k]
-      }
+      @places[first + k] = if (spare >> k) & 1 != 0 { u16(common_words + k) } else { numbers[k] }
     }
 
-    in_stretch = (u64(1) << min(count - first, lanes)) - 1
-    misses = u64(masks.bitmask_x32(k => numbers[k] == common_words)) & in_stretch
-    miss_count = bits.put_positions(misses, u16(first), edit @missed, miss_count)
+    miss_count = bits.put_positions(misses & in_stretch, u16(first), edit @missed, miss_count)
   }
 
   miss_count
@@ -110,6 +109,12 @@ inline fn Piece.start_lookups(edit self, miss_count: Size, table: FormTable) {
     home = table.home_of(key)
     table.prefetch(home)
     (@keys[i], @homes[i]) = (key, home)
+  }
+}
+
+inline fn Piece.count_places(edit self) {
+  for group in 0..@stretch.count.ceil_div(8) {
+    for k in 0..8 { @common[@places[8 * group + k]] +%= 1 }
   }
 }
 

@@ -3,6 +3,9 @@
 import ./form_table { FormTable }
 import ./spelling { NotOneWord }
 
+// A form that has only these is its own standard spelling.
+const lower_case = ascii_set_where(c => c is 'a'..='z')
+
 pub type Vocabulary {
   // Each word's standard spelling, and the other forms that books have used for it, such as "don’t"
   // for "don't". A standard spelling reads back as itself, so the two kinds never disagree.
@@ -33,6 +36,11 @@ pub fn Vocabulary.find_or_add(edit self, word: Str) -> u32 { @find(word) else @a
 // Calls visit with the number of each word in a form, and adds those that are new. A form that's
 // one word is remembered, so that it needn't be spelled out again.
 pub fn Vocabulary.learn(edit self, form: Str, visit: fn(u32)) {
+  if form.skip(0, lower_case) == form.size {
+    visit(@find_or_add(form))
+    return
+  }
+
   var word_count = 0, number = u32(0)
   spelling.each_word(form, word => {
     number = @find_or_add(word)
