@@ -17,15 +17,27 @@ const first_slot_count = 64
 const multiplier: u64 = 0x9e37_79b9_7f4a_7c15
 const high_multiplier: u64 = 0xff51_afd7_ed55_8ccd
 
-// It's empty if the key is 0, since no form starts with a zero byte.
-type Slot { key: Key = Key { low: 0, high: 0 }, number: u32 = 0 }
+// A key and then a number, with no padding. It's empty if it starts with zeros, as no form does.
+type Slot { bytes: [u8; 20] = [0; 20] }
+
+inline fn Slot.new(key: Key, number: u32) -> Slot {
+  var slot = Slot {}
+  slot.bytes.store_le64(0, key.low)
+  slot.bytes.store_le64(8, key.high)
+  slot.bytes.store_le32(16, number)
+  slot
+}
+
+inline fn Slot.key(self) -> Key { Key { low: @bytes.load_le64(0), high: @bytes.load_le64(8) } }
+
+inline fn Slot.number(self) -> u32 { @bytes.load_le32(16) }
 
 pub type FormTable {
   // Some of the common words' forms that have up to 8 bytes, and so have a hash to themselves. The
   // top bits of the hash pick a place, which holds its other bits and then the word's number.
   cache: List<u64> where it.size == cache_size,
 
-  // A hash table of the forms that fit in a key, which is at most half full.
+  // A hash table of the forms that fit in a key, which is at most 60% full.
   slots: List<Slot>,
   filled: Size = 0,
 
@@ -56,8 +68,8 @@ pub fn FormTable.add(edit self, form: [u8], number: u32) {
   if form.size > forms.max_key_size {
     @others[form] = number
   } else {
-    if 2 * (@filled + 1) > @slots.size { @grow() }
-    @place(Slot { key, number })
+    if 5 * (@filled + 1) > 3 * @slots.size { @grow() }
+    @place(Slot.new(key, number))
   }
 }
 
@@ -84,8 +96,8 @@ pub inline fn FormTable.find_key(self, key: Key, home: Size) -> u32? {
   var at = home, probes = 0
   loop {
     slot = @slots[at]
-    if slot.key.low == 0 { return none }
-    if (slot.key.low ^ key.low) | (slot.key.high ^ key.high) == 0 { return slot.number }
+    if slot.key().low == 0 { return none }
+    if (slot.key().low ^ key.low) | (slot.key().high ^ key.high) == 0 { return slot.number() }
     probes += 1
     if probes == max_probes { return none }
     at = @after(at)
@@ -101,9 +113,9 @@ inline fn FormTable.after(self, at: Size) -> Size {
 }
 
 fn FormTable.place(edit self, slot: Slot) {
-  var at = @home_of(slot.key)
+  var at = @home_of(slot.key())
   for _ in 0..max_probes {
-    if @slots[at].key.low == 0 {
+    if @slots[at].key().low == 0 {
       @slots[at] = slot
       @filled += 1
       return
@@ -112,16 +124,16 @@ fn FormTable.place(edit self, slot: Slot) {
     at = @after(at)
   }
 
-  @others[slot.key.form()] = slot.number
+  @others[slot.key().form()] = slot.number()
 }
 
 // The low numbers are placed first, so that the likeliest words are found at the first try.
 fn FormTable.grow(edit self) {
-  slots = replace(edit @slots, List.filled(2 * @slots.size, Slot {}))
+  slots = replace(edit @slots, List.filled(@slots.size * 3 / 2, Slot {}))
   @filled = 0
   for is_likely in [true, false] {
     for slot in slots {
-      if (slot.key.low != 0) & ((slot.number < 4 * common_words) == is_likely) { @place(slot) }
+      if (slot.key().low != 0) & ((slot.number() < 4 * common_words) == is_likely) { @place(slot) }
     }
   }
 }
