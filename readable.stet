@@ -6,6 +6,7 @@
 pub module
 
 import parallel
+import ./index/books { Books }
 import ./index/counting { Counter }
 import ./index/knowledge { Knowledge }
 import ./index/postings
@@ -74,7 +75,7 @@ const large_shelf = postings.max_books
 pub type Library {
   vocabulary: Vocabulary,
   titles: List<Text> = [],
-  books: List<WordList> = [],
+  books: Books = Books.new(),
   shelves: List<Shelf> = [],
   counter: Counter = Counter.new(),
 }
@@ -92,7 +93,8 @@ pub fn Library.add_book(edit self, take title: Text, text: Str) -> BookNumber fa
     fail TooLong { running_words }
   }
 
-  @store(title, @counter.count(text, edit @vocabulary))
+  @counter.add_book(text, edit @vocabulary, edit @books)
+  @finish_book(title)
 }
 
 // Adds a book whose words have been counted already. They can be in any order, and can repeat.
@@ -109,16 +111,16 @@ pub fn Library.add_counted_book(edit self, take title: Text, words: [WordUse]) -
   @add_counts(title, counts)
 }
 
-pub fn Library.book_count(self) -> Size { @books.size }
+pub fn Library.book_count(self) -> Size { @books.count() }
 
 pub fn Library.title(self, book: BookNumber) -> Str? { try @titles.get(book) }
 
 // Counts all of a book's words, familiar or not.
-pub fn Library.count_all(self, book: BookNumber) -> Tally? { (try @books.get(book)).total }
+pub fn Library.count_all(self, book: BookNumber) -> Tally? { (try @words_of(book)).total }
 
 // Counts the words of a book that the child doesn't know. Returns none if there's no such book.
 pub fn Library.count_unfamiliar(self, book: BookNumber, child: Child) -> Tally? {
-  words = try @books.get(book)
+  words = try @words_of(book)
   words.prefetch()
   @knowledge_of(child).count_unfamiliar(words)
 }
@@ -126,7 +128,7 @@ pub fn Library.count_unfamiliar(self, book: BookNumber, child: Child) -> Tally? 
 // Names the words of a book that the child doesn't know, in teaching order and in lower case.
 // Untaught words come last. Returns none if there's no such book.
 pub fn Library.new_words(self, book: BookNumber, child: Child) -> List<WordUse>? {
-  words = try @books.get(book)
+  words = try @words_of(book)
   @name_unfamiliar(words, @knowledge_of(child))
 }
 
@@ -140,8 +142,8 @@ pub fn Library.recommend(
 ) -> List<Recommendation> {
   tested claim result.size <= limit
   tested claim every offer in result {
-    offer.book < @books.size
-      and offer.running_words == @books[offer.book].total.uses
+    offer.book < @books.count()
+      and offer.running_words == @books.total(offer.book).uses
       and offer.unfamiliar.uses > 0
       and offer.unfamiliar.uses * max_share.whole <= max_share.parts * offer.running_words
   }
@@ -151,14 +153,14 @@ pub fn Library.recommend(
     book: found.book,
     title: @titles[found.book],
     running_words: found.running_words,
-    unfamiliar: known.count_unfamiliar(@books[found.book]),
-    new_words: @name_unfamiliar(@books[found.book], known),
+    unfamiliar: known.count_unfamiliar(@books.words(found.book)),
+    new_words: @name_unfamiliar(@books.words(found.book), known),
   })
 }
 
 // The memory that the books' word lists, skip tables and shelves take.
 pub fn Library.index_bytes(self) -> Int {
-  @books.sum(book => book.size_in_bytes()) + @shelves.sum(each => each.size_in_bytes())
+  @books.size_in_bytes() + @shelves.sum(each => each.size_in_bytes())
 }
 
 // A listed word that has no number is in no book, so it can't change a count. A level past the end
@@ -181,6 +183,10 @@ fn Library.knowledge_of(self, child: Child) -> Knowledge {
   )
 }
 
+fn Library.words_of(self, book: BookNumber) -> WordList? {
+  if book < @books.count() { @books.words(book) } else { none }
+}
+
 fn Library.name_unfamiliar(self, words: WordList, known: Knowledge) -> List<WordUse> {
   known.unfamiliar_entries(words).map(entry => {
     WordUse { word: @vocabulary.word(entry.word), uses: entry.uses }
@@ -190,8 +196,9 @@ fn Library.name_unfamiliar(self, words: WordList, known: Knowledge) -> List<Word
 fn Library.add_counts(edit self, take title: Text, counts: Map<Text, Int>) -> BookNumber
     fails TooLong {
   claim if fails { identical(self, old self) }
-  claim if succeeds { result == old @books.size and @books.size == result + 1 }
-  claim identical(@books[..old @books.size], (old @books)[..])
+  tested claim if succeeds {
+    result == (old @books).count() and @books.count() == result + 1
+  }
 
   var running_words = 0
   for _, uses in counts { running_words += uses }
@@ -203,17 +210,21 @@ fn Library.add_counts(edit self, take title: Text, counts: Map<Text, Int>) -> Bo
   }
 
   entries.sort_by_int(entry => entry.word)
-  @store(title, WordList.pack(entries.map(entry => entry.word), entries.map(entry => entry.uses)))
+  @books.push(entries.map(entry => entry.word), entries.map(entry => entry.uses))
+  @finish_book(title)
 }
 
-fn Library.store(edit self, take title: Text, take words: WordList) -> BookNumber {
+// Gives the newest book its title, and returns its number.
+fn Library.finish_book(edit self, take title: Text) -> BookNumber {
   @titles.push(title)
-  @books.push(words)
-  if @books.size % small_shelf == 0 {
-    first = @books.size - (if @books.size % large_shelf == 0 { large_shelf } else { small_shelf })
-    @shelves.retain(each => each.first_book < first)
-    @shelves.push(Shelf.new(@books[first..], first, @vocabulary.taught, u32(@vocabulary.size())))
+  count = @books.count()
+  if count % small_shelf == 0 {
+    size = if count % large_shelf == 0 { large_shelf } else { small_shelf }
+    @shelves.retain(one => one.first_book < count - size)
+    @shelves.push(
+      Shelf.new(@books, count - size, size, @vocabulary.taught, u32(@vocabulary.size()))
+    )
   }
 
-  @books.size - 1
+  count - 1
 }

@@ -2,7 +2,7 @@ const first_words: List<Text> = ["the", "a", "cat", "sat", "on", "mat", "dog", "
 
 fn Library.entries(self, book: BookNumber) -> List<(u32, u32)> {
   var entries = List<(u32, u32)>()
-  @books[book].each_between(0, u32.max_value(), it => entries.push((it.word, it.uses)))
+  @books.words(book).each_between(0, u32.max_value(), it => entries.push((it.word, it.uses)))
   entries
 }
 

@@ -49,26 +49,25 @@ data Listed { cells: List<u32> = [], uses: List<u32> = [], count: Size = 0 }
 // What's needed to put an entry in its place.
 data Layout { first_word: u32, word_count: u32, row_bytes: Size, book_bits: BookBits }
 
-// The shelf's books are `books[order[0]]` and so on.
+// The books are in the shelf's order.
 pub fn Band.new(
   books: [WordList],
-  order: [u16],
   first_word: u32,
   word_count: Size,
   has_marks: Bool,
   edit scratch: Scratch,
 ) -> Band {
-  require order.size > 0, 0 < word_count <= scale.max_width
+  require books.size > 0, 0 < word_count <= scale.max_width
 
-  ranges = find_blocks(books, order, first_word, u32(first_word + word_count - 1))
+  ranges = find_blocks(books, first_word, u32(first_word + word_count - 1))
   row_bytes = group_bytes * dense_groups(ranges, word_count)
-  book_bits = u64(order.size - 1).bit_width()
+  book_bits = u64(books.size - 1).bit_width()
   layout = Layout { first_word, word_count: u32(word_count), row_bytes, book_bits }
   var rows = List.filled(word_count * row_bytes, u8(0))
-  var beyond_marks = List.filled(if has_marks { mark_count * order.size } else { 0 }, u16(0))
+  var beyond_marks = List.filled(if has_marks { mark_count * books.size } else { 0 }, u16(0))
   edit listed = scratch.listed
   listed.count = 0
-  copy_books(books, order, ranges, layout, edit rows, edit listed, edit beyond_marks)
+  copy_books(books, ranges, layout, edit rows, edit listed, edit beyond_marks)
 
   (cells, uses) = (listed.cells[..listed.count], listed.uses[..listed.count])
   sparse = Postings.new(cells, uses, word_count, book_bits, edit scratch.sorting)
@@ -108,16 +107,15 @@ pub fn Band.size_in_bytes(self) -> Int {
 
 inline fn Band.place_of(self, word: u32) -> u16 { u16(word - @first_word) }
 
-simd fn find_blocks(books: [WordList], order: [u16], first: u32, last: u32) -> List<Blocks> {
-  List.filled_by(order.size, place => {
-    if order.get(place + 8) is some(coming) { books[coming].prefetch_table() }
-    books[order[place]].blocks_between(first, last)
+simd fn find_blocks(books: [WordList], first: u32, last: u32) -> List<Blocks> {
+  List.filled_by(books.size, place => {
+    if books.get(place + 8) is some(coming) { coming.prefetch_table() }
+    books[place].blocks_between(first, last)
   })
 }
 
 simd fn copy_books(
   books: [WordList],
-  order: [u16],
   ranges: [Blocks],
   layout: Layout,
   edit rows: [u8],
@@ -125,8 +123,8 @@ simd fn copy_books(
   edit beyond_marks: [u16],
 ) {
   for place, blocks in ranges {
-    if ranges.get(place + 4) is some(coming) { books[order[place + 4]].prefetch_blocks(coming) }
-    book = books[order[place]]
+    if ranges.get(place + 4) is some(coming) { books[place + 4].prefetch_blocks(coming) }
+    book = books[place]
     listed.make_room(slots * Int(blocks.end - blocks.start))
 
     // These are the uses before each mark, in the blocks that are unpacked. No sum wraps.
@@ -148,7 +146,7 @@ simd fn copy_books(
     for mark in 0..mark_count {
       var sum = u32(0)
       for k in 0..slots { sum +%= covered[mark][k] }
-      beyond_marks[mark * order.size + place] = u16(min(rest - sum, many))
+      beyond_marks[mark * books.size + place] = u16(min(rest - sum, many))
     }
   }
 }

@@ -2,12 +2,12 @@
 import masks
 import sorted/numbers
 import ./bits
+import ./books { Books }
 import ./form_table { common_words }
 import ./forms
 import ./piece { Piece }
 import ./spelling
 import ./vocabulary { Vocabulary }
-import ./word_list { WordList }
 
 // A text that's shorter than this is counted sooner than other cores could join in.
 const least_to_share = 12_000
@@ -40,8 +40,9 @@ pub fn length_if_over(text: Str, most: Size) -> Int? {
   if length > most { length } else { none }
 }
 
-// Adds the text's new words to the vocabulary. It mustn't have more than `word_list.max_uses`.
-pub fn Counter.count(edit self, text: Str, edit vocabulary: Vocabulary) -> WordList {
+// Adds the text as a book, and its new words to the vocabulary. It mustn't have more running words
+// than `word_list.max_uses`.
+pub fn Counter.add_book(edit self, text: Str, edit vocabulary: Vocabulary, edit books: Books) {
   @common.clear()
   @common.grow_to(common_words, 0)
   @rare.clear()
@@ -53,9 +54,9 @@ pub fn Counter.count(edit self, text: Str, edit vocabulary: Vocabulary) -> WordL
     at = end
   }
 
-  list = @pack()
+  size = @list_entries()
+  books.push(@words[..size], @uses[..size])
   if @rare.size > most_kept { self = Counter.new() }
-  list
 }
 
 fn Counter.add_section(edit self, text: [u8], edit vocabulary: Vocabulary) {
@@ -117,14 +118,14 @@ simd fn add_counts(counts: [u16], edit totals: [u32]) {
   for word in 0..common_words { totals[word] +%= u32(counts[word]) }
 }
 
-fn Counter.pack(edit self) -> WordList {
+// Fills in `words` and `uses`, and returns how many entries there are.
+fn Counter.list_entries(edit self) -> Size {
   numbers.sort_u32s(edit @rare)
   @common_used.grow_to(common_words + bits.spare, 0)
   @words.grow_to(common_words + @rare.size, 0)
   @uses.grow_to(@words.size, 0)
   middle = put_common(@common, edit @common_used, edit @words, edit @uses)
-  end = middle + put_rare(@rare, edit @words[middle..], edit @uses[middle..])
-  WordList.pack(@words[..end], @uses[..end])
+  middle + put_rare(@rare, edit @words[middle..], edit @uses[middle..])
 }
 
 // Writes the entries of the common words that are used, and returns how many there are.

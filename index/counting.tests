@@ -13,13 +13,14 @@ fn plain_count(text: Str, edit met: Set<Text>) -> List<(Text, Int)> {
 
 // Each text is counted twice, since its forms are strangers the first time and known the second.
 fn expect_agreement(teaching_order: [Text], texts: [Text]) {
-  var vocabulary = Vocabulary.new(teaching_order), counter = Counter.new()
+  var vocabulary = Vocabulary.new(teaching_order), counter = Counter.new(), all = Books.new()
   var met = Set.of(teaching_order)
   for text in texts {
     expected = plain_count(text, edit met)
     for _ in 0..2 {
       var found = List<(Text, Int)>()
-      counter.count(text, edit vocabulary).each_between(0, u32.max_value(), entry => {
+      counter.add_book(text, edit vocabulary, edit all)
+      all.words(all.count() - 1).each_between(0, u32.max_value(), entry => {
         found.push((vocabulary.word(entry.word), Int(entry.uses)))
       })
 
@@ -76,7 +77,9 @@ test "so is a text with no plain separator, or with as many words as can be" {
 
 test "a Counter gives back the room that a huge text took" {
   var vocabulary = Vocabulary.new(List.filled(common_words, "a")), counter = Counter.new()
-  expect counter.count("b ".repeat(most_kept + 1), edit vocabulary).total.uses == most_kept + 1
+  var all = Books.new()
+  counter.add_book("b ".repeat(most_kept + 1), edit vocabulary, edit all)
+  expect all.total(0).uses == most_kept + 1
   expect counter.rare.is_empty() and counter.pieces.is_empty()
 }
 

@@ -1,8 +1,12 @@
+import ./books { Books }
+
 // The search relies on this to stop early without losing a book. Each of four words takes each of
 // its four places in a child's lists, at each level and for each range.
 test "a count is returned exactly when it's in the range" {
   entries = List.filled_by(4, i => Entry { word: u32(2 * i), uses: u32(1 << i) })
-  book = WordList.pack(entries.map(entry => entry.word), entries.map(entry => entry.uses))
+  var books = Books.new()
+  books.push(entries.map(entry => entry.word), entries.map(entry => entry.uses))
+  book = books.words(0)
   level = each(0, 3, 4, 7)
   for choice in 0..256 {
     extra = entries.map(entry => entry.word).filter(word => (choice >> word) & 1 == 1)

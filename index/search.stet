@@ -1,12 +1,12 @@
 // Picks the books that are just a little hard for a child.
 import parallel
+import ./books { Books }
 import ./grades { Grade }
 import ./knowledge { Knowledge }
 import ./postings { Sums, max_books }
 import ./share { Share }
 import ./shelf { Shelf }
 import ./shortlist { Match, Shortlist }
-import ./word_list { WordList }
 
 // Each core takes this many of the books that aren't on a shelf yet at a time.
 const loose_batch = 64
@@ -18,7 +18,7 @@ const minus_one: u32 = 0xffff_ffff
 
 // Returns the best matches, best first. The shelves hold the first books, in order.
 pub fn best(
-  books: [WordList],
+  books: Books,
   shelves: [Shelf],
   known: Knowledge,
   max_share: Share,
@@ -26,17 +26,20 @@ pub fn best(
 ) -> List<Match> {
   if limit == 0 { return [] }
   shelved = shelves.sum(one => one.order.size)
-  parts = parallel.filled_by(shelves.size + (books.size - shelved).ceil_div(loose_batch), job => {
-    var part = Shortlist.new(max_share, limit)
-    if job < shelves.size {
-      search_shelf(shelves[job], books, known, edit part)
-    } else {
-      start = shelved + (job - shelves.size) * loose_batch
-      search_loose(books, start, min(start + loose_batch, books.size), known, edit part)
-    }
+  parts = parallel.filled_by(
+    shelves.size + (books.count() - shelved).ceil_div(loose_batch),
+    job => {
+      var part = Shortlist.new(max_share, limit)
+      if job < shelves.size {
+        search_shelf(shelves[job], books, known, edit part)
+      } else {
+        start = shelved + (job - shelves.size) * loose_batch
+        search_loose(books, start, min(start + loose_batch, books.count()), known, edit part)
+      }
 
-    part
-  })
+      part
+    },
+  )
 
   var all = Shortlist.new(max_share, limit)
   for part in parts {
@@ -46,18 +49,12 @@ pub fn best(
   all.best_first()
 }
 
-simd fn search_loose(
-  books: [WordList],
-  start: Size,
-  end: Size,
-  known: Knowledge,
-  edit kept: Shortlist,
-) {
+simd fn search_loose(books: Books, start: Size, end: Size, known: Knowledge, edit kept: Shortlist) {
   for book in start..end {
-    running_words = books[book].total.uses
+    running_words = books.total(book).uses
     least = if kept.rival() is some(rival) { uses_to_beat(rival, running_words) } else { 1 }
     most = kept.max_share.allowance(running_words)
-    unfamiliar = known.count_unfamiliar_between(books[book], least, most) else continue
+    unfamiliar = known.count_unfamiliar_between(books.words(book), least, most) else continue
     kept.offer(Match { book, unfamiliar_uses: unfamiliar.uses, running_words })
   }
 }
@@ -68,7 +65,7 @@ inline fn uses_to_beat(rival: Match, running_words: u32) -> Int {
 }
 
 // Tries the books in rounds, the highest grades first, until none that's left could be kept.
-simd fn search_shelf(one: Shelf, books: [WordList], known: Knowledge, edit kept: Shortlist) {
+simd fn search_shelf(one: Shelf, books: Books, known: Knowledge, edit kept: Shortlist) {
   var corrections = [u32(0); max_books], all_grades = [Grade(0); max_books]
   one.add_uses(known.extra, minus_one, edit corrections)
   one.add_uses(known.troublesome, 1, edit corrections)
@@ -100,18 +97,18 @@ inline fn lowest_hope(kept: Shortlist) -> Grade {
 inline fn try_books(
   one: Shelf,
   places: [u16],
-  books: [WordList],
+  books: Books,
   level: u32,
   corrections: Sums,
   edit kept: Shortlist,
 ) {
   for place in places { books.prefetch(one.book_at(place)) }
-  for place in places { books[one.book_at(place)].prefetch_table() }
-  for place in places { books[one.book_at(place)].prefetch_block(level) }
+  for place in places { books.words(one.book_at(place)).prefetch_table() }
+  for place in places { books.words(one.book_at(place)).prefetch_block(level) }
   for place in places {
     book = one.book_at(place)
-    running_words = books[book].total.uses
-    beyond = running_words - books[book].tally_below(level).uses
+    running_words = books.total(book).uses
+    beyond = running_words - books.words(book).tally_below(level).uses
     kept.offer(Match { book, unfamiliar_uses: beyond +% corrections[place], running_words })
   }
 }

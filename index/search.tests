@@ -1,9 +1,11 @@
 import random { Rng }
+import ./word_list
 
 // The plain version, which counts every book by skips and sorts them all.
-fn plain_best(books: [WordList], known: Knowledge, max_share: Share) -> List<Match> {
+fn plain_best(books: Books, known: Knowledge, max_share: Share) -> List<Match> {
   var matches = List<Match>()
-  for book, words in books {
+  for book in 0..books.count() {
+    words = books.words(book)
     uses = known.count_unfamiliar(words).uses
     if 0 < uses <= max_share.allowance(words.total.uses) {
       matches.push(Match { book, unfamiliar_uses: uses, running_words: words.total.uses })
@@ -18,23 +20,28 @@ fn plain_best(books: [WordList], known: Knowledge, max_share: Share) -> List<Mat
 }
 
 // Puts the first books on shelves of these sizes, and leaves the rest loose.
-fn shelve(books: [WordList], sizes: [Int], taught: u32, word_count: u32) -> List<Shelf> {
+fn shelve(books: Books, sizes: [Int], taught: u32, word_count: u32) -> List<Shelf> {
   var first = 0
   sizes.map(size => {
     first += size
-    Shelf.new(books[first - size..first], first - size, taught, word_count)
+    Shelf.new(books, first - size, size, taught, word_count)
   })
 }
 
 // Word 0 is known and word 1 isn't. The shares repeat, so there are ties across the shelves.
-fn book_with_number(number: Size) -> WordList {
-  WordList.pack([0, 1], [u32(40 + number % 61), u32(1 + number % 7)])
+fn numbered_books(count: Size) -> Books {
+  var all = Books.new()
+  for number in 0..count {
+    all.push([0, 1], [u32(40 + number % 61), u32(1 + number % 7)])
+  }
+
+  all
 }
 
 test "searching in parts finds what sorting every book does" {
-  books = List.filled_by(each(max_books + 256, 2 * max_books + 1), book_with_number)
+  books = numbered_books(each(max_books + 256, 2 * max_books + 1))
   shelves = shelve(books, if each(true, false) { [max_books, 256] } else { [] }, 2, 2)
-  var expected = List.filled_by(books.size, number => number)
+  var expected = List.filled_by(books.count(), number => number)
   expected.retain(number => 20 * (1 + number % 7) <= 41 + number % 61 + number % 7)
   expected.sort_by(number => F64(40 + number % 61) / F64(1 + number % 7))
   for limit in [0, 1, 25, 3000, 1 << 56] {
@@ -49,12 +56,12 @@ fn any_word(edit rng: Rng, word_count: Size) -> u32 {
 }
 
 // Its counts have up to `use_bits` bits, as long as the total fits.
-fn any_book(edit rng: Rng, word_count: Size, use_bits: Size) -> WordList {
+fn add_any_book(edit all: Books, edit rng: Rng, word_count: Size, use_bits: Size) {
   var words = List.filled_by(rng.below(1 << rng.below(8)), _ => any_word(edit rng, word_count))
   words.sort()
   words.dedup()
   most = min(1 << rng.below(use_bits + 1), word_list.max_uses / max(words.size, 1))
-  WordList.pack(words, words.map(_ => u32(1 + rng.below(most))))
+  all.push(words, words.map(_ => u32(1 + rng.below(most))))
 }
 
 test "shelves of any books give what counting every book does" (seed: u32) {
@@ -63,7 +70,11 @@ test "shelves of any books give what counting every book does" (seed: u32) {
   use_bits = [1, 5, 17, 32][rng.below(4)]
   taught = rng.between(0, word_count)
   sizes = [rng.between(1, 140), rng.between(1, 10)]
-  books = List.filled_by(sizes.sum() + rng.below(5), _ => any_book(edit rng, word_count, use_bits))
+  var books = Books.new()
+  for _ in 0..sizes.sum() + rng.below(5) {
+    add_any_book(edit books, edit rng, word_count, use_bits)
+  }
+
   shelves = shelve(books, sizes, u32(taught), u32(word_count))
   for _ in 0..6 {
     known = Knowledge.new(
@@ -73,7 +84,7 @@ test "shelves of any books give what counting every book does" (seed: u32) {
     )
 
     // A share that's exactly some book's is where rounding would show.
-    model = books[rng.below(books.size)]
+    model = books.words(rng.below(books.count()))
     max_share = if model.total.uses > 0 and rng.chance(0.6) {
       Share.new(known.count_unfamiliar(model).uses, model.total.uses)
     } else {
@@ -89,7 +100,8 @@ test "shelves of any books give what counting every book does" (seed: u32) {
 test "a shelf tells apart shares that differ by less than a float can" {
   length = each(1 << 24, (1 << 30) - 70, 0xffff_ff00)
   hard = each(3, 65_534, 65_536, length / 2)
-  books = List.filled_by(100, i => WordList.pack([0, 16], [u32(length - hard + i), u32(hard)]))
+  var books = Books.new()
+  for i in 0..100 { books.push([0, 16], [u32(length - hard + i), u32(hard)]) }
   found = best(
     books,
     shelve(books, [100], 17, 17),

@@ -4,9 +4,9 @@
 // on each book, and narrow bounds on how much of each lies beyond their level.
 import parallel
 import ./band { Band }
+import ./books { Books }
 import ./postings { Sums, max_books }
 import ./scale
-import ./word_list { WordList }
 
 // The bands are dealt out to this many jobs, each with scratch space of its own.
 const job_count = 4
@@ -26,11 +26,18 @@ pub type Shelf {
 }
 
 // No book has a word that's numbered `word_count` or more, and no level is above `taught`.
-pub fn Shelf.new(books: [WordList], first_book: Size, taught: u32, word_count: u32) -> Shelf {
-  require 0 < books.size <= max_books
+pub fn Shelf.new(
+  books: Books,
+  first_book: Size,
+  size: Size,
+  taught: u32,
+  word_count: u32,
+) -> Shelf {
+  require 0 < size <= max_books
 
-  var order = List.filled_by(books.size, book => u16(book))
-  order.sort_by_int(book => -Int(books[book].total.words))
+  var order = List.filled_by(size, book => u16(book))
+  order.sort_by_int(book => -Int(books.total(first_book + book).words))
+  lists = order.map(book => books.words(first_book + book))
   marked_count = (mark_before(taught) + 1) / band.mark_count + 1
   band_count = max(scale.band_of(word_count) + 1, marked_count)
   var jobs = parallel.filled_by(job_count, job => {
@@ -38,7 +45,7 @@ pub fn Shelf.new(books: [WordList], first_book: Size, taught: u32, word_count: u
     for step in job..band_count by job_count {
       start = scale.start_of(step)
       width = scale.start_of(step + 1) - start
-      bands.push(Band.new(books, order, u32(start), width, step < marked_count, edit scratch))
+      bands.push(Band.new(lists, u32(start), width, step < marked_count, edit scratch))
     }
 
     bands.reverse()
@@ -47,7 +54,7 @@ pub fn Shelf.new(books: [WordList], first_book: Size, taught: u32, word_count: u
 
   Shelf {
     first_book,
-    lengths: order.map(book => books[book].total.uses),
+    lengths: lists.map(words => words.total.uses),
     order,
     bands: List.filled_by(
       band_count,

@@ -5,8 +5,6 @@
 //   4 bytes a block   its last word
 //   8 bytes a block   the running count of uses before it, and where it starts
 //   the blocks
-//
-// It's all one allocation, since reaching a book that isn't in the cache is most of a skip's cost.
 import masks
 import ./block { Block, Draft, Row, slots }
 
@@ -25,19 +23,29 @@ pub data Tally { words: u32 = 0, uses: u32 = 0 }
 // A range of blocks, without its end.
 pub data Blocks { start: u32, end: u32 }
 
-pub type WordList { bytes: List<u8>, pub readonly total: Tally }
+// The bytes may run on past the end of the list.
+pub type WordList { bytes: [u8], pub readonly total: Tally }
 
-// Packs rising words, each with the uses at the same position.
-pub simd fn WordList.pack(words: [u32], uses: [u32]) -> WordList {
+// Reads what `pack` wrote and returned.
+pub inline fn WordList.at(bytes: [u8], total: Tally) -> WordList { WordList { bytes, total } }
+
+// The bytes that `pack` needs.
+pub simd fn packed_size(words: [u32], uses: [u32]) -> Size {
+  require uses.size == words.size
+
+  var size = table_bytes_per_block * words.size.ceil_div(slots)
+  for first in 0..words.size by slots { size += Draft.of(words, uses, first).size_in_bytes() }
+  size
+}
+
+// Packs rising words, each with the uses at the same position, and returns their total.
+pub simd fn pack(words: [u32], uses: [u32], edit bytes: [u8]) -> Tally {
   require uses.size == words.size
   require every i in 1..words.size { words[i - 1] < words[i] }
   require every count in uses { count > 0 }
 
   block_count = words.size.ceil_div(slots)
-  var size = table_bytes_per_block * block_count
-  for first in 0..words.size by slots { size += Draft.of(words, uses, first).size_in_bytes() }
-
-  var bytes = List.filled(size, u8(0)), start = table_bytes_per_block * block_count, running = 0
+  var start = table_bytes_per_block * block_count, running = 0
   for at in 0..block_count {
     first = at * slots
     end = min(first + slots, words.size)
@@ -50,7 +58,7 @@ pub simd fn WordList.pack(words: [u32], uses: [u32]) -> WordList {
     running += draft.repeat_count() + end - first
   }
 
-  WordList { bytes, total: Tally { words: u32(words.size), uses: u32(running) } }
+  Tally { words: u32(words.size), uses: u32(running) }
 }
 
 // Counts the book's words that are numbered below this one, with one skip.
@@ -137,7 +145,7 @@ pub inline fn WordList.prefetch_blocks(self, blocks: Blocks) {
 
 // Starts loading the list into the cache, or the first part of a long one.
 pub inline fn WordList.prefetch(self) {
-  for at in 0..min(@bytes.size, 32 * cache_line) by cache_line { @bytes.prefetch(at) }
+  for line in 0..min(@block_count() + 1, 32) { @bytes.prefetch(line * cache_line) }
 }
 
 // Starts loading the skip table into the cache.
@@ -152,9 +160,6 @@ pub inline fn WordList.prefetch_block(self, word: u32) {
   @bytes.prefetch(@start(at))
   @bytes.prefetch(@start(at) + cache_line - 1)
 }
-
-// The memory that the list holds on the heap.
-pub fn WordList.size_in_bytes(self) -> Int { @bytes.size }
 
 // Returns the first block that ends at or after the word, or else the number of blocks. It has no
 // branch that depends on the words, since those couldn't be predicted.

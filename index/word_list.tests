@@ -2,8 +2,11 @@ import random
 
 const last_number: u32 = 0xffff_ffff
 
-fn packed(entries: [Entry]) -> WordList {
-  WordList.pack(entries.map(entry => entry.word), entries.map(entry => entry.uses))
+fn packed(entries: [Entry]) -> List<u8> {
+  (words, uses) = (entries.map(entry => entry.word), entries.map(entry => entry.uses))
+  var bytes = List.filled(packed_size(words, uses), u8(0))
+  expect pack(words, uses, edit bytes) == plain_tally(entries)
+  bytes
 }
 
 fn WordList.entries_between(self, first: u32, last: u32) -> List<Entry> {
@@ -12,11 +15,17 @@ fn WordList.entries_between(self, first: u32, last: u32) -> List<Entry> {
   entries
 }
 
-// Tries each word in the list, its neighbors and both ends of the range against a plain scan.
+// A list is read differently if there are bytes after it, which mustn't change any answer.
 fn expect_agreement(entries: [Entry]) {
-  list = packed(entries)
+  for following in [0, 200] {
+    bytes = packed(entries) + List.filled(following, u8(0xa5))
+    expect_list_agrees(WordList.at(bytes, plain_tally(entries)), entries)
+  }
+}
+
+// Tries each word in the list, its neighbors and both ends of the range against a plain scan.
+fn expect_list_agrees(list: WordList, entries: [Entry]) {
   expect list.entries_between(0, last_number) == entries
-  expect list.total == plain_tally(entries)
 
   var probes: List<u32> = [0, last_number]
   for entry in entries {
@@ -46,12 +55,13 @@ fn plain_tally(entries: [Entry]) -> Tally {
 }
 
 test "the layout, worked by hand" {
-  list = WordList.pack([4, 5, 8], [2, 1, 3])
+  bytes =
+    packed([Entry { word: 4, uses: 2 }, Entry { word: 5, uses: 1 }, Entry { word: 8, uses: 3 }])
 
   // The gaps are 4, 0 and 2, which take three planes. The repeats are 1, 0 and 2, which take two.
-  expect list.bytes[..12].load_le32s(field => field) == [8, 0, 12]
-  expect list.bytes[12..14] == [3, 2]
-  expect list.bytes[14..].load_le32s(plane => plane) == [0b000, 0b100, 0b001, 0b001, 0b100]
+  expect bytes[..12].load_le32s(field => field) == [8, 0, 12]
+  expect bytes[12..14] == [3, 2]
+  expect bytes[14..].load_le32s(plane => plane) == [0b000, 0b100, 0b001, 0b001, 0b100]
 }
 
 test "skips agree with a scan, at the edges of blocks" {
@@ -68,7 +78,7 @@ test "skips agree with a scan, at every width of field" {
   var entries = List.filled_by(slots, i => Entry { word: u32(i), uses: 1 })
   entries[slots - 1].word = largest
   entries[0].uses = largest - 31
-  stored = packed(entries).bytes[12..14].list()
+  stored = packed(entries)[12..14].list()
   expect stored == [u8(u64(largest - 31).bit_width()), u8(u64(largest - 32).bit_width())]
   expect_agreement(entries)
 }
