@@ -9,6 +9,9 @@ import ./piece { Piece }
 import ./spelling
 import ./vocabulary { Vocabulary }
 
+// A text that's shorter than this isn't worth clearing the counts for, so all its words are sorted.
+const least_to_scan = 128
+
 // A text that's shorter than this is counted sooner than other cores could join in.
 const least_to_share = 12_000
 const piece_count = 4
@@ -43,10 +46,16 @@ pub fn length_if_over(text: Str, most: Size) -> Int? {
 // Adds the text as a book, and its new words to the vocabulary. It mustn't have more running words
 // than `word_list.max_uses`.
 pub fn Counter.add_book(edit self, text: Str, edit vocabulary: Vocabulary, edit books: Books) {
+  @rare.clear()
+  if text.size < least_to_scan {
+    spelling.each_word(text, word => @rare.push(vocabulary.find_or_add(word)))
+    size = @list_rare(0)
+    books.push(@words[..size], @uses[..size])
+    return
+  }
+
   @common.clear()
   @common.grow_to(common_words, 0)
-  @rare.clear()
-
   var at: Size = 0
   while at < text.size {
     end = forms.cut_after(text, at + piece_count * piece.max_size)
@@ -54,7 +63,7 @@ pub fn Counter.add_book(edit self, text: Str, edit vocabulary: Vocabulary, edit 
     at = end
   }
 
-  size = @list_entries()
+  size = @list_rare(@list_common())
   books.push(@words[..size], @uses[..size])
   if @rare.size > most_kept { self = Counter.new() }
 }
@@ -118,14 +127,19 @@ simd fn add_counts(counts: [u16], edit totals: [u32]) {
   for word in 0..common_words { totals[word] +%= u32(counts[word]) }
 }
 
-// Fills in `words` and `uses`, and returns how many entries there are.
-fn Counter.list_entries(edit self) -> Size {
-  numbers.sort_u32s(edit @rare)
+// These two fill in `words` and `uses`, and return where their entries end.
+fn Counter.list_common(edit self) -> Size {
   @common_used.grow_to(common_words + bits.spare, 0)
-  @words.grow_to(common_words + @rare.size, 0)
-  @uses.grow_to(@words.size, 0)
-  middle = put_common(@common, edit @common_used, edit @words, edit @uses)
-  middle + put_rare(@rare, edit @words[middle..], edit @uses[middle..])
+  @words.grow_to(common_words, 0)
+  @uses.grow_to(common_words, 0)
+  put_common(@common, edit @common_used, edit @words, edit @uses)
+}
+
+fn Counter.list_rare(edit self, start: Size) -> Size {
+  numbers.sort_u32s(edit @rare)
+  @words.grow_to(start + @rare.size, 0)
+  @uses.grow_to(start + @rare.size, 0)
+  start + put_rare(@rare, edit @words[start..], edit @uses[start..])
 }
 
 // Writes the entries of the common words that are used, and returns how many there are.
@@ -150,7 +164,7 @@ simd fn put_common(totals: [u32], edit used: [u16], edit words: [u32], edit uses
 simd fn put_rare(rare: [u32], edit words: [u32], edit uses: [u32]) -> Size {
   require words.size == uses.size
 
-  var count = 0, previous = u32(0)
+  var count = 0, previous = -1
   for i, word in rare {
     count += Int(word != previous)
     (words[count - 1], uses[count - 1]) = (word, u32(i + 1))

@@ -43,7 +43,7 @@ fn any_text(edit rng: Rng, scrap_count: Size) -> Text {
 fn long_teaching_order() -> List<Text> { List.filled_by(common_words - 5, number => "w{number}") }
 
 test "any text is counted as the plain version counts it" (text: Text) {
-  expect_agreement(["the"], [text])
+  expect_agreement(["the"], [text, text + " ".repeat(least_to_scan)])
 }
 
 test "so are jumbles of awkward scraps, on one core or several" (seed: u32) {
@@ -54,12 +54,15 @@ test "so are jumbles of awkward scraps, on one core or several" (seed: u32) {
 
 test "so are words that aren't common" {
   var rng = random.new(1)
-  expect_agreement(long_teaching_order(), [any_text(edit rng, 5000), "w0 w63 w64 w8000 W4000 w0"])
+  expect_agreement(long_teaching_order(), [
+    any_text(edit rng, 5000),
+    "w0 w63 w64 w4090 W4000 w0 ".repeat(9),
+  ])
 }
 
 test "so is each scrap at each place in a block, and at the end of a stretch" {
   scrap = each("’", "”", "—é", "eighteens", "sixteenlettersxy")
-  for gap in [0, forms.stretch_size - 128] {
+  for gap in [least_to_scan, forms.stretch_size - 128] {
     texts = List.filled_by(70, shift => "{".".repeat(gap + shift)}a{scrap}b {scrap}")
     expect_agreement([], texts)
   }
@@ -67,7 +70,7 @@ test "so is each scrap at each place in a block, and at the end of a stretch" {
 
 test "so is each character that starts with the same two bytes as a curly quote" {
   marks = List.filled_by(64, k => Char.of(u32(0x2000 + k)) else panic("it's a character"))
-  expect_agreement([], marks.map(mark => "a{mark}b {mark}{mark}c{mark}"))
+  expect_agreement([], marks.map(mark => "a{mark}b {mark}{mark}c{mark}".repeat(10)))
 }
 
 test "so is a text with no plain separator, or with as many words as can be" {
