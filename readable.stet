@@ -140,8 +140,8 @@ pub fn Library.recommend(
   max_share: Share,
   limit: Size,
 ) -> List<Recommendation> {
-  tested claim result.size <= limit
-  tested claim every offer in result {
+  claim result.size <= limit
+  claim every offer in result {
     offer.book < @books.count()
       and offer.running_words == @books.total(offer.book).uses
       and offer.unfamiliar.uses > 0
@@ -149,18 +149,26 @@ pub fn Library.recommend(
   }
 
   known = @knowledge_of(child)
-  parallel.map(search.best(@books, @shelves, known, max_share, limit), found => Recommendation {
-    book: found.book,
-    title: @titles[found.book],
-    running_words: found.running_words,
-    unfamiliar: known.count_unfamiliar(@books.words(found.book)),
-    new_words: @name_unfamiliar(@books.words(found.book), known),
+  parallel.map(search.best(@books, @shelves, known, max_share, limit), found => {
+    words = @books.words(found.book)
+    unfamiliar = known.count_unfamiliar(words)
+    if unfamiliar.uses != found.unfamiliar_uses {
+      panic("a shelf disagrees with a book's own list")
+    }
+
+    Recommendation {
+      book: found.book,
+      title: @titles[found.book],
+      running_words: found.running_words,
+      unfamiliar,
+      new_words: @name_unfamiliar(words, known),
+    }
   })
 }
 
 // The memory that the books' word lists, skip tables and shelves take.
 pub fn Library.index_bytes(self) -> Int {
-  @books.size_in_bytes() + @shelves.sum(each => each.size_in_bytes())
+  @books.size_in_bytes() + @shelves.sum(one => one.size_in_bytes())
 }
 
 // A listed word that has no number is in no book, so it can't change a count. A level past the end
@@ -196,7 +204,7 @@ fn Library.name_unfamiliar(self, words: WordList, known: Knowledge) -> List<Word
 fn Library.add_counts(edit self, take title: Text, counts: Map<Text, Int>) -> BookNumber
     fails TooLong {
   claim if fails { identical(self, old self) }
-  tested claim if succeeds {
+  claim if succeeds {
     result == (old @books).count() and @books.count() == result + 1
   }
 

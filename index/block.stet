@@ -5,8 +5,8 @@
 //   4 bytes   for each bit of the gaps, lowest first, a plane that has that bit of all 32
 //   4 bytes   for each bit of the repeats, likewise
 //
-// A plane is packed or unpacked by a few vector instructions, and the uses of any set of slots can
-// be added up without unpacking them. A short block is filled up with zeros.
+// A plane is packed or unpacked by a few vector instructions. A short block is filled up with
+// zeros.
 import masks
 
 pub const slots = 32
@@ -66,7 +66,7 @@ pub inline fn Draft.write(self, edit bytes: [u8], at: Size) {
   write_planes(@repeats, @repeat_width, edit bytes[middle..middle + 4 * @repeat_width])
 }
 
-// A block that's been written. Its bytes run on to the end of the list that it's in.
+// A block that's been written. Its bytes run on past its end, into whatever follows it.
 pub type Block { bytes: [u8], gap_width: u8, repeat_width: u8 }
 
 pub inline fn Block.at(list: [u8], at: Size) -> Block {
@@ -81,14 +81,13 @@ pub inline fn Block.numbers(self, floor: u32) -> Row {
   var row = [u32(0); slots]
   if is_narrow(@bytes, @gap_width, narrow_gap_width) {
     var sums = read_narrow(@bytes, @gap_width, narrow_gap_width)
-    sums = add_earlier(add_earlier(add_earlier(add_earlier(add_earlier(sums, 1), 2), 4), 8), 16)
+    sums = add_earlier(add_earlier(add_earlier(sums, 1), 2), 4)
+    sums = add_earlier(add_earlier(sums, 8), 16)
     for k in 0..slots { row[k] = sums[k] }
   } else {
     row = read_wide(@bytes[..4 * Int(@gap_width)])
-    row = add_earlier_wide(
-      add_earlier_wide(add_earlier_wide(add_earlier_wide(add_earlier_wide(row, 1), 2), 4), 8),
-      16,
-    )
+    row = add_earlier_wide(add_earlier_wide(add_earlier_wide(row, 1), 2), 4)
+    row = add_earlier_wide(add_earlier_wide(row, 8), 16)
   }
 
   for k in 0..slots { row[k] +%= floor +% u32(k) }

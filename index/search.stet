@@ -24,12 +24,15 @@ pub fn best(
   max_share: Share,
   limit: Size,
 ) -> List<Match> {
+  claim result.size <= limit
+  claim every found in result { shortlist.is_suitable(found, books, max_share) }
+
   if limit == 0 { return [] }
   shelved = shelves.sum(one => one.order.size)
   parts = parallel.filled_by(
     shelves.size + (books.count() - shelved).ceil_div(loose_batch),
     job => {
-      var part = Shortlist.new(max_share, limit)
+      var part = Shortlist.new(books, max_share, limit)
       if job < shelves.size {
         search_shelf(shelves[job], books, known, edit part)
       } else {
@@ -41,9 +44,9 @@ pub fn best(
     },
   )
 
-  var all = Shortlist.new(max_share, limit)
+  var all = Shortlist.new(books, max_share, limit)
   for part in parts {
-    for found in part.unordered() { all.offer(found) }
+    for found in part.unordered() { all.offer(found.book, found.unfamiliar_uses) }
   }
 
   all.best_first()
@@ -55,7 +58,7 @@ simd fn search_loose(books: Books, start: Size, end: Size, known: Knowledge, edi
     least = if kept.rival() is some(rival) { uses_to_beat(rival, running_words) } else { 1 }
     most = kept.max_share.allowance(running_words)
     unfamiliar = known.count_unfamiliar_between(books.words(book), least, most) else continue
-    kept.offer(Match { book, unfamiliar_uses: unfamiliar.uses, running_words })
+    kept.offer(book, unfamiliar.uses)
   }
 }
 
@@ -107,8 +110,7 @@ inline fn try_books(
   for place in places { books.words(one.book_at(place)).prefetch_block(level) }
   for place in places {
     book = one.book_at(place)
-    running_words = books.total(book).uses
-    beyond = running_words - books.words(book).tally_below(level).uses
-    kept.offer(Match { book, unfamiliar_uses: beyond +% corrections[place], running_words })
+    beyond = books.total(book).uses - books.words(book).tally_below(level).uses
+    kept.offer(book, beyond +% corrections[place])
   }
 }

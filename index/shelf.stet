@@ -81,9 +81,7 @@ pub simd fn Shelf.add_uses(self, rising: [u32], weight: u32, edit sums: Sums) {
   }
 }
 
-pub fn Shelf.size_in_bytes(self) -> Int {
-  6 * @order.size + @bands.sum(each => each.size_in_bytes())
-}
+pub fn Shelf.size_in_bytes(self) -> Int { 6 * @order.size + @bands.sum(one => one.size_in_bytes()) }
 
 inline fn Shelf.band_of(self, word: u32) -> read Band { @bands[scale.band_of(word)] }
 

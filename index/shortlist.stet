@@ -1,18 +1,35 @@
 // Keeps the best few of the books that suit a child.
+import ./books { Books }
 import ./share { Share }
 
+// A book that has something to teach the child, and isn't too hard.
 pub data Match { book: Size, unfamiliar_uses: u32, running_words: u32 }
 
-pub type Shortlist { pub readonly max_share: Share, pub readonly limit: Size, kept: Heap<Match> }
-
-pub fn Shortlist.new(max_share: Share, limit: Size) -> Shortlist {
-  Shortlist { max_share, limit, kept: Heap() }
+pub spec fn is_suitable(found: Match, books: Books, max_share: Share) -> Bool {
+  found.book < books.count()
+    and found.running_words == books.total(found.book).uses
+    and found.unfamiliar_uses > 0
+    and found.unfamiliar_uses * max_share.whole <= max_share.parts * found.running_words
 }
 
-// Keeps the book if it has something to teach, isn't too hard, and is among the best so far.
-pub inline fn Shortlist.offer(edit self, found: Match) {
-  if found.unfamiliar_uses == 0 { return }
-  if not @max_share.allows(found.unfamiliar_uses, found.running_words) { return }
+pub type Shortlist {
+  pub readonly books: read Books,
+  pub readonly max_share: Share,
+  pub readonly limit: Size,
+  kept: Heap<Match>,
+}
+  claim @kept.size <= @limit
+  claim every found in @kept.items() { is_suitable(found, @books, @max_share) }
+
+pub fn Shortlist.new(books: Books, max_share: Share, limit: Size) -> Shortlist {
+  Shortlist { books, max_share, limit, kept: Heap() }
+}
+
+// Keeps the book if it suits the child, and is among the best so far.
+pub inline fn Shortlist.offer(edit self, book: Size, unfamiliar_uses: u32) {
+  running_words = @books.total(book).uses
+  if unfamiliar_uses == 0 or not @max_share.allows(unfamiliar_uses, running_words) { return }
+  found = Match { book, unfamiliar_uses, running_words }
   if @kept.size < @limit {
     @kept.push(found, is_worse)
   } else if @kept.peek() is some(worst) and is_better(found, worst) {
@@ -28,6 +45,9 @@ pub inline fn Shortlist.rival(self) -> Match? {
 pub fn Shortlist.unordered(self) -> [Match] { @kept.unordered() }
 
 pub fn Shortlist.best_first(take self) -> List<Match> {
+  claim result.size <= (old self).limit
+  claim every found in result { is_suitable(found, (old self).books, (old self).max_share) }
+
   var matches = @kept.into_list()
   matches.sort_with(is_better)
   matches
