@@ -90,3 +90,22 @@ test "a text that's too long is found before it's counted" {
   expect length_if_over("a b c d", 3) == 4
   expect length_if_over(each("a b c", "a b c ", "one two three 4 5"), 3) is none
 }
+
+// From Alice's Adventures in Wonderland, by Lewis Carroll.
+const passage = """
+  CHAPTER I.
+  Down the Rabbit-Hole
+
+  Alice was beginning to get very tired of sitting by her sister on the bank, and of having nothing
+  to do: once or twice she had peeped into the book her sister was reading, but it had no pictures
+  or conversations in it, “and what is the use of a book,” thought Alice “without pictures or
+  conversations?”
+
+  “Well!” thought Alice to herself, “after such a fall as this, I shall think nothing of tumbling
+  down stairs! How brave they’ll all think me at home! Why, I wouldn’t say anything about it, even
+  if I fell off the top of the house!” (Which was very likely true.)
+  """
+
+test "so is real prose" {
+  expect_agreement(["the", "of", "and", "wouldn't"], [passage, passage.repeat(40)])
+}
