@@ -4,7 +4,6 @@
 // letter, a digit or an apostrophe, and the usual dashes and curly quotes. So the words of a text
 // are those of its forms, and only spelling.stet has to know what a form says. Most are one word,
 // as "Don’t" is, but "42" is none and "a''b" is two.
-import hint
 import masks
 
 // The most text that's cut up at once. Its scratch space has to fit in the fastest cache.
@@ -129,7 +128,6 @@ inline fn copy_one(bytes: [u8], starts: u64, edit window: [u8]) -> u64 {
 }
 
 fn pad(bytes: [u8]) -> [u8; 66] {
-  hint.no_inline()
   var padded = [u8(0); 66]
   padded[..bytes.size].copy_from(bytes)
   padded

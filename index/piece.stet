@@ -2,7 +2,6 @@
 //
 // Each step goes over a whole stretch of forms before the next begins. That keeps the loops free of
 // branches, and lets the processor wait for many lookups at once.
-import hint
 import masks
 import ./bits
 import ./form_table { FormTable, common_words }
@@ -137,7 +136,6 @@ inline fn Piece.finish_lookups(edit self, miss_count: Size, table: FormTable) {
 }
 
 fn Piece.find_slowly(edit self, form: Size, table: FormTable) -> u32 {
-  hint.no_inline()
   bytes = @stretch.form(form)
   if table.find(bytes) is some(number) { return number }
   @strangers.increment(bytes)
