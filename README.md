@@ -46,26 +46,34 @@ A library lives in memory, and only grows. To rebuild one without the texts, sav
 
 ## How it works
 
-A book's words are stored as rising numbers in packed blocks of 32, with running counts of use and a skip table (index/word_list.stet). One skip says how much of the book lies beyond a level, and one more for each word on the child's lists corrects that. A search drops a book as soon as it can't make the list, and uses every core.
+A book's words are stored as rising numbers in packed blocks of 32, with running counts of use and a skip table (index/word_list.stet). One skip says how much of the book lies beyond a level, and at most one more for each word on the child's lists corrects that. Every count that the package reports comes from those skips.
 
-bench/main.stet makes up 100,000 books, with 900 million running words in 3.1 GB of text. They take 30 s to add, and their index is 273 MB, or 2.5 bytes for each different word of a book. On four cores of an AMD EPYC, recommending the best 20 takes:
+- **Adding a book.** Vector code cuts the text at spaces and punctuation, and looks up each run of bytes as it stands (index/forms.stet, index/piece.stet). The rules of spelling only run the first time that a run is seen. A long text is shared among up to four cores.
+- **Recommending.** Books are summarized by word on shelves of 256, and then of 4,096 (index/shelf.stet). Those show which books could be among the best, so most need no skip. A search uses every core. The call that adds every 256th book also builds a shelf, so it takes longer than the others. Shelves are about half of `index_bytes()`.
 
-| The child's lists | Time |
-|-|-|
-| Empty | 3 ms |
-| 30 extra words and 10 troublesome | 5 to 11 ms, depending on the level |
-| 1,000 extra words and 100 troublesome | 110 ms |
+## Speed
+
+bench/day.stet times a reading service's day. It adds 50,000 made-up books, with 446 million running words in 2.4 GB of prose. Then it recommends 20 books to each of 2,000 children, and counts 50 more books for each. Run it with `stet build bench/day.stet -o tmp/day && tmp/day`. On a shared AMD EPYC with AVX-512:
+
+| | Four cores | One core |
+|-|-|-|
+| Adding the books | 1.3 to 1.9 s | 2.3 s |
+| Recommending, with the new words | 0.5 s | 1.4 s |
+| Counting | 0.14 s | 0.14 s |
+
+The index is 151 MB, and the whole benchmark peaks at about 225 MB. bench/main.stet checks and times a library of 100,000 books.
 
 ## What's proved
 
-- A recommended book's unfamiliar count is above zero and no more than the chosen share of its running words, with no rounding. No more books are returned than were asked for. That the count itself is right is only tested.
-- When a child is turned into word numbers, every troublesome word that the library has is marked unfamiliar, and every other extra word is marked known, whatever the level. That counting and naming follow those marks is only tested, as is matching a word's spellings.
+- A recommended book's unfamiliar count is above zero and no more than the chosen share of its running words, with no rounding. No more books are returned than were asked for. That's proved of the search's count, and every call checks that the count it reports is the same. That the count itself is right is only tested.
+- When a child is turned into word numbers, every troublesome word that the library has is marked unfamiliar, and every other extra word is marked known, whatever the level. That counting and naming follow those marks is only tested, as are matching a word's spellings and looking up its number.
 - A book that's refused leaves the library exactly as it was.
 
 ## What's only tested
 
 - Counts, new words, and which books are recommended in what order are compared with a plain version that checks every word (tests/model.tests), as books are added. test/scale.stet makes a like check of 5,000 books in an optimized build.
-- Skips are compared with a scan, at the edges of blocks and at widths up to the largest.
-- Splitting text into words is tested on examples.
+- A search of shelves is compared with counting and sorting every book, including ties and shares that a float can't tell apart.
+- Skips are compared with a scan, at the edges of blocks and at widths up to the largest. Adding a book is tested to leave the earlier ones as they were.
+- The rules for splitting text into words are tested on examples. The fast reader is compared with them on real prose and on generated text, and test/reading.stet does so in an optimized build with threads.
 
-Indexes and sums in the packed lists are checked at run time, so a bug there would panic and not read out of range.
+Indexes are checked at run time, so a bug there would panic and not read out of range. Some sums in the vector code aren't checked, and a comment beside each says why it's safe.

@@ -101,7 +101,8 @@ fn Counter.add_section(edit self, text: [u8], edit vocabulary: Vocabulary) {
   }
 }
 
-// The counts are in other cores' caches, and come sooner if they're all asked for at once.
+// The counts are in other cores' caches, and come sooner if they're all asked for at once. No sum
+// is more than the book's running words, so none wraps.
 simd fn add_all_counts(pieces: [Box<Piece>], edit totals: [u32]) {
   require pieces.size == piece_count, totals.size == common_words
 
@@ -120,7 +121,7 @@ simd fn add_all_counts(pieces: [Box<Piece>], edit totals: [u32]) {
   }
 }
 
-// No sum is more than the book's running words, so none wraps.
+// The same for one piece.
 simd fn add_counts(counts: [u16], edit totals: [u32]) {
   require counts.size >= common_words, totals.size == common_words
 

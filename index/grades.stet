@@ -71,7 +71,8 @@ pub inline fn list_between(grades: [Grade], low: Grade, high: Grade, edit places
   }
 }
 
-pub inline fn count_between(grades: [Grade], low: Grade, high: Grade) -> Size {
+// A shelf has too few books for a count to wrap.
+inline fn count_between(grades: [Grade], low: Grade, high: Grade) -> Size {
   var counts = [u16(0); group_size]
   for group in 0..grades.size / group_size {
     some_grades = grades.chunk(group, group_size)

@@ -111,6 +111,7 @@ inline fn Piece.start_lookups(edit self, miss_count: Size, table: FormTable) {
   }
 }
 
+// Only the spare places can wrap, here and below.
 inline fn Piece.count_places(edit self) {
   for group in 0..@stretch.count.ceil_div(8) {
     for k in 0..8 { @common[@places[8 * group + k]] +%= 1 }
