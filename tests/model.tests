@@ -1,117 +1,233 @@
-// Compares the package with a plain version, which keeps each book's text and checks every word.
+// Compares the package with a plain version, which keeps each book's words and checks every one.
+// The plain version gets each word in its standard spelling, and the package gets any other.
 import random { Rng }
-import readable { Child, Library, Recommendation, Share, Tally, WordUse }
+import readable { Child, Library, NotOneWord, Recommendation, Share, Tally, TooLong, WordUse }
 
 data PlainChild { level: Size, extra: List<Text>, troublesome: List<Text> }
-data PlainLibrary { teaching_order: List<Text>, texts: List<Text> = [] }
+data PlainLibrary { teaching_order: List<Text>, books: List<List<Text>> = [] }
 
-// Returns each unfamiliar word of a book, as often as it's used.
-fn PlainLibrary.stumbles(self, book: Size, child: PlainChild) -> List<Text> {
+// Returns each unfamiliar word of each book, as often as it's used.
+fn PlainLibrary.stumbles(self, child: PlainChild) -> List<List<Text>> {
   taught = Set.of(@teaching_order.first_items(child.level))
-  var stumbles = List<Text>()
-  for word in @texts[book].words() {
-    is_known = if child.troublesome.has(word) {
-      false
-    } else {
-      child.extra.has(word) or taught.has(word)
-    }
-
-    if not is_known { stumbles.push(word) }
-  }
-
-  stumbles
+  (extra, troublesome) = (Set.of(child.extra), Set.of(child.troublesome))
+  @books.map(words => {
+    words.filter(word => troublesome.has(word) or not (extra.has(word) or taught.has(word)))
+  })
 }
 
-fn PlainLibrary.count_unfamiliar(self, book: Size, child: PlainChild) -> Tally {
-  stumbles = @stumbles(book, child)
-  Tally { words: u32(Set.of(stumbles).size), uses: u32(stumbles.size) }
+fn tally_of(words: [Text]) -> Tally {
+  Tally { words: u32(Set.of(words).size), uses: u32(words.size) }
 }
 
 // Untaught words come after all the taught ones, in the order that the library first met them.
-fn PlainLibrary.new_words(self, book: Size, child: PlainChild) -> List<WordUse> {
-  var order = Set.of(@teaching_order), uses = Map<Text, Int>()
-  for text in @texts {
-    for word in text.words() { order.add(word) }
+fn PlainLibrary.word_order(self) -> Map<Text, Int> {
+  var order = Map<Text, Int>()
+  for words in [@teaching_order] + @books {
+    for word in words { _ = order.get_or_insert(word, order.size) }
   }
 
-  for word in @stumbles(book, child) { uses.increment(word) }
-  order.keys().filter_map(word => WordUse { word, uses: u32(try uses.get(word)) })
+  order
+}
+
+fn name_words(words: [Text], order: Map<Text, Int>) -> List<WordUse> {
+  var uses = Map<Text, Int>()
+  for word in words { uses.increment(word) }
+  uses.map((word, count) => WordUse { word, uses: u32(count) }).sorted_by(new => order[new.word])
 }
 
 // Floats order these small books' shares exactly, and the sort keeps equal ones in order.
 fn PlainLibrary.recommend(
   self,
   child: PlainChild,
-  percent: Int,
+  max_share: Share,
   limit: Size,
 ) -> List<Recommendation> {
-  var offers = List<Recommendation>()
-  for book, text in @texts {
-    running_words = u32(text.words().count())
-    unfamiliar = @count_unfamiliar(book, child)
-    if unfamiliar.uses == 0 or Int(unfamiliar.uses) * 100 > percent * running_words { continue }
-    new_words = @new_words(book, child)
-    offers.push(Recommendation { book, title: "Book {book}", running_words, unfamiliar, new_words })
-  }
+  stumbles = @stumbles(child)
+  var chosen = List.filled_by(@books.size, book => book)
+  chosen.retain(book => {
+    0 < stumbles[book].size * max_share.whole <= max_share.parts * @books[book].size
+  })
 
-  offers.sort_by(offer => -F64(offer.unfamiliar.uses) / F64(offer.running_words))
-  offers.truncate(limit)
-  offers
+  chosen.sort_by(book => -F64(stumbles[book].size) / F64(@books[book].size))
+  order = @word_order()
+  chosen.first_items(limit).map(book => Recommendation {
+    book,
+    title: "Book {book}",
+    running_words: u32(@books[book].size),
+    unfamiliar: tally_of(stumbles[book]),
+    new_words: name_words(stumbles[book], order),
+  })
 }
 
-// Low numbers are the likeliest, as in a real language.
-fn any_words(edit rng: Rng, count: Size, language_size: Int) -> List<Text> {
-  List.filled_by(count, _ => "w{rng.below(1 + rng.below(language_size))}")
+// A word is a number and one of these endings. Each row starts with the standard spelling.
+const endings: List<List<Text>> = [
+  ["w", "W"],
+  ["n't", "n’t", "NʼT", "N'T"],
+  ["café", "CAFÉ", "cafe\u{301}", "CAFE\u{301}"],
+  ["fish", "\u{fb01}sh", "Fi\u{ad}sh", "fi\u{200d}sh"],
+  ["hippopotamuses", "Hippopotamuses", "hippo\u{ad}potamuses"],
+  ["οδος", "ΟΔΟΣ"],
+]
+
+const separators: List<Text> = [
+  " ",
+  " ",
+  ", ",
+  ".\r\n",
+  "-",
+  "—",
+  "” “",
+  "' '",
+  "’ ‘",
+  "''",
+  " 42 ",
+  "\u{a0}",
+  "\u{200b}",
+  "🐈",
+]
+
+fn standard(word: Int) -> Text { "{word / endings.size}{endings[word % endings.size][0]}" }
+
+// Both libraries, with the same books.
+type Trial { rng: Rng, language_size: Size, library: Library, plain: PlainLibrary }
+
+// A small language makes ties and overlapping lists common, and a large one gives books several
+// blocks.
+fn Trial.new(seed: u32, language_size: Size) -> Trial {
+  plain = PlainLibrary { teaching_order: [] }
+  var trial = Trial { rng: random.new(seed), language_size, library: Library.new([]), plain }
+  taught = trial.any_words(2 * language_size)
+  trial.plain.teaching_order = taught.map(word => standard(word))
+  trial.library = Library.new(trial.entries_for(taught))
+  trial
 }
 
-// Grows both libraries a book at a time, and compares them after each one. A small language makes
-// ties and overlapping lists common, and a large one gives books several blocks.
-fn compare_libraries(seed: u32, compare: fn(Library, Child, PlainLibrary, PlainChild)) {
-  var rng = random.new(seed)
-  language_size = [4, 30, 400][rng.below(3)]
-  teaching_order = any_words(edit rng, rng.below(2 * language_size), language_size)
-  plain_child = PlainChild {
-    level: rng.below(teaching_order.size + 5),
-    extra: any_words(edit rng, rng.below(min(language_size, 40)), language_size + 2),
-    troublesome: any_words(edit rng, rng.below(min(language_size, 10)), language_size + 2),
-  }
-
-  child = Child.new(plain_child.level, plain_child.extra, plain_child.troublesome)
-  var library = Library.new(teaching_order), plain = PlainLibrary { teaching_order }
-  for book in 0..8 {
-    text = any_words(edit rng, rng.below(1 + rng.below(3 * language_size)), language_size).join(" ")
-    expect library.add_book("Book {book}", text) == book
-    plain.texts.push(text)
-    compare(library, child, plain, plain_child)
-  }
+// Returns fewer than `most` words. Low numbers are the likeliest, as in a real language.
+fn Trial.any_words(edit self, most: Size, beyond: Size = 0) -> List<Int> {
+  count = @rng.below(most)
+  List.filled_by(count, _ => @rng.below(1 + @rng.below(@language_size + beyond)))
 }
 
-test "the unfamiliar count matches checking every word" (seed: u32) {
-  compare_libraries(seed, (library, child, plain, plain_child) => {
-    for book in 0..plain.texts.size {
-      expect library.count_unfamiliar(book, child) == plain.count_unfamiliar(book, plain_child)
+fn Trial.spell(edit self, word: Int) -> Text {
+  spellings = endings[word % endings.size]
+  "{word / endings.size}{spellings[@rng.below(spellings.size)]}"
+}
+
+fn Trial.entries_for(edit self, words: [Int]) -> List<Text> {
+  words.map(word => if @rng.chance(0.2) { " “{@spell(word)}.” " } else { @spell(word) })
+}
+
+// The lists can have words that are in no book.
+fn Trial.any_child(edit self) -> (Child, PlainChild) {
+  level = @rng.below(@plain.teaching_order.size + 5)
+  extra = @any_words(min(@language_size, 40), beyond: 2)
+  troublesome = @any_words(min(@language_size, 10), beyond: 2)
+  (extra_entries, troublesome_entries) = (@entries_for(extra), @entries_for(troublesome))
+  plain = PlainChild {
+    level,
+    extra: extra.map(word => standard(word)),
+    troublesome: troublesome.map(word => standard(word)),
+  }
+
+  (Child.new(level, extra_entries, troublesome_entries), plain)
+}
+
+// Adds a text or a counted book, sometimes after a book that's refused.
+fn Trial.add_any_book(edit self, most_words: Size) {
+  if @rng.chance(0.25) { @refuse_a_book() }
+
+  book = @plain.books.size
+  most = 1 + @rng.below(most_words)
+  var words = List<Text>()
+  if @rng.chance(0.7) {
+    var text = ""
+    for word in @any_words(most) {
+      text.add(@spell(word) + separators[@rng.below(separators.size)])
+      words.push(standard(word))
     }
 
-    expect library.count_unfamiliar(plain.texts.size, child) is none
-  })
-}
-
-test "the new words are those that checking every word finds" (seed: u32) {
-  compare_libraries(seed, (library, child, plain, plain_child) => {
-    for book in 0..plain.texts.size {
-      expect library.new_words(book, child) == plain.new_words(book, plain_child)
+    expect @library.add_book("Book {book}", text) == book
+  } else {
+    var counted = List<WordUse>()
+    for word in @any_words(most) {
+      uses = @rng.below(if @rng.chance(0.1) { 40 } else { 3 })
+      counted.push(WordUse { word: @entries_for([word])[0], uses: u32(uses) })
+      words.grow_by(uses, standard(word))
     }
 
-    expect library.new_words(plain.texts.size, child) is none
-  })
+    expect @library.add_counted_book("Book {book}", counted) == book
+  }
+
+  @plain.books.push(words)
 }
 
-test "the recommendations are those that checking every word finds" (seed: u32) {
-  var rng = random.stream(seed, 1)
-  compare_libraries(seed, (library, child, plain, plain_child) => {
-    percent = rng.between(0, 100)
-    limit = rng.below(9)
-    expect library.recommend(child, Share.percent(u32(percent)), limit)
-      == plain.recommend(plain_child, percent, limit)
-  })
+// Its first words are good ones. If the library kept them, it would name later books' words in the
+// wrong order.
+fn Trial.refuse_a_book(edit self) {
+  counted = @any_words(8).map(word => WordUse { word: standard(word), uses: 1 })
+  if @rng.chance(0.5) {
+    bad = counted + [WordUse { word: "ice cream", uses: 1 }]
+    expect @library.add_counted_book("Refused", bad) fails NotOneWord { text: "ice cream" }
+  } else {
+    long = counted + [WordUse { word: "a", uses: 0xffff_ffff }, WordUse { word: "b", uses: 1 }]
+    expect @library.add_counted_book("Refused", long) fails TooLong { .. }
+  }
+}
+
+fn Trial.expect_same_counts(self, child: Child, plain_child: PlainChild) {
+  order = @plain.word_order()
+  for book, stumbles in @plain.stumbles(plain_child) {
+    expect @library.count_all(book) == tally_of(@plain.books[book])
+    expect @library.count_unfamiliar(book, child) == tally_of(stumbles)
+    expect @library.new_words(book, child) == name_words(stumbles, order)
+  }
+
+  count = @plain.books.size
+  expect @library.book_count() == count
+  expect @library.count_unfamiliar(count, child) is none
+  expect @library.new_words(count, child) is none
+}
+
+// A share that's exactly some book's is where rounding would show.
+fn Trial.expect_same_recommendations(edit self, child: Child, plain_child: PlainChild) {
+  book = @rng.below(@plain.books.size)
+  length = @plain.books[book].size
+  max_share = if length > 0 and @rng.chance(0.5) {
+    Share.new(u32(@plain.stumbles(plain_child)[book].size), u32(length))
+  } else {
+    Share.percent(u32(@rng.between(0, 100)))
+  }
+
+  limit = if @rng.chance(0.2) { @plain.books.size } else { @rng.below(9) }
+  expect @library.recommend(child, max_share, limit)
+    == @plain.recommend(plain_child, max_share, limit)
+}
+
+// Grows both libraries, and compares them at each of these sizes. One child stays throughout, so
+// their words get numbers along the way, and another is new each time.
+fn compare_libraries(seed: u32, language_size: Size, most_words: Size, sizes: [Int]) {
+  var trial = Trial.new(seed, language_size)
+  first = trial.any_child()
+  for size in sizes {
+    while trial.plain.books.size < size { trial.add_any_book(most_words) }
+    for (child, plain_child) in [first, trial.any_child()] {
+      trial.expect_same_counts(child, plain_child)
+      trial.expect_same_recommendations(child, plain_child)
+    }
+  }
+}
+
+test "counts, new words and recommendations are those that checking every word finds" (seed: u32) {
+  language_size = [4, 30, 400][seed % 3]
+  compare_libraries(seed, language_size, 3 * language_size, [1, 2, 3, 4, 5, 6, 7, 8])
+}
+
+test "that holds as books are put on small shelves" (seed: u32) {
+  set_time_limit(120s)
+  compare_libraries(seed, [4, 30, 400][seed % 3], 60, [255, 256, 257, 512 + seed % 70])
+}
+
+test "and as those are replaced by a large one" {
+  set_time_limit(120s)
+  compare_libraries(1, each(30, 400), 40, [4095, 4096, 4096 + 256 + 70])
 }
