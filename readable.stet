@@ -8,6 +8,7 @@ pub module
 import parallel
 import ./index/books { Books }
 import ./index/counting { Counter }
+import ./index/entries { Entry }
 import ./index/knowledge { Knowledge }
 import ./index/postings
 import ./index/search
@@ -15,7 +16,7 @@ import ./index/shelf { Shelf }
 import ./index/share
 import ./index/spelling
 import ./index/vocabulary { Vocabulary }
-import ./index/word_list { Entry, WordList }
+import ./index/word_list { WordList }
 
 // An entry of a word list, such as "ice cream" or "42", isn't exactly one word.
 pub type NotOneWord = spelling.NotOneWord

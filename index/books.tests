@@ -1,4 +1,4 @@
-import ./word_list { Entry }
+import ./entries { Entry }
 
 fn spread_words(count: Size) -> List<u32> { List.filled_by(count, i => u32(i * (1 + count % 97))) }
 

@@ -1,6 +1,7 @@
 // What a child knows, in word numbers, and how much of a book falls outside it.
 import sorted/numbers
-import ./word_list { Entry, Tally, WordList }
+import ./entries { Entry }
+import ./word_list { Tally, WordList }
 
 // The lists hold only the exceptions to the level, once each. That's what lets a count start from
 // the level and correct it word by word.

@@ -7,15 +7,13 @@
 //   the blocks
 import masks
 import ./block { Block, Draft, Row, slots }
+import ./entries { Entry }
 
 const table_bytes_per_block = 12
 const cache_line = 64
 
 // The most running words that a book can have, since the running counts are 32 bits.
 pub const max_uses = 0xffff_ffff
-
-// A word's number, and how often the book uses it.
-pub data Entry { word: u32, uses: u32 }
 
 // A number of different words, and how often they're used in all.
 pub data Tally { words: u32 = 0, uses: u32 = 0 }

@@ -1,0 +1,24 @@
+// What a packed list stands for, in the plain terms that the claims use.
+
+// A word's number, and how often the book uses it.
+pub data Entry { word: u32, uses: u32 }
+
+// Pairs each word with the uses at the same position.
+pub spec fn zipped(words: [u32], uses: [u32]) -> List<Entry> {
+  opaque
+
+  require uses.size == words.size
+  claim result.size == words.size
+  claim every i in 0..words.size { result[i].word == words[i] and result[i].uses == uses[i] }
+
+  range_list(0, words.size).map(i => Entry { word: words[i], uses: uses[i] })
+}
+
+// The words rise, and each is used.
+pub spec fn is_vocabulary(entries: [Entry]) -> Bool {
+  every i in 0..entries.size {
+    entries[i].uses > 0 and every j in 0..i { entries[j].word < entries[i].word }
+  }
+}
+
+pub spec fn total_uses(entries: [Entry]) -> Int { entries.sum(entry => entry.uses) }
