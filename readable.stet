@@ -81,6 +81,13 @@ pub type Library {
   counter: Counter = Counter.new(),
 }
 
+// The book has the next number, and every earlier book keeps its title and its list.
+spec fn Library.adds_book(self, earlier: Library, book: BookNumber, title: Str) -> Bool {
+  book == earlier.books.lists.size
+    and @books.adds_one_to(earlier.books)
+    and @titles == earlier.titles + [title]
+}
+
 // Starts an empty library. The teaching order has one word in each entry, first taught first.
 pub fn Library.new(teaching_order: [Text]) -> Library fails NotOneWord {
   Library { vocabulary: Vocabulary.new(teaching_order) }
@@ -89,6 +96,10 @@ pub fn Library.new(teaching_order: [Text]) -> Library fails NotOneWord {
 // Indexes a book's text, and returns the book's number. The text isn't kept.
 pub fn Library.add_book(edit self, take title: Text, text: Str) -> BookNumber fails TooLong {
   claim if fails { identical(self, old self) }
+  claim if succeeds { @adds_book(old self, result, title) }
+
+  // Only a text of over 8 GB can be refused.
+  claim if text.size <= 2 * word_list.max_uses { succeeds }
 
   if counting.length_if_over(text, word_list.max_uses) is some(running_words) {
     fail TooLong { running_words }
@@ -102,6 +113,7 @@ pub fn Library.add_book(edit self, take title: Text, text: Str) -> BookNumber fa
 pub fn Library.add_counted_book(edit self, take title: Text, words: [WordUse]) -> BookNumber
     fails NotOneWord | TooLong {
   claim if fails { identical(self, old self) }
+  claim if succeeds { @adds_book(old self, result, title) }
 
   var counts = Map<Text, Int>()
   for entry in words {
@@ -205,9 +217,7 @@ fn Library.name_unfamiliar(self, words: WordList, known: Knowledge) -> List<Word
 fn Library.add_counts(edit self, take title: Text, counts: Map<Text, Int>) -> BookNumber
     fails TooLong {
   claim if fails { identical(self, old self) }
-  claim if succeeds {
-    result == (old @books).count() and @books.count() == result + 1
-  }
+  claim if succeeds { @adds_book(old self, result, title) }
 
   var running_words = 0
   for _, uses in counts { running_words += uses }
@@ -225,6 +235,9 @@ fn Library.add_counts(edit self, take title: Text, counts: Map<Text, Int>) -> Bo
 
 // Gives the newest book its title, and returns its number.
 fn Library.finish_book(edit self, take title: Text) -> BookNumber {
+  claim @titles == old @titles + [title] and result == @books.lists.size - 1
+  claim @books.lists == (old @books).lists
+
   @titles.push(title)
   count = @books.count()
   if count % small_shelf == 0 {

@@ -1,9 +1,9 @@
 const first_words: List<Text> = ["the", "a", "cat", "sat", "on", "mat", "dog", "ran"]
 
 fn Library.entries(self, book: BookNumber) -> List<(u32, u32)> {
-  var entries = List<(u32, u32)>()
-  @books.words(book).each_between(0, u32.max_value(), it => entries.push((it.word, it.uses)))
-  entries
+  var entries = List<Entry>()
+  @books.words(book).append_between(0, u32.max_value(), [], edit entries)
+  entries.map(entry => (entry.word, entry.uses))
 }
 
 test "words are numbered in teaching order, and the untaught ones follow" {

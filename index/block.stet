@@ -10,7 +10,7 @@
 part proofs/block
 
 import masks
-import ./entries { Entry, is_vocabulary, zipped }
+import ./entries { Entry, is_vocabulary, total_uses, zipped }
 
 pub const slots = 32
 

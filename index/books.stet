@@ -1,6 +1,7 @@
 // The word lists of all the books, one after another in large pages. An allocation for each would
 // waste a fifth of its size, and be slower both to make and to reach.
-import ./word_list { Tally, WordList }
+import ./entries { Entry, is_vocabulary, zipped }
+import ./word_list { Tally, WordList, is_tally_of }
 
 // Each page is twice the size of the last, up to this. A longer list gets a page to itself.
 const first_page_size = 1 << 12
@@ -8,17 +9,54 @@ const max_page_size = 1 << 22
 
 type Place { page: u32, start: u32, total: Tally }
 
-pub type Books { pages: List<List<u8>> = [], room: Size = 0, places: List<Place> = [] }
+pub type Books {
+  pages: List<List<u8>> = [],
+  room: Size = 0,
+  places: List<Place> = [],
 
-pub fn Books.new() -> Books { Books {} }
+  // The entries that each book was added with, which only proofs keep.
+  pub readonly lists: ProofOnly<List<List<Entry>>> = proof_only([]),
+}
+  // The pages still hold every book's list as it was added.
+  claim @lists.size == @places.size
+    and every book, place in @places { place.has(@pages, @lists[book]) }
 
-pub inline fn Books.count(self) -> Size { @places.size }
+spec fn Place.has(self, pages: [List<u8>], list: [Entry]) -> Bool {
+  @page < pages.size
+    and @start <= pages[@page].size
+    and is_vocabulary(list)
+    and is_tally_of(@total, list)
+    and word_list.is_packed(pages[@page][@start..], list)
+}
 
-pub inline fn Books.total(self, book: Size) -> Tally { @places[book].total }
+// There's one more book, and every earlier one's list is identical.
+pub spec fn Books.adds_one_to(self, earlier: Books) -> Bool {
+  @lists.size == earlier.lists.size + 1 and @lists[..earlier.lists.size] == earlier.lists
+}
+
+pub fn Books.new() -> Books {
+  claim result.lists.size == 0
+
+  Books {}
+}
+
+pub inline fn Books.count(self) -> Size {
+  claim result == @lists.size
+
+  @places.size
+}
+
+pub inline fn Books.total(self, book: Size) -> Tally {
+  claim book < @lists.size and is_tally_of(result, @lists[book])
+
+  @places[book].total
+}
 
 pub inline fn Books.words(self, book: Size) -> WordList {
+  claim book < @lists.size and result.entries == @lists[book]
+
   place = @places[book]
-  WordList.at(@pages[place.page][place.start..], place.total)
+  WordList.at(@pages[place.page][place.start..], place.total, proof_only(@lists[book]))
 }
 
 // Starts loading what `words` will read.
@@ -26,19 +64,34 @@ pub inline fn Books.prefetch(self, book: Size) { @places.prefetch(book) }
 
 // Adds a book that has these rising words, each with the uses at the same position.
 pub fn Books.push(edit self, words: [u32], uses: [u32]) {
+  require uses.size == words.size
+  claim @lists == old @lists + [zipped(words, uses)]
+
   size = word_list.packed_size(words, uses)
   if @pages.is_empty() or size > @room { @start_page(size) }
+  spec before = @pages
   edit page = @pages[@pages.size - 1]
   start = page.size
   page.grow_by(size, 0)
   @room -= size
   total = word_list.pack(words, uses, edit page[start..])
+  prove every book, place in @places { place.has(@pages, @lists[book]) } by {
+    word_list.list_stays(
+      before[place.page][place.start..],
+      @pages[place.page][place.start..],
+      @lists[book],
+    )
+  }
+
   @places.push(Place { page: u32(@pages.size - 1), start: u32(start), total })
+  @lists = proof_only(@lists + [zipped(words, uses)])
 }
 
 pub fn Books.size_in_bytes(self) -> Int { @pages.sum(page => page.size) }
 
 fn Books.start_page(edit self, least: Size) {
+  claim @lists == old @lists
+
   @room = max(least, min(first_page_size << min(@pages.size, 32), max_page_size))
   var page = List<u8>()
   page.reserve_exact(@room)

@@ -1,5 +1,3 @@
-import ./entries { Entry }
-
 fn spread_words(count: Size) -> List<u32> { List.filled_by(count, i => u32(i * (1 + count % 97))) }
 
 // The sizes fill several pages, and one list is longer than the page that it would have had.
@@ -14,7 +12,7 @@ test "adding a book changes no other, and each is found again" {
   for book, size in sizes {
     expected = spread_words(size).map(word => Entry { word, uses: word % 9 + 1 })
     var found = List<Entry>()
-    all.words(book).each_between(0, u32.max_value(), entry => found.push(entry))
+    all.words(book).append_between(0, u32.max_value(), [], edit found)
     expect found == expected
 
     // A skip in a long list narrows the table down by halves first.

@@ -46,6 +46,8 @@ pub fn length_if_over(text: Str, most: Size) -> Int? {
 // Adds the text as a book, and its new words to the vocabulary. It mustn't have more running words
 // than `word_list.max_uses`.
 pub fn Counter.add_book(edit self, text: Str, edit vocabulary: Vocabulary, edit books: Books) {
+  claim books.adds_one_to(old books)
+
   @rare.clear()
   if text.size < least_to_scan {
     spelling.each_word(text, word => @rare.push(vocabulary.find_or_add(word)))

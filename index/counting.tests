@@ -1,4 +1,5 @@
 import random { Rng }
+import ./entries { Entry }
 
 // The plain version, which spells out every word and numbers it by its place in a Set.
 fn plain_count(text: Str, edit met: Set<Text>) -> List<(Text, Int)> {
@@ -18,13 +19,10 @@ fn expect_agreement(teaching_order: [Text], texts: [Text]) {
   for text in texts {
     expected = plain_count(text, edit met)
     for _ in 0..2 {
-      var found = List<(Text, Int)>()
+      var found = List<Entry>()
       counter.add_book(text, edit vocabulary, edit all)
-      all.words(all.count() - 1).each_between(0, u32.max_value(), entry => {
-        found.push((vocabulary.word(entry.word), Int(entry.uses)))
-      })
-
-      expect found == expected
+      all.words(all.count() - 1).append_between(0, u32.max_value(), [], edit found)
+      expect found.map(entry => (copy vocabulary.word(entry.word), Int(entry.uses))) == expected
     }
   }
 }

@@ -22,3 +22,17 @@ pub spec fn is_vocabulary(entries: [Entry]) -> Bool {
 }
 
 pub spec fn total_uses(entries: [Entry]) -> Int { entries.sum(entry => entry.uses) }
+
+pub spec fn is_rising(words: [u32]) -> Bool {
+  every i in 0..words.size {
+    every j in 0..i { words[j] < words[i] }
+  }
+}
+
+pub spec fn among(entries: [Entry], words: [u32]) -> List<Entry> {
+  entries.filter(entry => words.has(entry.word))
+}
+
+pub spec fn between(entries: [Entry], first: Int, last: Int, left_out: [u32]) -> List<Entry> {
+  entries.filter(entry => first <= entry.word <= last and not left_out.has(entry.word))
+}

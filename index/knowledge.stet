@@ -1,6 +1,6 @@
 // What a child knows, in word numbers, and how much of a book falls outside it.
 import sorted/numbers
-import ./entries { Entry }
+import ./entries { Entry, is_rising }
 import ./word_list { Tally, WordList }
 
 // The lists hold only the exceptions to the level, once each. That's what lets a count start from
@@ -12,12 +12,6 @@ pub type Knowledge {
 }
   claim is_rising(@extra) and every word in @extra { word >= @level }
   claim is_rising(@troublesome) and every word in @troublesome { word < @level }
-
-spec fn is_rising(words: [u32]) -> Bool {
-  every i in 0..words.size {
-    every j in 0..i { words[j] < words[i] }
-  }
-}
 
 // The level covers the words that are numbered below it. The lists can be in any order, and can
 // repeat a word or each other.
@@ -79,14 +73,8 @@ pub inline fn Knowledge.count_unfamiliar_between(
 // Lists the book's unfamiliar words, lowest number first.
 pub simd fn Knowledge.unfamiliar_entries(self, book: WordList) -> List<Entry> {
   var entries = List<Entry>()
-  for word in @troublesome { book.each_between(word, word, entry => entries.push(entry)) }
-
-  var next_extra: Size = 0
-  book.each_between(@level, u32.max_value(), entry => {
-    while next_extra < @extra.size and @extra[next_extra] < entry.word { next_extra += 1 }
-    if @extra.get(next_extra) != entry.word { entries.push(entry) }
-  })
-
+  for word in @troublesome { book.append_between(word, word, [], edit entries) }
+  book.append_between(@level, u32.max_value(), @extra, edit entries)
   entries
 }
 

@@ -5,9 +5,11 @@
 //   4 bytes a block   its last word
 //   8 bytes a block   the running count of uses before it, and where it starts
 //   the blocks
+part proofs/word_list
+
 import masks
 import ./block { Block, Draft, Row, slots }
-import ./entries { Entry }
+import ./entries { Entry, among, between, is_rising, is_vocabulary, total_uses, zipped }
 
 const table_bytes_per_block = 12
 const cache_line = 64
@@ -18,14 +20,31 @@ pub const max_uses = 0xffff_ffff
 // A number of different words, and how often they're used in all.
 pub data Tally { words: u32 = 0, uses: u32 = 0 }
 
+pub spec fn is_tally_of(tally: Tally, entries: [Entry]) -> Bool {
+  tally.words == entries.size and tally.uses == total_uses(entries)
+}
+
 // A range of blocks, without its end.
 pub data Blocks { start: u32, end: u32 }
 
-// The bytes may run on past the end of the list.
-pub type WordList { bytes: [u8], pub readonly total: Tally }
+// The bytes may run on past the end of the list. The claims state each answer in terms of the
+// entries that were packed, which only proofs keep.
+pub type WordList {
+  bytes: [u8],
+  pub readonly total: Tally,
+  pub readonly entries: ProofOnly<List<Entry>>,
+}
+  claim is_vocabulary(@entries) and is_tally_of(@total, @entries) and is_packed(@bytes, @entries)
 
 // Reads what `pack` wrote and returned.
-pub inline fn WordList.at(bytes: [u8], total: Tally) -> WordList { WordList { bytes, total } }
+pub inline fn WordList.at(bytes: [u8], total: Tally, entries: ProofOnly<List<Entry>>) -> WordList {
+  proved require is_vocabulary(entries)
+    and is_tally_of(total, entries)
+    and is_packed(bytes, entries)
+  claim result.total == total and result.entries == entries
+
+  WordList { bytes, total, entries }
+}
 
 // The bytes that `pack` needs.
 pub simd fn packed_size(words: [u32], uses: [u32]) -> Size {
@@ -41,10 +60,19 @@ pub simd fn pack(words: [u32], uses: [u32], edit bytes: [u8]) -> Tally {
   require uses.size == words.size
   require every i in 1..words.size { words[i - 1] < words[i] }
   require every count in uses { count > 0 }
+  spec entries = zipped(words, uses)
+  claim is_vocabulary(entries) and is_tally_of(result, entries) and is_packed(bytes, entries)
 
+  proof neighbors_rise(entries)
   block_count = words.size.ceil_div(slots)
   var start = table_bytes_per_block * block_count, running = 0
   for at in 0..block_count {
+    invariant running == total_uses(entries[..min(at * slots, entries.size)])
+    invariant table_bytes_per_block * block_count <= start and (at == 0 or start <= bytes.size)
+    invariant every done in 0..at { is_in_place(bytes, entries, done, start) }
+
+    spec before = bytes
+    spec block_start = start
     first = at * slots
     end = min(first + slots, words.size)
     bytes.store_le32(4 * at, words[end - 1])
@@ -54,18 +82,32 @@ pub simd fn pack(words: [u32], uses: [u32], edit bytes: [u8]) -> Tally {
     draft.write(edit bytes, start)
     start += draft.size_in_bytes()
     running += draft.repeat_count() + end - first
+    proof draft.adds_up(entries, first)
+    proof draft.is_written(bytes, block_start, entries, first)
+    prove every done in 0..at { is_in_place(bytes, entries, done, start) } by {
+      place_stays(before, bytes, entries, done, block_start, start)
+    }
+
+    prove is_in_place(bytes, entries, at, start) by {
+      unfold is_in_place(bytes, entries, at, start)
+    }
   }
 
+  proof all_in_place(bytes, entries, start)
   Tally { words: u32(words.size), uses: u32(running) }
 }
 
 // Counts the book's words that are numbered below this one, with one skip.
 pub inline fn WordList.tally_below(self, word: u32) -> Tally {
+  claim is_tally_of(result, @entries.filter(entry => entry.word < word))
+
   at = @find_block(word)
+  proof below_is_a_prefix(@entries, min(at * slots, @entries.size), word)
   if at == @block_count() { return @total }
   block = @block(at)
-  words = block.numbers(@floor(at))
-  below = masks.bitmask_x32(k => words[k] < word) & @filled_slots(at)
+  words = @words_in(block, at)
+  below = @only_filled(at, masks.bitmask_x32(k => words[k] < word))
+  proof mask_counts(@entries, at * slots, block, below, entry => entry.word < word)
   Tally {
     words: u32(at * slots + below.count_ones()),
     uses: u32(@uses_before(at) + block.uses_in(below)),
@@ -74,21 +116,38 @@ pub inline fn WordList.tally_below(self, word: u32) -> Tally {
 
 // Counts those of the rising words that the book has, with one skip for each block that they reach.
 pub inline fn WordList.tally_of(self, wanted: [u32]) -> Tally {
+  proved require is_rising(wanted)
+  claim is_tally_of(result, among(@entries, wanted))
+
   var found_words = 0, found_uses = 0, next: Size = 0
   while next < wanted.size {
+    invariant next <= wanted.size and found_words == among(@entries, wanted[..next]).size
+    invariant found_uses == total_uses(among(@entries, wanted[..next]))
+
+    spec from = next
     at = @find_block(wanted[next])
-    if at == @block_count() { break }
+    if at == @block_count() {
+      proof rest_are_absent(@entries, wanted, next)
+      break
+    }
+
     block = @block(at)
-    words = block.numbers(@floor(at))
+    words = @words_in(block, at)
     last_word = @last_word(at)
     var found = u32(0)
     while next < wanted.size and wanted[next] <= last_word {
+      invariant from <= next <= wanted.size and every j in from..next { wanted[j] <= last_word }
+      invariant every k in 0..slots { has_bit32(found, k) == wanted[from..next].has(words[k]) }
+
       word = wanted[next]
-      found |= masks.bitmask_x32(k => words[k] == word)
+      found = either(found, masks.bitmask_x32(k => words[k] == word))
       next += 1
     }
 
-    found &= @filled_slots(at)
+    found = @only_filled(at, found)
+    spec looked_up = wanted[from..next]
+    proof mask_counts(@entries, at * slots, block, found, entry => looked_up.has(entry.word))
+    proof more_are_found(@entries, at * slots, wanted, from, next)
     found_words += found.count_ones()
     found_uses += block.uses_in(found)
   }
@@ -96,22 +155,69 @@ pub inline fn WordList.tally_of(self, wanted: [u32]) -> Tally {
   Tally { words: u32(found_words), uses: u32(found_uses) }
 }
 
-// Calls visit with each entry whose word is numbered from `first` to `last`, lowest first.
-pub inline fn WordList.each_between(self, first: u32, last: u32, visit: fn(Entry)) {
+// Appends each entry whose word is numbered from `first` to `last`, lowest first, apart from the
+// rising words that are to be left out.
+pub inline fn WordList.append_between(
+  self,
+  first: u32,
+  last: u32,
+  left_out: [u32],
+  edit out: List<Entry>,
+) {
+  proved require is_rising(left_out)
+  claim out == old out + between(@entries, first, last, left_out)
+
+  var next_out: Size = 0
+  spec var done = 0
   for at in @find_block(first)..@block_count() {
+    invariant 0 <= done <= @entries.size and next_out <= left_out.size
+    invariant done <= at * slots and every i in done..min(at * slots, @entries.size) {
+      not (first <= @entries[i].word <= last)
+    }
+
+    invariant out == old out + between(@entries[..done], first, last, left_out)
+    invariant next_out == 0 or (done > 0 and left_out[next_out - 1] < @entries[done - 1].word)
+
     block = @block(at)
-    words = block.numbers(@floor(at))
+    words = @words_in(block, at)
     uses = block.uses()
     var left =
-      u64(masks.bitmask_x32(k => (first <= words[k]) & (words[k] <= last)) & @filled_slots(at))
+      u64(@only_filled(at, masks.bitmask_x32(k => (first <= words[k]) & (words[k] <= last))))
     while left != 0 {
+      invariant 0 <= done <= min(at * slots + slots, @entries.size) and next_out <= left_out.size
+      invariant every i in done..at * slots { not (first <= @entries[i].word <= last) }
+      invariant every k in 0..64 {
+        has_bit(left, k)
+          == (k < slots and done <= at * slots + k < @entries.size and first <= words[k] <= last)
+      }
+
+      invariant out == old out + between(@entries[..done], first, last, left_out)
+      invariant next_out == 0 or (done > 0 and left_out[next_out - 1] < @entries[done - 1].word)
+
       slot = masks.first_set_bit(left)
-      visit(Entry { word: words[slot], uses: uses[slot] })
+      entry = Entry { word: words[slot], uses: uses[slot] }
+      spec position = at * slots + slot
+      prove done <= position < @entries.size and entry == @entries[position]
+      prove every i in done..position { not (first <= @entries[i].word <= last) } by {
+        if i >= at * slots { prove not has_bit(left, i - at * slots) }
+      }
+
+      proof next_between(@entries, done, position, first, last, left_out)
+      if not skip_to(left_out, entry.word, edit next_out) { out.push(entry) }
+      spec done = position + 1
       left = masks.clear_first_set_bit(left)
+    }
+
+    prove every i in done..min(at * slots + slots, @entries.size) {
+      not (first <= @entries[i].word <= last)
+    } by {
+      if i >= at * slots { prove not has_bit(left, i - at * slots) }
     }
 
     if @last_word(at) >= last { break }
   }
+
+  proof none_between(@entries, done, @entries.size, first, last, left_out)
 }
 
 // The blocks that may have words from `first` to `last`.
@@ -122,13 +228,13 @@ pub inline fn WordList.blocks_between(self, first: u32, last: u32) -> Blocks {
 // Unpacks a block's words and uses. A slot past the end of the list has no uses.
 pub inline fn WordList.unpack(self, at: Size) -> (Row, Row) {
   block = @block(at)
-  filled = @filled_slots(at)
+  filled = @only_filled(at, u32.max_value())
   var uses = block.uses()
   for k in 0..slots {
     uses[k] = if (filled >> k) & 1 != 0 { uses[k] } else { 0 }
   }
 
-  (block.numbers(@floor(at)), uses)
+  (@words_in(block, at), uses)
 }
 
 // The uses in this block and all later ones.
@@ -162,32 +268,66 @@ pub inline fn WordList.prefetch_block(self, word: u32) {
 // Returns the first block that ends at or after the word, or else the number of blocks. It has no
 // branch that depends on the words, since those couldn't be predicted.
 inline fn WordList.find_block(self, word: u32) -> Size {
+  claim result <= @block_count()
+  claim every i in 0..min(result * slots, @entries.size) { @entries[i].word < word }
+  claim result == @block_count() or last_of(@entries, result) >= word
+
   var at = 0, left = @block_count()
   while left > slots {
+    invariant 0 <= at and 0 <= left and at + left <= @block_count()
+    invariant at == 0 or last_of(@entries, at - 1) < word
+    invariant at + left == @block_count() or last_of(@entries, at + left) >= word
+
     half = left / 2
     at += half * Int(@last_word(at + half - 1) < word)
     left -= half
   }
 
   if 4 * (at + slots) > @bytes.size {
-    while at < @block_count() and @last_word(at) < word { at += 1 }
+    while at < @block_count() and @last_word(at) < word {
+      invariant 0 <= at <= @block_count() and (at == 0 or last_of(@entries, at - 1) < word)
+
+      at += 1
+    }
+
     return at
   }
 
   last_words = @bytes[4 * at..4 * (at + slots)]
-  below = u64(masks.bitmask_x32(k => last_words.load_le32(4 * k) < word))
-  at + (below & ((u64(1) << left) - 1)).count_ones()
+  below = low_bits(masks.bitmask_x32(k => last_words.load_le32(4 * k) < word), left)
+  prove every k in 0..left { last_words.load_le32(4 * k) == last_of(@entries, at + k) } by {
+    table_has(@bytes, @entries, at + k)
+  }
+
+  proof blocks_below(@entries, at, left, word, below)
+  at + below.count_ones()
 }
 
 inline fn WordList.block_count(self) -> Size { Int(@total.words).ceil_div(slots) }
 
-inline fn WordList.last_word(self, at: Size) -> u32 { @bytes.load_le32(4 * at) }
+inline fn WordList.last_word(self, at: Size) -> u32 {
+  claim if at < @block_count() { result == last_of(@entries, at) } by {
+    table_has(@bytes, @entries, at)
+  }
 
-inline fn WordList.floor(self, at: Size) -> u32 {
-  if at == 0 { 0 } else { @last_word(at - 1) + 1 }
+  @bytes.load_le32(4 * at)
+}
+
+inline fn WordList.words_in(self, block: Block, at: Size) -> Row {
+  claim if block.holds(@entries, at * slots) {
+    every k in 0..min(slots, @entries.size - at * slots) {
+      result[k] == @entries[at * slots + k].word
+    }
+  }
+
+  block.numbers(if at == 0 { 0 } else { @last_word(at - 1) + 1 })
 }
 
 inline fn WordList.uses_before(self, at: Size) -> Int {
+  claim if at < @block_count() { result == total_uses(@entries[..at * slots]) } by {
+    table_has(@bytes, @entries, at)
+  }
+
   @bytes.load_le32(4 * @block_count() + 8 * at)
 }
 
@@ -195,9 +335,42 @@ inline fn WordList.start(self, at: Size) -> Size {
   @bytes.load_le32(4 * @block_count() + 8 * at + 4)
 }
 
-inline fn WordList.block(self, at: Size) -> Block { Block.at(@bytes, @start(at)) }
+inline fn WordList.block(self, at: Size) -> Block {
+  claim if at < @block_count() { result.holds(@entries, at * slots) } by {
+    table_has(@bytes, @entries, at)
+    block.block_reads_back(@bytes, @start(at), @entries, at * slots)
+  }
 
-// A bit for each slot of the block that holds an entry.
-inline fn WordList.filled_slots(self, at: Size) -> u32 {
-  u32((u64(1) << min(@total.words - at * slots, slots)) - 1)
+  Block.at(@bytes, @start(at))
+}
+
+// Clears the bits of the block's slots that hold no entry.
+inline fn WordList.only_filled(self, at: Size, mask: u32) -> u32 {
+  claim every k in 0..slots {
+    has_bit32(result, k) == (has_bit32(mask, k) and at * slots + k < @entries.size)
+  }
+
+  low_bits(mask, min(@total.words - at * slots, slots))
+}
+
+inline fn low_bits(mask: u32, count: Int) -> u32 {
+  claim every k in 0..slots { has_bit32(result, k) == (has_bit32(mask, k) and k < count) }
+
+  mask & u32((u64(1) << count) - 1)
+}
+
+inline fn either(a: u32, b: u32) -> u32 {
+  claim every k in 0..slots { has_bit32(result, k) == (has_bit32(a, k) or has_bit32(b, k)) }
+
+  a | b
+}
+
+// Moves `next` past the rising words that are below this one, and says whether they have it.
+inline fn skip_to(rising: [u32], word: u32, edit next: Size) -> Bool {
+  proved require is_rising(rising), next <= rising.size, next == 0 or rising[next - 1] < word
+  claim next <= rising.size and (next == 0 or rising[next - 1] < word)
+  claim result == rising.has(word)
+
+  while next < rising.size and rising[next] < word { next += 1 }
+  rising.get(next) == word
 }

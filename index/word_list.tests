@@ -11,7 +11,7 @@ fn packed(entries: [Entry]) -> List<u8> {
 
 fn WordList.entries_between(self, first: u32, last: u32) -> List<Entry> {
   var entries = List<Entry>()
-  @each_between(first, last, entry => entries.push(entry))
+  @append_between(first, last, [], edit entries)
   entries
 }
 
@@ -19,7 +19,7 @@ fn WordList.entries_between(self, first: u32, last: u32) -> List<Entry> {
 fn expect_agreement(entries: [Entry]) {
   for following in [0, 200] {
     bytes = packed(entries) + List.filled(following, u8(0xa5))
-    expect_list_agrees(WordList.at(bytes, plain_tally(entries)), entries)
+    expect_list_agrees(WordList.at(bytes, plain_tally(entries), proof_only(entries)), entries)
   }
 }
 

@@ -106,6 +106,29 @@ pub proof fn block_reads_back(bytes: [u8], at: Size, entries: [Entry], first: In
   }
 }
 
+pub proof fn Draft.is_written(self, bytes: [u8], at: Int, entries: [Entry], first: Int) {
+  require @holds(entries, first), 0 <= at, end_of(bytes, at) <= bytes.size
+  require bytes[at] <= 32, bytes[at + 1] <= 32
+  require every k in 0..slots {
+    gap_in(bytes, at, k) == @gaps[k] and repeats_in(bytes, at, k) == @repeats[k]
+  }
+
+  claim has_block(bytes, at, entries, first)
+}
+
+pub proof fn Draft.adds_up(self, entries: [Entry], first: Int) {
+  require @holds(entries, first), 0 <= first < entries.size
+
+  spec end = min(first + slots, entries.size)
+  claim total_uses(entries[..end])
+    == total_uses(entries[..first]) + @repeats[..].sum() + end - first
+
+  prove every k in 0..slots + 1 {
+    total_uses(entries[..min(first + k, end)])
+      == total_uses(entries[..first]) + @repeats[..k].sum() + min(k, end - first)
+  }
+}
+
 // A block doesn't depend on the bytes around it.
 pub proof fn block_stays(bytes: [u8], later: [u8], at: Int, entries: [Entry], first: Int) {
   require has_block(bytes, at, entries, first), end_of(bytes, at) <= later.size
