@@ -8,7 +8,7 @@ pub module
 import parallel
 import ./index/books { Books }
 import ./index/counting { Counter }
-import ./index/entries { Entry }
+import ./index/entries { Entry, total_uses }
 import ./index/knowledge { Knowledge }
 import ./index/postings
 import ./index/search
@@ -16,7 +16,7 @@ import ./index/shelf { Shelf }
 import ./index/share
 import ./index/spelling
 import ./index/vocabulary { Vocabulary }
-import ./index/word_list { WordList }
+import ./index/word_list { WordList, is_tally_of }
 
 // An entry of a word list, such as "ice cream" or "42", isn't exactly one word.
 pub type NotOneWord = spelling.NotOneWord
@@ -88,6 +88,28 @@ spec fn Library.adds_book(self, earlier: Library, book: BookNumber, title: Str) 
     and @titles == earlier.titles + [title]
 }
 
+// What checking every word of a book finds for a child. Their own lists come before the level.
+spec fn Library.unfamiliar_in(self, book: Int, child: Child) -> List<Entry> {
+  require 0 <= book < @books.lists.size
+
+  @books.lists[book].filter(entry => @is_unfamiliar(entry.word, child))
+}
+
+spec fn Library.is_unfamiliar(self, number: u32, child: Child) -> Bool {
+  opaque
+
+  if child.troublesome.any(word => @vocabulary.find(word) == number) { return true }
+  if child.extra.any(word => @vocabulary.find(word) == number) { return false }
+  number >= child.level or number >= @vocabulary.taught
+}
+
+// The named words are these entries' words and no others, in order, each with its uses.
+spec fn Library.names(self, named: [WordUse], list: [Entry]) -> Bool {
+  named.size == list.size and every i, entry in list {
+    named[i].word == @vocabulary.spelling_of(entry.word) and named[i].uses == entry.uses
+  }
+}
+
 // Starts an empty library. The teaching order has one word in each entry, first taught first.
 pub fn Library.new(teaching_order: [Text]) -> Library fails NotOneWord {
   Library { vocabulary: Vocabulary.new(teaching_order) }
@@ -129,10 +151,18 @@ pub fn Library.book_count(self) -> Size { @books.count() }
 pub fn Library.title(self, book: BookNumber) -> Str? { try @titles.get(book) }
 
 // Counts all of a book's words, familiar or not.
-pub fn Library.count_all(self, book: BookNumber) -> Tally? { (try @words_of(book)).total }
+pub fn Library.count_all(self, book: BookNumber) -> Tally? {
+  claim (result is not none) == (book < @books.lists.size)
+  claim if result is some(tally) { is_tally_of(tally, @books.lists[book]) }
+
+  (try @words_of(book)).total
+}
 
 // Counts the words of a book that the child doesn't know. Returns none if there's no such book.
 pub fn Library.count_unfamiliar(self, book: BookNumber, child: Child) -> Tally? {
+  claim (result is not none) == (book < @books.lists.size)
+  claim if result is some(tally) { is_tally_of(tally, @unfamiliar_in(book, child)) }
+
   words = try @words_of(book)
   words.prefetch()
   @knowledge_of(child).count_unfamiliar(words)
@@ -141,6 +171,9 @@ pub fn Library.count_unfamiliar(self, book: BookNumber, child: Child) -> Tally? 
 // Names the words of a book that the child doesn't know, in teaching order and in lower case.
 // Untaught words come last. Returns none if there's no such book.
 pub fn Library.new_words(self, book: BookNumber, child: Child) -> List<WordUse>? {
+  claim (result is not none) == (book < @books.lists.size)
+  claim if result is some(named) { @names(named, @unfamiliar_in(book, child)) }
+
   words = try @words_of(book)
   @name_unfamiliar(words, @knowledge_of(child))
 }
@@ -159,6 +192,15 @@ pub fn Library.recommend(
       and offer.running_words == @books.total(offer.book).uses
       and offer.unfamiliar.uses > 0
       and offer.unfamiliar.uses * max_share.whole <= max_share.parts * offer.running_words
+  }
+
+  // What an offer reports is that book's own count and words, for this child.
+  claim every offer in result {
+    offer.book < @books.lists.size
+      and offer.title == @titles.get(offer.book)
+      and offer.running_words == total_uses(@books.lists[offer.book])
+      and is_tally_of(offer.unfamiliar, @unfamiliar_in(offer.book, child))
+      and @names(offer.new_words, @unfamiliar_in(offer.book, child))
   }
 
   known = @knowledge_of(child)
@@ -187,21 +229,26 @@ pub fn Library.index_bytes(self) -> Int {
 // A listed word that has no number is in no book, so it can't change a count. A level past the end
 // of the teaching order mustn't reach the untaught words, which are numbered from there.
 fn Library.knowledge_of(self, child: Child) -> Knowledge {
-  claim every word in child.troublesome {
-    if @vocabulary.find(word) is some(number) { not result.knows(number) }
+  claim every number: u32 { result.knows(number) != @is_unfamiliar(number, child) }
+  claim every book, list in @books.lists {
+    result.unfamiliar_in(list) == @unfamiliar_in(book, child)
   }
 
-  claim every word in child.extra {
-    if @vocabulary.find(word) is some(number) {
-      result.knows(number) or child.troublesome.any(other => @vocabulary.find(other) == number)
-    }
+  level = u32(min(child.level, @vocabulary.taught))
+  known = Knowledge.new(level, @numbers_of(child.extra), @numbers_of(child.troublesome))
+  prove every number: u32 { known.knows(number) != @is_unfamiliar(number, child) } by {
+    unfold @is_unfamiliar(number, child)
   }
 
-  Knowledge.new(
-    u32(min(child.level, @vocabulary.taught)),
-    child.extra.filter_map(word => @vocabulary.find(word)),
-    child.troublesome.filter_map(word => @vocabulary.find(word)),
-  )
+  known
+}
+
+fn Library.numbers_of(self, words: [Text]) -> List<u32> {
+  claim every number: u32 {
+    result.has(number) == words.any(word => @vocabulary.find(word) == number)
+  }
+
+  words.filter_map(word => @vocabulary.find(word))
 }
 
 fn Library.words_of(self, book: BookNumber) -> WordList? {
@@ -209,6 +256,8 @@ fn Library.words_of(self, book: BookNumber) -> WordList? {
 }
 
 fn Library.name_unfamiliar(self, words: WordList, known: Knowledge) -> List<WordUse> {
+  claim @names(result, known.unfamiliar_in(words.entries))
+
   known.unfamiliar_entries(words).map(entry => {
     WordUse { word: @vocabulary.word(entry.word), uses: entry.uses }
   })

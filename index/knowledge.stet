@@ -1,7 +1,7 @@
 // What a child knows, in word numbers, and how much of a book falls outside it.
 import sorted/numbers
-import ./entries { Entry, is_rising }
-import ./word_list { Tally, WordList }
+import ./entries { Entry, among, between, is_rising, is_vocabulary, total_uses }
+import ./word_list { Tally, WordList, is_tally_of }
 
 // The lists hold only the exceptions to the level, once each. That's what lets a count start from
 // the level and correct it word by word.
@@ -34,7 +34,14 @@ pub spec fn Knowledge.knows(self, word: u32) -> Bool {
   if word < @level { not @troublesome.has(word) } else { @extra.has(word) }
 }
 
+// What checking every word of a book finds.
+pub spec fn Knowledge.unfamiliar_in(self, book: [Entry]) -> List<Entry> {
+  book.filter(entry => not @knows(entry.word))
+}
+
 pub simd fn Knowledge.count_unfamiliar(self, book: WordList) -> Tally {
+  claim is_tally_of(result, @unfamiliar_in(book.entries))
+
   @count_unfamiliar_between(book, 0, book.total.uses) else panic("a count is part of the total")
 }
 
@@ -46,8 +53,11 @@ pub inline fn Knowledge.count_unfamiliar_between(
   least: Int,
   most: u32,
 ) -> Tally? {
-  claim if result is some(tally) { least <= tally.uses <= most }
+  spec unfamiliar = @unfamiliar_in(book.entries)
+  claim (result is not none) == (least <= total_uses(unfamiliar) <= most)
+  claim if result is some(tally) { is_tally_of(tally, unfamiliar) }
 
+  proof @corrects_the_level(book.entries)
   covered = book.tally_below(@level)
   var words = book.total.words - covered.words, uses = book.total.uses - covered.uses
 
@@ -72,8 +82,17 @@ pub inline fn Knowledge.count_unfamiliar_between(
 
 // Lists the book's unfamiliar words, lowest number first.
 pub simd fn Knowledge.unfamiliar_entries(self, book: WordList) -> List<Entry> {
+  claim result == @unfamiliar_in(book.entries)
+
   var entries = List<Entry>()
-  for word in @troublesome { book.append_between(word, word, [], edit entries) }
+  for at, word in @troublesome {
+    invariant entries == among(book.entries, @troublesome[..at])
+
+    book.append_between(word, word, [], edit entries)
+    proof one_more_word(book.entries, @troublesome, at)
+  }
+
+  proof @troublesome_come_first(book.entries)
   book.append_between(@level, u32.max_value(), @extra, edit entries)
   entries
 }
@@ -85,4 +104,44 @@ fn rising(take words: List<u32>) -> List<u32> {
   numbers.sort_u32s(edit words)
   words.dedup()
   words
+}
+
+// The unfamiliar words are those beyond the level, less the extra ones, plus the troublesome ones.
+pub proof fn Knowledge.corrects_the_level(self, book: [Entry]) {
+  spec covered = book.filter(entry => entry.word < @level)
+  spec extra = among(book, @extra)
+  spec troublesome = among(book, @troublesome)
+  claim @unfamiliar_in(book).size == book.size - covered.size - extra.size + troublesome.size
+  claim total_uses(@unfamiliar_in(book))
+    == total_uses(book) - total_uses(covered) - total_uses(extra) + total_uses(troublesome)
+}
+
+proof fn one_more_word(book: [Entry], words: [u32], at: Int) {
+  require is_vocabulary(book), is_rising(words), 0 <= at < words.size
+  claim among(book, words[..at + 1])
+    == among(book, words[..at]) + between(book, words[at], words[at], [])
+
+  (earlier, word, both) = (words[..at], words[at], words[..at + 1])
+  prove both == earlier + [word]
+  word_list.filters_join(
+    book,
+    word,
+    entry => earlier.has(entry.word),
+    entry => entry.word == word,
+    entry => both.has(entry.word),
+  )
+}
+
+proof fn Knowledge.troublesome_come_first(self, book: [Entry]) {
+  require is_vocabulary(book)
+  claim @unfamiliar_in(book)
+    == among(book, @troublesome) + between(book, @level, u32.max_value(), @extra)
+
+  word_list.filters_join(
+    book,
+    @level,
+    entry => @troublesome.has(entry.word),
+    entry => @level <= entry.word and not @extra.has(entry.word),
+    entry => not @knows(entry.word),
+  )
 }

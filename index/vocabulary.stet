@@ -52,7 +52,17 @@ pub fn Vocabulary.learn(edit self, form: Str, visit: fn(u32)) {
 }
 
 pub fn Vocabulary.word(self, number: u32) -> Str {
+  claim result == @spelling_of(number)
+
   @spellings[@bounds[number]..@bounds[Int(number) + 1]]
+}
+
+pub spec fn Vocabulary.spelling_of(self, number: u32) -> [u8] {
+  opaque
+
+  if number + 1 >= @bounds.size { return [] }
+  (start, end) = (@bounds[number], @bounds[number + 1])
+  if start <= end <= @spellings.size { @spellings[start..end] } else { [] }
 }
 
 fn Vocabulary.add(edit self, word: Str) -> u32 {
