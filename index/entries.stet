@@ -36,3 +36,23 @@ pub spec fn among(entries: [Entry], words: [u32]) -> List<Entry> {
 pub spec fn between(entries: [Entry], first: Int, last: Int, left_out: [u32]) -> List<Entry> {
   entries.filter(entry => first <= entry.word <= last and not left_out.has(entry.word))
 }
+
+pub spec fn uses_of(entries: [Entry], word: Int) -> Int {
+  entries.sum(entry => if entry.word == word { entry.uses } else { 0 })
+}
+
+pub proof fn unused(entries: [Entry], word: Int) {
+  require every entry in entries { entry.word != word }
+  claim uses_of(entries, word) == 0
+}
+
+pub proof fn used_once(entries: [Entry], at: Int) {
+  require 0 <= at < entries.size
+  require every i in 0..entries.size { i == at or entries[i].word != entries[at].word }
+  claim uses_of(entries, entries[at].word) == entries[at].uses
+
+  prove entries == entries[..at] + [entries[at]] + entries[at + 1..]
+
+  unused(entries[..at], entries[at].word)
+  unused(entries[at + 1..], entries[at].word)
+}
