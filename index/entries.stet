@@ -56,3 +56,8 @@ pub proof fn used_once(entries: [Entry], at: Int) {
   unused(entries[..at], entries[at].word)
   unused(entries[at + 1..], entries[at].word)
 }
+
+// The uses of this word and all later ones.
+pub spec fn uses_from(entries: [Entry], word: Int) -> Int {
+  entries.sum(entry => if entry.word >= word { entry.uses } else { 0 })
+}

@@ -27,6 +27,29 @@ pub spec fn is_tally_of(tally: Tally, entries: [Entry]) -> Bool {
 // A range of blocks, without its end.
 pub data Blocks { start: u32, end: u32 }
 
+// No word from `first` to `last` is outside these blocks.
+pub spec fn Blocks.has_all(self, entries: [Entry], first: Int, last: Int) -> Bool {
+  @start <= @end <= blocks_for(entries) and every i, entry in entries {
+    (i >= @start * slots or entry.word < first) and (i < @end * slots or entry.word > last)
+  }
+}
+
+// The entries that the blocks from `start` to `end` have.
+pub spec fn in_blocks(entries: [Entry], start: Size, end: Size) -> [Entry] {
+  entries[min(start * slots, entries.size)..min(max(start, end) * slots, entries.size)]
+}
+
+// The rows have these entries, and then slots with no uses.
+pub spec fn rows_hold(words: Row, uses: Row, entries: [Entry]) -> Bool {
+  entries.size <= slots and every k in 0..slots {
+    if k < entries.size {
+      words[k] == entries[k].word and uses[k] == entries[k].uses
+    } else {
+      uses[k] == 0
+    }
+  }
+}
+
 // The bytes may run on past the end of the list. The claims state each answer in terms of the
 // entries that were packed, which only proofs keep.
 pub type WordList {
@@ -222,11 +245,17 @@ pub inline fn WordList.append_between(
 
 // The blocks that may have words from `first` to `last`.
 pub inline fn WordList.blocks_between(self, first: u32, last: u32) -> Blocks {
+  claim if first <= last { result.has_all(@entries, first, last) }
+
   Blocks { start: u32(@find_block(first)), end: u32(min(@find_block(last) + 1, @block_count())) }
 }
 
 // Unpacks a block's words and uses. A slot past the end of the list has no uses.
 pub inline fn WordList.unpack(self, at: Size) -> (Row, Row) {
+  claim if at * slots < @entries.size {
+    rows_hold(result.0, result.1, in_blocks(@entries, at, at + 1))
+  }
+
   block = @block(at)
   filled = @only_filled(at, u32.max_value())
   var uses = block.uses()
@@ -239,6 +268,8 @@ pub inline fn WordList.unpack(self, at: Size) -> (Row, Row) {
 
 // The uses in this block and all later ones.
 pub inline fn WordList.uses_from(self, at: Size) -> u32 {
+  claim result == total_uses(@entries[min(at * slots, @entries.size)..])
+
   if at < @block_count() { u32(@total.uses - @uses_before(at)) } else { 0 }
 }
 
