@@ -292,9 +292,7 @@ fn Library.finish_book(edit self, take title: Text) -> BookNumber {
   if count % small_shelf == 0 {
     size = if count % large_shelf == 0 { large_shelf } else { small_shelf }
     @shelves.retain(one => one.first_book < count - size)
-    @shelves.push(
-      Shelf.new(@books, count - size, size, @vocabulary.taught, u32(@vocabulary.size()))
-    )
+    @shelves.push(Shelf.new(@books, count - size, size, @vocabulary.taught))
   }
 
   count - 1

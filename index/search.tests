@@ -20,11 +20,11 @@ fn plain_best(books: Books, known: Knowledge, max_share: Share) -> List<Match> {
 }
 
 // Puts the first books on shelves of these sizes, and leaves the rest loose.
-fn shelve(books: Books, sizes: [Int], taught: u32, word_count: u32) -> List<Shelf> {
+fn shelve(books: Books, sizes: [Int], taught: u32) -> List<Shelf> {
   var first = 0
   sizes.map(size => {
     first += size
-    Shelf.new(books, first - size, size, taught, word_count)
+    Shelf.new(books, first - size, size, taught)
   })
 }
 
@@ -40,7 +40,7 @@ fn numbered_books(count: Size) -> Books {
 
 test "searching in parts finds what sorting every book does" {
   books = numbered_books(each(max_books + 256, 2 * max_books + 1))
-  shelves = shelve(books, if each(true, false) { [max_books, 256] } else { [] }, 2, 2)
+  shelves = shelve(books, if each(true, false) { [max_books, 256] } else { [] }, 2)
   var expected = List.filled_by(books.count(), number => number)
   expected.retain(number => 20 * (1 + number % 7) <= 41 + number % 61 + number % 7)
   expected.sort_by(number => F64(40 + number % 61) / F64(1 + number % 7))
@@ -75,7 +75,7 @@ test "shelves of any books give what counting every book does" (seed: u32) {
     add_any_book(edit books, edit rng, word_count, use_bits)
   }
 
-  shelves = shelve(books, sizes, u32(taught), u32(word_count))
+  shelves = shelve(books, sizes, u32(taught))
   for _ in 0..6 {
     known = Knowledge.new(
       u32([0, taught, rng.between(0, taught)][rng.below(3)]),
@@ -104,7 +104,7 @@ test "a shelf tells apart shares that differ by less than a float can" {
   for i in 0..100 { books.push([0, 16], [u32(length - hard + i), u32(hard)]) }
   found = best(
     books,
-    shelve(books, [100], 17, 17),
+    shelve(books, [100], 17),
     Knowledge.new(1, [], []),
     Share.new(u32(hard), u32(length + 50)),
     3,

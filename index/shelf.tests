@@ -17,7 +17,7 @@ fn sample_books(count: Size, word_count: Size) -> Books {
 test "a shelf has each book's uses of each word" {
   word_count = each(64, 200_000)
   books = sample_books(each(1, 64, 130), word_count)
-  one = Shelf.new(books, 0, books.count(), 0, u32(word_count))
+  one = Shelf.new(books, 0, books.count(), 0)
   for word in [0, 1, 63, 64, 65, 127, 128, 300, 599, 65_536, 199_997, 199_999, 200_000, 1 << 31] {
     var sums = [u32(5); max_books]
     one.add_uses([u32(word)], 2, edit sums)
@@ -29,7 +29,7 @@ test "a shelf has each book's uses of each word" {
 
 test "a shelf's bounds are the counts at the marks on either side of a level" {
   books = sample_books(70, 1024)
-  one = Shelf.new(books, 0, books.count(), 1024, 1024)
+  one = Shelf.new(books, 0, books.count(), 1024)
   (low, level, high) = each((0, 0, 16), (96, 100, 112), (256, 287, 288), (1024, 1024, 1152))
   for place, book in one.order {
     words = books.words(book)

@@ -26,8 +26,6 @@ pub fn Vocabulary.new(teaching_order: [Text]) -> Vocabulary fails NotOneWord {
   vocabulary
 }
 
-pub fn Vocabulary.size(self) -> Size { @bounds.size - 1 }
-
 // The word has to be in its standard spelling, here and in `find_or_add`.
 pub inline fn Vocabulary.find(self, word: Str) -> u32? { @forms.find(word) }
 

@@ -243,6 +243,13 @@ pub inline fn WordList.append_between(
   proof none_between(@entries, done, @entries.size, first, last, left_out)
 }
 
+// No word of the book is numbered above this.
+pub fn WordList.highest_word(self) -> u32 {
+  claim every entry in @entries { entry.word <= result }
+
+  if @total.words == 0 { 0 } else { @last_word(@block_count() - 1) }
+}
+
 // The blocks that may have words from `first` to `last`.
 pub inline fn WordList.blocks_between(self, first: u32, last: u32) -> Blocks {
   claim if first <= last { result.has_all(@entries, first, last) }

@@ -175,7 +175,7 @@ proof fn below_is_a_prefix(entries: [Entry], first: Int, word: u32) {
   prove entries[end..].filter(entry => entry.word < word) == []
 }
 
-proof fn rest_are_absent(entries: [Entry], wanted: [u32], next: Int) {
+pub proof fn rest_are_absent(entries: [Entry], wanted: [u32], next: Int) {
   require is_rising(wanted),
     0 <= next < wanted.size,
     every entry in entries { entry.word < wanted[next] }
