@@ -14,6 +14,7 @@ import ./index/postings
 import ./index/search
 import ./index/shelf { Shelf }
 import ./index/share
+import ./index/shortlist { Match }
 import ./index/spelling
 import ./index/vocabulary { Vocabulary }
 import ./index/word_list { WordList, is_tally_of }
@@ -80,6 +81,7 @@ pub type Library {
   shelves: List<Shelf> = [],
   counter: Counter = Counter.new(),
 }
+  claim search.are_shelves_of(@shelves, @books.lists)
 
 // The book has the next number, and every earlier book keeps its title and its list.
 spec fn Library.adds_book(self, earlier: Library, book: BookNumber, title: Str) -> Bool {
@@ -101,6 +103,22 @@ spec fn Library.is_unfamiliar(self, number: u32, child: Child) -> Bool {
   if child.troublesome.any(word => @vocabulary.find(word) == number) { return true }
   if child.extra.any(word => @vocabulary.find(word) == number) { return false }
   number >= child.level or number >= @vocabulary.taught
+}
+
+// The book has an unfamiliar word, and doesn't go over the share.
+spec fn Library.suits(self, book: Int, child: Child, max_share: Share) -> Bool {
+  require 0 <= book < @books.lists.size
+
+  stumbles = total_uses(@unfamiliar_in(book, child))
+  stumbles > 0 and stumbles * max_share.whole <= max_share.parts * total_uses(@books.lists[book])
+}
+
+// Book a has the larger share of unfamiliar words, or an equal share and was added first.
+spec fn Library.comes_before(self, a: Int, b: Int, child: Child) -> Bool {
+  if not (0 <= a < @books.lists.size and 0 <= b < @books.lists.size) { return false }
+  a_share = total_uses(@unfamiliar_in(a, child)) * total_uses(@books.lists[b])
+  b_share = total_uses(@unfamiliar_in(b, child)) * total_uses(@books.lists[a])
+  a_share > b_share or (a_share == b_share and a < b)
 }
 
 // The named words are these entries' words and no others, in order, each with its uses.
@@ -187,12 +205,6 @@ pub fn Library.recommend(
   limit: Size,
 ) -> List<Recommendation> {
   claim result.size <= limit
-  claim every offer in result {
-    offer.book < @books.count()
-      and offer.running_words == @books.total(offer.book).uses
-      and offer.unfamiliar.uses > 0
-      and offer.unfamiliar.uses * max_share.whole <= max_share.parts * offer.running_words
-  }
 
   // What an offer reports is that book's own count and words, for this child.
   claim every offer in result {
@@ -203,22 +215,34 @@ pub fn Library.recommend(
       and @names(offer.new_words, @unfamiliar_in(offer.book, child))
   }
 
-  known = @knowledge_of(child)
-  parallel.map(search.best(@books, @shelves, known, max_share, limit), found => {
-    words = @books.words(found.book)
-    unfamiliar = known.count_unfamiliar(words)
-    if unfamiliar.uses != found.unfamiliar_uses {
-      panic("a shelf disagrees with a book's own list")
-    }
+  // No book goes over the share, and each has something to teach.
+  claim every offer in result {
+    offer.unfamiliar.uses > 0
+      and offer.unfamiliar.uses * max_share.whole <= max_share.parts * offer.running_words
+  }
 
-    Recommendation {
-      book: found.book,
-      title: @titles[found.book],
-      running_words: found.running_words,
-      unfamiliar,
-      new_words: @name_unfamiliar(words, known),
+  // They're in order, and none comes twice.
+  claim every i, offer in result {
+    every earlier in result[..i] {
+      earlier.book != offer.book and @comes_before(earlier.book, offer.book, child)
     }
-  })
+  }
+
+  // A book that suits the child is only left out if the list is full of better ones.
+  claim every book in 0..@books.lists.size {
+    if @suits(book, child, max_share) and not result.any(offer => offer.book == book) {
+      result.size == limit and every offer in result { @comes_before(offer.book, book, child) }
+    }
+  }
+
+  known = @knowledge_of(child)
+  best = search.best(@books, @shelves, known, max_share, limit)
+  offers = parallel.map(best, found => @recommendation_of(found, known))
+  proof @matches_mean_the_same(known, child, max_share)
+  prove every i, found in best { offers[i].book == found.book }
+  spec all = search.all_matches(@books, known)
+  prove every book in 0..all.size { shortlist.is_settled(all[book], best, max_share, limit) }
+  offers
 }
 
 // The memory that the books' word lists, skip tables and shelves take.
@@ -249,6 +273,46 @@ fn Library.numbers_of(self, words: [Text]) -> List<u32> {
   }
 
   words.filter_map(word => @vocabulary.find(word))
+}
+
+// The count is taken again from the book's own list, which also gives its different words.
+fn Library.recommendation_of(self, found: Match, known: Knowledge) -> Recommendation {
+  claim result.book == found.book and result.running_words == found.running_words
+  claim result.title == @titles.get(found.book) and found.book < @books.lists.size
+  claim is_tally_of(result.unfamiliar, known.unfamiliar_in(@books.lists[found.book]))
+  claim @names(result.new_words, known.unfamiliar_in(@books.lists[found.book]))
+
+  words = @books.words(found.book)
+  unfamiliar = known.count_unfamiliar(words)
+  if unfamiliar.uses != found.unfamiliar_uses { panic("a shelf disagrees with a book's own list") }
+  Recommendation {
+    book: found.book,
+    title: @titles[found.book],
+    running_words: found.running_words,
+    unfamiliar,
+    new_words: @name_unfamiliar(words, known),
+  }
+}
+
+// The search's terms say what `recommend`'s do.
+proof fn Library.matches_mean_the_same(self, known: Knowledge, child: Child, max_share: Share) {
+  spec all = search.all_matches(@books, known)
+
+  require every book, list in @books.lists {
+    known.unfamiliar_in(list) == @unfamiliar_in(book, child)
+  }
+
+  claim every book, found in all {
+    shortlist.suits(found, max_share) == @suits(book, child, max_share)
+  }
+
+  claim every a in 0..all.size {
+    every b in 0..all.size {
+      shortlist.beats(all[a], all[b]) == @comes_before(a, b, child)
+    }
+  } by {
+    unfold shortlist.beats(all[a], all[b])
+  }
 }
 
 fn Library.words_of(self, book: BookNumber) -> WordList? {
@@ -291,8 +355,14 @@ fn Library.finish_book(edit self, take title: Text) -> BookNumber {
   count = @books.count()
   if count % small_shelf == 0 {
     size = if count % large_shelf == 0 { large_shelf } else { small_shelf }
-    @shelves.retain(one => one.first_book < count - size)
-    @shelves.push(Shelf.new(@books, count - size, size, @vocabulary.taught))
+    while search.shelved_count(@shelves) > count - size {
+      invariant search.are_shelves_of(@shelves, @books.lists)
+
+      @shelves.pop()
+    }
+
+    first = search.shelved_count(@shelves)
+    @shelves.push(Shelf.new(@books, first, count - first, @vocabulary.taught))
   }
 
   count - 1

@@ -1,6 +1,6 @@
 // The word lists of all the books, one after another in large pages. An allocation for each would
 // waste a fifth of its size, and be slower both to make and to reach.
-import ./entries { Entry, is_vocabulary, zipped }
+import ./entries { Entry, is_vocabulary, total_uses, zipped }
 import ./word_list { Tally, WordList, is_tally_of }
 
 // Each page is twice the size of the last, up to this. A longer list gets a page to itself.
@@ -17,6 +17,8 @@ pub type Books {
   // The entries that each book was added with, which only proofs keep.
   pub readonly lists: ProofOnly<List<List<Entry>>> = proof_only([]),
 }
+  claim every list in @lists { total_uses(list) <= word_list.max_uses }
+
   // The pages still hold every book's list as it was added.
   claim @lists.size == @places.size
     and every book, place in @places { place.has(@pages, @lists[book]) }

@@ -15,7 +15,7 @@ pub type Grades = [Grade; max_books]
 pub const group_size = 64
 
 // In a book this long, a count plus its correction might not fit an i32.
-const too_long_to_grade = 1 << 30
+pub const too_long_to_grade = 1 << 30
 
 // The share mustn't be more than 1.
 pub inline fn grade_of(parts: u32, whole: u32) -> Grade { u16(top_bits(F32(parts) / F32(whole))) }
@@ -29,6 +29,8 @@ pub inline fn grade_books(
   top: Grade,
   edit grades: Grades,
 ) {
+  claim every place in 0..books.order.size { grades[place] <= top }
+
   lengths = books.lengths[..]
   least_beyond = books.least_beyond(level)[..lengths.size]
   most_beyond = books.most_beyond(level)[..lengths.size]
@@ -47,6 +49,8 @@ pub inline fn grade_books(
 // Returns a grade from `floor` to `ceiling`, such that at least `wanted` books are graded from it
 // to `ceiling` and not many more, or else `floor`. Those books are usually close to the ceiling.
 pub inline fn cut_for(grades: [Grade], floor: Grade, ceiling: Grade, wanted: Size) -> Grade {
+  claim if floor <= ceiling { floor <= result <= ceiling }
+
   var low = Int(floor), high = Int(ceiling), reach = 16
   while low < high {
     middle = max(high - reach, high - (high - low) / 2)
@@ -60,18 +64,64 @@ pub inline fn cut_for(grades: [Grade], floor: Grade, ceiling: Grade, wanted: Siz
 
 // Replaces the list with the places whose grades are from `low` to `high`.
 pub inline fn list_between(grades: [Grade], low: Grade, high: Grade, edit places: List<u16>) {
+  proved require grades.size % group_size == 0, low <= high
+  claim lists_between(places, grades, grades.size, low, high)
+
   places.clear()
   for group in 0..grades.size / group_size {
+    invariant lists_between(places, grades, group * group_size, low, high)
+
     some_grades = grades.chunk(group, group_size)
     var chosen = masks.bitmask_x64(k => is_between(some_grades[k], low, high))
+    spec first = group * group_size
+    spec var done = first
     while chosen != 0 {
-      places.push(u16(group * group_size + masks.first_set_bit(chosen)))
+      invariant first <= done <= first + group_size
+        and lists_between(places, grades, done, low, high)
+      invariant every k in 0..group_size {
+        has_bit(chosen, k) == (first + k >= done and low <= grades[first + k] <= high)
+      }
+
+      place = group * group_size + masks.first_set_bit(chosen)
+      prove every other in done..place { not (low <= grades[other] <= high) } by {
+        prove not has_bit(chosen, other - first)
+      }
+
+      places.push(u16(place))
+      spec done = place + 1
       chosen = masks.clear_first_set_bit(chosen)
+    }
+
+    prove every other in done..first + group_size { not (low <= grades[other] <= high) } by {
+      prove not has_bit(chosen, other - first)
     }
   }
 }
 
-// A shelf has too few books for a count to wrap.
+// The list has just the places before `end` whose grades are from `low` to `high`, once each.
+pub spec fn lists_between(
+  places: [u16],
+  grades: [Grade],
+  end: Int,
+  low: Grade,
+  high: Grade,
+) -> Bool {
+  end <= grades.size
+    and are_rising(places)
+    and (every place in places { place < end and low <= grades[place] <= high })
+    and every place in 0..end {
+      not (low <= grades[place] <= high) or any one in places { one == place }
+    }
+}
+
+pub spec fn are_rising(places: [u16]) -> Bool {
+  every i in 0..places.size {
+    every j in 0..i { places[j] < places[i] }
+  }
+}
+
+// A shelf has too few books for a count to wrap. It only sizes a round, so it can't change an
+// answer.
 inline fn count_between(grades: [Grade], low: Grade, high: Grade) -> Size {
   var counts = [u16(0); group_size]
   for group in 0..grades.size / group_size {

@@ -1,5 +1,4 @@
 import random { Rng }
-import ./word_list
 
 // The plain version, which counts every book by skips and sorts them all.
 fn plain_best(books: Books, known: Knowledge, max_share: Share) -> List<Match> {
@@ -92,9 +91,49 @@ test "shelves of any books give what counting every book does" (seed: u32) {
     }
 
     limit = 1 << rng.below(9)
-    expect best(books, shelves, known, max_share, limit)
-      == plain_best(books, known, max_share).first_items(limit)
+    expected = plain_best(books, known, max_share)
+    expect best(books, shelves, known, max_share, limit) == expected.first_items(limit)
+
+    on_shelf = expected.filter(found => found.book < sizes[0])
+    expect best_with_bad_grades(shelves[0], books, known, max_share, limit)
+      == on_shelf.first_items(limit)
+    expect_grades_suffice(shelves[0], books, known, max_share, limit)
   }
+}
+
+// Every book is graded 0, as if it had nothing to offer.
+fn best_with_bad_grades(
+  one: Shelf,
+  books: Books,
+  known: Knowledge,
+  max_share: Share,
+  limit: Size,
+) -> List<Match> {
+  var kept = Shortlist.new(books, max_share, limit, proof_only(all_matches(books, known)))
+  var corrections = [u32(0); max_books]
+  correct(one, known, edit corrections)
+  graded = List.filled(one.order.size.round_up(grades.group_size), Grade(0))
+  try_overlooked(one, books, known.level, corrections, graded, 0, edit kept)
+  kept.best_first()
+}
+
+// If the whole numbers doubted a book that the grades pass over, a search would try every book. It
+// would still be right, so no other test would notice.
+fn expect_grades_suffice(
+  one: Shelf,
+  books: Books,
+  known: Knowledge,
+  max_share: Share,
+  limit: Size,
+) {
+  var kept = Shortlist.new(books, max_share, limit, proof_only(all_matches(books, known)))
+  search_shelf(one, books, known, edit kept)
+
+  var corrections = [u32(0); max_books], graded = [Grade(0); max_books]
+  correct(one, known, edit corrections)
+  top = grades.grade_of(max_share.parts, max_share.whole) + 1
+  grades.grade_books(one, known.level, corrections, top, edit graded)
+  expect rules_out_rest(one, known.level, corrections, graded, lowest_hope(kept) - 1, kept)
 }
 
 test "a shelf tells apart shares that differ by less than a float can" {
