@@ -103,14 +103,28 @@ fn Counter.add_section(edit self, text: [u8], edit vocabulary: Vocabulary) {
   }
 }
 
-// The counts are in other cores' caches, and come sooner if they're all asked for at once. No sum
-// is more than the book's running words, so none wraps.
+// The counts are in other cores' caches, and come sooner if they're all asked for at once.
 simd fn add_all_counts(pieces: [Box<Piece>], edit totals: [u32]) {
   require pieces.size == piece_count, totals.size == common_words
+  claim every word in 0..common_words {
+    totals[word]
+      == (old totals)[word]
+        + pieces[0].common[word]
+        + pieces[1].common[word]
+        + pieces[2].common[word]
+        + pieces[3].common[word]
+  }
 
   (a, b, c, d) =
     (pieces[0].common[..], pieces[1].common[..], pieces[2].common[..], pieces[3].common[..])
-  for first in 0..common_words by 32 {
+  var has_wrapped = false
+  for group in 0..common_words / 32 {
+    invariant every word in 32 * group..common_words { totals[word] == (old totals)[word] }
+    invariant has_wrapped or every word in 0..32 * group {
+      totals[word] == (old totals)[word] + a[word] + b[word] + c[word] + d[word]
+    }
+
+    first = 32 * group
     b.prefetch(first + 512)
     c.prefetch(first + 512)
     d.prefetch(first + 512)
@@ -119,15 +133,43 @@ simd fn add_all_counts(pieces: [Box<Piece>], edit totals: [u32]) {
       sums[k] = u32(a[first + k]) + b[first + k] + c[first + k] + d[first + k]
     }
 
-    for k in 0..32 { totals[first + k] +%= sums[k] }
+    has_wrapped = has_wrapped | add_sums(sums, edit totals[first..first + 32])
   }
+
+  if has_wrapped { too_many_uses() }
 }
 
 // The same for one piece.
 simd fn add_counts(counts: [u16], edit totals: [u32]) {
   require counts.size >= common_words, totals.size == common_words
+  claim every word in 0..common_words { totals[word] == (old totals)[word] + counts[word] }
 
-  for word in 0..common_words { totals[word] +%= u32(counts[word]) }
+  var has_wrapped = false
+  for group in 0..common_words / 32 {
+    invariant every word in 32 * group..common_words { totals[word] == (old totals)[word] }
+    invariant has_wrapped
+      or every word in 0..32 * group { totals[word] == (old totals)[word] + counts[word] }
+
+    first = 32 * group
+    var sums = [u32(0); 32]
+    for k in 0..32 { sums[k] = counts[first + k] }
+    has_wrapped = has_wrapped | add_sums(sums, edit totals[first..first + 32])
+  }
+
+  if has_wrapped { too_many_uses() }
+}
+
+// Returns whether any total wrapped, since testing each one in turn wouldn't be vector code.
+inline fn add_sums(sums: [u32; 32], edit totals: [u32]) -> Bool {
+  require totals.size == 32
+  claim result or every k in 0..32 { totals[k] == (old totals)[k] + sums[k] }
+
+  for k in 0..32 { totals[k] +%= sums[k] }
+  masks.bitmask_x32(k => totals[k] < sums[k]) != 0
+}
+
+fn too_many_uses() -> never {
+  panic("a book that's too long is refused before it's counted")
 }
 
 // These two fill in `words` and `uses`, and return where their entries end.

@@ -4,21 +4,24 @@
 // branches, and lets the processor wait for many lookups at once.
 import masks
 import ./bits
+import ./block { ones_are_counted, ones_before }
 import ./form_table { FormTable, common_words }
 import ./forms { Key, Stretch, max_forms, stretch_size }
 
 // A text has at most one form for each two bytes, so a piece of about this size has 16-bit counts.
+// A piece with too many forms for those would panic.
 pub const max_size = 120_000
 
 const lanes = 32
 const stranger: u32 = 0xffff_ffff
 
 type Place = u16 where it < common_words + lanes
+type Counts = [u16; common_words + lanes]
 
 pub type Piece {
   // The uses of each common word. The places after those take the forms that aren't to be counted
   // here, which saves a branch. There are several, so that one addition needn't wait for the last.
-  pub readonly common: [u16; common_words + lanes] = [0; common_words + lanes],
+  pub readonly common: Counts = [0; common_words + lanes],
 
   // What the steps hand on to each other, for each form of a stretch.
   hashes: [u64; max_forms] = [0; max_forms],
@@ -48,15 +51,21 @@ pub simd fn Piece.read(edit self, text: [u8], table: FormTable) {
   @rare.clear()
   @strangers.clear()
 
-  var at: Size = 0
+  var at: Size = 0, form_count = u16(0)
   while at < text.size {
+    invariant are_at_most(@common, form_count)
+
     end = forms.cut_after(text, at + stretch_size - 64)
     if end - at <= stretch_size {
       @stretch.read(text[at..], end - at)
+
+      // This sum is checked, and no word's count can be more than it.
+      spec earlier = form_count
+      form_count += u16(@stretch.count)
       miss_count = @look_in_cache(table)
       @start_lookups(miss_count, table)
-      @count_places()
-      @finish_lookups(miss_count, table)
+      @count_places(proof_only(earlier))
+      @finish_lookups(miss_count, table, proof_only(form_count - miss_count))
     } else {
       // It ends in a form that's far longer than a word, so it's left to the plain code.
       @strangers.increment(text[at..end])
@@ -68,6 +77,9 @@ pub simd fn Piece.read(edit self, text: [u8], table: FormTable) {
 
 // Gives each form its place in `common`, lists those that the cache missed, and counts them.
 inline fn Piece.look_in_cache(edit self, table: FormTable) -> Size {
+  claim @common == old @common and @stretch.count == old @stretch.count
+  claim hits(@places[..@stretch.count.ceil_div(lanes) * lanes]) + result == @stretch.count
+
   count = @stretch.count
   for group in 0..count.ceil_div(8) {
     for k in 0..8 {
@@ -83,23 +95,48 @@ inline fn Piece.look_in_cache(edit self, table: FormTable) -> Size {
 
   var miss_count: Size = 0
   for group in 0..count.ceil_div(lanes) {
+    invariant hits(@places[..lanes * group]) + miss_count == min(lanes * group, count)
+
+    spec done = @places[..lanes * group]
     first = lanes * group
     var numbers = [u16(0); lanes]
     for k in 0..lanes {
       numbers[k] = form_table.number_in(@cached[first + k], @hashes[first + k])
     }
 
-    in_stretch = u32((u64(1) << min(count - first, lanes)) - 1)
-    misses = masks.bitmask_x32(k => numbers[k] == common_words)
-    spare = misses | ~in_stretch
-    for k in 0..lanes {
-      @places[first + k] = if (spare >> k) & 1 != 0 { u16(common_words + k) } else { numbers[k] }
-    }
-
-    miss_count = bits.put_positions(misses & in_stretch, u16(first), edit @missed, miss_count)
+    misses = give_places(numbers, min(count - first, lanes), edit @places[first..first + lanes])
+    prove @places[..first + lanes] == done + @places[first..first + lanes]
+    miss_count = bits.put_positions(misses, u16(first), edit @missed, miss_count)
   }
 
   miss_count
+}
+
+// Gives a place to each of the first `count` forms that has a number, and a spare place to every
+// other lane. Returns a bit for each of those forms that has none.
+inline fn give_places(numbers: [u16; lanes], count: Size, edit places: [Place]) -> u32 {
+  require count <= lanes, places.size == lanes
+  proved require every number in numbers { number <= common_words }
+  claim hits(places) + u64(result).count_ones() == count
+
+  in_stretch = u32((u64(1) << count) - 1)
+  misses = masks.bitmask_x32(k => numbers[k] == common_words)
+  spare = misses | ~in_stretch
+  for k in 0..lanes {
+    places[k] = if (spare >> k) & 1 != 0 { u16(common_words + k) } else { numbers[k] }
+  }
+
+  spec missed = misses & in_stretch
+  prove every k in 0..lanes { has_bit32(in_stretch, k) == (k < count) }
+  prove every k in 0..lanes { has_bit32(spare, k) == (has_bit32(misses, k) or k >= count) }
+  prove every k in 0..lanes { has_bit32(missed, k) == (has_bit32(misses, k) and k < count) }
+  prove every k in 0..lanes {
+    Int(places[k] < common_words) + Int(has_bit32(missed, k)) == Int(k < count)
+  }
+
+  prove every k in 0..lanes + 1 { hits(places[..k]) + ones_before(missed, k) == min(k, count) }
+  proof ones_are_counted(missed)
+  misses & in_stretch
 }
 
 inline fn Piece.start_lookups(edit self, miss_count: Size, table: FormTable) {
@@ -111,15 +148,40 @@ inline fn Piece.start_lookups(edit self, miss_count: Size, table: FormTable) {
   }
 }
 
-// Only the spare places can wrap, here and below.
-inline fn Piece.count_places(edit self) {
+inline fn Piece.count_places(edit self, most: ProofOnly<Int>) {
+  spec places = (old @places)[..(old @stretch.count).ceil_div(lanes) * lanes]
+  proved require are_at_most(@common, most), most + hits(places) <= u16.max_value()
+  claim are_at_most(@common, most + hits(places))
+
   for group in 0..@stretch.count.ceil_div(8) {
-    for k in 0..8 { @common[@places[8 * group + k]] +%= 1 }
+    invariant are_at_most(@common, most + hits(places[..8 * group]))
+
+    for k in 0..8 {
+      invariant are_at_most(@common, most + hits(places[..8 * group + k]))
+
+      prove places[..8 * group + k + 1] == places[..8 * group + k] + [@places[8 * group + k]]
+      prove hits(places[..8 * group + k + 1]) <= hits(places)
+      add_use(@places[8 * group + k], edit @common)
+    }
   }
 }
 
-inline fn Piece.finish_lookups(edit self, miss_count: Size, table: FormTable) {
+// Only a spare place can wrap, and those aren't read.
+inline fn add_use(place: Size, edit counts: Counts) {
+  proved require place >= common_words or counts[place] < u16.max_value()
+
+  counts[place] +%= 1
+}
+
+inline fn Piece.finish_lookups(
+  edit self,
+  miss_count: Size,
+  table: FormTable,
+  most: ProofOnly<Int>,
+) {
   require miss_count <= max_forms
+  proved require are_at_most(@common, most), most + miss_count <= u16.max_value()
+  claim are_at_most(@common, most + miss_count)
 
   for i in 0..miss_count {
     @numbers[i] = table.find_key(@keys[i], @homes[i]) else @find_slowly(@missed[i], table)
@@ -127,8 +189,10 @@ inline fn Piece.finish_lookups(edit self, miss_count: Size, table: FormTable) {
 
   var rare_count = 0
   for i in 0..miss_count {
+    invariant are_at_most(@common, most + i)
+
     number = @numbers[i]
-    @common[Int(min(number, common_words))] +%= 1
+    add_use(Int(min(number, common_words)), edit @common)
     @numbers[rare_count] = number
     rare_count += Int((number >= common_words) & (number != stranger))
   }
@@ -142,3 +206,11 @@ fn Piece.find_slowly(edit self, form: Size, table: FormTable) -> u32 {
   @strangers.increment(bytes)
   stranger
 }
+
+// No word's count is more than this.
+spec fn are_at_most(counts: Counts, most: Int) -> Bool {
+  every word in 0..common_words { counts[word] <= most }
+}
+
+// How many of the places are a word's own.
+spec fn hits(places: [Place]) -> Int { places.count(place => place < common_words) }
