@@ -8,7 +8,7 @@ pub module
 import parallel
 import ./index/books { Books }
 import ./index/counting { Counter }
-import ./index/entries { Entry, total_uses }
+import ./index/entries { Entry, total_uses, zipped }
 import ./index/knowledge { Knowledge }
 import ./index/postings
 import ./index/search
@@ -152,11 +152,18 @@ pub fn Library.add_book(edit self, take title: Text, text: Str) -> BookNumber fa
 // Adds a book whose words have been counted already. They can be in any order, and can repeat.
 pub fn Library.add_counted_book(edit self, take title: Text, words: [WordUse]) -> BookNumber
     fails NotOneWord | TooLong {
+  spec length = words.sum(entry => entry.uses)
   claim if fails { identical(self, old self) }
   claim if succeeds { @adds_book(old self, result, title) }
 
+  // No use is lost, and only a book that's too long is refused as such.
+  claim if succeeds { total_uses(@books.lists[result]) == length }
+  claim if fails TooLong(_) { length > word_list.max_uses }
+
   var counts = Map<Text, Int>()
-  for entry in words {
+  for at, entry in words {
+    invariant counts.values().sum() == words[..at].sum(done => done.uses)
+
     word = spelling.one_word(entry.word)
     if entry.uses > 0 { counts.get_or_insert(word, 0) += entry.uses }
   }
@@ -331,6 +338,8 @@ fn Library.add_counts(edit self, take title: Text, counts: Map<Text, Int>) -> Bo
     fails TooLong {
   claim if fails { identical(self, old self) }
   claim if succeeds { @adds_book(old self, result, title) }
+  claim if succeeds { total_uses(@books.lists[result]) == counts.values().sum() }
+  claim fails == (counts.values().sum() > word_list.max_uses)
 
   var running_words = 0
   for _, uses in counts { running_words += uses }
@@ -342,7 +351,9 @@ fn Library.add_counts(edit self, take title: Text, counts: Map<Text, Int>) -> Bo
   }
 
   entries.sort_by_int(entry => entry.word)
-  @books.push(entries.map(entry => entry.word), entries.map(entry => entry.uses))
+  (words, uses) = (entries.map(entry => entry.word), entries.map(entry => entry.uses))
+  prove zipped(words, uses) == entries
+  @books.push(words, uses)
   @finish_book(title)
 }
 

@@ -15,6 +15,7 @@ const max_probes = 32
 
 const first_slot_count = 64
 const multiplier: u64 = 0x9e37_79b9_7f4a_7c15
+const multiplier_inverse: u64 = 0xf1de_83e1_9937_733d
 const high_multiplier: u64 = 0xff51_afd7_ed55_8ccd
 
 // A key and then a number, with no padding. It's empty if it starts with zeros, as no form does.
@@ -73,14 +74,27 @@ pub fn FormTable.add(edit self, form: [u8], number: u32) {
   }
 }
 
-// The multiplier is odd, so no two forms of up to 8 bytes have the same hash.
-pub inline fn short_hash(bytes: u64) -> u64 { bytes *% multiplier }
+// The multiplier has an inverse, so no two forms of up to 8 bytes have the same hash.
+pub inline fn short_hash(bytes: u64) -> u64 {
+  claim (result * multiplier_inverse) % (1 << 64) == bytes
+
+  spec carried = bytes * multiplier / (1 << 64)
+  prove bytes *% multiplier == bytes * multiplier - carried * (1 << 64)
+  prove (bytes *% multiplier) * multiplier_inverse
+    == bytes
+      + (bytes * (multiplier * multiplier_inverse / (1 << 64)) - carried * multiplier_inverse)
+        * (1 << 64)
+  bytes *% multiplier
+}
 
 pub inline fn FormTable.cached(self, hash: u64) -> u64 { @cache[cache_place(hash)] }
 
 // Given what's cached for a hash, returns the form's number, or else `common_words`. An empty place
 // only matches bytes that start with six zeros, which no form does.
 pub inline fn number_in(cached: u64, hash: u64) -> u16 {
+  spec is_match = cached >> cache_bits == hash % (1 << (64 - cache_bits))
+  claim result == if is_match { min(cached % cache_size, common_words) } else { common_words }
+
   u16(min(cached ^ (hash <<% cache_bits), common_words))
 }
 

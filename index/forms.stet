@@ -135,6 +135,16 @@ fn pad(bytes: [u8]) -> [u8; 66] {
 
 // A form's bytes, if it has at most 8. Otherwise it's 8 bytes that no form has: 0xff isn't UTF-8.
 pub inline fn Stretch.short_form(self, form: Size) -> u64 {
+  spec low_bytes = @windows.load_le64(16 * form)
+  claim if 16 * form + 16 <= @windows.size {
+    result
+      == if has_zero(low_bytes) or @windows[16 * form + 8] == 0 {
+        before_first_zero(low_bytes)
+      } else {
+        u64.max_value()
+      }
+  }
+
   low = @windows.load_le64(16 * form)
   high = @windows.load_le64(16 * form + 8)
   zeros = zeros_in(low)
@@ -142,6 +152,13 @@ pub inline fn Stretch.short_form(self, form: Size) -> u64 {
 }
 
 pub inline fn Stretch.key(self, form: Size) -> Key {
+  spec low_bytes = @windows.load_le64(16 * form)
+  spec high_bytes = @windows.load_le64(16 * form + 8)
+  claim if 16 * form + 16 <= @windows.size {
+    result.low == before_first_zero(low_bytes)
+      and result.high == if has_zero(low_bytes) { 0 } else { before_first_zero(high_bytes) }
+  }
+
   low = @windows.load_le64(16 * form)
   high = @windows.load_le64(16 * form + 8)
   zeros = zeros_in(low)
@@ -177,16 +194,41 @@ pub fn cut_after(text: [u8], at: Size) -> Size {
 }
 
 inline fn is_form_byte(byte: u8) -> Bool {
+  claim result == (byte is 'a'..='z' | 'A'..='Z' | '0'..='9' | '\'' | 128..=255)
+
   ((byte | 32) -% 'a' < 26) | (byte -% '0' < 10) | (byte == '\'') | (byte >= 128)
 }
 
 // U+2010 to U+2027 are dashes, quotes, dots and the like. U+2019 is left out, as it's an
 // apostrophe.
 inline fn starts_mark(first: u8, second: u8, third: u8) -> Bool {
+  claim result == (first == 0xe2 and second == 0x80 and third is 0x90..=0x98 | 0x9a..=0xa7)
+
   (first == 0xe2) & (second == 0x80) & (third -% 0x90 < 0x18) & (third != 0x99)
 }
 
 // Its lowest set bit is the top bit of the first zero byte, if there is one.
-inline fn zeros_in(bytes: u64) -> u64 { (bytes -% low_bits) & ~bytes & high_bits }
+inline fn zeros_in(bytes: u64) -> u64 {
+  claim (result != 0) == has_zero(bytes)
+  claim bytes & through_first_zero(result) == before_first_zero(bytes) by bits
+
+  (bytes -% low_bits) & ~bytes & high_bits
+}
 
 inline fn through_first_zero(zeros: u64) -> u64 { zeros ^ (zeros -% 1) }
+
+spec fn has_zero(bytes: u64) -> Bool {
+  any k in 0..8 { (bytes >> (8 * k)) & 0xff == 0 }
+}
+
+// Clears the bytes after the first zero, which belong to the next form.
+spec fn before_first_zero(bytes: u64) -> u64 {
+  if bytes & 0xff == 0 { return 0 }
+  if (bytes >> 8) & 0xff == 0 { return bytes & 0xff }
+  if (bytes >> 16) & 0xff == 0 { return bytes & 0xffff }
+  if (bytes >> 24) & 0xff == 0 { return bytes & 0xff_ffff }
+  if (bytes >> 32) & 0xff == 0 { return bytes & 0xffff_ffff }
+  if (bytes >> 40) & 0xff == 0 { return bytes & 0xff_ffff_ffff }
+  if (bytes >> 48) & 0xff == 0 { return bytes & 0xffff_ffff_ffff }
+  bytes
+}
