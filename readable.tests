@@ -175,3 +175,30 @@ test "a refusal says what was wrong" {
   expect "{TooLong { running_words: 5_000_000_000 }}"
     == "the book has 5000000000 running words, and the most is 4294967295"
 }
+
+type Texts = List<Text> where it.size <= 12
+
+// The proofs show that a book's list stays as it was. This is for the rest of the rule: a child's
+// words may get numbers, or new spellings, but never those of another word in an earlier book.
+test "adding any text changes no earlier book's counts or words" (texts: Texts, level: u8) {
+  var words = List<Text>()
+  for text in texts { spelling.each_word(text, word => words.push(word)) }
+  child = Child.new(
+    level % 10,
+    extra: words.filter(word => word.size % 2 == 0),
+    troublesome: words.filter(word => word.size % 3 == 0),
+  )
+
+  var library = Library.new(first_words), answers = List<(Tally?, List<WordUse>?)>()
+  for text in texts {
+    // The padding sends a text to the fast reader, which remembers how words were spelled.
+    for padding in ["", " ".repeat(200)] {
+      newest = library.add_book("A book", "{story} {text}{padding}")
+      answers.push((library.count_unfamiliar(newest, child), library.new_words(newest, child)))
+    }
+
+    for book, answer in answers {
+      expect (library.count_unfamiliar(book, child), library.new_words(book, child)) == answer
+    }
+  }
+}

@@ -76,6 +76,22 @@ test "so is a text with no plain separator, or with as many words as can be" {
   expect_agreement(["a"], ["a ".repeat(2 * piece.max_size + 100)])
 }
 
+// The first piece has all the forms that its size allows, and then runs on to the end of a stretch.
+test "so is a piece that runs over its size" {
+  dense = "a ".repeat(piece.max_size / 2 - 1)
+  overrun = each("a—".repeat(450), "a'".repeat(1100), "a—".repeat(70_000))
+  expect_agreement(["a"], ["{dense}{overrun} {dense.repeat(3)}"])
+}
+
+test "a total that wraps is noticed, in any lane" {
+  lane = each(0, 17, 31)
+  var totals = [u32.max_value() - 1; 32], sums = [u32(1); 32]
+  expect not add_sums(sums, edit totals)
+  sums = [0; 32]
+  sums[lane] = 1
+  expect add_sums(sums, edit totals)
+}
+
 test "a Counter gives back the room that a huge text took" {
   var vocabulary = Vocabulary.new(List.filled(common_words, "a")), counter = Counter.new()
   var all = Books.new()
