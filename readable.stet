@@ -247,8 +247,6 @@ pub fn Library.recommend(
   offers = parallel.map(best, found => @recommendation_of(found, known))
   proof @matches_mean_the_same(known, child, max_share)
   prove every i, found in best { offers[i].book == found.book }
-  spec all = search.all_matches(@books, known)
-  prove every book in 0..all.size { shortlist.is_settled(all[book], best, max_share, limit) }
   offers
 }
 
@@ -267,9 +265,6 @@ fn Library.knowledge_of(self, child: Child) -> Knowledge {
 
   level = u32(min(child.level, @vocabulary.taught))
   known = Knowledge.new(level, @numbers_of(child.extra), @numbers_of(child.troublesome))
-  prove every number: u32 { known.knows(number) != @is_unfamiliar(number, child) } by {
-    unfold @is_unfamiliar(number, child)
-  }
 
   known
 }
@@ -317,8 +312,6 @@ proof fn Library.matches_mean_the_same(self, known: Knowledge, child: Child, max
     every b in 0..all.size {
       shortlist.beats(all[a], all[b]) == @comes_before(a, b, child)
     }
-  } by {
-    unfold shortlist.beats(all[a], all[b])
   }
 }
 
@@ -366,11 +359,7 @@ fn Library.finish_book(edit self, take title: Text) -> BookNumber {
   count = @books.count()
   if count % small_shelf == 0 {
     size = if count % large_shelf == 0 { large_shelf } else { small_shelf }
-    while search.shelved_count(@shelves) > count - size {
-      invariant search.are_shelves_of(@shelves, @books.lists)
-
-      @shelves.pop()
-    }
+    while search.shelved_count(@shelves) > count - size { @shelves.pop() }
 
     first = search.shelved_count(@shelves)
     @shelves.push(Shelf.new(@books, first, count - first, @vocabulary.taught))

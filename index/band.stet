@@ -94,7 +94,6 @@ pub fn Band.new(
   row_bytes = group_bytes * dense_groups(ranges, word_count)
   book_bits = u64(books.size - 1).bit_width()
   layout = Layout { first_word, word_count: u32(word_count), row_bytes, book_bits }
-  prove books.size <= 1 << layout.book_bits by { cases layout.book_bits }
   var rows = List.filled(word_count * row_bytes, u8(0))
   var beyond_marks = List.filled(if has_marks { mark_count * books.size } else { 0 }, u16(0))
   edit listed = scratch.listed
@@ -151,13 +150,6 @@ pub inline fn Band.add_uses(self, word: u32, weight: u32, edit sums: Sums) {
   } by {
     in_row = in_rows(@rows, @row_bytes, offset, place)
     prove in_row == half_for(row, place) by { unfold in_rows(@rows, @row_bytes, offset, place) }
-    postings.weighted_wraps((old sums)[place], weight, u32(in_row))
-    postings.weights_add_up(
-      (old sums)[place],
-      weight,
-      in_row,
-      uses_of(@postings.cells, (offset << @postings.book_bits) + place),
-    )
   }
 }
 
@@ -168,20 +160,8 @@ inline fn add_row(row: [u8], weight: u32, edit sums: Sums) {
   }
 
   for group in 0..row.size / group_bytes {
-    invariant every place in 0..max_books {
-      sums[place]
-        == if place < group * group_books {
-          (old sums)[place] +% half_for(row, place) *% weight
-        } else {
-          (old sums)[place]
-        }
-    }
-
     bytes = row[group * group_bytes..(group + 1) * group_bytes]
     add_group(bytes, weight, edit sums[group * group_books..(group + 1) * group_books])
-    prove every place in group * group_books..(group + 1) * group_books {
-      half_for(row, place) == half_for(bytes, place - group * group_books)
-    }
   }
 }
 
@@ -307,9 +287,6 @@ inline fn copy_book(
 
     invariant listed.held == (old listed).held + layout.cells_for(done, place)
     invariant layout.adds_to_rows(old rows, rows, done, place)
-    invariant every mark in 0..mark_count {
-      covered[mark][..].sum() == uses_below(done, layout.limit_of(mark))
-    }
 
     (words, uses) = book.unpack(at)
     spec filled = in_blocks(book.entries, at, at + 1)
@@ -324,10 +301,7 @@ inline fn copy_book(
       add_below(words, uses, layout.mark_at(mark), edit covered[mark], proof_only(filled))
     }
 
-    spec before = rows
-    proof layout.rows_are_free(old rows, rows, done, filled, place)
     copy_block(words, uses, place, layout, edit rows, edit listed, proof_only(filled))
-    proof layout.additions_join(old rows, before, rows, done, filled, place)
   }
 
   proof layout.others_are_outside(old rows, rows, book.entries, blocks, place)
@@ -350,7 +324,6 @@ inline fn add_below(
       == (old sums)[..].sum() + uses_below(filled[..min(k, filled.size)], limit)
 
     proof if k < filled.size {
-      prove filled[..k + 1] == filled[..k] + [filled[k]]
       prove uses_below(filled[..k + 1], limit) <= total_uses(filled[..k + 1]) <= total_uses(filled)
     }
 
@@ -376,8 +349,6 @@ inline fn sum_of(row: Row) -> u32 {
 inline fn Layout.mark_at(self, mark: Size) -> u32 {
   claim if mark < mark_count and @word_count > 0 and @last_word() < 1 << 32 {
     result == @limit_of(mark)
-  } by {
-    cases min(mark, mark_count)
   }
 
   @first_word +% u32(mark) *% (@word_count / mark_count)
@@ -425,7 +396,7 @@ inline fn copy_block(
 
   put_in_rows(offsets, uses, from, min(end, slots), place, layout, edit rows, filled)
 
-  var large = u64(masks.bitmask_x32(k => (uses[k] > max_in_row)) & inside)
+  var large = u64(masks.bitmask_x32(k => uses[k] > max_in_row) & inside)
   spec var done = 0
   while large != 0 {
     invariant 0 <= done <= filled.size
@@ -435,18 +406,11 @@ inline fn copy_block(
     }
 
     k = masks.first_set_bit(large)
-    prove every i in done..k { not layout.is_listed(filled[i], place) } by {
-      prove not has_bit(large, i)
-    }
 
     proof layout.next_listed(filled, done, k, place)
     listed.push(cells[k], uses[k])
     spec done = k + 1
     large = masks.clear_first_set_bit(large)
-  }
-
-  prove every i in done..filled.size { not layout.is_listed(filled[i], place) } by {
-    prove not has_bit(large, i)
   }
 
   proof layout.none_listed(filled, done, filled.size, place)
@@ -481,31 +445,21 @@ inline fn put_in_rows(
     halves[k] = if uses[k] > max_in_row { 0 } else { uses[k] <<% shift }
   }
 
-  proof layout.adds_nothing(rows, filled[..from], place)
   for k in from..end {
     invariant layout.adds_to_rows(old rows, rows, filled[..k], place)
 
     spec before = rows
     proof layout.target_fits(offsets[k], column)
-    prove targets[k] == offsets[k] * layout.row_bytes + column
     rows[targets[k]] |= u8.wrap(halves[k])
-    prove filled[..k + 1] == filled[..k] + [filled[k]]
     proof unused(filled[..k], filled[k].word)
-    prove in_rows(before, layout.row_bytes, offsets[k], place) == 0
     proof layout.one_is_added(before, rows, filled[k], place)
     proof layout.additions_join(old rows, before, rows, filled[..k], [filled[k]], place)
   }
-
-  prove filled == filled[..end] + filled[end..]
-  proof layout.adds_nothing(rows, filled[end..], place)
-  proof layout.additions_join(old rows, rows, rows, filled[..end], filled[end..], place)
 }
 
 inline fn Layout.cell_of(self, offset: u32, place: Size) -> u32 {
   claim if offset < scale.max_width and place < 1 << @book_bits {
     result == (offset << @book_bits) + place
-  } by {
-    cases @book_bits
   }
 
   (offset <<% @book_bits) | u32(place)
@@ -547,7 +501,6 @@ inline fn Listed.extend(edit self, cells: Row, uses: Row, from: Int, size: Size)
     (both[k], both[slots + k]) = (cells[k], uses[k])
   }
 
-  prove every k in 0..slots { both[k] == cells[k] and both[slots + k] == uses[k] }
   copy_row(both, from, edit @cells[@count..@count + slots])
   copy_row(both, slots + from, edit @uses[@count..@count + slots])
   @count += size

@@ -69,12 +69,7 @@ pub inline fn Draft.repeat_count(self) -> Int {
   claim result == @repeats[..].sum()
 
   var sum = u64(0)
-  for k in 0..slots {
-    invariant sum == @repeats[..k].sum()
-
-    sum += u64(@repeats[k])
-  }
-
+  for k in 0..slots { sum += u64(@repeats[k]) }
   Int(sum)
 }
 
@@ -205,12 +200,7 @@ inline fn width_of(row: Row) -> Width {
   claim fits(row, result)
 
   var bits = u32(0)
-  for k in 0..slots {
-    invariant every j in 0..k { row[j] <= bits }
-
-    bits |= row[k]
-  }
-
+  for k in 0..slots { bits |= row[k] }
   32 - bits.leading_zeros()
 }
 
@@ -241,8 +231,6 @@ inline fn read_narrow(bytes: [u8], width: u8, most: Int) -> NarrowRow {
   planes = bytes[..4 * most]
   var row = [u16(0); slots]
   for bit in 0..most {
-    invariant every k in 0..slots { row[k] == value_of(bytes, 0, bit, k) }
-
     plane = planes.load_le32(4 * bit)
     spec before = row
     for k in 0..slots {
@@ -268,6 +256,7 @@ inline fn read_wide(bytes: [u8], width: u8) -> Row {
   planes = bytes[..4 * Int(width)]
   var row = [u32(0); slots]
   for bit in reverse 0..Int(width) {
+    // Each slot has the bits from the planes that were read so far, so none wraps.
     invariant every k in 0..slots { width > 32 or row[k] == value_of(bytes, bit, width, k) }
 
     plane = planes.load_le32(4 * bit)

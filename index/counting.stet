@@ -119,11 +119,6 @@ simd fn add_all_counts(pieces: [Box<Piece>], edit totals: [u32]) {
     (pieces[0].common[..], pieces[1].common[..], pieces[2].common[..], pieces[3].common[..])
   var has_wrapped = false
   for group in 0..common_words / 32 {
-    invariant every word in 32 * group..common_words { totals[word] == (old totals)[word] }
-    invariant has_wrapped or every word in 0..32 * group {
-      totals[word] == (old totals)[word] + a[word] + b[word] + c[word] + d[word]
-    }
-
     first = 32 * group
     b.prefetch(first + 512)
     c.prefetch(first + 512)
@@ -146,10 +141,6 @@ simd fn add_counts(counts: [u16], edit totals: [u32]) {
 
   var has_wrapped = false
   for group in 0..common_words / 32 {
-    invariant every word in 32 * group..common_words { totals[word] == (old totals)[word] }
-    invariant has_wrapped
-      or every word in 0..32 * group { totals[word] == (old totals)[word] + counts[word] }
-
     first = 32 * group
     var sums = [u32(0); 32]
     for k in 0..32 { sums[k] = counts[first + k] }

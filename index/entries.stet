@@ -50,11 +50,6 @@ pub proof fn used_once(entries: [Entry], at: Int) {
   require 0 <= at < entries.size
   require every i in 0..entries.size { i == at or entries[i].word != entries[at].word }
   claim uses_of(entries, entries[at].word) == entries[at].uses
-
-  prove entries == entries[..at] + [entries[at]] + entries[at + 1..]
-
-  unused(entries[..at], entries[at].word)
-  unused(entries[at + 1..], entries[at].word)
 }
 
 // The uses of this word and all later ones.

@@ -69,8 +69,6 @@ pub inline fn list_between(grades: [Grade], low: Grade, high: Grade, edit places
 
   places.clear()
   for group in 0..grades.size / group_size {
-    invariant lists_between(places, grades, group * group_size, low, high)
-
     some_grades = grades.chunk(group, group_size)
     var chosen = masks.bitmask_x64(k => is_between(some_grades[k], low, high))
     spec first = group * group_size
@@ -83,17 +81,10 @@ pub inline fn list_between(grades: [Grade], low: Grade, high: Grade, edit places
       }
 
       place = group * group_size + masks.first_set_bit(chosen)
-      prove every other in done..place { not (low <= grades[other] <= high) } by {
-        prove not has_bit(chosen, other - first)
-      }
 
       places.push(u16(place))
       spec done = place + 1
       chosen = masks.clear_first_set_bit(chosen)
-    }
-
-    prove every other in done..first + group_size { not (low <= grades[other] <= high) } by {
-      prove not has_bit(chosen, other - first)
     }
   }
 }

@@ -122,7 +122,6 @@ proof fn one_more_word(book: [Entry], words: [u32], at: Int) {
     == among(book, words[..at]) + between(book, words[at], words[at], [])
 
   (earlier, word, both) = (words[..at], words[at], words[..at + 1])
-  prove both == earlier + [word]
   word_list.filters_join(
     book,
     word,

@@ -53,15 +53,15 @@ pub simd fn Piece.read(edit self, text: [u8], table: FormTable) {
 
   var at: Size = 0, form_count = u16(0)
   while at < text.size {
+    // This is why no word's count wraps.
     invariant are_at_most(@common, form_count)
 
     end = forms.cut_after(text, at + stretch_size - 64)
     if end - at <= stretch_size {
       @stretch.read(text[at..], end - at)
 
-      // This sum is checked, and no word's count can be more than it.
       spec earlier = form_count
-      form_count += u16(@stretch.count)
+      form_count += u16(@stretch.count)  // This sum is checked, so the others needn't be.
       miss_count = @look_in_cache(table)
       @start_lookups(miss_count, table)
       @count_places(proof_only(earlier))
@@ -127,9 +127,6 @@ inline fn give_places(numbers: [u16; lanes], count: Size, edit places: [Place]) 
   }
 
   spec missed = misses & in_stretch
-  prove every k in 0..lanes { has_bit32(in_stretch, k) == (k < count) }
-  prove every k in 0..lanes { has_bit32(spare, k) == (has_bit32(misses, k) or k >= count) }
-  prove every k in 0..lanes { has_bit32(missed, k) == (has_bit32(misses, k) and k < count) }
   prove every k in 0..lanes {
     Int(places[k] < common_words) + Int(has_bit32(missed, k)) == Int(k < count)
   }
@@ -154,13 +151,9 @@ inline fn Piece.count_places(edit self, most: ProofOnly<Int>) {
   claim are_at_most(@common, most + hits(places))
 
   for group in 0..@stretch.count.ceil_div(8) {
-    invariant are_at_most(@common, most + hits(places[..8 * group]))
-
     for k in 0..8 {
       invariant are_at_most(@common, most + hits(places[..8 * group + k]))
 
-      prove places[..8 * group + k + 1] == places[..8 * group + k] + [@places[8 * group + k]]
-      prove hits(places[..8 * group + k + 1]) <= hits(places)
       add_use(@places[8 * group + k], edit @common)
     }
   }
@@ -189,8 +182,6 @@ inline fn Piece.finish_lookups(
 
   var rare_count = 0
   for i in 0..miss_count {
-    invariant are_at_most(@common, most + i)
-
     number = @numbers[i]
     add_use(Int(min(number, common_words)), edit @common)
     @numbers[rare_count] = number

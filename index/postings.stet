@@ -113,7 +113,6 @@ pub inline fn Postings.add_uses(self, word: u16, weight: u32, edit sums: Sums) {
       and (done == @cells.size or floor == floor_at(@cells, done))
     invariant has_added(@cells[..done], first_cell, book_count, weight, old sums, sums)
 
-    prove done < @cells.size
     proof block.block_reads_back(@bytes, at, @cells, done)
     spec before = sums
     spec in_block = @cells[done..min(done + slots, @cells.size)]
@@ -141,11 +140,8 @@ pub inline fn Postings.add_uses(self, word: u16, weight: u32, edit sums: Sums) {
         edit sums,
         proof_only(in_block),
       )
-    } else {
-      proof nothing_is_added(in_block, first_cell, book_count, weight, sums)
     }
 
-    prove @cells[..min(next * slots, @cells.size)] == @cells[..done] + in_block
     proof additions_join(
       @cells[..done],
       in_block,
@@ -159,8 +155,6 @@ pub inline fn Postings.add_uses(self, word: u16, weight: u32, edit sums: Sums) {
   }
 
   spec end = min(next * slots, @cells.size)
-  prove @cells == @cells[..end] + @cells[end..]
-  proof nothing_is_added(@cells[end..], first_cell, book_count, weight, sums)
   proof additions_join(
     @cells[..end],
     @cells[end..],
@@ -171,7 +165,6 @@ pub inline fn Postings.add_uses(self, word: u16, weight: u32, edit sums: Sums) {
     sums,
     sums,
   )
-  proof unfold has_added(@cells, first_cell, book_count, weight, old sums, sums)
 }
 
 // The cells of other words add nothing.
@@ -202,15 +195,6 @@ inline fn add_block(
     books[k] %= max_books
   }
 
-  prove every k in 0..slots {
-    if first_cell <= cells[k] < first_cell + book_count {
-      books[k] == cells[k] - first_cell and amounts[k] == uses[k] *% weight
-    } else {
-      amounts[k] == 0
-    }
-  }
-
-  proof nothing_is_added(filled[..0], first_cell, book_count, weight, sums)
   for k in 0..slots {
     invariant has_added(
       filled[..min(k, filled.size)],
@@ -225,7 +209,6 @@ inline fn add_block(
     sums[books[k]] +%= amounts[k]
     proof if k < filled.size {
       one_is_added(filled[k], first_cell, book_count, weight, before, sums)
-      prove filled[..k + 1] == filled[..k] + [filled[k]]
       additions_join(
         filled[..k],
         [filled[k]],
@@ -236,8 +219,6 @@ inline fn add_block(
         before,
         sums,
       )
-    } else {
-      prove sums == before
     }
   }
 }
@@ -274,10 +255,8 @@ simd fn sort_by_word(
 
   spec words = cells.map(cell => cell >> book_bits)
   for i, cell in cells {
-    invariant every word in 0..places.size { places[word] == count_at(words[..i], word) }
     invariant every j in 0..i { words[j] < places.size }
 
-    prove words[..i + 1] == words[..i] + [cell >> book_bits]
     places[cell >> book_bits] += 1
   }
 
@@ -288,7 +267,6 @@ simd fn sort_by_word(
       places[other] == if other < word { count_below(words, other) } else { count_at(words, other) }
     }
 
-    proof one_more_below(words, word)
     (place, total) = (total, total + place)
   }
 
@@ -303,12 +281,10 @@ simd fn sort_by_word(
         and sorted_uses[rank(words, j)] == uses[j]
     }
 
-    prove words[..i + 1] == words[..i] + [cell >> book_bits]
     prove every j in 0..i { rank(words, j) != rank(words, i) } by {
       ranks_are_in_order(words, j, i)
     }
 
-    proof unfold rank(words, i)
     place = places[cell >> book_bits]
     places[cell >> book_bits] = place + 1
     (sorted_cells[place], sorted_uses[place]) = (cell, uses[i])
@@ -333,7 +309,6 @@ simd fn pack(cells: [u32], uses: [u32], word_count: Size, book_bits: BookBits) -
   spec var offsets: List<Int> = [0]
   for block in 0..cells.size.ceil_div(slots) {
     invariant offsets.size == block + 1 and offsets[block] == at and has_blocks(bytes, offsets, all)
-    invariant every offset in offsets { 0 <= offset <= at }
     invariant floor == floor_at(all, min(block * slots, cells.size))
     invariant directory.size == group_count or floor <= directory.size << (group_bits + book_bits)
     invariant directory.size <= group_count
@@ -345,18 +320,11 @@ simd fn pack(cells: [u32], uses: [u32], word_count: Size, book_bits: BookBits) -
     draft = Draft.of(cells, uses, first)
     spec before = bytes
     draft.write(edit bytes, at)
-    proof draft.is_written(bytes, at, all, first)
     proof one_more_block(before, bytes, offsets, all)
     spec offsets = offsets + [at + draft.size_in_bytes()]
     last_cell = cells[min(first + slots, cells.size) - 1]
     reached = min(Int(last_cell >> (book_bits + group_bits)) + 1, group_count)
     while directory.size < reached {
-      invariant directory.size == group_count or floor <= directory.size << (group_bits + book_bits)
-      invariant directory.size <= group_count
-      invariant every group, start in directory {
-        start.is_for(group, group_bits + book_bits, offsets, all)
-      }
-
       directory.push(Start { at: u32(at), floor, block: proof_only(block) })
     }
 

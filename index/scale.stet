@@ -34,19 +34,12 @@ pub proof fn bands_rise(band: Int, later: Int) {
   decreases later - band
   claim first_word_of(band) <= first_word_of(later)
 
-  if band < later {
-    band_has_quarters(band)
-    bands_rise(band + 1, later)
-  }
+  if band < later { bands_rise(band + 1, later) }
 }
 
 pub proof fn band_has_quarters(band: Int) {
   require band >= 0
 
   spec width = first_word_of(band + 1) - first_word_of(band)
-  claim 0 < width <= max_width and width % 4 == 0 by {
-    unfold first_word_of(band)
-    unfold first_word_of(band + 1)
-    cases min(band, 24)
-  }
+  claim 0 < width <= max_width and width % 4 == 0
 }

@@ -218,7 +218,6 @@ inline fn try_overlooked(
   grades.list_between(graded, 0, ceiling, edit places)
   places.retain(place => place < one.order.size)
   try_books(one, places, books, level, corrections, edit kept)
-  proof round_is_tried(old kept, kept, one, graded, 0, ceiling, places)
 }
 
 // Works out what the child's lists add to each book's uses beyond the level.
@@ -278,7 +277,6 @@ inline fn try_books(
     book = one.book_at(place)
     beyond = books.total(book).uses - books.words(book).tally_below(level).uses
     proof beyond_is_the_rest(one.lists[place], level)
-    prove places[..i + 1] == places[..i] + [place]
     kept.offer(book, beyond +% corrections[place])
   }
 }
@@ -328,7 +326,6 @@ inline fn rules_out_rest(
       book = book_of(one, place)
       bounds.are_safe(uses_from(one.lists[place], level), kept.all[book], kept.max_share, rival)
       if found is some(worst) { kept.passes_over(book, worst) }
-      prove kept.settles(book)
     }
 
     in_doubt = in_doubt | ((some_grades[place] <= ceiling) & (not is_out))

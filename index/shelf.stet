@@ -97,9 +97,7 @@ fn largest_first(books: Books, first_book: Size, size: Size) -> List<u16> {
   claim result.size == size and is_an_order(result)
 
   var order = List.filled_by(size, book => u16(book))
-  spec unsorted = order
   order.sort_by_int(book => -Int(books.total(first_book + book).words))
-  prove every book in 0..size { order.has(unsorted[book]) }
   order
 }
 
@@ -181,9 +179,7 @@ pub simd fn Shelf.add_uses(self, rising: [u32], weight: u32, edit sums: Sums) {
     if words.size < rising.size { word_list.rest_are_absent(list, rising, words.size) }
   }
 
-  prove every place in 0..max_books { sums[place] == weighted(sums[place], weight, 0) } by {
-    postings.weighted_wraps(sums[place], weight, 0)
-  }
+  prove every place in 0..max_books { sums[place] == weighted(sums[place], weight, 0) }
 
   for i in -2 * lookahead..words.size {
     invariant every place, list in @lists {
@@ -242,6 +238,4 @@ proof fn one_more_word(list: [Entry], words: [u32], at: Int) {
   require is_rising(words), 0 <= at < words.size
   claim total_uses(among(list, words[..at + 1]))
     == total_uses(among(list, words[..at])) + uses_of(list, words[at])
-
-  prove words[..at + 1] == words[..at] + [words[at]] and not words[..at].has(words[at])
 }

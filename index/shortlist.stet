@@ -111,16 +111,12 @@ pub inline fn Shortlist.offer(edit self, book: Size, unfamiliar_uses: u32) {
   if @kept.size < @limit {
     proof is_an_order(before + [found], @max_share)
     @kept.push(found, is_worse)
-    proof adding_settles(before, @kept.items(), found, @all, @max_share, @limit)
   } else if @kept.peek() is some(worst) and is_better(found, worst) {
     proof is_an_order(before.with_item_at(0, found), @max_share)
     @kept.replace_first(found, is_worse)
     proof replacing_settles(before, @kept.items(), found, @all, @max_share, @limit)
   } else {
-    proof if before.size > 0 {
-      one_beats(found, before[0])
-      losing_settles(before, found, before[0], @max_share)
-    }
+    proof if before.size > 0 { losing_settles(before, found, before[0], @max_share) }
   }
 }
 
@@ -153,11 +149,6 @@ pub fn Shortlist.merge(edit self, part: Shortlist, start: ProofOnly<Int>, end: P
   }
 
   prove every book in start..end { @settles(book) } by {
-    prove part.settles(book)
-    prove every found in offered { is_settled(found, @matches(), @max_share, @limit) } by {
-      prove @settles(found.book)
-    }
-
     settled_through(@all[book], offered, @matches(), @all, @max_share, @limit)
   }
 }
@@ -176,11 +167,6 @@ pub fn Shortlist.best_first(take self) -> List<Match> {
   proof is_an_order(matches, max_share)
   matches.sort_with(is_better)
   proof reordering_keeps(before, matches, all, max_share)
-  prove every i in 0..matches.size {
-    every j in 0..i { beats(matches[j], matches[i]) }
-  } by {
-    one_beats(matches[i], matches[j])
-  }
 
   matches
 }

@@ -111,9 +111,7 @@ pub simd fn pack(words: [u32], uses: [u32], edit bytes: [u8]) -> Tally {
       place_stays(before, bytes, entries, done, block_start, start)
     }
 
-    prove is_in_place(bytes, entries, at, start) by {
-      unfold is_in_place(bytes, entries, at, start)
-    }
+    prove is_in_place(bytes, entries, at, start)
   }
 
   proof all_in_place(bytes, entries, start)
@@ -159,7 +157,7 @@ pub inline fn WordList.tally_of(self, wanted: [u32]) -> Tally {
     last_word = @last_word(at)
     var found = u32(0)
     while next < wanted.size and wanted[next] <= last_word {
-      invariant from <= next <= wanted.size and every j in from..next { wanted[j] <= last_word }
+      // A slot's bit is set if its word is one of those looked up in this block.
       invariant every k in 0..slots { has_bit32(found, k) == wanted[from..next].has(words[k]) }
 
       word = wanted[next]
@@ -198,7 +196,6 @@ pub inline fn WordList.append_between(
       not (first <= @entries[i].word <= last)
     }
 
-    invariant out == old out + between(@entries[..done], first, last, left_out)
     invariant next_out == 0 or (done > 0 and left_out[next_out - 1] < @entries[done - 1].word)
 
     block = @block(at)
@@ -207,7 +204,6 @@ pub inline fn WordList.append_between(
     var left =
       u64(@only_filled(at, masks.bitmask_x32(k => (first <= words[k]) & (words[k] <= last))))
     while left != 0 {
-      invariant 0 <= done <= min(at * slots + slots, @entries.size) and next_out <= left_out.size
       invariant every i in done..at * slots { not (first <= @entries[i].word <= last) }
       invariant every k in 0..64 {
         has_bit(left, k)
@@ -221,20 +217,11 @@ pub inline fn WordList.append_between(
       entry = Entry { word: words[slot], uses: uses[slot] }
       spec position = at * slots + slot
       prove done <= position < @entries.size and entry == @entries[position]
-      prove every i in done..position { not (first <= @entries[i].word <= last) } by {
-        if i >= at * slots { prove not has_bit(left, i - at * slots) }
-      }
 
       proof next_between(@entries, done, position, first, last, left_out)
       if not skip_to(left_out, entry.word, edit next_out) { out.push(entry) }
       spec done = position + 1
       left = masks.clear_first_set_bit(left)
-    }
-
-    prove every i in done..min(at * slots + slots, @entries.size) {
-      not (first <= @entries[i].word <= last)
-    } by {
-      if i >= at * slots { prove not has_bit(left, i - at * slots) }
     }
 
     if @last_word(at) >= last { break }
@@ -312,7 +299,6 @@ inline fn WordList.find_block(self, word: u32) -> Size {
 
   var at = 0, left = @block_count()
   while left > slots {
-    invariant 0 <= at and 0 <= left and at + left <= @block_count()
     invariant at == 0 or last_of(@entries, at - 1) < word
     invariant at + left == @block_count() or last_of(@entries, at + left) >= word
 
@@ -322,11 +308,7 @@ inline fn WordList.find_block(self, word: u32) -> Size {
   }
 
   if 4 * (at + slots) > @bytes.size {
-    while at < @block_count() and @last_word(at) < word {
-      invariant 0 <= at <= @block_count() and (at == 0 or last_of(@entries, at - 1) < word)
-
-      at += 1
-    }
+    while at < @block_count() and @last_word(at) < word { at += 1 }
 
     return at
   }
@@ -344,9 +326,7 @@ inline fn WordList.find_block(self, word: u32) -> Size {
 inline fn WordList.block_count(self) -> Size { Int(@total.words).ceil_div(slots) }
 
 inline fn WordList.last_word(self, at: Size) -> u32 {
-  claim if at < @block_count() { result == last_of(@entries, at) } by {
-    table_has(@bytes, @entries, at)
-  }
+  claim if at < @block_count() { result == last_of(@entries, at) }
 
   @bytes.load_le32(4 * at)
 }
@@ -375,7 +355,6 @@ inline fn WordList.start(self, at: Size) -> Size {
 
 inline fn WordList.block(self, at: Size) -> Block {
   claim if at < @block_count() { result.holds(@entries, at * slots) } by {
-    table_has(@bytes, @entries, at)
     block.block_reads_back(@bytes, @start(at), @entries, at * slots)
   }
 

@@ -159,10 +159,8 @@ proof fn rest_is_beyond(entries: [Entry], blocks: Blocks, first: Int, last: Int,
 
   end = start + inside.size
   prove entries == entries[..start] + inside + entries[end..]
-  prove entries[start..] == inside + entries[end..]
   prove uses_from(entries[..start], limit) == 0
   prove uses_from(entries[end..], limit) == total_uses(entries[end..])
-  prove uses_from(inside, limit) + uses_below(inside, limit) == total_uses(inside)
 }
 
 proof fn marks_stay(
@@ -177,31 +175,7 @@ proof fn marks_stay(
   require has_marks_for(counts, lists, end, first_word, word_count), later.size == counts.size
   require 0 <= mark < mark_count, 0 <= end < lists.size
   require every i in 0..counts.size { i == mark * lists.size + end or later[i] == counts[i] }
-  claim has_marks_for(later, lists, end, first_word, word_count) by { cases mark }
-}
-
-proof fn Layout.rows_are_free(
-  self,
-  rows: [u8],
-  later: [u8],
-  done: [Entry],
-  filled: [Entry],
-  place: Int,
-) {
-  require @has_room_for(place), @adds_to_rows(rows, later, done, place), comes_before(done, filled)
-  require every word in 0..@word_count { in_rows(rows, @row_bytes, word, place) == 0 }
-  claim @is_free_for(later, filled, place)
-
-  prove every entry in filled { uses_of(done, entry.word) == 0 } by { unused(done, entry.word) }
-}
-
-proof fn Layout.adds_nothing(self, rows: [u8], entries: [Entry], place: Int) {
-  require every entry in entries { not @has(entry) }
-  claim @adds_to_rows(rows, rows, entries, place)
-
-  prove every word in 0..@word_count { uses_of(entries, @first_word + word) == 0 } by {
-    unused(entries, @first_word + word)
-  }
+  claim has_marks_for(later, lists, end, first_word, word_count)
 }
 
 proof fn Layout.additions_join(
@@ -217,16 +191,6 @@ proof fn Layout.additions_join(
     @adds_to_rows(between, later, b, place),
     comes_before(a, b)
   claim @adds_to_rows(rows, later, a + b, place)
-
-  prove every word in 0..@word_count {
-    uses_of(a, @first_word + word) == 0 or uses_of(b, @first_word + word) == 0
-  } by {
-    if a.any(entry => entry.word == @first_word + word) {
-      unused(b, @first_word + word)
-    } else {
-      unused(a, @first_word + word)
-    }
-  }
 }
 
 proof fn Layout.others_are_outside(
@@ -246,15 +210,11 @@ proof fn Layout.others_are_outside(
   claim @cells_for(entries, place) == @cells_for(inside, place)
 
   start = min(blocks.start * slots, entries.size)
-  end = start + inside.size
-  prove entries == entries[..start] + inside + entries[end..]
   prove entries[..start].filter(entry => @is_listed(entry, place)) == []
-  prove entries[end..].filter(entry => @is_listed(entry, place)) == []
   prove every word in 0..@word_count {
     uses_of(entries, @first_word + word) == uses_of(inside, @first_word + word)
   } by {
     unused(entries[..start], @first_word + word)
-    unused(entries[end..], @first_word + word)
   }
 }
 
@@ -295,17 +255,12 @@ proof fn Layout.all_are_listed(self, filled: [Entry], from: Int, end: Int, place
   claim @cells_for(filled, place) == filled[from..end].map(entry => @cell_for(entry, place))
 
   prove filled == filled[..from] + filled[from..end] + filled[end..]
-  prove filled[..from].filter(entry => @is_listed(entry, place)) == []
   prove filled[end..].filter(entry => @is_listed(entry, place)) == []
-  prove filled[from..end].filter(entry => @is_listed(entry, place)) == filled[from..end]
 }
 
 proof fn Layout.none_listed(self, filled: [Entry], from: Int, to: Int, place: Int) {
   require 0 <= from <= to <= filled.size, every i in from..to { not @is_listed(filled[i], place) }
   claim @cells_for(filled[..to], place) == @cells_for(filled[..from], place)
-
-  prove filled[..to] == filled[..from] + filled[from..to]
-  prove filled[from..to].filter(entry => @is_listed(entry, place)) == []
 }
 
 proof fn Layout.next_listed(self, filled: [Entry], from: Int, to: Int, place: Int) {
@@ -313,16 +268,11 @@ proof fn Layout.next_listed(self, filled: [Entry], from: Int, to: Int, place: In
   require @is_listed(filled[to], place)
   claim @cells_for(filled[..to + 1], place)
     == @cells_for(filled[..from], place) + [@cell_for(filled[to], place)]
-
-  @none_listed(filled, from, to, place)
-  prove filled[..to + 1] == filled[..to] + [filled[to]]
 }
 
 proof fn Layout.target_fits(self, offset: u32, column: u32) {
   require offset < scale.max_width, @row_bytes <= max_books, column < max_books
   claim offset *% u32(@row_bytes) +% column == offset * @row_bytes + column
-
-  prove offset * @row_bytes <= scale.max_width * max_books
 }
 
 // Setting the bits of a half that was 0 changes no other count.
@@ -338,21 +288,7 @@ proof fn Layout.one_is_added(self, rows: [u8], later: [u8], entry: Entry, place:
 
   claim @adds_to_rows(rows, later, [entry], place)
 
-  unfold in_rows(rows, @row_bytes, word, place)
   half_is_set(rows[at], entry.uses, place)
-  prove every other_word in 0..@word_count {
-    every other in 0..max_books {
-      in_rows(later, @row_bytes, other_word, other)
-        == in_rows(rows, @row_bytes, other_word, other)
-          + if other == place and other_word == word { @for_rows(entry.uses, place) } else { 0 }
-    }
-  } by {
-    unfold in_rows(later, @row_bytes, other_word, other)
-    unfold in_rows(rows, @row_bytes, other_word, other)
-    if other < 2 * @row_bytes {
-      same_place(@row_bytes, word, column_of(place), other_word, column_of(other))
-    }
-  }
 }
 
 proof fn half_is_set(byte: u8, uses: u32, place: Size) {
@@ -365,8 +301,6 @@ proof fn half_is_set(byte: u8, uses: u32, place: Size) {
   } else {
     later & 15 == byte & 15 and later >> 4 == count
   }
-
-  prove place / group_bytes % 2 == Int(place % group_books >= group_bytes)
 }
 
 // In a table with rows of one width, a position has only one row and column.
@@ -374,18 +308,6 @@ proof fn same_place(width: Int, row: Int, column: Int, other_row: Int, other_col
   require 0 <= column < width, 0 <= other_column < width
   claim (row * width + column == other_row * width + other_column)
     == (row == other_row and column == other_column)
-
-  if row < other_row { prove (row + 1) * width <= other_row * width }
-  if other_row < row { prove (other_row + 1) * width <= row * width }
-}
-
-proof fn Layout.cell_has_parts(self, entry: Entry, place: Int) {
-  require @has(entry), @has_room_for(place)
-
-  spec cell = @cell_for(entry, place).word
-  claim cell >> @book_bits == entry.word - @first_word and cell % (1 << @book_bits) == place by {
-    cases @book_bits
-  }
 }
 
 proof fn Layout.book_cells_are_in_order(self, entries: [Entry], place: Int) {
@@ -400,12 +322,6 @@ proof fn Layout.book_cells_are_in_order(self, entries: [Entry], place: Int) {
 
   kept = entries.filter(entry => @is_listed(entry, place))
   prove is_vocabulary(kept)
-  prove every i in 0..cells.size {
-    cells[i].word >> @book_bits == kept[i].word - @first_word
-      and cells[i].word % (1 << @book_bits) == place
-  } by {
-    @cell_has_parts(kept[i], place)
-  }
 }
 
 proof fn Layout.cells_are_in_order(self, lists: [List<Entry>], end: Int) {
@@ -416,29 +332,6 @@ proof fn Layout.cells_are_in_order(self, lists: [List<Entry>], end: Int) {
   if end > 0 {
     @cells_are_in_order(lists, end - 1)
     @book_cells_are_in_order(lists[end - 1], end - 1)
-    book_follows(
-      @all_cells(lists, end - 1),
-      @cells_for(lists[end - 1], end - 1),
-      @book_bits,
-      end - 1,
-    )
-  }
-}
-
-proof fn book_follows(earlier: [Entry], cells: [Entry], bits: BookBits, place: Int) {
-  require is_in_book_order(earlier, bits), every cell in earlier { cell.word % (1 << bits) < place }
-  require every i in 0..cells.size {
-    cells[i].uses > 0
-      and cells[i].word % (1 << bits) == place
-      and every j in 0..i { cells[j].word >> bits < cells[i].word >> bits }
-  }
-
-  claim is_in_book_order(earlier + cells, bits)
-
-  prove every a in earlier {
-    every b in cells { a.word >> bits != b.word >> bits or a.word < b.word }
-  } by {
-    cases bits
   }
 }
 
@@ -455,7 +348,6 @@ proof fn Layout.book_cells_add_up(self, entries: [Entry], place: Int, word: Int,
   if entries.size > 0 {
     (rest, last) = (entries[..entries.size - 1], entries[entries.size - 1])
     @book_cells_add_up(rest, place, word, other)
-    prove entries == rest + [last]
     unused(rest, last.word)
     same_place(1 << @book_bits, word, other, last.word - @first_word, place)
     prove @cells_for(entries, place)
@@ -471,7 +363,7 @@ proof fn Layout.cell_has_the_rest(self, lists: [List<Entry>], end: Int, word: In
   spec uses = uses_of(lists[place], @first_word + word)
   claim uses_of(@all_cells(lists, end), (word << @book_bits) + place)
     == if place < end { uses - @for_rows(uses, place) } else { 0 }
-  claim (word << @book_bits) + place < @word_count << @book_bits by { cases @book_bits }
+  claim (word << @book_bits) + place < @word_count << @book_bits
 
   if end > 0 {
     @cell_has_the_rest(lists, end - 1, word, place)

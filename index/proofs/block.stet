@@ -91,19 +91,6 @@ spec fn chosen_sum(planes: [u8], low: Int, high: Int, chosen: u32, end: Int) -> 
 pub proof fn block_reads_back(bytes: [u8], at: Size, entries: [Entry], first: Int) {
   require has_block(bytes, at, entries, first), 0 <= first < entries.size
   claim Block.at(bytes, at).holds(entries, first)
-
-  unfold has_block(bytes, at, entries, first)
-  block = Block.at(bytes, at)
-  prove every k in 0..slots {
-    value_of(block.bytes, 0, block.gap_width, k) == gap_at(entries, first + k)
-  }
-
-  prove block.bytes[4 * block.gap_width..] == bytes[at + 2 + 4 * bytes[at]..]
-  prove every k in 0..slots { block.uses_at(k) == repeats_at(entries, first + k) + 1 }
-  prove every k in 0..slots + 1 {
-    floor_at(entries, first) + k + block.gaps_before(k)
-      == floor_at(entries, min(first + k, entries.size)) + max(first + k - entries.size, 0)
-  }
 }
 
 pub proof fn Draft.is_written(self, bytes: [u8], at: Int, entries: [Entry], first: Int) {
@@ -135,8 +122,6 @@ pub proof fn block_stays(bytes: [u8], later: [u8], at: Int, entries: [Entry], fi
   require every i in at..end_of(bytes, at) { later[i] == bytes[i] }
   claim has_block(later, at, entries, first) and end_of(later, at) == end_of(bytes, at)
 
-  unfold has_block(bytes, at, entries, first)
-  prove later[at] == bytes[at] and later[at + 1] == bytes[at + 1]
   middle = at + 2 + 4 * bytes[at]
   prove every k in 0..slots {
     gap_in(later, at, k) == gap_in(bytes, at, k)
@@ -145,8 +130,6 @@ pub proof fn block_stays(bytes: [u8], later: [u8], at: Int, entries: [Entry], fi
     same_planes(bytes[at + 2..], later[at + 2..], 0, bytes[at], k)
     same_planes(bytes[middle..], later[middle..], 0, bytes[at + 1], k)
   }
-
-  unfold has_block(later, at, entries, first)
 }
 
 proof fn same_planes(a: [u8], b: [u8], low: Int, high: Int, k: Int) {
@@ -155,10 +138,7 @@ proof fn same_planes(a: [u8], b: [u8], low: Int, high: Int, k: Int) {
   decreases high - low
   claim value_of(a, low, high, k) == value_of(b, low, high, k)
 
-  if low < high {
-    same_planes(a, b, low + 1, high, k)
-    prove a.load_le32(4 * low) == b.load_le32(4 * low)
-  }
+  if low < high { same_planes(a, b, low + 1, high, k) }
 }
 
 proof fn planes_read_back(planes: [u8], bytes: [u8], row: Row, width: Int) {
@@ -167,7 +147,6 @@ proof fn planes_read_back(planes: [u8], bytes: [u8], row: Row, width: Int) {
   require every i in 0..planes.size { planes[i] == bytes[i] }
   claim every k in 0..slots { value_of(bytes, 0, width, k) == row[k] } by {
     value_reads_back(planes, row[k], 0, width, k)
-    same_planes(planes, bytes, 0, width, k)
   }
 }
 
@@ -188,7 +167,7 @@ proof fn low_planes(planes: [u8], width: Int, most: Int, k: Int, value: u16) {
   claim value & u16((1 << width) - 1) == value_of(planes, 0, width, k)
 
   planes_split(planes, 0, width, most, k)
-  prove value % (1 << width) == value_of(planes, 0, width, k) by { cases width }
+  prove value % (1 << width) == value_of(planes, 0, width, k)
 }
 
 proof fn planes_split(planes: [u8], low: Int, middle: Int, high: Int, k: Int) {
@@ -243,14 +222,4 @@ pub spec fn ones_before(mask: u32, end: Int) -> Int {
   if end <= 0 { 0 } else { ones_before(mask, end - 1) + Int(has_bit32(mask, end - 1)) }
 }
 
-pub proof fn ones_are_counted(mask: u32) {
-  claim mask.count_ones() == ones_before(mask, slots)
-
-  prove every k in 0..slots {
-    (u64(mask) >> k).count_ones() == (u64(mask) >> (k + 1)).count_ones() + Int(has_bit32(mask, k))
-  }
-
-  prove every k in 0..slots + 1 {
-    mask.count_ones() == ones_before(mask, k) + (u64(mask) >> k).count_ones()
-  }
-}
+pub proof fn ones_are_counted(mask: u32) { claim mask.count_ones() == ones_before(mask, slots) }

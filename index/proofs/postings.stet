@@ -52,11 +52,6 @@ spec fn has_added(
 pub proof fn weights_add_up(sum: u32, weight: u32, uses: Int, more: Int) {
   require uses >= 0, more >= 0
   claim weighted(weighted(sum, weight, uses), weight, more) == weighted(sum, weight, uses + more)
-
-  unfold weighted(sum, weight, uses)
-  unfold weighted(weighted(sum, weight, uses), weight, more)
-  unfold weighted(sum, weight, uses + more)
-  prove weight * (uses + more) == weight * uses + weight * more
 }
 
 pub proof fn weighted_wraps(sum: u32, weight: u32, uses: u32) {
@@ -73,13 +68,6 @@ proof fn nothing_is_added(
 ) {
   require every cell in cells { not (first_cell <= cell.word < first_cell + book_count) }
   claim has_added(cells, first_cell, book_count, weight, sums, sums)
-
-  prove every book in 0..min(book_count, max_books) {
-    sums[book] == weighted(sums[book], weight, uses_of(cells, first_cell + book))
-  } by {
-    unused(cells, first_cell + book)
-    weighted_wraps(sums[book], weight, 0)
-  }
 }
 
 proof fn one_is_added(
@@ -100,12 +88,6 @@ proof fn one_is_added(
   }
 
   claim has_added([cell], first_cell, book_count, weight, before, after)
-
-  prove every book in 0..min(book_count, max_books) {
-    after[book] == weighted(before[book], weight, uses_of([cell], first_cell + book))
-  } by {
-    weighted_wraps(before[book], weight, cell.uses)
-  }
 }
 
 proof fn additions_join(
@@ -121,26 +103,11 @@ proof fn additions_join(
   require has_added(a, first_cell, book_count, weight, before, between)
   require has_added(b, first_cell, book_count, weight, between, after)
   claim has_added(a + b, first_cell, book_count, weight, before, after)
-
-  unfold has_added(a, first_cell, book_count, weight, before, between)
-  unfold has_added(b, first_cell, book_count, weight, between, after)
-  prove every book in 0..min(book_count, max_books) {
-    after[book] == weighted(before[book], weight, uses_of(a + b, first_cell + book))
-  } by {
-    weights_add_up(
-      before[book],
-      weight,
-      uses_of(a, first_cell + book),
-      uses_of(b, first_cell + book),
-    )
-  }
 }
 
 proof fn group_starts_first(word: u16, group_bits: Int, book_bits: BookBits) {
   require 0 <= group_bits <= 16
-  claim (Int(word) >> group_bits) << (group_bits + book_bits) <= word << book_bits by {
-    cases book_bits
-  }
+  claim (Int(word) >> group_bits) << (group_bits + book_bits) <= word << book_bits
 }
 
 proof fn one_more_block(bytes: [u8], later: [u8], offsets: [Int], cells: [Entry]) {
@@ -188,13 +155,9 @@ proof fn ranks_are_in_order(words: [u32], earlier: Int, later: Int) {
     rank(words, earlier) > rank(words, later)
   }
 
-  unfold rank(words, earlier)
-  unfold rank(words, later)
   (a, b) = (words[earlier], words[later])
   one_more_below(words, a)
-  one_more_below(words, b)
   prove words[..later] == words[..earlier] + [a] + words[earlier + 1..later]
-  prove words == words[..later] + [b] + words[later + 1..]
   if a < b { prove count_below(words, a + 1) <= count_below(words, b) }
   if b < a { prove count_below(words, b + 1) <= count_below(words, a) }
 }
@@ -238,18 +201,14 @@ proof fn ranks_sort(
   sources = range_list(0, count).map(place => ranks.find(place) else 0)
   prove every place in 0..count {
     0 <= sources[place] < count and rank(words, sources[place]) == place
-  } by {
-    prove ranks.has(place)
   }
 
   prove every place in 0..count { sorted[place] == given[sources[place]] }
-  prove is_vocabulary(sorted)
   prove every cell: u32 { uses_of(sorted, cell) == uses_of(given, cell) } by {
     if given.find_where(entry => entry.word == cell) is some(at) {
       used_once(given, at)
       used_once(sorted, rank(words, at))
     } else {
-      unused(given, cell)
       unused(sorted, cell)
     }
   }

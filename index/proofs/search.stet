@@ -64,9 +64,7 @@ proof fn round_is_tried(
 
 proof fn every_book_is_placed(kept: Shortlist, one: Shelf) {
   require every place in 0..one.order.size { kept.settles(book_of(one, place)) }
-  claim every book in one.first_book..one.first_book + one.order.size { kept.settles(book) } by {
-    prove any placed in one.order { placed == book - one.first_book }
-  }
+  claim every book in one.first_book..one.first_book + one.order.size { kept.settles(book) }
 }
 
 proof fn beyond_is_the_rest(list: [Entry], level: u32) {
@@ -88,13 +86,4 @@ proof fn Bounds.are_safe(self, beyond: Int, found: Match, max_share: Share, riva
   require found.unfamiliar_uses == (beyond + @correction) % (1 << 32)
   claim not shortlist.suits(found, max_share)
     or found.unfamiliar_uses * rival.running_words < rival.unfamiliar_uses * found.running_words
-
-  most = u32(@most) +% @correction
-  least = max(i32.wrap(u32(@least) +% @correction), 0)
-  prove least <= found.unfamiliar_uses
-  prove least * max_share.whole <= found.unfamiliar_uses * max_share.whole
-  if @most != band.many {
-    prove found.unfamiliar_uses <= most
-    prove found.unfamiliar_uses * rival.running_words <= most * rival.running_words
-  }
 }

@@ -41,9 +41,6 @@ proof fn table_has(bytes: [u8], entries: [Entry], at: Int) {
   claim bytes.load_le32(4 * at) == last_of(entries, at)
   claim bytes.load_le32(4 * count + 8 * at) == total_uses(entries[..at * slots])
   claim block.has_block(bytes, bytes.load_le32(4 * count + 8 * at + 4), entries, at * slots)
-
-  unfold is_packed(bytes, entries)
-  unfold is_in_place(bytes, entries, at, bytes.size)
 }
 
 // Writing later lines of the table, and later blocks, leaves a block as it was.
@@ -66,22 +63,12 @@ proof fn place_stays(
 
   claim is_in_place(later, entries, at, later_end)
 
-  unfold is_in_place(bytes, entries, at, end)
-  prove later.load_le32(4 * at) == bytes.load_le32(4 * at)
-  prove later.load_le32(4 * count + 8 * at) == bytes.load_le32(4 * count + 8 * at)
-  prove later.load_le32(4 * count + 8 * at + 4) == bytes.load_le32(4 * count + 8 * at + 4)
   block.block_stays(bytes, later, bytes.load_le32(4 * count + 8 * at + 4), entries, at * slots)
-  unfold is_in_place(later, entries, at, later_end)
 }
 
 proof fn all_in_place(bytes: [u8], entries: [Entry], end: Int) {
   require every at in 0..blocks_for(entries) { is_in_place(bytes, entries, at, end) }
   claim is_packed(bytes, entries)
-
-  prove every at in 0..blocks_for(entries) { is_in_place(bytes, entries, at, bytes.size) } by {
-    unfold is_in_place(bytes, entries, at, end)
-    unfold is_in_place(bytes, entries, at, bytes.size)
-  }
 }
 
 // A list doesn't depend on what's added after it.
@@ -90,7 +77,6 @@ pub proof fn list_stays(bytes: [u8], later: [u8], entries: [Entry]) {
   require every i in 0..bytes.size { later[i] == bytes[i] }
   claim is_packed(later, entries)
 
-  unfold is_packed(bytes, entries)
   prove every at in 0..blocks_for(entries) { is_in_place(later, entries, at, later.size) } by {
     place_stays(bytes, later, entries, at, bytes.size, later.size)
   }
@@ -114,12 +100,8 @@ proof fn blocks_below(entries: [Entry], at: Int, left: Int, word: u32, below: u3
   claim count == 0 or last_of(entries, at + count - 1) < word
   claim count == left or last_of(entries, at + count) >= word
 
-  prove every k in 1..slots { has_bit32(below, k - 1) or not has_bit32(below, k) }
   low_ones(below, slots)
   block.ones_are_counted(below)
-  prove not has_bit32(below, left)
-  prove count == 0 or has_bit32(below, count - 1)
-  prove not has_bit32(below, count)
 }
 
 proof fn low_ones(mask: u32, end: Int) {
@@ -170,8 +152,6 @@ proof fn below_is_a_prefix(entries: [Entry], first: Int, word: u32) {
   claim entries.filter(entry => entry.word < word)
     == entries[..first] + entries[first..end].filter(entry => entry.word < word)
 
-  prove entries == entries[..first] + entries[first..end] + entries[end..]
-  prove entries[..first].filter(entry => entry.word < word) == entries[..first]
   prove entries[end..].filter(entry => entry.word < word) == []
 }
 
@@ -180,8 +160,6 @@ pub proof fn rest_are_absent(entries: [Entry], wanted: [u32], next: Int) {
     0 <= next < wanted.size,
     every entry in entries { entry.word < wanted[next] }
   claim among(entries, wanted) == among(entries, wanted[..next])
-
-  prove every entry in entries { wanted.has(entry.word) == wanted[..next].has(entry.word) }
 }
 
 // The wanted words from `from` to `next` can only be in the block that starts at `first`.
@@ -197,11 +175,9 @@ proof fn more_are_found(entries: [Entry], first: Int, wanted: [u32], from: Int, 
     == among(entries, wanted[..from]) + among(entries[first..end], wanted[from..next])
 
   (earlier, more, both) = (wanted[..from], wanted[from..next], wanted[..next])
-  prove entries == entries[..first] + entries[first..end] + entries[end..]
   prove among(entries[..first], more) == []
   prove among(entries[end..], more) == []
   prove among(entries, more) == among(entries[first..end], more)
-  prove both == earlier + more
   filters_join(
     entries,
     wanted[from],
@@ -229,10 +205,7 @@ pub proof fn filters_join(
 
   if entries.size > 0 {
     rest = entries[..entries.size - 1]
-    last = entries[entries.size - 1]
     filters_join(rest, cut, low, high, both)
-    prove entries == rest + [last]
-    if last.word < cut { prove rest.filter(high) == [] }
   }
 }
 
@@ -248,9 +221,6 @@ proof fn none_between(
     every i in from..to { not (first <= entries[i].word <= last) }
   claim between(entries[..to], first, last, left_out)
     == between(entries[..from], first, last, left_out)
-
-  prove entries[..to] == entries[..from] + entries[from..to]
-  prove between(entries[from..to], first, last, left_out) == []
 }
 
 proof fn next_between(
@@ -267,7 +237,4 @@ proof fn next_between(
   claim between(entries[..to + 1], first, last, left_out)
     == between(entries[..from], first, last, left_out)
       + if left_out.has(entries[to].word) { [] } else { [entries[to]] }
-
-  none_between(entries, from, to, first, last, left_out)
-  prove entries[..to + 1] == entries[..to] + [entries[to]]
 }
