@@ -51,6 +51,14 @@ pub type Child {
 
 pub fn Child.new(level: Size, extra: [Text] = [], troublesome: [Text] = []) -> Child
     fails NotOneWord {
+  claim if succeeds {
+    result.level == level
+      and result.extra.size == extra.size
+      and result.troublesome.size == troublesome.size
+      and (every i, entry in extra { result.extra[i] == spelling.one_word(entry) })
+      and every i, entry in troublesome { result.troublesome[i] == spelling.one_word(entry) }
+  }
+
   Child {
     level,
     extra: extra.map(entry => spelling.one_word(entry)),
@@ -130,6 +138,10 @@ spec fn Library.names(self, named: [WordUse], list: [Entry]) -> Bool {
 
 // Starts an empty library. The teaching order has one word in each entry, first taught first.
 pub fn Library.new(teaching_order: [Text]) -> Library fails NotOneWord {
+  claim if succeeds {
+    result.books.lists.size == 0 and result.vocabulary.taught == teaching_order.size
+  }
+
   Library { vocabulary: Vocabulary.new(teaching_order) }
 }
 
@@ -171,7 +183,11 @@ pub fn Library.add_counted_book(edit self, take title: Text, words: [WordUse]) -
   @add_counts(title, counts)
 }
 
-pub fn Library.book_count(self) -> Size { @books.count() }
+pub fn Library.book_count(self) -> Size {
+  claim result == @books.lists.size
+
+  @books.count()
+}
 
 pub fn Library.title(self, book: BookNumber) -> Str? { try @titles.get(book) }
 
