@@ -49,7 +49,7 @@ A library lives in memory, and only grows. To rebuild one without the texts, sav
 A book's words are stored as rising numbers in packed blocks of 32, with running counts of use and a skip table (index/word_list.stet). One skip says how much of the book lies beyond a level, and at most one more for each word on the child's lists corrects that. Every count that the package reports comes from those skips.
 
 - **Adding a book.** Vector code cuts the text at spaces and punctuation, and looks up each run of bytes as it stands (index/forms.stet, index/piece.stet). The rules of spelling only run the first time that a run is seen. A long text is shared among up to four cores.
-- **Recommending.** Books are summarized by word on shelves of 256, and then of 4,096 (index/shelf.stet). Those show which books could be among the best, so most need no skip. A search uses every core. The call that adds every 256th book also builds a shelf, so it takes longer than the others. Shelves are about half of `index_bytes()`.
+- **Recommending.** Books are summarized by word on shelves of 256, and then of 4,096 (index/shelf.stet). Those show which books could be among the best, so most need no skip (index/search.stet). A search uses every core. The call that adds every 256th book also builds a shelf, so it takes longer than the others. Shelves are about half of `index_bytes()`.
 
 ## Speed
 
@@ -65,15 +65,21 @@ The index is 151 MB, and the whole benchmark peaks at about 225 MB. bench/main.s
 
 ## What's proved
 
-- A recommended book's unfamiliar count is above zero and no more than the chosen share of its running words, with no rounding. No more books are returned than were asked for. That's proved of the search's count, and every call checks that the count it reports is the same. That the count itself is right is only tested.
-- When a child is turned into word numbers, every troublesome word that the library has is marked unfamiliar, and every other extra word is marked known, whatever the level. That counting and naming follow those marks is only tested, as are matching a word's spellings and looking up its number.
-- A book that's refused leaves the library exactly as it was.
+The proofs start from a book's *list*: the word numbers and counts that reading it produced. They cover everything from there to the answers, for any library, child, share and limit. The claims are in readable.stet, and the longer lemmas are in index/proofs/.
+
+- **Counts.** `count_unfamiliar` gives exactly what checking every entry of the book's list would, and so do a recommendation's counts. That covers packing the list, every skip, and the correction by the child's lists.
+- **The child's lists override the level,** in the counts and in the named words. A troublesome word's number is unfamiliar, any other extra word's is known, and no level covers an untaught word.
+- **The share.** A recommended book's own count for this child is above zero, and no more than the chosen share of its running words, with no rounding.
+- **The best books are returned.** A book that suits the child is only left out if there are `limit` others, and each has a larger share, or an equal one and was added earlier. They come in that order, and none comes twice. That covers the shelves and their bounds. Nothing is proved of the float grades, but they can't change an answer: a pass in whole numbers confirms that the books which they pass over can be left out, and otherwise those are tried too.
+- **The named words are the counted ones,** in the order of their numbers, each with its uses and the spelling that's stored for its number.
+- **Adding a book** leaves every earlier book's list and title identical, and a book that's refused leaves the library exactly as it was. A text of up to 8 GB is never refused. A counted book's uses add up to those that it was given.
+- **No word's count wraps unnoticed.** The wrapping sums in the lists and the shelves are covered by the proofs above. The fast reader's 16-bit counts are proved to be no more than a count of a piece's forms. That count and the reader's 32-bit totals are checked on every call, so a slip in a limit would panic.
+
+The proofs are about calls that return, and don't rule out a panic. Indexes and ordinary sums are checked at run time, so a bug there would panic and not give a wrong answer. They also take std's claims as given, and that work on several cores has a plain loop's result.
 
 ## What's only tested
 
-- Counts, new words, and which books are recommended in what order are compared with a plain version that checks every word (tests/model.tests), as books are added. test/scale.stet makes a like check of 5,000 books in an optimized build.
-- A search of shelves is compared with counting and sorting every book, including ties and shares that a float can't tell apart.
-- Skips are compared with a scan, at the edges of blocks and at widths up to the largest. Adding a book is tested to leave the earlier ones as they were.
-- The rules for splitting text into words are tested on examples. The fast reader is compared with them on real prose and on generated text, and test/reading.stet does so in an optimized build with threads.
-
-Indexes are checked at run time, so a bug there would panic and not read out of range. Some sums in the vector code aren't checked, and a comment beside each says why it's safe.
+- **That a book's list has the words of its text.** The rules for splitting text into words are tested on examples. The fast reader is compared with them on real prose and on generated text, and test/reading.stet does so in an optimized build with threads. Only some of its tricks with bytes and hashes are proved, each by itself. That a counted book's uses go to the right words is tested too.
+- **That each word has one number, and keeps it.** That includes matching its spellings, numbering it in teaching order, and storing its spelling. The claims use the library's own lookup of a child's words, so they wouldn't notice a bug there. So "adding a book never changes another's counts" is proved of the lists, and tested of the lookup.
+- **The whole package** is compared with a plain version that checks every word (tests/model.tests). That grows libraries past a small shelf and a large one, with texts and counted books, refusals between them, and several spellings of each word. test/scale.stet makes a like check of 5,000 books in an optimized build.
+- **That the grades are good enough** for a search never to fall back on trying every book of a shelf.
