@@ -75,7 +75,7 @@ The proofs start from a book's *list*: the word numbers and counts that reading 
 - **Adding a book** leaves every earlier book's list and title identical, and a book that's refused leaves the library exactly as it was. A text of up to 8 GB is never refused. A counted book's uses add up to those that it was given.
 - **No word's count wraps unnoticed.** The wrapping sums in the lists and the shelves are covered by the proofs above. The fast reader's 16-bit counts are proved to be no more than a count of a piece's forms. That count and the reader's 32-bit totals are checked on every call, so a slip in a limit would panic.
 
-The proofs are about calls that return, and don't rule out a panic. Indexes and ordinary sums are checked at run time, so a bug there would panic and not give a wrong answer. They also take std's claims as given, and that work on several cores has a plain loop's result.
+The proofs are about calls that return, and don't rule out a panic. Indexes and ordinary sums are checked at run time, so one that goes out of range panics. They also take std's claims as given, and that work on several cores has a plain loop's result.
 
 ## What's only tested
 
