@@ -71,6 +71,20 @@ test "personal lists override the level, however they're spelled" {
   expect unfamiliar_in(story, Child.new(6, troublesome: ["The", "the"])) == (4, 7)
 }
 
+// A child's level and both of their lists have to take these two spellings for one word.
+fn expect_same_word(listed: Text, printed: Str) {
+  var library = Library.new([listed, printed])
+  book = library.add_book("A book", printed)
+  expect library.count_unfamiliar(book, Child.new(1))?.uses == 0
+  expect library.count_unfamiliar(book, Child.new(0, extra: [listed]))?.uses == 0
+  expect library.count_unfamiliar(book, Child.new(2, troublesome: [listed]))?.uses == 1
+}
+
+test "a word is the same in capitals, beyond English too" {
+  (listed, printed) = each(("iki", "İki"), ("ασ’", "ΑΣ’"), ("οδοσ", "ΟΔΟΣ"), ("ſaid", "Said"))
+  expect_same_word(listed, printed)
+}
+
 test "a list that agrees with the level, or names a word in no book, changes nothing" {
   expect unfamiliar_in(story, Child.new(6, ["cat", "zebra"], ["dog", "yak"])) == (3, 4)
 }
