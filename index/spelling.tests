@@ -43,3 +43,42 @@ test "that holds for each character that's in common use" {
     expect_words_read_back("{c} A'{c}e")
   }
 }
+
+fn all_letters() -> List<Char> {
+  List
+    .filled_by(0x2_0000, code => u32(code))
+    .filter_map(code => Char.of(code))
+    .filter(c => { unicode.is_letter(c) })
+}
+
+// A letter's lower case can depend on where it is in a word.
+fn in_each_place(letters: Str) -> Text {
+  "{letters} {letters}a a{letters}a a{letters} a{letters}'a"
+}
+
+// The dotless ı is the exception, since its capital is also that of i.
+test "no letter's case matters, anywhere in a word" {
+  for c in all_letters() {
+    for other in [unicode.lower_char(c), unicode.upper_char(c), unicode.title_char(c)] {
+      if other == c or c == 'ı' { continue }
+      expect words_of(in_each_place("{other}")) == words_of(in_each_place("{c}"))
+    }
+  }
+}
+
+// Ignoring more than case would count a word as known because another one is.
+test "words that differ in more than case stay apart" {
+  (a, b) = each(("kır", "kir"), ("Maße", "Masse"), ("że", "ze"), ("ᾳ", "αι"), ("ή", "η"))
+  expect one_word(a) != one_word(b)
+}
+
+// These have a special case, or an accent that can change places with another.
+const awkward: List<Char> = "iIİıįσΣςαᾳſ'1 \u{301}\u{307}\u{315}\u{328}\u{345}".char_list()
+
+test "however letters and accents are jumbled, a word has one spelling" (choices: List<u8>) {
+  text = choices.map(choice => "{awkward[choice % awkward.size]}").join("")
+  expect_words_read_back(text)
+  for retyped in [unicode.nfc(text), unicode.nfd(text), unicode.lower_simple(text)] {
+    expect words_of(retyped) == words_of(text)
+  }
+}
