@@ -8,6 +8,7 @@ SPEC.md leaves these open. Each has the answer that the package gives today.
 - **Which books come first?** Those closest to the chosen share, so the hardest that are allowed. Ties go to the book that was added first.
 - **Is a book with no unfamiliar word recommended?** No. It isn't a little hard, and it teaches nothing.
 - **What about a word that the teaching order doesn't have, such as a name?** No level covers it, so it's unfamiliar unless it's one of the child's extra words.
+- **Is a capital I ever the Turkish ı, and is SS ever the German ß?** No, since a library doesn't know its language, and "kır" and "kir", or "Maße" and "Masse", are different words. So "Işık" isn't "ışık", and "GROSS" isn't "groß". A library could be given a language instead.
 
 ## Rules that must always hold
 1. A book's unfamiliar count is exactly what I'd get by checking every word in it.
@@ -24,6 +25,7 @@ SPEC.md leaves these open. Each has the answer that the package gives today.
 - Hyphens and all other punctuation separate words, so "well-known" is two. An apostrophe at either end of a word is dropped, and curly ones count as straight.
 - A number with no letter, such as a page number, isn't a word, and doesn't count toward a book's length.
 - Accents matter, but not how they were typed. Soft hyphens and other invisible characters are ignored, apart from the zero-width space, which separates words. Printers' ligatures such as "ﬁ" are spelled out.
+- The Turkish İ is a capital i. A Greek σ and ς are one letter, which is named as ς at the end of a word.
 - Text in a language that's written without spaces has to be split into words by the caller.
 - Punctuation around a list's entry is dropped, so "Mr." is "mr".
 - A listed word that's in no book is accepted, and counts once a book that has it is added.

@@ -40,7 +40,7 @@ That prints `Mog: 3 of 10 (on, dog, ran)`. demo/main.stet is a longer example, w
 
 A call that takes a book's number returns none if there's no such book.
 
-A word is a run of letters and digits with at least one letter, and may have apostrophes inside. Case doesn't matter, and words are named in lower case. Each entry of a word list has to be exactly one word, so "ice cream" and "good-bye" fail with `NotOneWord`. A book of more than 4,294,967,295 running words fails with `TooLong`. NOTES.md has the finer rules.
+A word is a run of letters and digits with at least one letter, and may have apostrophes inside. Case doesn't matter, and words are named in lower case. But I is always read as i and SS as ss, never as the Turkish ı or the German ß. Each entry of a word list has to be exactly one word, so "ice cream" and "good-bye" fail with `NotOneWord`. A book of more than 4,294,967,295 running words fails with `TooLong`. NOTES.md has the finer rules.
 
 A library lives in memory, and only grows. To rebuild one without the texts, save each book's `new_words(book, Child.new(0))`, which is its whole vocabulary, and pass that to `add_counted_book`.
 

@@ -7,6 +7,7 @@ const first_ligature = '\u{fb00}'
 const last_ligature = '\u{fb06}'
 
 const zero_width_space = '\u{200b}'
+const dot_above = '\u{307}'
 
 type Kind = letter | digit | accent | apostrophe | invisible | separator
 
@@ -76,8 +77,7 @@ fn kind_beyond_ascii(c: Char) -> Kind {
   }
 }
 
-// Letters beyond ASCII keep their case until the word is whole, since a Greek sigma's lower case
-// depends on its place.
+// Letters beyond ASCII keep their case until the word is whole.
 inline fn push_lower(edit word: Text, c: Char) {
   if first_ligature <= c <= last_ligature {
     word.add(unicode.nfkc("{c}"))
@@ -87,5 +87,23 @@ inline fn push_lower(edit word: Text, c: Char) {
 }
 
 inline fn finish(word: Str, visit: fn(Str)) {
-  if word.is_ascii() { visit(word) } else { visit(unicode.nfc(unicode.lower(word))) }
+  if word.is_ascii() { visit(word) } else { visit(in_lower_case(word)) }
+}
+
+// `unicode.lower` isn't enough, since it keeps a letter's variants apart, such as σ and ς, and adds
+// a second dot to the i of a Turkish İ.
+fn in_lower_case(word: Str) -> Text {
+  var folded = "", letter = ' '
+  for c in unicode.nfd(word).chars {
+    if kind_of(c) is not :accent {
+      letter = unicode.fold_char(c)
+
+      // A capital sigma is lowered to the form that suits its place.
+      folded.push_char(if letter == 'σ' { 'Σ' } else { letter })
+    } else if not (letter == 'i' and c == dot_above) {
+      folded.push_char(c)
+    }
+  }
+
+  unicode.nfc(unicode.lower(folded))
 }
