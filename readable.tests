@@ -85,6 +85,17 @@ test "a word is the same in capitals, beyond English too" {
   expect_same_word(listed, printed)
 }
 
+test "a word is the same with a printer's ligature, beyond English too" {
+  (listed, printed) = each(
+    ("ijs", "\u{132}s"),
+    ("մնալ", "\u{fb13}ալ"),
+    ("سلام", "س\u{fefc}م"),
+    ("باب", "\u{fe91}\u{fe8e}\u{fe8f}"),
+  )
+
+  expect_same_word(listed, printed)
+}
+
 test "a list that agrees with the level, or names a word in no book, changes nothing" {
   expect unfamiliar_in(story, Child.new(6, ["cat", "zebra"], ["dog", "yak"])) == (3, 4)
 }
