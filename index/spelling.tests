@@ -82,3 +82,20 @@ test "however letters and accents are jumbled, a word has one spelling" (choices
     expect words_of(retyped) == words_of(text)
   }
 }
+
+// Unicode can split these too, but their languages spell with them as they are.
+const letters_in_their_own_right =
+  "\u{587}\u{675}\u{676}\u{677}\u{678}\u{edc}\u{edd}\u{1e9a}" + "\u{149}\u{309f}\u{30ff}"
+
+// This goes by Unicode's own data, and not by a list of ligatures.
+test "each character that stands for several letters, or for a joined one, is spelled out" {
+  for c in all_letters() {
+    plain = unicode.nfkc("{c}")
+    if plain == unicode.nfc("{c}") or letters_in_their_own_right.contains("{c}") { continue }
+    if not plain.chars.all(part => unicode.is_letter(part)) { continue }
+    is_joined = unicode.script(c) is :arabic and Int(c) < 0x1_0000
+    if plain.char_count() > 1 or is_joined {
+      expect words_of(in_each_place("{c}")) == words_of(in_each_place(plain))
+    }
+  }
+}
