@@ -24,7 +24,7 @@ SPEC.md leaves these open. Each has the answer that the package gives today.
 - Each form of a word is its own word: "cat", "cats" and "cat's" are three.
 - Hyphens and all other punctuation separate words, so "well-known" is two. An apostrophe at either end of a word is dropped, and curly ones count as straight.
 - A number with no letter, such as a page number, isn't a word, and doesn't count toward a book's length.
-- Accents matter, but not how they were typed. Soft hyphens and other invisible characters are ignored, apart from the zero-width space, which separates words. Printers' ligatures such as "ﬁ" are spelled out.
+- Accents matter, but not how they were typed. Soft hyphens and other invisible characters are ignored, apart from the zero-width space, which separates words. Printers' ligatures such as "ﬁ" and "ĳ", and the joined shapes of Arabic letters, are spelled out. Those that a language spells with, such as "œ", are left alone, and so is one that stands for a whole phrase.
 - The Turkish İ is a capital i. A Greek σ and ς are one letter, which is named as ς at the end of a word.
 - Text in a language that's written without spaces has to be split into words by the caller.
 - Punctuation around a list's entry is dropped, so "Mr." is "mr".

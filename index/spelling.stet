@@ -2,10 +2,6 @@
 // so they agree on when two spellings are the same word.
 import unicode
 
-// Turns up in text that was taken from print: ff, fi, fl and the like, each as one character.
-const first_ligature = '\u{fb00}'
-const last_ligature = '\u{fb06}'
-
 const zero_width_space = '\u{200b}'
 const dot_above = '\u{307}'
 
@@ -79,11 +75,30 @@ fn kind_beyond_ascii(c: Char) -> Kind {
 
 // Letters beyond ASCII keep their case until the word is whole.
 inline fn push_lower(edit word: Text, c: Char) {
-  if first_ligature <= c <= last_ligature {
-    word.add(unicode.nfkc("{c}"))
+  if is_ligature(c) {
+    word.add(spelled_out(c).lower_ascii())
   } else {
     word.push_char(c.lower_ascii())
   }
+}
+
+// These turn up in text that was taken from print.
+inline fn is_ligature(c: Char) -> Bool {
+  match c {
+    // ij, dž, lj, nj and dz
+    '\u{132}'..='\u{133}' | '\u{1c4}'..='\u{1cc}' | '\u{1f1}'..='\u{1f3}' => true
+
+    // Unicode's presentation forms: fi and the like, and the joined shapes of Arabic letters
+    '\u{fb00}'..='\u{fdff}' | '\u{fe70}'..='\u{feff}' => true
+    else => false
+  }
+}
+
+// A few Arabic ligatures stand for a phrase, or for a vowel on a space. Those stay as they are,
+// since a word with a space in it wouldn't read back as itself.
+fn spelled_out(ligature: Char) -> Text {
+  letters = unicode.nfkc("{ligature}")
+  if letters.has(' ') { "{ligature}" } else { letters }
 }
 
 inline fn finish(word: Str, visit: fn(Str)) {
