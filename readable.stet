@@ -91,11 +91,13 @@ pub type Library {
 }
   claim search.are_shelves_of(@shelves, @books.lists)
 
-// The book has the next number, and every earlier book keeps its title and its list.
+// The book has the next number, every earlier book keeps its title and its list, and no more words
+// count as taught.
 spec fn Library.adds_book(self, earlier: Library, book: BookNumber, title: Str) -> Bool {
   book == earlier.books.lists.size
     and @books.adds_one_to(earlier.books)
     and @titles == earlier.titles + [title]
+    and @vocabulary.taught == earlier.vocabulary.taught
 }
 
 // What checking every word of a book finds for a child. Their own lists come before the level.
@@ -139,7 +141,9 @@ spec fn Library.names(self, named: [WordUse], list: [Entry]) -> Bool {
 // Starts an empty library. The teaching order has one word in each entry, first taught first.
 pub fn Library.new(teaching_order: [Text]) -> Library fails NotOneWord {
   claim if succeeds {
-    result.books.lists.size == 0 and result.vocabulary.taught == teaching_order.size
+    result.books.lists.size == 0
+      and result.titles.is_empty()
+      and result.vocabulary.taught == teaching_order.size
   }
 
   Library { vocabulary: Vocabulary.new(teaching_order) }
@@ -189,7 +193,12 @@ pub fn Library.book_count(self) -> Size {
   @books.count()
 }
 
-pub fn Library.title(self, book: BookNumber) -> Str? { try @titles.get(book) }
+pub fn Library.title(self, book: BookNumber) -> Str? {
+  claim (result is not none) == (book < @titles.size)
+  claim if result is some(found) { found == @titles[book] }
+
+  try @titles.get(book)
+}
 
 // Counts all of a book's words, familiar or not.
 pub fn Library.count_all(self, book: BookNumber) -> Tally? {
