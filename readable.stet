@@ -51,6 +51,7 @@ pub type Child {
 
 pub fn Child.new(level: Size, extra: [Text] = [], troublesome: [Text] = []) -> Child
     fails NotOneWord {
+  claim succeeds == (spelling.are_words(extra) and spelling.are_words(troublesome))
   claim if succeeds {
     result.level == level
       and result.extra.size == extra.size
@@ -140,6 +141,7 @@ spec fn Library.names(self, named: [WordUse], list: [Entry]) -> Bool {
 
 // Starts an empty library. The teaching order has one word in each entry, first taught first.
 pub fn Library.new(teaching_order: [Text]) -> Library fails NotOneWord {
+  claim succeeds == spelling.are_words(teaching_order)
   claim if succeeds {
     result.books.lists.size == 0
       and result.titles.is_empty()
@@ -175,6 +177,11 @@ pub fn Library.add_counted_book(edit self, take title: Text, words: [WordUse]) -
   // No use is lost, and only a book that's too long is refused as such.
   claim if succeeds { total_uses(@books.lists[result]) == length }
   claim if fails TooLong(_) { length > word_list.max_uses }
+
+  // A book of single words that isn't too long is always accepted.
+  claim succeeds
+    == (length <= word_list.max_uses
+      and every entry in words { spelling.one_word(entry.word) succeeds })
 
   var counts = Map<Text, Int>()
   for at, entry in words {

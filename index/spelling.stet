@@ -53,6 +53,10 @@ pub fn one_word(text: Str) -> Text fails NotOneWord {
   found
 }
 
+pub spec fn are_words(entries: [Text]) -> Bool {
+  every entry in entries { one_word(entry) succeeds }
+}
+
 inline fn kind_of(c: Char) -> Kind {
   match c {
     'a'..='z' | 'A'..='Z' => :letter

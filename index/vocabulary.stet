@@ -21,6 +21,8 @@ pub type Vocabulary {
 // A word that's listed twice keeps its first place. Its second is never found, so that a level
 // still counts the entries of the caller's own list.
 pub fn Vocabulary.new(teaching_order: [Text]) -> Vocabulary fails NotOneWord {
+  claim succeeds == spelling.are_words(teaching_order)
+
   var vocabulary = Vocabulary { forms: FormTable.new(), taught: u32(teaching_order.size) }
   for entry in teaching_order { _ = vocabulary.add(spelling.one_word(entry)) }
   vocabulary
