@@ -9,6 +9,8 @@ SPEC.md leaves these open. Each has the answer that the package gives today.
 - **Is a book with no unfamiliar word recommended?** No. It isn't a little hard, and it teaches nothing.
 - **What about a word that the teaching order doesn't have, such as a name?** No level covers it, so it's unfamiliar unless it's one of the child's extra words.
 - **Is a capital I ever the Turkish ı, and is SS ever the German ß?** No, since a library doesn't know its language, and "kır" and "kir", or "Maße" and "Masse", are different words. So "Işık" isn't "ışık", and "GROSS" isn't "groß". A library could be given a language instead.
+- **Is any other mark inside a word an apostrophe?** No, only ', ’ and ʼ are. So "don‘t" and "don´t", with an opening quote or an accent typed for one, are read as "don" and "t", and miss a "don't" on a child's lists. Those marks could count as apostrophes between two letters.
+- **Is a hyphenated word one word?** No. So a word list that has "good-bye" is refused, and a word that's broken at the end of a line, as in "ele-" and "phant", is read as two. The caller has to join those first.
 
 ## Rules that must always hold
 1. A book's unfamiliar count is exactly what I'd get by checking every word in it.

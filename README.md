@@ -36,7 +36,8 @@ That prints `Mog: 3 of 10 (on, dog, ran)`. demo/main.stet is a longer example, w
 | `recommend(child, max_share, limit)` | The books that have something new and don't go over the share, closest to it first, each with its new words. |
 | `count_unfamiliar(book, child)` | How many different `words` the child doesn't know, and their `uses` in all. |
 | `new_words(book, child)` | Those words and their uses, in teaching order, with untaught ones last. |
-| `title(book)`, `count_all(book)`, `book_count()`, `index_bytes()` | What the library holds. |
+| `title(book)`, `count_all(book)`, `book_count()` | What the library holds. |
+| `index_bytes()` | The size of the books' lists and shelves, without the titles or the table of words. |
 
 A call that takes a book's number returns none if there's no such book.
 
@@ -72,14 +73,15 @@ The proofs start from a book's *list*: the word numbers and counts that reading 
 - **The share.** A recommended book's own count for this child is above zero, and no more than the chosen share of its running words, with no rounding.
 - **The best books are returned.** A book that suits the child is only left out if there are `limit` others, and each has a larger share, or an equal one and was added earlier. They come in that order, and none comes twice. That covers the shelves and their bounds. Nothing is proved of the float grades, but they can't change an answer: a pass in whole numbers confirms that the books which they pass over can be left out, and otherwise those are tried too.
 - **The named words are the counted ones,** in the order of their numbers, each with its uses and the spelling that's stored for its number.
-- **Adding a book** leaves every earlier book's list and title identical, and a book that's refused leaves the library exactly as it was. A text of up to 8 GB is never refused. A counted book's uses add up to those that it was given.
+- **Adding a book** leaves every earlier book's list and title identical, and makes no word a taught one. A book that's refused leaves the library exactly as it was. A counted book's uses add up to those that it was given.
+- **Good input is accepted.** A text of up to 8 GB is never refused. A teaching order, a child's lists or a counted book is only refused if the rules of spelling say that an entry isn't one word, or if the book is too long.
 - **No word's count wraps unnoticed.** The wrapping sums in the lists and the shelves are covered by the proofs above. The fast reader's 16-bit counts are proved to be no more than a count of a piece's forms. That count and the reader's 32-bit totals are checked on every call, so a slip in a limit would panic.
 
 The proofs are about calls that return, and don't rule out a panic. Indexes and ordinary sums are checked at run time, so one that goes out of range panics. They also take std's claims as given, and that work on several cores has a plain loop's result.
 
 ## What's only tested
 
-- **That a book's list has the words of its text.** The rules for splitting text into words are tested on examples. The fast reader is compared with them on real prose and on generated text, and test/reading.stet does so in an optimized build with threads. Only some of its tricks with bytes and hashes are proved, each by itself. That a counted book's uses go to the right words is tested too.
+- **That a book's list has the words of its text.** The rules for splitting text into words are tested on examples, and case and ligatures are also tested against Unicode's data. The fast reader is compared with them on real prose and on generated text, and test/reading.stet does so in an optimized build with threads. Only some of its tricks with bytes and hashes are proved, each by itself. That a counted book's uses go to the right words is tested too.
 - **That each word has one number, and keeps it.** That includes matching its spellings, numbering it in teaching order, and storing its spelling. The claims use the library's own lookup of a child's words, so they wouldn't notice a bug there. So "adding a book never changes another's counts" is proved of the lists, and tested of the lookup.
 - **The whole package** is compared with a plain version that checks every word (tests/model.tests). That grows libraries past a small shelf and a large one, with texts and counted books, refusals between them, and several spellings of each word. test/scale.stet makes a like check of 5,000 books in an optimized build.
 - **That the grades are good enough** for a search never to fall back on trying every book of a shelf.
