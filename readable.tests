@@ -96,6 +96,34 @@ test "a word is the same with a printer's ligature, beyond English too" {
   expect_same_word(listed, printed)
 }
 
+// All of a book's words and their uses, in the order that they're first met.
+fn words_in(text: Str) -> Text {
+  var library = Library.new([])
+  book = library.add_book("A book", text)
+  words = library.new_words(book, Child.new(0)) else panic("the book was just added")
+  words.map(new => "{new.word} {new.uses}").join(", ")
+}
+
+test "an accent or an opening quote that's typed for an apostrophe counts as one" {
+  // The padding sends a text to the fast reader.
+  padding = each("", " ".repeat(200))
+  expect words_in("Don´t don‘t don`t don’t ‘run’ `run´ do´´nt{padding}")
+    == "don't 4, run 2, do 1, nt 1"
+}
+
+test "so it does in a teaching order, a child's lists and a counted book" {
+  var library = Library.new(["don´t", "run"])
+  book = library.add_book("Stop", "Don't run, don`t!")
+  expect library.count_all(book) == Tally { words: 2, uses: 3 }
+  expect library.count_unfamiliar(book, Child.new(2)) == Tally { words: 0, uses: 0 }
+  expect library.new_words(book, Child.new(2, troublesome: ["don‘t"]))
+    == [WordUse { word: "don't", uses: 2 }]
+
+  words = [WordUse { word: "don´t", uses: 2 }, WordUse { word: "don't", uses: 3 }]
+  counted = library.add_counted_book("Counted", words)
+  expect library.new_words(counted, Child.new(0)) == [WordUse { word: "don't", uses: 5 }]
+}
+
 test "a list that agrees with the level, or names a word in no book, changes nothing" {
   expect unfamiliar_in(story, Child.new(6, ["cat", "zebra"], ["dog", "yak"])) == (3, 4)
 }
