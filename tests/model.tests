@@ -62,7 +62,7 @@ fn PlainLibrary.recommend(
 // A word is a number and one of these endings. Each row starts with the standard spelling.
 const endings: List<List<Text>> = [
   ["w", "W"],
-  ["n't", "n’t", "NʼT", "N'T"],
+  ["n't", "n’t", "NʼT", "N'T", "n´t", "n‘t", "N`T"],
   ["café", "CAFÉ", "cafe\u{301}", "CAFE\u{301}"],
   ["fish", "\u{fb01}sh", "Fi\u{ad}sh", "fi\u{200d}sh"],
   ["hippopotamuses", "Hippopotamuses", "hippo\u{ad}potamuses"],
@@ -80,6 +80,7 @@ const separators: List<Text> = [
   "' '",
   "’ ‘",
   "''",
+  "´`",
   " 42 ",
   "\u{a0}",
   "\u{200b}",
