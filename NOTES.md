@@ -9,7 +9,6 @@ SPEC.md leaves these open. Each has the answer that the package gives today.
 - **Is a book with no unfamiliar word recommended?** No. It isn't a little hard, and it teaches nothing.
 - **What about a word that the teaching order doesn't have, such as a name?** No level covers it, so it's unfamiliar unless it's one of the child's extra words.
 - **Is a capital I ever the Turkish ı, and is SS ever the German ß?** No, since a library doesn't know its language, and "kır" and "kir", or "Maße" and "Masse", are different words. So "Işık" isn't "ışık", and "GROSS" isn't "groß". A library could be given a language instead.
-- **Is any other mark inside a word an apostrophe?** No, only ', ’ and ʼ are. So "don‘t" and "don´t", with an opening quote or an accent typed for one, are read as "don" and "t", and miss a "don't" on a child's lists. Those marks could count as apostrophes between two letters.
 - **Is a hyphenated word one word?** No. So a word list that has "good-bye" is refused, and a word that's broken at the end of a line, as in "ele-" and "phant", is read as two. The caller has to join those first.
 
 ## Rules that must always hold
@@ -19,12 +18,14 @@ SPEC.md leaves these open. Each has the answer that the package gives today.
 4. No book that suits my child is passed over for one that suits them less.
 5. The new words named for a book are all of its unfamiliar words, and no others.
 6. A book that's refused leaves the library as it was, and adding a book never changes another's counts.
+7. Which of the six apostrophe marks was typed never changes an answer.
 
 ## Other rules
 - A level past the end of the teaching order covers all of it, and no untaught word.
 - A word that the teaching order lists twice is known from its first place. The repeat still counts as an entry, so no other word's level moves.
 - Each form of a word is its own word: "cat", "cats" and "cat's" are three.
-- Hyphens and all other punctuation separate words, so "well-known" is two. An apostrophe at either end of a word is dropped, and curly ones count as straight.
+- Hyphens and all other punctuation separate words, so "well-known" is two.
+- The marks ', ’, ʼ, ‘, ´ and ` are all apostrophes. Inside a word, one is named as a straight one. At either end it's dropped, and two in a row separate words.
 - A number with no letter, such as a page number, isn't a word, and doesn't count toward a book's length.
 - Accents matter, but not how they were typed. Soft hyphens and other invisible characters are ignored, apart from the zero-width space, which separates words. Printers' ligatures such as "ﬁ" and "ĳ", and the joined shapes of Arabic letters, are spelled out. Those that a language spells with, such as "œ", are left alone, and so is one that stands for a whole phrase.
 - The Turkish İ is a capital i. A Greek σ and ς are one letter, which is named as ς at the end of a word.

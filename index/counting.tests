@@ -29,7 +29,7 @@ fn expect_agreement(teaching_order: [Text], texts: [Text]) {
 
 // These are separated by bars.
 const scraps = "a|The|THE|cat|Z|42|3rd|sevenup|eighteen|eighteens|fifteenlettersx|sixteenlettersxy|"
-  + "é|É|e\u{301}|Σ|ΟΔΟΣ|Жук|किताब|\u{fb01}|'|’|ʼ|‘|“|”|—|…|🐈|\u{0}|@|[|`|\{|/|:|-|"
+  + "é|É|e\u{301}|Σ|ΟΔΟΣ|Жук|किताब|\u{fb01}|'|’|ʼ|‘|´|“|”|—|…|🐈|\u{0}|@|[|`|\{|/|:|-|"
   + "İ|\u{307}|ς|\u{132}|\u{fefb}|\u{fdfa}|"
   + "\u{200b}|\u{200d}|\u{ad}|\u{a0}|\u{2028}|, |.\n| | | | | | "
 

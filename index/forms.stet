@@ -1,7 +1,7 @@
 // Cuts a text into forms, 64 bytes at a time.
 //
 // A form is a run of bytes between two characters that always separate words: ASCII that isn't a
-// letter, a digit or an apostrophe, and the usual dashes and curly quotes. So the words of a text
+// letter, a digit or an apostrophe, and the usual dashes and double quotes. So the words of a text
 // are those of its forms, and only spelling.stet has to know what a form says. Most are one word,
 // as "Don’t" is, but "42" is none and "a''b" is two.
 import masks
@@ -194,17 +194,17 @@ pub fn cut_after(text: [u8], at: Size) -> Size {
 }
 
 inline fn is_form_byte(byte: u8) -> Bool {
-  claim result == (byte is 'a'..='z' | 'A'..='Z' | '0'..='9' | '\'' | 128..=255)
+  claim result == (byte is 'a'..='z' | 'A'..='Z' | '0'..='9' | '\'' | '`' | 128..=255)
 
-  ((byte | 32) -% 'a' < 26) | (byte -% '0' < 10) | (byte == '\'') | (byte >= 128)
+  ((byte | 32) -% 'a' < 26) | (byte -% '0' < 10) | (byte == '\'') | (byte == '`') | (byte >= 128)
 }
 
-// U+2010 to U+2027 are dashes, quotes, dots and the like. U+2019 is left out, as it's an
-// apostrophe.
+// U+2010 to U+2027 are dashes, quotes, dots and the like. U+2018 and U+2019 are left out, as
+// they're apostrophes.
 inline fn starts_mark(first: u8, second: u8, third: u8) -> Bool {
-  claim result == (first == 0xe2 and second == 0x80 and third is 0x90..=0x98 | 0x9a..=0xa7)
+  claim result == (first == 0xe2 and second == 0x80 and third is 0x90..=0x97 | 0x9a..=0xa7)
 
-  (first == 0xe2) & (second == 0x80) & (third -% 0x90 < 0x18) & (third != 0x99)
+  (first == 0xe2) & (second == 0x80) & (third -% 0x90 < 0x18) & (third | 1 != 0x99)
 }
 
 // Its lowest set bit is the top bit of the first zero byte, if there is one.

@@ -61,7 +61,7 @@ inline fn kind_of(c: Char) -> Kind {
   match c {
     'a'..='z' | 'A'..='Z' => :letter
     '0'..='9' => :digit
-    '\'' | '’' | 'ʼ' => :apostrophe
+    '\'' | '’' | 'ʼ' | '‘' | '´' | '`' => :apostrophe
     else => if Int(c) < 128 { :separator } else { kind_beyond_ascii(c) }
   }
 }
