@@ -6,6 +6,29 @@ fn main() {
   for indent in 0..64 {
     check(" ".repeat(indent) + elephants, [WordUse { word: "elephant", uses: 300_000 }])
   }
+
+  // Each cut falls on each byte of these in turn. The second is no break, so it has to stay cut.
+  for (part, word) in [
+    ("сло\u{301}\u{200d}\u{2010}\u{ad} \t\r\u{feff}\n \u{ad} ны ", "сло\u{301}ны"),
+    ("up- \r\n \n ", "up"),
+    ("a\u{ad} \r b.", "ab"),
+  ] {
+    for indent in 0..part.size {
+      check(" ".repeat(indent) + part.repeat(100_000), [WordUse { word, uses: 100_000 }])
+    }
+  }
+
+  // A break, or a broken word, can be longer than any piece. None of these may take long.
+  for filler in [" ", "\u{ad}", "\u{ad} ", "\u{200d}"] {
+    long = filler.repeat(1_000_000)
+    check("a-{long}\n{long}b a\u{ad}{long}\nb", [WordUse { word: "ab", uses: 2 }])
+    check("a-{long}\n{long}\na{long}.", [WordUse { word: "a", uses: 2 }])
+  }
+
+  check("a-\n".repeat(1_000_000), [WordUse { word: "a".repeat(1_000_000), uses: 1 }])
+  for part in ["a-", "a- ", "a--\n", "a\n"] {
+    check(part.repeat(1_000_000), [WordUse { word: "a", uses: 1_000_000 }])
+  }
 }
 
 fn check(text: Str, expected: [WordUse]) {

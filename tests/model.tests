@@ -59,13 +59,14 @@ fn PlainLibrary.recommend(
   })
 }
 
-// A word is a number and one of these endings. Each row starts with the standard spelling.
+// A word is a number and one of these endings, so no separator makes a break.
+// Each row starts with the standard spelling.
 const endings: List<List<Text>> = [
   ["w", "W"],
   ["n't", "n’t", "NʼT", "N'T", "n´t", "n‘t", "N`T"],
-  ["café", "CAFÉ", "cafe\u{301}", "CAFE\u{301}"],
+  ["café", "CAFÉ", "cafe\u{301}", "CAFE\u{301}", "ca-\nfé"],
   ["fish", "\u{fb01}sh", "Fi\u{ad}sh", "fi\u{200d}sh"],
-  ["hippopotamuses", "Hippopotamuses", "hippo\u{ad}potamuses"],
+  ["hippopotamuses", "Hippopotamuses", "hippo\u{ad}potamuses", "hip-\r\n  po\u{ad}\npotamuses"],
   ["οδος", "ΟΔΟΣ"],
 ]
 
@@ -75,6 +76,7 @@ const separators: List<Text> = [
   ", ",
   ".\r\n",
   "-",
+  "-\n",
   "—",
   "” “",
   "' '",

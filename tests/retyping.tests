@@ -1,6 +1,7 @@
 // Types the same words in different ways, and expects the same answers from the package.
 import random { Rng }
 import readable { Child, Library, WordUse }
+import unicode
 
 // A text's words and their uses. It's added twice, since the fast reader remembers spellings.
 fn words_in(text: Str) -> List<WordUse> {
@@ -49,5 +50,98 @@ test "nor what a list's entry stands for, or whether it's refused" (seed: u32) {
   for _ in 0..20 {
     entry = any_text(edit rng, rng.below(6))
     expect listed_as(with_any_apostrophes(edit rng, entry)) == listed_as(entry)
+  }
+}
+
+fn any_break(edit rng: Rng) -> Text {
+  hyphen = ["-", "-", "\u{2010}", "\u{ad}"][rng.below(4)]
+  line_ending = ["\n", "\r\n", "\r"][rng.below(3)]
+  blanks = ["", "", "", " ", "\t ", "\u{feff}", " \u{ad}", " ".repeat(70)]
+  "{hyphen}{blanks[rng.below(blanks.size)]}{line_ending}{blanks[rng.below(blanks.size)]}"
+}
+
+// Breaks the text at this share of the places between two letters.
+fn with_any_breaks(edit rng: Rng, text: Str, share: F64) -> Text {
+  var broken = "", is_after_letter = false
+  for c in text.chars {
+    if unicode.is_letter(c) and is_after_letter and rng.chance(share) {
+      broken.add(any_break(edit rng))
+    }
+
+    broken.push_char(c)
+    is_passed_over =
+      unicode.category(c) is :nonspacing_mark | :spacing_mark or c is '\u{ad}' | '\u{200d}'
+    if not is_passed_over { is_after_letter = unicode.is_letter(c) }
+  }
+
+  broken
+}
+
+test "breaking a book's words between letters never changes them" (seed: u32) {
+  var rng = random.new(seed)
+  text = any_text(edit rng, rng.below(1 << rng.below(13)))
+  expect words_in(with_any_breaks(edit rng, text, [0.02, 0.3, 1.0][seed % 3])) == words_in(text)
+}
+
+test "nor what an entry stands for" (seed: u32) {
+  var rng = random.new(seed)
+  for _ in 0..20 {
+    entry = any_text(edit rng, rng.below(6))
+    expect listed_as(with_any_breaks(edit rng, entry, 0.3)) == listed_as(entry)
+  }
+}
+
+// The plain version of the rule, for what comes between two letters. The one invisible character
+// that it knows, apart from the soft hyphen, is U+200D.
+fn leaves_one_word(gap: Str) -> Bool {
+  marks = gap.replace("\u{200d}", "").replace("\u{2010}", "-")
+  visible = marks.replace("\u{ad}", "")
+  if visible.is_empty() { return true }
+  if not (visible.starts_with("-") or marks.starts_with("\u{ad}")) { return false }
+  visible.trim_prefix("-").trim_chars(ascii_set(" \t")) is "\n" | "\r\n" | "\r"
+}
+
+// Every sequence of up to this many of the parts.
+fn all_gaps(parts: Str, most: Size) -> List<Text> {
+  var gaps: List<Text> = [""], longest: List<Text> = [""]
+  for _ in 0..most {
+    longest = longest.flat_map(gap => parts.char_list().map(part => "{gap}{part}"))
+    gaps.extend(longest)
+  }
+
+  gaps
+}
+
+// The entries go to the plain reader, and the book to the fast one.
+test "two letters are joined by a break, and by nothing else" {
+  gaps = each(
+    all_gaps("-\u{ad}\u{200d} \r\n", 5),
+    all_gaps("-\u{2010}\u{2011}—\u{ad}\u{200b} \t\u{a0}\n\u{c}\u{85}\u{2028}.", 3),
+  )
+
+  var text = "", expected = ""
+  for number, gap in gaps {
+    (left, right) = ("{number}a", "b{number}")
+    is_one = leaves_one_word(gap)
+    expect listed_as(left + gap + right) == if is_one { left + right } else { none }
+    text.add("{left}{gap}{right} ")
+    expected.add(if is_one { "{left}{right} " } else { "{left} {right} " })
+  }
+
+  expect words_in(text) == words_in(expected)
+}
+
+test "a break has a letter on each side, and accents only after the first" {
+  letters: List<Text> = ["a", "Z", "é", "Ж", "\u{fb01}", "𐐀"]
+  others: List<Text> = ["", "3", "٣", "'", "ʼ", "`", "\u{301}", "”", "\u{200b}", "🐈"]
+  (padding, hyphen) = (each("", " ".repeat(200)), each("-", "\u{ad}"))
+  for last in letters + others {
+    for accents in ["", "\u{301}", "\u{200d}\u{328}\u{ad}\u{93e}\u{200d}"] {
+      for first in letters + others {
+        (left, right) = ("x1{last}{accents}", "{first}2y{padding}")
+        between = if letters.has(last) and letters.has(first) { "" } else { " " }
+        expect words_in("{left}{hyphen}\n{right}") == words_in(left + between + right)
+      }
+    }
   }
 }
