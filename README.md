@@ -43,13 +43,15 @@ A call that takes a book's number returns none if there's no such book.
 
 A word is a run of letters and digits with at least one letter, and may have apostrophes inside. Case doesn't matter, and words are named in lower case. But I is always read as i and SS as ss, never as the Turkish ı or the German ß. Each entry of a word list has to be exactly one word, so "ice cream" and "good-bye" fail with `NotOneWord`. A book of more than 4,294,967,295 running words fails with `TooLong`. NOTES.md has the finer rules.
 
+A word that's broken by a hyphen at the end of a line is read as one, so "ele-" with "phant" on the next line is "elephant". A text can't show whether that hyphen was a real one, so it's always dropped: "well-" with "known" on the next line becomes "wellknown", though "well-known" within a line is two words.
+
 A library lives in memory, and only grows. To rebuild one without the texts, save each book's `new_words(book, Child.new(0))`, which is its whole vocabulary, and pass that to `add_counted_book`.
 
 ## How it works
 
 A book's words are stored as rising numbers in packed blocks of 32, with running counts of use and a skip table (index/word_list.stet). One skip says how much of the book lies beyond a level, and at most one more for each word on the child's lists corrects that. Every count that the package reports comes from those skips.
 
-- **Adding a book.** Vector code cuts the text at spaces and punctuation, and looks up each run of bytes as it stands (index/forms.stet, index/piece.stet). The rules of spelling only run the first time that a run is seen. A long text is shared among up to four cores.
+- **Adding a book.** Vector code cuts the text at spaces and punctuation, and looks up each run of bytes as it stands (index/forms.stet, index/piece.stet). Broken words are joined first (index/breaks.stet). The rest of the rules of spelling only run the first time that a run is seen. A long text is shared among up to four cores.
 - **Recommending.** Books are summarized by word on shelves of 256, and then of 4,096 (index/shelf.stet). Those show which books could be among the best, so most need no skip (index/search.stet). A search uses every core. The call that adds every 256th book also builds a shelf, so it takes longer than the others. Shelves are about half of `index_bytes()`.
 
 ## Speed
@@ -81,7 +83,7 @@ The proofs are about calls that return, and don't rule out a panic. Indexes and 
 
 ## What's only tested
 
-- **That a book's list has the words of its text.** The rules for splitting text into words are tested on examples, and case and ligatures are also tested against Unicode's data. The fast reader is compared with them on real prose and on generated text, and test/reading.stet does so in an optimized build with threads. Only some of its tricks with bytes and hashes are proved, each by itself. That a counted book's uses go to the right words is tested too.
+- **That a book's list has the words of its text.** The rules for splitting text into words are tested on examples, and case, ligatures and invisible characters in a break are also tested against Unicode's data. Generated texts and entries have to give the same words with any apostrophe marks and any breaks (tests/retyping.tests), and test/breaks.stet moves breaks across the places where a long text is cut up. The fast reader is compared with them on real prose and on generated text, and test/reading.stet does so in an optimized build with threads. Only some of its tricks with bytes and hashes are proved, each by itself. That a counted book's uses go to the right words is tested too.
 - **That each word has one number, and keeps it.** That includes matching its spellings, numbering it in teaching order, and storing its spelling. The claims use the library's own lookup of a child's words, so they wouldn't notice a bug there. So "adding a book never changes another's counts" is proved of the lists, and tested of the lookup.
 - **The whole package** is compared with a plain version that checks every word (tests/model.tests). That grows libraries past a small shelf and a large one, with texts and counted books, refusals between them, and several spellings of each word. test/scale.stet makes a like check of 5,000 books in an optimized build.
 - **That the grades are good enough** for a search never to fall back on trying every book of a shelf.

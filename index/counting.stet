@@ -3,8 +3,8 @@ import masks
 import sorted/numbers
 import ./bits
 import ./books { Books }
+import ./breaks
 import ./form_table { common_words }
-import ./forms
 import ./piece { Piece }
 import ./spelling
 import ./vocabulary { Vocabulary }
@@ -60,7 +60,7 @@ pub fn Counter.add_book(edit self, text: Str, edit vocabulary: Vocabulary, edit 
   @common.grow_to(common_words, 0)
   var at: Size = 0
   while at < text.size {
-    end = forms.cut_after(text, at + piece_count * piece.max_size)
+    end = at + breaks.cut_after(text.bytes[at..], piece_count * piece.max_size)
     @add_section(text.bytes[at..end], edit vocabulary)
     at = end
   }
@@ -81,8 +81,8 @@ fn Counter.add_section(edit self, text: [u8], edit vocabulary: Vocabulary) {
     // A section only runs over its size by its last form.
     size = min(text.size.ceil_div(count), piece.max_size)
     @pieces.parallel_each((k, edit part) => {
-      start = if k == 0 { 0 } else { forms.cut_after(text, k * size) }
-      part.read(text[start..forms.cut_after(text, (k + 1) * size)], vocabulary.forms)
+      start = if k == 0 { 0 } else { breaks.cut_after(text, k * size) }
+      part.read(text[start..breaks.cut_after(text, (k + 1) * size)], vocabulary.forms)
     })
 
     add_all_counts(@pieces, edit @common)

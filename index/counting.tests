@@ -1,5 +1,6 @@
 import random { Rng }
 import ./entries { Entry }
+import ./forms
 
 // The plain version, which spells out every word and numbers it by its place in a Set.
 fn plain_count(text: Str, edit met: Set<Text>) -> List<(Text, Int)> {

@@ -56,10 +56,11 @@ pub type Stretch {
 
 pub fn Stretch.new() -> Stretch { Stretch {} }
 
-// Finds the forms in the first `size` bytes of the text, which mustn't end inside one.
-pub inline fn Stretch.read(edit self, text: [u8], size: Size) {
-  require size <= text.size, size <= stretch_size
+// Finds the forms in the text, and starts to fetch the text that will be read next.
+pub inline fn Stretch.read(edit self, text: [u8], next: [u8]) {
+  require text.size <= stretch_size
 
+  size = text.size
   var in_form = u64(0), spill = u64(0), padded = [u8(0); 66]
   for block in 0..size.ceil_div(64) {
     at = 64 * block
@@ -88,12 +89,11 @@ pub inline fn Stretch.read(edit self, text: [u8], size: Size) {
   }
 
   @folded[size] = 0
-  if size % 64 != 0 { @starts[size / 64] &= (u64(1) << (size % 64)) - 1 }
 
   // The number of forms can't be predicted, so 16 are copied whether they exist or not.
   var count = 0
   for block in 0..size.ceil_div(64) {
-    text.prefetch(size + 64 * block)
+    next.prefetch(64 * block)
     starts = @starts[block]
     bytes = @folded[64 * block..64 * block + 80]
     edit windows = @windows[16 * count..16 * count + 512]

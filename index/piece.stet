@@ -5,6 +5,7 @@
 import masks
 import ./bits
 import ./block { ones_are_counted, ones_before }
+import ./breaks
 import ./form_table { FormTable, common_words }
 import ./forms { Key, Stretch, max_forms, stretch_size }
 
@@ -45,20 +46,22 @@ pub type Piece {
 
 pub fn Piece.new() -> Piece { Piece {} }
 
-// Replaces the counts with those of this text, which mustn't begin or end inside a form.
+// Replaces the counts with those of this text, which mustn't begin or end inside a form or a
+// break.
 pub simd fn Piece.read(edit self, text: [u8], table: FormTable) {
   for edit uses in @common { uses = 0 }
   @rare.clear()
   @strangers.clear()
 
-  var at: Size = 0, form_count = u16(0)
+  var at: Size = 0, form_count = u16(0), joined = List<u8>()
   while at < text.size {
     // This is why no word's count wraps.
     invariant are_at_most(@common, form_count)
 
-    end = forms.cut_after(text, at + stretch_size - 64)
-    if end - at <= stretch_size {
-      @stretch.read(text[at..], end - at)
+    end = at + breaks.join_up_to(text[at..], stretch_size - 64, edit joined)
+    unbroken = if joined.is_empty() { text[at..end] } else { joined[..] }
+    if unbroken.size <= stretch_size {
+      @stretch.read(unbroken, next: text[end..])
 
       spec earlier = form_count
       form_count += u16(@stretch.count)  // This sum is checked, so the others needn't be.
@@ -68,7 +71,7 @@ pub simd fn Piece.read(edit self, text: [u8], table: FormTable) {
       @finish_lookups(miss_count, table, proof_only(form_count - miss_count))
     } else {
       // It ends in a form that's far longer than a word, so it's left to the plain code.
-      @strangers.increment(text[at..end])
+      @strangers.increment(unbroken)
     }
 
     at = end

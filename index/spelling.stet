@@ -3,6 +3,7 @@
 import unicode
 
 const zero_width_space = '\u{200b}'
+const white_space = ascii_set(" \t\r\n")
 const dot_above = '\u{307}'
 
 type Kind = letter | digit | accent | apostrophe | invisible | separator
@@ -18,9 +19,14 @@ NotOneWord is Shown {
 // accents and a straight apostrophe.
 //
 // A word is a run of letters and digits that has a letter, and may have apostrophes inside it.
+// It carries on across a break at the end of a line.
 pub fn each_word(text: Str, visit: fn(Str)) {
   var word = "", has_letter = false, is_after_apostrophe = false
-  for c in text.chars {
+  var read_to: Size = 0, is_break = false
+  for (at, c) in unicode.char_indices(text) {
+    if at >= read_to and is_hyphen(c) { (read_to, is_break) = read_break(text, at) }
+    if at < read_to and is_break { continue }
+
     kind = kind_of(c)
     if kind is :invisible or (kind is :accent and word.is_empty()) { continue }
     if kind is :letter | :digit | :accent {
@@ -56,6 +62,86 @@ pub fn one_word(text: Str) -> Text fails NotOneWord {
 pub spec fn are_words(entries: [Text]) -> Bool {
   every entry in entries { one_word(entry) succeeds }
 }
+
+// A break is a hyphen and one line ending between two letters, with any spaces or tabs around the
+// line ending. Invisible characters are ignored, including a soft hyphen that isn't the break's
+// own.
+//
+// Reads on from a hyphen for as long as the text could be a break. Returns where it stopped, and
+// whether it was one. No other break starts before there, so no text needs reading twice.
+pub inline fn read_break(text: [u8], hyphen: Size) -> (Size, Bool) {
+  var at = skip(text, hyphen, c => is_invisible(c))
+  if is_hyphen(char_at(text, at)) {
+    at = skip(text, at + char_at(text, at).utf8_size(), c => is_invisible(c))
+  }
+
+  if char_at(text, at) is not ' ' | '\t' | '\r' | '\n' { return (at, false) }
+  if not ends_in_letter(text[..hyphen]) { return (at, false) }
+
+  line_end = skip(text, at, c => is_blank(c))
+  at = line_end
+  if char_at(text, at) == '\r' { at = skip(text, at + 1, c => is_invisible(c)) }
+  if char_at(text, at) == '\n' { at += 1 }
+  if at == line_end { return (at, false) }
+
+  at = skip(text, at, c => is_blank(c))
+  (at, kind_of(char_at(text, at)) is :letter)
+}
+
+// If the ASCII character at `at` is part of a break, returns where that ends.
+pub fn end_of_break_around(text: [u8], at: Size) -> Size? {
+  var start = at + 1, hyphen: Size? = none
+  loop {
+    start = text[..start].trim_end_chars(white_space).size
+    c = last_char(text[..start])
+    if not (is_hyphen(c) or is_invisible(c)) { break }
+    start -= c.utf8_size()
+    if is_hyphen(c) { hyphen = start }
+  }
+
+  (end, is_break) = read_break(text, try hyphen)
+  if is_break { end } else { none }
+}
+
+// The letter may have accents.
+inline fn ends_in_letter(text: [u8]) -> Bool {
+  var end = text.size
+  loop {
+    c = last_char(text[..end])
+    kind = kind_of(c)
+    if kind is not :accent | :invisible { return kind is :letter }
+    end -= c.utf8_size()
+  }
+}
+
+inline fn skip(text: [u8], from: Size, is_skipped: fn(Char) -> Bool) -> Size {
+  var at = from
+  loop {
+    c = char_at(text, at)
+    if not is_skipped(c) { return at }
+    at += c.utf8_size()
+  }
+}
+
+// These two return a NUL beyond the text's ends, which is no part of a word or a break.
+inline fn char_at(text: [u8], at: Size) -> Char {
+  if at == text.size { return '\u{0}' }
+  if text[at] < 128 { return Char(text[at]) }
+  (text.decode_char(at) else panic("a text has whole characters")).0
+}
+
+inline fn last_char(text: [u8]) -> Char {
+  if text.is_empty() { return '\u{0}' }
+  var start = text.size - 1
+  while text[start] & 0xc0 == 0x80 { start -= 1 }
+  char_at(text, start)
+}
+
+inline fn is_hyphen(c: Char) -> Bool { c is '-' | '\u{2010}' | '\u{ad}' }
+
+inline fn is_blank(c: Char) -> Bool { c is ' ' | '\t' or is_invisible(c) }
+
+inline fn is_invisible(c: Char) -> Bool { Int(c) >= 128 and kind_of(c) is :invisible }
 
 inline fn kind_of(c: Char) -> Kind {
   match c {

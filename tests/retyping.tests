@@ -145,3 +145,17 @@ test "a break has a letter on each side, and accents only after the first" {
     }
   }
 }
+
+// This goes by Unicode's own data, since the fast reader knows how those characters start.
+test "any invisible character is ignored, anywhere in a break" {
+  hyphen = each("-", "\u{2010}", "\u{ad}")
+  var text = "", count = u32(0)
+  for code in 0..0xf_0000 {
+    c = Char.of(u32(code)) else continue
+    if not unicode.is_default_ignorable(c) or c == '\u{200b}' { continue }
+    text.add("a{c}{hyphen}{c} {c}\r{c}\n{c}\t{c}b ")
+    count += 1
+  }
+
+  expect words_in(text) == [WordUse { word: "ab", uses: count }]
+}
