@@ -22,12 +22,15 @@ NotOneWord is Shown {
 // It carries on across a break at the end of a line.
 pub fn each_word(text: Str, visit: fn(Str)) {
   var word = "", has_letter = false, is_after_apostrophe = false
-  var read_to: Size = 0, is_break = false
-  for (at, c) in unicode.char_indices(text) {
-    if at >= read_to and is_hyphen(c) { (read_to, is_break) = read_break(text, at) }
-    if at < read_to and is_break { continue }
-
+  var rest = text, read_to: Size = 0, is_break = false
+  while rest.next_char() is some(c) {
     kind = kind_of(c)
+    if kind is :separator | :invisible {
+      at = text.size - rest.size - c.utf8_size()
+      if at >= read_to and is_hyphen(c) { (read_to, is_break) = read_break(text, at) }
+      if at < read_to and is_break { continue }
+    }
+
     if kind is :invisible or (kind is :accent and word.is_empty()) { continue }
     if kind is :letter | :digit | :accent {
       if is_after_apostrophe { word.push('\'') }
