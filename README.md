@@ -83,7 +83,7 @@ The proofs are about calls that return, and don't rule out a panic. Indexes and 
 
 ## What's only tested
 
-- **That a book's list has the words of its text.** The rules for splitting text into words are tested on examples, and case, ligatures and invisible characters in a break are also tested against Unicode's data. Generated texts and entries have to give the same words with any apostrophe marks and any breaks (tests/retyping.tests), and test/breaks.stet moves breaks across the places where a long text is cut up. The fast reader is compared with them on real prose and on generated text, and test/reading.stet does so in an optimized build with threads. Only some of its tricks with bytes and hashes are proved, each by itself. That a counted book's uses go to the right words is tested too.
+- **That a book's list has the words of its text.** The rules for splitting text into words are tested on examples, and case, ligatures and invisible characters in a break are also tested against Unicode's data. Generated texts and entries have to give the same words with any apostrophe marks and any breaks (tests/retyping.tests), and test/breaks.stet moves breaks across the places where a long text is cut up. The fast reader is compared with those rules on real prose and on generated text, and test/reading.stet does so in an optimized build with threads. Only some of its tricks with bytes and hashes are proved, each by itself. That a counted book's uses go to the right words is tested too.
 - **That each word has one number, and keeps it.** That includes matching its spellings, numbering it in teaching order, and storing its spelling. The claims use the library's own lookup of a child's words, so they wouldn't notice a bug there. So "adding a book never changes another's counts" is proved of the lists, and tested of the lookup.
 - **The whole package** is compared with a plain version that checks every word (tests/model.tests). That grows libraries past a small shelf and a large one, with texts and counted books, refusals between them, and several spellings of each word. test/scale.stet makes a like check of 5,000 books in an optimized build.
 - **That the grades are good enough** for a search never to fall back on trying every book of a shelf.
