@@ -1,12 +1,13 @@
 # Notes
 
 ## Open questions
-The rule for breaks leaves this open. It has the answer that the package gives today.
+The rules for names leave these open. Each has the answer that the package gives today.
 
-- **Is a soft hyphen beside a break's own hyphen a second hyphen?** No, it's ignored like any other invisible character, so the break still joins. Otherwise a word that has a soft hyphen would be read as two if it were broken just there, against rule 8.
+- **When a name is a family's head, what becomes of its forms in that book?** They keep it as their head. Where Rose is a name, "roses" is still covered from the place of "rose", and isn't a name. Otherwise a name could make a book harder, against rule 10.
+- **If "Mog" and "Mog's" are both given as names, which is the head of "mog's"?** It's "mog", just as if only "Mog" were given. A name such as "McDonald's" that's given without its plain name is its own head.
 
 ## Rules that must always hold
-1. A book's unfamiliar count is exactly what I'd get by checking every word in it.
+1. A book's unfamiliar count is exactly what I'd get by checking every word in it by the six steps below.
 2. My child's own lists always override the level: a troublesome word is unfamiliar, and any other extra word is known.
 3. No recommended book goes over the share that I chose, not even by rounding.
 4. No book that suits my child is passed over for one that suits them less.
@@ -14,17 +15,31 @@ The rule for breaks leaves this open. It has the answer that the package gives t
 6. A book that's refused leaves the library as it was, and adding a book never changes another's counts.
 7. Which of the six apostrophe marks was typed never changes an answer.
 8. A book has the same words and counts whether or not its words are broken between letters at line ends, however long it is and wherever the breaks fall.
+9. One book's names never change another book's counts.
+10. For a child with no troublesome words, families and names never make a book harder.
+
+Whether a child knows a word of a book is settled by the first of these that applies:
+1. The word is troublesome: unfamiliar.
+2. The word is extra: known.
+3. Its head is troublesome: unfamiliar.
+4. Its head is extra: known.
+5. It's one of this book's names, or the level covers it: known.
+6. Otherwise it's unfamiliar.
 
 ## Other rules
 - A book's different words and its running words are both counted. The share is of running words, since that's how often the child stumbles.
 - A word that's on both of a child's lists is unfamiliar.
 - The books closest to the chosen share come first, and ties go to the one that was added first.
-- A book with no unfamiliar word isn't recommended.
-- No level covers a word that the teaching order doesn't have, such as a name. It's unfamiliar unless it's one of the child's extra words.
-- A level past the end of the teaching order covers all of it, and no untaught word.
+- A book with no unfamiliar word isn't recommended, so neither is one whose only strange words are its names.
+- A level counts entries of the teaching order. It covers a form from its head's place, or from the form's own if that's earlier. Knowing a form says nothing about its head or the other forms.
+- A word is untaught if the teaching order has neither it nor its head. No level covers one, even a level past the end of the order.
 - A word that the teaching order lists twice is known from its first place. The repeat still counts as an entry, so no other word's level moves.
-- Each form of a word is its own word: "cat", "cats" and "cat's" are three.
-- A break is a letter with any accents, one hyphen ("-", U+2010 or a soft hyphen), one line ending (LF, CR LF or CR) and a letter, with any spaces or tabs on either side of the line ending. Its two sides are one word, without the hyphen, in a list's entry as in a text. A word may have several.
+- Each form of a word counts as a different word, and is named separately: "cat", "cats" and "cat's" are three.
+- The caller supplies families and names, and neither is guessed. Their entries follow the rules for any list's entry.
+- A word in no family is its own head, and a head needn't be taught. A word in two families, as head or form, is refused by an error that names it in its standard spelling. A repeat within one family is harmless.
+- In its own book alone, a name leaves any family and is its own head. The name with 's added is a name too, and has the plain name as its head. Names count toward the book's running words and different words.
+- The names that a book uses are reported with their uses, sorted by code point, whoever the child is. An unused name is never reported.
+- A break is a letter with any accents, one hyphen ("-", U+2010 or a soft hyphen), one line ending (LF, CR LF or CR) and a letter, with any spaces or tabs on either side of the line ending. Its two sides are one word, without the hyphen, in a list's entry as in a text. A soft hyphen beside the break's own hyphen is ignored. A word may have several breaks.
 - Nothing else joins: not a hyphen within a line, two hyphens, a dash, a hyphen after a space, a digit on either side, or a blank line between. So "well-known" is two words, and all other punctuation separates words too.
 - The marks ', ’, ʼ, ‘, ´ and ` are all apostrophes. Inside a word, one is named as a straight one. At either end it's dropped, and two in a row separate words.
 - A number with no letter, such as a page number, isn't a word, and doesn't count toward a book's length.
@@ -35,5 +50,6 @@ The rule for breaks leaves this open. It has the answer that the package gives t
 - A list's entry with a hyphen within a line, such as "good-bye", is refused. The error names it, so that the caller can correct the list once.
 - Punctuation around a list's entry is dropped, so "Mr." is "mr".
 - A listed word that's in no book is accepted, and counts once a book that has it is added.
-- Untaught new words are named in the order that the library first met them.
+- New words have one order for every book: that in which a rising level covers them, leaving names aside. At one place, the head comes first, and then its forms as the family lists them. Untaught words come last, in the order that books first used them, whether or not as names.
+- A book's new families are the heads of its new words, each once, with the total uses of its new words, in the order that they first come among those.
 - Titles needn't be unique, and an empty book can be added but is never recommended.
