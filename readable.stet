@@ -9,6 +9,7 @@ import parallel
 import ./index/books { Books }
 import ./index/counting { Counter }
 import ./index/entries { Entry, total_uses, zipped }
+import ./index/families
 import ./index/knowledge { Knowledge }
 import ./index/postings
 import ./index/search
@@ -30,6 +31,15 @@ TooLong is Shown {
     "the book has {@running_words} running words, and the most is {word_list.max_uses}"
   }
 }
+
+// A head word and its other forms, as in `Family { head: "jump", forms: ["jumps", "jumped"] }`.
+pub type Family = families.Family
+
+// A library's families. `Families.new` takes a list of them, and checks it.
+pub type Families = families.Families
+
+// A word is in two families, as head or form.
+pub type InTwoFamilies = families.InTwoFamilies
 
 // Books are numbered from 0, in the order that they were added.
 pub type BookNumber = Size
