@@ -51,7 +51,9 @@ pub type Tally = word_list.Tally
 pub data WordUse { word: Text, uses: u32 }
 
 // A child knows the first `level` entries of the teaching order and the extra words, apart from the
-// troublesome ones. The lists hold words and not numbers, so a Child suits any library, and an
+// troublesome ones. A form that's on neither list goes by its head.
+//
+// The lists hold words and not numbers, so a Child suits any library, and an
 // extra word still counts if it first turns up in a book that's added later.
 pub type Child {
   pub readonly level: Size,
@@ -94,6 +96,7 @@ const small_shelf = 256
 const large_shelf = postings.max_books
 
 pub type Library {
+  families: Families,
   vocabulary: Vocabulary,
   titles: List<Text> = [],
   books: Books = Books.new(),
@@ -108,7 +111,8 @@ spec fn Library.adds_book(self, earlier: Library, book: BookNumber, title: Str) 
   book == earlier.books.lists.size
     and @books.adds_one_to(earlier.books)
     and @titles == earlier.titles + [title]
-    and @vocabulary.taught == earlier.vocabulary.taught
+    and @vocabulary.covered == earlier.vocabulary.covered
+    and identical(@families, earlier.families)
 }
 
 // What checking every word of a book finds for a child. Their own lists come before the level.
@@ -121,9 +125,19 @@ spec fn Library.unfamiliar_in(self, book: Int, child: Child) -> List<Entry> {
 spec fn Library.is_unfamiliar(self, number: u32, child: Child) -> Bool {
   opaque
 
-  if child.troublesome.any(word => @vocabulary.find(word) == number) { return true }
-  if child.extra.any(word => @vocabulary.find(word) == number) { return false }
-  number >= child.level or number >= @vocabulary.taught
+  if @is_listed(number, child.troublesome) { return true }
+  if @is_listed(number, child.extra) { return false }
+  if @is_form_of_listed(number, child.troublesome) { return true }
+  if @is_form_of_listed(number, child.extra) { return false }
+  number >= @vocabulary.covered_by(child.level)
+}
+
+spec fn Library.is_listed(self, number: u32, words: [Text]) -> Bool {
+  words.any(word => @vocabulary.find(word) == number)
+}
+
+spec fn Library.is_form_of_listed(self, number: u32, words: [Text]) -> Bool {
+  words.any(head => @is_listed(number, @families.forms_of(head)))
 }
 
 // The book has an unfamiliar word, and doesn't go over the share.
@@ -150,15 +164,17 @@ spec fn Library.names(self, named: [WordUse], list: [Entry]) -> Bool {
 }
 
 // Starts an empty library. The teaching order has one word in each entry, first taught first.
-pub fn Library.new(teaching_order: [Text]) -> Library fails NotOneWord {
+pub fn Library.new(teaching_order: [Text], take families: Families = Families.empty()) -> Library
+    fails NotOneWord {
   claim succeeds == spelling.are_words(teaching_order)
   claim if succeeds {
     result.books.lists.size == 0
       and result.titles.is_empty()
-      and result.vocabulary.taught == teaching_order.size
+      and result.vocabulary.covered.size == teaching_order.size + 1
+      and identical(result.families, old families)
   }
 
-  Library { vocabulary: Vocabulary.new(teaching_order) }
+  Library { vocabulary: Vocabulary.new(teaching_order, families), families }
 }
 
 // Indexes a book's text, and returns the book's number. The text isn't kept.
@@ -235,8 +251,8 @@ pub fn Library.count_unfamiliar(self, book: BookNumber, child: Child) -> Tally? 
   @knowledge_of(child).count_unfamiliar(words)
 }
 
-// Names the words of a book that the child doesn't know, in teaching order and in lower case.
-// Untaught words come last. Returns none if there's no such book.
+// Names the words of a book that the child doesn't know, in lower case and in the order that a
+// rising level covers them. Untaught words come last. Returns none if there's no such book.
 pub fn Library.new_words(self, book: BookNumber, child: Child) -> List<WordUse>? {
   claim (result is not none) == (book < @books.lists.size)
   claim if result is some(named) { @names(named, @unfamiliar_in(book, child)) }
@@ -297,26 +313,45 @@ pub fn Library.index_bytes(self) -> Int {
   @books.size_in_bytes() + @shelves.sum(one => one.size_in_bytes())
 }
 
-// A listed word that has no number is in no book, so it can't change a count. A level past the end
-// of the teaching order mustn't reach the untaught words, which are numbered from there.
+// A listed word that has no number is in no book, so it can't change a count.
 fn Library.knowledge_of(self, child: Child) -> Knowledge {
   claim every number: u32 { result.knows(number) != @is_unfamiliar(number, child) }
   claim every book, list in @books.lists {
     result.unfamiliar_in(list) == @unfamiliar_in(book, child)
   }
 
-  level = u32(min(child.level, @vocabulary.taught))
-  known = Knowledge.new(level, @numbers_of(child.extra), @numbers_of(child.troublesome))
+  var extra = @numbers_of(child.extra), troublesome = @numbers_of(child.troublesome)
+  if not @families.is_empty() {
+    // A form follows a troublesome head unless it's extra itself.
+    troublesome.append(without(@forms_of(child.troublesome), extra))
+    extra.append(@forms_of(child.extra))
+  }
 
-  known
+  Knowledge.new(@vocabulary.covered_by(child.level), extra, troublesome)
 }
 
 fn Library.numbers_of(self, words: [Text]) -> List<u32> {
-  claim every number: u32 {
-    result.has(number) == words.any(word => @vocabulary.find(word) == number)
-  }
+  claim every number: u32 { result.has(number) == @is_listed(number, words) }
 
   words.filter_map(word => @vocabulary.find(word))
+}
+
+// The numbers of the other forms of those words that are heads.
+fn Library.forms_of(self, words: [Text]) -> List<u32> {
+  claim every number: u32 { result.has(number) == @is_form_of_listed(number, words) }
+
+  words.flat_map(word => @numbers_of(@families.forms_of(word)))
+}
+
+fn without(take numbers: List<u32>, left_out: [u32]) -> List<u32> {
+  claim every number: u32 {
+    result.has(number) == ((old numbers).has(number) and not left_out.has(number))
+  }
+
+  if numbers.is_empty() { return numbers }
+  unwanted = Set.of(left_out)
+  numbers.retain(number => not unwanted.has(number))
+  numbers
 }
 
 // The count is taken again from the book's own list, which also gives its different words.
@@ -404,7 +439,7 @@ fn Library.finish_book(edit self, take title: Text) -> BookNumber {
     while search.shelved_count(@shelves) > count - size { @shelves.pop() }
 
     first = search.shelved_count(@shelves)
-    @shelves.push(Shelf.new(@books, first, count - first, @vocabulary.taught))
+    @shelves.push(Shelf.new(@books, first, count - first, @vocabulary.taught()))
   }
 
   count - 1

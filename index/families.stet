@@ -20,8 +20,10 @@ pub type Families {
   places: Map<Text, Size> = Map(),
 }
 
+pub fn Families.empty() -> Families { Families {} }
+
 // A word may be repeated within its own family.
-pub fn Families.new(families: [Family] = []) -> Families fails NotOneWord | InTwoFamilies {
+pub fn Families.new(families: [Family]) -> Families fails NotOneWord | InTwoFamilies {
   var all = List<Family>(), places = Map<Text, Size>()
   for place, family in families {
     head = spelling.one_word(family.head)
@@ -37,6 +39,8 @@ pub fn Families.new(families: [Family] = []) -> Families fails NotOneWord | InTw
 
   Families { all, places }
 }
+
+pub inline fn Families.is_empty(self) -> Bool { @places.is_empty() }
 
 // The other forms of a head, once each and as they were listed. Any other word has none.
 pub fn Families.forms_of(self, word: Str) -> [Text] {

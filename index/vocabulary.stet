@@ -1,5 +1,6 @@
-// Gives each word a number. The taught words come first, numbered from 0 by their places in the
-// teaching order. Other words follow in the order that books bring them, beyond every level.
+// Gives each word a number. The taught words come first, numbered from 0 in the order that a rising
+// level covers them. Other words follow in the order that books bring them, beyond every level.
+import ./families { Families }
 import ./form_table { FormTable }
 import ./spelling { NotOneWord }
 
@@ -15,18 +16,35 @@ pub type Vocabulary {
   spellings: Text = "",
   bounds: List<Size> = [0],
 
-  pub readonly taught: u32,
+  // For each level up to the length of the teaching order, how many numbers it covers.
+  pub readonly covered: List<u32> where it.size > 0 = [0],
 }
 
-// A word that's listed twice keeps its first place. Its second is never found, so that a level
-// still counts the entries of the caller's own list.
-pub fn Vocabulary.new(teaching_order: [Text]) -> Vocabulary fails NotOneWord {
+// Each entry takes a number, and a head's forms follow it unless they came earlier. A word that's
+// covered twice keeps its first number, and its second is never found.
+pub fn Vocabulary.new(teaching_order: [Text], families: Families = Families.empty()) -> Vocabulary
+    fails NotOneWord {
   claim succeeds == spelling.are_words(teaching_order)
 
-  var vocabulary = Vocabulary { forms: FormTable.new(), taught: u32(teaching_order.size) }
-  for entry in teaching_order { _ = vocabulary.add(spelling.one_word(entry)) }
+  var vocabulary = Vocabulary { forms: FormTable.new() }
+  for entry in teaching_order {
+    word = spelling.one_word(entry)
+    _ = vocabulary.add(word)
+    for form in families.forms_of(word) { _ = vocabulary.find_or_add(form) }
+    vocabulary.covered.push(u32(vocabulary.bounds.size - 1))
+  }
+
   vocabulary
 }
+
+// The level covers the numbers below this. One that's past the end of the teaching order mustn't
+// reach the untaught words.
+pub inline fn Vocabulary.covered_by(self, level: Size) -> u32 {
+  @covered[min(level, @covered.size - 1)]
+}
+
+// The untaught words are numbered from here.
+pub inline fn Vocabulary.taught(self) -> u32 { @covered[@covered.size - 1] }
 
 // The word has to be in its standard spelling, here and in `find_or_add`.
 pub inline fn Vocabulary.find(self, word: Str) -> u32? { @forms.find(word) }

@@ -1,7 +1,64 @@
 // Word families, as a caller sees them.
-import readable { Families, Family, InTwoFamilies, NotOneWord }
+import readable {
+  Child, Families, Family, InTwoFamilies, Library, NotOneWord, Share, Tally, WordUse,
+}
 
 fn family(head: Str, forms: [Text]) -> Family { Family { head, forms } }
+
+// Writes words as the ticket does, with their uses if there are several.
+fn listed(words: [WordUse]) -> Text {
+  words.map(one => if one.uses == 1 { one.word } else { "{one.word} {one.uses}" }).join(", ")
+}
+
+fn new_words(library: Library, book: Size, child: Child) -> Text {
+  listed(library.new_words(book, child) else panic("the book was added"))
+}
+
+fn library_of(text: Str) -> Library {
+  families = Families.new([
+    family("jump", ["jumps", "jumped", "jumping"]),
+    family("say", ["says", "said"]),
+    family("fox", ["foxes"]),
+  ])
+
+  var library = Library.new(["the", "said", "jump", "cat", "say", "jumped"], families)
+  _ = library.add_book("A book", text)
+  library
+}
+
+const foxes = "The foxes jumped. The cat jumps. The fox said jump, jumping."
+
+test "a level covers a head's forms, which still count and are named separately" {
+  library = library_of(foxes)
+  expect library.count_all(0) == Tally { words: 9, uses: 11 }
+  expect new_words(library, 0, Child.new(3)) == "cat, foxes, fox"
+  expect library.recommend(Child.new(3), Share.percent(28), 5).map(offer => offer.book) == [0]
+  expect library.recommend(Child.new(3), Share.percent(27), 5).is_empty()
+  expect new_words(library, 0, Child.new(0))
+    == "the 3, said, jump, jumps, jumped, jumping, cat, foxes, fox"
+}
+
+test "a word's own place on a child's lists comes before its head's" {
+  library = library_of(foxes)
+  child = Child.new(6, extra: ["fox", "jumps"], troublesome: ["jump"])
+  expect new_words(library, 0, child) == "jump, jumped, jumping"
+
+  other = Child.new(6, extra: ["foxes"], troublesome: ["jumped"])
+  expect new_words(library, 0, other) == "jumped, fox"
+}
+
+test "a form that's taught before its head says nothing about the rest of its family" {
+  library = library_of("said say says")
+  expect new_words(library, 0, Child.new(2)) == "say, says"
+  expect new_words(library, 0, Child.new(5)) == ""
+}
+
+test "a head that's untaught and in no book still counts on a child's lists" {
+  library = library_of("foxes")
+  expect new_words(library, 0, Child.new(1 << 40)) == "foxes"
+  expect new_words(library, 0, Child.new(0, extra: ["Fox"])) == ""
+  expect new_words(library, 0, Child.new(0, extra: ["Fox"], troublesome: ["fox"])) == "foxes"
+}
 
 test "a word in two families is refused, as head or form" {
   (first, second, word) = each(
@@ -16,7 +73,10 @@ test "a word in two families is refused, as head or form" {
 }
 
 test "a repeat within one family is harmless" {
-  _ = Families.new([family("go", ["go", "goes", "goes"])])
+  var library = Library.new(["go"], Families.new([family("go", ["go", "goes", "goes"])]))
+  book = library.add_book("Go", "Goes, go!")
+  expect new_words(library, book, Child.new(0)) == "go, goes"
+  expect new_words(library, book, Child.new(1)) == ""
 }
 
 test "a family's entries have to be single words" {

@@ -1,17 +1,37 @@
 // Compares the package with a plain version, which keeps each book's words and checks every one.
 // The plain version gets each word in its standard spelling, and the package gets any other.
 import random { Rng }
-import readable { Child, Library, NotOneWord, Recommendation, Share, Tally, TooLong, WordUse }
+import readable {
+  Child, Families, Family, Library, NotOneWord, Recommendation, Share, Tally, TooLong, WordUse,
+}
 
 data PlainChild { level: Size, extra: List<Text>, troublesome: List<Text> }
-data PlainLibrary { teaching_order: List<Text>, books: List<List<Text>> = [] }
+
+data PlainLibrary {
+  teaching_order: List<Text>,
+  families: List<Family> = [],
+  books: List<List<Text>> = [],
+}
+
+// The head of each form.
+fn PlainLibrary.heads(self) -> Map<Text, Text> {
+  Map.of_pairs(@families.flat_map(family => family.forms.map(form => (form, family.head))))
+}
 
 // Returns each unfamiliar word of each book, as often as it's used.
 fn PlainLibrary.stumbles(self, child: PlainChild) -> List<List<Text>> {
   taught = Set.of(@teaching_order.first_items(child.level))
   (extra, troublesome) = (Set.of(child.extra), Set.of(child.troublesome))
+  heads = @heads()
   @books.map(words => {
-    words.filter(word => troublesome.has(word) or not (extra.has(word) or taught.has(word)))
+    words.filter(word => {
+      head = heads.get(word) else word
+      if troublesome.has(word) { return true }
+      if extra.has(word) { return false }
+      if troublesome.has(head) { return true }
+      if extra.has(head) { return false }
+      not (taught.has(word) or taught.has(head))
+    })
   })
 }
 
@@ -19,10 +39,12 @@ fn tally_of(words: [Text]) -> Tally {
   Tally { words: u32(Set.of(words).size), uses: u32(words.size) }
 }
 
-// Untaught words come after all the taught ones, in the order that the library first met them.
+// Each entry brings its forms. Untaught words come last, in the order that books first used them.
 fn PlainLibrary.word_order(self) -> Map<Text, Int> {
   var order = Map<Text, Int>()
-  for words in [@teaching_order] + @books {
+  forms = Map.of(@families, family => (family.head, family.forms))
+  taught = @teaching_order.map(entry => [entry] + (forms.get(entry) else []))
+  for words in taught + @books {
     for word in words { _ = order.get_or_insert(word, order.size) }
   }
 
@@ -95,14 +117,35 @@ fn standard(word: Int) -> Text { "{word / endings.size}{endings[word % endings.s
 type Trial { rng: Rng, language_size: Size, library: Library, plain: PlainLibrary }
 
 // A small language makes ties and overlapping lists common, and a large one gives books several
-// blocks.
-fn Trial.new(seed: u32, language_size: Size) -> Trial {
+// blocks. A plain trial has no families.
+fn Trial.new(seed: u32, language_size: Size, is_plain: Bool) -> Trial {
   plain = PlainLibrary { teaching_order: [] }
   var trial = Trial { rng: random.new(seed), language_size, library: Library.new([]), plain }
   taught = trial.any_words(2 * language_size)
   trial.plain.teaching_order = taught.map(word => standard(word))
-  trial.library = Library.new(trial.entries_for(taught))
+  order = trial.entries_for(taught)
+  trial.library = if is_plain {
+    Library.new(order)
+  } else {
+    Library.new(order, trial.any_families())
+  }
+
   trial
+}
+
+// Deals out some of the words, including two that are in no book. A family may repeat its own.
+fn Trial.any_families(edit self) -> Families {
+  var left = List.filled_by(@language_size + 2, word => word), given = List<Family>()
+  @rng.shuffle(edit left)
+  left.truncate(@rng.between(2, left.size))
+  while not left.is_empty() {
+    words = left.split_off(max(left.size - @rng.between(1, 5), 0))
+    forms = words[1..] + List.filled_by(@rng.below(3), _ => words[@rng.below(words.size)])
+    given.push(Family { head: @entries_for([words[0]])[0], forms: @entries_for(forms) })
+    @plain.families.push(Family { head: standard(words[0]), forms: forms.map(standard) })
+  }
+
+  Families.new(given)
 }
 
 // Returns fewer than `most` words. Low numbers are the likeliest, as in a real language.
@@ -209,7 +252,7 @@ fn Trial.expect_same_recommendations(edit self, child: Child, plain_child: Plain
 // Grows both libraries, and compares them at each of these sizes. One child stays throughout, so
 // their words get numbers along the way, and another is new each time.
 fn compare_libraries(seed: u32, language_size: Size, most_words: Size, sizes: [Int]) {
-  var trial = Trial.new(seed, language_size)
+  var trial = Trial.new(seed, language_size, is_plain: each(true, false))
   first = trial.any_child()
   for size in sizes {
     while trial.plain.books.size < size { trial.add_any_book(most_words) }
