@@ -88,6 +88,15 @@ pub data Recommendation {
   running_words: u32,
   unfamiliar: Tally,
   new_words: List<WordUse>,
+
+  // Read this through `new_families()`. It's empty if each new word is its own head, so that a
+  // library without families doesn't pay for a second copy of every new word.
+  families_if_different: List<WordUse> = [],
+}
+
+// What `Library.new_families` gives for this book and child.
+pub fn Recommendation.new_families(self) -> [WordUse] {
+  if @families_if_different.is_empty() { @new_words } else { @families_if_different }
 }
 
 // New books are put on a small shelf once there are enough of them, and searched one by one until
@@ -261,6 +270,15 @@ pub fn Library.new_words(self, book: BookNumber, child: Child) -> List<WordUse>?
   @name_unfamiliar(words, @knowledge_of(child))
 }
 
+// Names the head of each new word once, with the total uses of its new words, in the order that
+// they first come among those. Returns none if there's no such book.
+pub fn Library.new_families(self, book: BookNumber, child: Child) -> List<WordUse>? {
+  claim (result is not none) == (book < @books.lists.size)
+
+  new_words = try @new_words(book, child)
+  @group_by_head(new_words) else new_words
+}
+
 // Returns up to `limit` books that have at least one unfamiliar word and don't go over the share.
 // Those closest to the share come first, and among equals, those that were added first.
 pub fn Library.recommend(
@@ -364,12 +382,14 @@ fn Library.recommendation_of(self, found: Match, known: Knowledge) -> Recommenda
   words = @books.words(found.book)
   unfamiliar = known.count_unfamiliar(words)
   if unfamiliar.uses != found.unfamiliar_uses { panic("a shelf disagrees with a book's own list") }
+  new_words = @name_unfamiliar(words, known)
   Recommendation {
     book: found.book,
     title: @titles[found.book],
     running_words: found.running_words,
     unfamiliar,
-    new_words: @name_unfamiliar(words, known),
+    families_if_different: @group_by_head(new_words) else [],
+    new_words,
   }
 }
 
@@ -402,6 +422,20 @@ fn Library.name_unfamiliar(self, words: WordList, known: Knowledge) -> List<Word
   known.unfamiliar_entries(words).map(entry => {
     WordUse { word: @vocabulary.word(entry.word), uses: entry.uses }
   })
+}
+
+// Returns none if each word is its own head.
+fn Library.group_by_head(self, words: [WordUse]) -> List<WordUse>? {
+  if @families.is_empty() or words.all(one => @families.head_of(one.word) == one.word) {
+    return none
+  }
+
+  var totals = Map<Text, u32>()
+  for one in words {
+    totals.get_or_insert(@families.head_of(one.word), 0) += one.uses
+  }
+
+  totals.into_list().map(((word, uses)) => WordUse { word, uses })
 }
 
 fn Library.add_counts(edit self, take title: Text, counts: Map<Text, Int>) -> BookNumber

@@ -42,6 +42,12 @@ pub fn Families.new(families: [Family]) -> Families fails NotOneWord | InTwoFami
 
 pub inline fn Families.is_empty(self) -> Bool { @places.is_empty() }
 
+// A word in no family is its own head.
+pub fn Families.head_of(self, word: Str) -> Str {
+  place = @places.get(word) else return word
+  @all[place].head
+}
+
 // The other forms of a head, once each and as they were listed. Any other word has none.
 pub fn Families.forms_of(self, word: Str) -> [Text] {
   place = @places.get(word) else return []

@@ -14,6 +14,10 @@ fn new_words(library: Library, book: Size, child: Child) -> Text {
   listed(library.new_words(book, child) else panic("the book was added"))
 }
 
+fn new_families(library: Library, book: Size, child: Child) -> Text {
+  listed(library.new_families(book, child) else panic("the book was added"))
+}
+
 fn library_of(text: Str) -> Library {
   families = Families.new([
     family("jump", ["jumps", "jumped", "jumping"]),
@@ -51,6 +55,29 @@ test "a form that's taught before its head says nothing about the rest of its fa
   library = library_of("said say says")
   expect new_words(library, 0, Child.new(2)) == "say, says"
   expect new_words(library, 0, Child.new(5)) == ""
+}
+
+test "new families have each head once, in the order of the new words" {
+  (text, child, expected) = each(
+    (foxes, Child.new(3), "cat, fox 2"),
+    (foxes, Child.new(0), "the 3, say, jump 4, cat, fox 2"),
+    (foxes, Child.new(6, extra: ["fox", "jumps"], troublesome: ["jump"]), "jump 3"),
+    (foxes, Child.new(6, extra: ["foxes"], troublesome: ["jumped"]), "jump, fox"),
+    (foxes, Child.new(3, extra: ["foxes"]), "cat, fox"),
+    ("said say says", Child.new(2), "say 2"),
+    ("foxes", Child.new(6), "fox"),
+  )
+
+  library = library_of(text)
+  expect new_families(library, 0, child) == expected
+  offers = library.recommend(child, Share.percent(100), 5)
+  expect offers.map(offer => listed(offer.new_families())) == [expected]
+}
+
+test "a book with nothing new has no new families, and a missing one has no answer" {
+  library = library_of("said say says")
+  expect new_families(library, 0, Child.new(5)) == ""
+  expect library.new_families(1, Child.new(5)) is none
 }
 
 test "a head that's untaught and in no book still counts on a child's lists" {

@@ -57,6 +57,20 @@ fn name_words(words: [Text], order: Map<Text, Int>) -> List<WordUse> {
   uses.map((word, count) => WordUse { word, uses: u32(count) }).sorted_by(new => order[new.word])
 }
 
+fn group_by_head(new_words: [WordUse], heads: Map<Text, Text>) -> List<WordUse> {
+  var families = List<WordUse>()
+  for new in new_words {
+    head = heads.get(new.word) else new.word
+    if families.find_where(family => family.word == head) is some(at) {
+      families[at].uses += new.uses
+    } else {
+      families.push(WordUse { word: head, uses: new.uses })
+    }
+  }
+
+  families
+}
+
 // Floats order these small books' shares exactly, and the sort keeps equal ones in order.
 fn PlainLibrary.recommend(
   self,
@@ -71,13 +85,18 @@ fn PlainLibrary.recommend(
   })
 
   chosen.sort_by(book => -F64(stumbles[book].size) / F64(@books[book].size))
-  order = @word_order()
-  chosen.first_items(limit).map(book => Recommendation {
-    book,
-    title: "Book {book}",
-    running_words: u32(@books[book].size),
-    unfamiliar: tally_of(stumbles[book]),
-    new_words: name_words(stumbles[book], order),
+  (order, heads) = (@word_order(), @heads())
+  chosen.first_items(limit).map(book => {
+    new_words = name_words(stumbles[book], order)
+    families = group_by_head(new_words, heads)
+    Recommendation {
+      book,
+      title: "Book {book}",
+      running_words: u32(@books[book].size),
+      unfamiliar: tally_of(stumbles[book]),
+      families_if_different: if families == new_words { [] } else { families },
+      new_words,
+    }
   })
 }
 
@@ -221,11 +240,13 @@ fn Trial.refuse_a_book(edit self) {
 }
 
 fn Trial.expect_same_counts(self, child: Child, plain_child: PlainChild) {
-  order = @plain.word_order()
+  (order, heads) = (@plain.word_order(), @plain.heads())
   for book, stumbles in @plain.stumbles(plain_child) {
     expect @library.count_all(book) == tally_of(@plain.books[book])
     expect @library.count_unfamiliar(book, child) == tally_of(stumbles)
-    expect @library.new_words(book, child) == name_words(stumbles, order)
+    new_words = name_words(stumbles, order)
+    expect @library.new_words(book, child) == new_words
+    expect @library.new_families(book, child) == group_by_head(new_words, heads)
   }
 
   count = @plain.books.size
