@@ -56,3 +56,18 @@ pub proof fn used_once(entries: [Entry], at: Int) {
 pub spec fn uses_from(entries: [Entry], word: Int) -> Int {
   entries.sum(entry => if entry.word >= word { entry.uses } else { 0 })
 }
+
+// A word that's one of a book's own names, and how often the book uses it. A possessive is a name
+// with 's added, and has the plain name as its head. Any other name is its own head.
+pub data Name { word: u32, uses: u32, is_possessive: Bool }
+
+// Names that have the same key are known by the same children.
+pub inline fn key_of(word: u32, is_possessive: Bool) -> Int { 2 * Int(word) + Int(is_possessive) }
+
+pub inline fn Name.key(self) -> Int { key_of(@word, @is_possessive) }
+
+pub spec fn name_uses(names: [Name]) -> Int { names.sum(name => name.uses) }
+
+pub spec fn names_among(names: [Name], keys: [Int]) -> List<Name> {
+  names.filter(name => keys.has(name.key()))
+}

@@ -1,6 +1,8 @@
 // What a child knows, in word numbers, and how much of a book falls outside it.
 import sorted/numbers
-import ./entries { Entry, among, between, is_rising, is_vocabulary, total_uses }
+import ./entries {
+  Entry, Name, among, between, is_rising, is_vocabulary, key_of, name_uses, names_among, total_uses,
+}
 import ./word_list { Tally, WordList, is_tally_of }
 
 // The lists hold only the exceptions to the level, once each. That's what lets a count start from
@@ -9,6 +11,9 @@ pub type Knowledge {
   pub readonly level: u32,
   pub readonly extra: List<u32>,
   pub readonly troublesome: List<u32>,
+
+  // The keys of the words that are unfamiliar even as a book's own names. Other names are known.
+  pub readonly hard_names: List<Int> = [],
 }
   claim is_rising(@extra) and every word in @extra { word >= @level }
   claim is_rising(@troublesome) and every word in @troublesome { word < @level }
@@ -28,6 +33,15 @@ pub fn Knowledge.new(level: u32, extra: [u32], troublesome: [u32]) -> Knowledge 
     extra: rising(extra.filter(word => word >= level and not trouble.has(word))),
     troublesome: rising(troublesome.filter(word => word < level)),
   }
+}
+
+// Gives the words that are unfamiliar as any name, and the others that are only so as possessives.
+pub fn Knowledge.set_hard_names(edit self, words: [u32], possessives: [u32]) {
+  var keys = words.map(word => key_of(word, false))
+  for word in words + possessives { keys.push(key_of(word, true)) }
+  keys.sort()
+  keys.dedup()
+  @hard_names = keys
 }
 
 pub spec fn Knowledge.knows(self, word: u32) -> Bool {
@@ -95,6 +109,21 @@ pub simd fn Knowledge.unfamiliar_entries(self, book: WordList) -> List<Entry> {
   proof @troublesome_come_first(book.entries)
   book.append_between(@level, u32.max_value(), @extra, edit entries)
   entries
+}
+
+pub inline fn Knowledge.unfamiliar_names(self, names: [Name]) -> List<Name> {
+  claim result == names_among(names, @hard_names)
+
+  if @hard_names.is_empty() { return [] }
+  names.filter(name => {
+    @hard_names.get(@hard_names.partition_point(key => key < name.key())) == name.key()
+  })
+}
+
+pub inline fn tally_of_names(names: [Name]) -> Tally {
+  claim result.words == names.size and result.uses == name_uses(names)
+
+  Tally { words: u32(names.size), uses: u32(names.sum(name => name.uses)) }
 }
 
 fn rising(take words: List<u32>) -> List<u32> {

@@ -6,7 +6,7 @@ import ./band
 import ./books { Books }
 import ./entries { Entry, among, total_uses, uses_from }
 import ./grades { Grade, are_rising }
-import ./knowledge { Knowledge }
+import ./knowledge { Knowledge, tally_of_names }
 import ./postings { Sums, max_books, weighted }
 import ./share { Share }
 import ./shelf { Shelf }
@@ -134,12 +134,12 @@ simd fn search_loose(books: Books, start: Size, end: Size, known: Knowledge, edi
   for book in start..end {
     invariant kept.follows(old kept) and kept.covers(start, book)
 
-    running_words = books.total(book).uses
+    running_words = books.running_words(book)
     rival = kept.rival()
     least = if rival is some(worst) { uses_to_beat(worst, running_words) } else { 1 }
     most = kept.max_share.allowance(running_words)
-    if known.count_unfamiliar_between(books.words(book), least, most) is some(unfamiliar) {
-      kept.offer(book, unfamiliar.uses)
+    if unfamiliar_uses_between(books, book, known, least, most) is some(uses) {
+      kept.offer(book, uses)
     } else {
       spec uses = kept.all[book].unfamiliar_uses
       proof if uses > most {
@@ -152,6 +152,19 @@ simd fn search_loose(books: Books, start: Size, end: Size, known: Knowledge, edi
       prove kept.settles(book)
     }
   }
+}
+
+// Returns the book's unfamiliar uses, including those of names, if they're in `least..=most`.
+inline fn unfamiliar_uses_between(
+  books: Books,
+  book: Size,
+  known: Knowledge,
+  least: Int,
+  most: u32,
+) -> u32? {
+  named = tally_of_names(known.unfamiliar_names(books.names[book])).uses
+  if named > most { return none }
+  (try known.count_unfamiliar_between(books.words(book), least - named, most - named)).uses + named
 }
 
 // The fewest unfamiliar uses that give a later book of this length a larger share than its rival.
@@ -242,6 +255,8 @@ inline fn correct(one: Shelf, known: Knowledge, edit corrections: Sums) {
       total_uses(among(list, known.troublesome)),
     )
   }
+
+  one.name_index.add_uses(known.hard_names, edit corrections)
 }
 
 // The lowest grade that a book could have and still be kept.

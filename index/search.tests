@@ -1,14 +1,22 @@
 import random { Rng }
+import ./entries { Name }
+
+fn plain_match(books: Books, book: Size, known: Knowledge) -> Match {
+  (words, names) = (books.words(book), books.names[book])
+  hard = names.filter(name => known.hard_names.has(name.key()))
+  Match {
+    book,
+    unfamiliar_uses: u32(known.count_unfamiliar(words).uses + hard.sum(name => name.uses)),
+    running_words: u32(words.total.uses + names.sum(name => name.uses)),
+  }
+}
 
 // The plain version, which counts every book by skips and sorts them all.
 fn plain_best(books: Books, known: Knowledge, max_share: Share) -> List<Match> {
   var matches = List<Match>()
   for book in 0..books.count() {
-    words = books.words(book)
-    uses = known.count_unfamiliar(words).uses
-    if 0 < uses <= max_share.allowance(words.total.uses) {
-      matches.push(Match { book, unfamiliar_uses: uses, running_words: words.total.uses })
-    }
+    found = plain_match(books, book, known)
+    if 0 < found.unfamiliar_uses <= max_share.allowance(found.running_words) { matches.push(found) }
   }
 
   matches.sort_with((a, b) => {
@@ -55,12 +63,18 @@ fn any_word(edit rng: Rng, word_count: Size) -> u32 {
 }
 
 // Its counts have up to `use_bits` bits, as long as the total fits.
-fn add_any_book(edit all: Books, edit rng: Rng, word_count: Size, use_bits: Size) {
+fn add_any_book(edit all: Books, edit rng: Rng, word_count: Size, use_bits: Size, has_names: Bool) {
   var words = List.filled_by(rng.below(1 << rng.below(8)), _ => any_word(edit rng, word_count))
   words.sort()
   words.dedup()
   most = min(1 << rng.below(use_bits + 1), word_list.max_uses / max(words.size, 1))
-  all.push(words, words.map(_ => u32(1 + rng.below(most))))
+  var names = List<Name>()
+  for _ in 0..if has_names { rng.between(0, words.size) } else { 0 } {
+    word = words.remove(rng.below(words.size))
+    names.push(Name { word, uses: u32(1 + rng.below(most)), is_possessive: rng.chance(0.3) })
+  }
+
+  all.push(words, words.map(_ => u32(1 + rng.below(most))), names)
 }
 
 test "shelves of any books give what counting every book does" (seed: u32) {
@@ -69,23 +83,29 @@ test "shelves of any books give what counting every book does" (seed: u32) {
   use_bits = [1, 5, 17, 32][rng.below(4)]
   taught = rng.between(0, word_count)
   sizes = [rng.between(1, 140), rng.between(1, 10)]
+  name_chance = each(0.0, 0.7)
   var books = Books.new()
   for _ in 0..sizes.sum() + rng.below(5) {
-    add_any_book(edit books, edit rng, word_count, use_bits)
+    add_any_book(edit books, edit rng, word_count, use_bits, has_names: rng.chance(name_chance))
   }
 
   shelves = shelve(books, sizes, u32(taught))
   for _ in 0..6 {
-    known = Knowledge.new(
+    var known = Knowledge.new(
       u32([0, taught, rng.between(0, taught)][rng.below(3)]),
       List.filled_by(rng.below(1 << rng.below(8)), _ => any_word(edit rng, word_count + 100)),
       List.filled_by(rng.below(1 << rng.below(5)), _ => any_word(edit rng, word_count)),
     )
 
+    known.set_hard_names(
+      List.filled_by(rng.below(1 << rng.below(5)), _ => any_word(edit rng, word_count)),
+      List.filled_by(rng.below(1 << rng.below(5)), _ => any_word(edit rng, word_count)),
+    )
+
     // A share that's exactly some book's is where rounding would show.
-    model = books.words(rng.below(books.count()))
-    max_share = if model.total.uses > 0 and rng.chance(0.6) {
-      Share.new(known.count_unfamiliar(model).uses, model.total.uses)
+    model = plain_match(books, rng.below(books.count()), known)
+    max_share = if model.running_words > 0 and rng.chance(0.6) {
+      Share.new(model.unfamiliar_uses, model.running_words)
     } else {
       Share.percent(u32(rng.between(0, 100)))
     }

@@ -1,11 +1,12 @@
 // A summary of a run of books, which lets a search pass over most of them without a skip.
 //
-// It's made from the books' word lists alone. For a child, it gives the exact effect of their lists
-// on each book, and narrow bounds on how much of each lies beyond their level.
+// It's made from the books' word lists and names alone. For a child, it gives the exact effect of
+// their lists on each book, and narrow bounds on how much of each lies beyond their level.
 import parallel
 import ./band { Band }
 import ./books { Books }
 import ./entries { Entry, among, is_rising, total_uses, uses_from, uses_of }
+import ./name_index { NameIndex }
 import ./postings { Sums, max_books, weighted }
 import ./scale { first_word_of }
 import ./word_list { WordList }
@@ -22,9 +23,12 @@ pub type Shelf {
 
   // Each place's book, counted from the first.
   pub readonly order: List<u16>,
+
+  // Each place's running words, including its names.
   pub readonly lengths: List<u32>,
 
   bands: List<Band>,
+  pub readonly name_index: NameIndex,
 
   // For proofs: the entries of each place's book.
   pub readonly lists: ProofOnly<List<List<Entry>>>,
@@ -86,7 +90,8 @@ pub fn Shelf.new(books: Books, first_book: Size, size: Size, taught: u32) -> She
 
   Shelf {
     first_book,
-    lengths: lists.map(words => words.total.uses),
+    lengths: order.map(book => books.running_words(first_book + book)),
+    name_index: NameIndex.new(order.map(book => books.names[first_book + book][..])),
     order,
     bands,
     lists: proof_only(entries),
@@ -206,7 +211,9 @@ pub simd fn Shelf.add_uses(self, rising: [u32], weight: u32, edit sums: Sums) {
   }
 }
 
-pub fn Shelf.size_in_bytes(self) -> Int { 6 * @order.size + @bands.sum(one => one.size_in_bytes()) }
+pub fn Shelf.size_in_bytes(self) -> Int {
+  6 * @order.size + @bands.sum(one => one.size_in_bytes()) + @name_index.size_in_bytes()
+}
 
 inline fn Shelf.band_of(self, word: u32) -> read Band { @bands[scale.band_of(word)] }
 

@@ -2,7 +2,6 @@
 part proofs/shortlist
 
 import ./books { Books }
-import ./entries { total_uses }
 import ./share { Share }
 
 // A book, and how much of it the child doesn't know.
@@ -31,7 +30,7 @@ pub spec fn is_settled(found: Match, kept: [Match], max_share: Share, limit: Siz
 // There's a match for each book, in order.
 pub spec fn are_matches_for(all: [Match], books: Books) -> Bool {
   all.size == books.lists.size and every book, found in all {
-    found.book == book and found.running_words == total_uses(books.lists[book])
+    found.book == book and found.running_words == books.length_of(book)
   }
 }
 
@@ -102,7 +101,7 @@ pub inline fn Shortlist.offer(edit self, book: Size, unfamiliar_uses: u32) {
   claim @follows(old self) and @settles(book)
   claim every found in @matches() { found.book == book or (old self).matches().has(found) }
 
-  running_words = @books.total(book).uses
+  running_words = @books.running_words(book)
   if unfamiliar_uses == 0 or not @max_share.allows(unfamiliar_uses, running_words) { return }
   found = Match { book, unfamiliar_uses, running_words }
   prove found == @all[book] and suits(found, @max_share)
