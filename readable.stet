@@ -8,9 +8,10 @@ pub module
 import parallel
 import ./index/books { Books }
 import ./index/counting { Counter }
-import ./index/entries { Entry, total_uses, zipped }
+import ./index/entries { Entry, Name, total_uses, zipped }
 import ./index/families
-import ./index/knowledge { Knowledge }
+import ./index/knowledge { Knowledge, tally_of_names }
+import ./index/names { take_names }
 import ./index/postings
 import ./index/search
 import ./index/shelf { Shelf }
@@ -40,6 +41,9 @@ pub type Families = families.Families
 
 // A word is in two families, as head or form.
 pub type InTwoFamilies = families.InTwoFamilies
+
+// A book's own names, as in `Names.new(["Mog", "Rose"])`.
+pub type Names = names.Names
 
 // Books are numbered from 0, in the order that they were added.
 pub type BookNumber = Size
@@ -88,6 +92,7 @@ pub data Recommendation {
   running_words: u32,
   unfamiliar: Tally,
   new_words: List<WordUse>,
+  names: List<WordUse> = [],
 
   // Read this through `new_families()`. It's empty if each new word is its own head, so that a
   // library without families doesn't pay for a second copy of every new word.
@@ -166,7 +171,7 @@ spec fn Library.comes_before(self, a: Int, b: Int, child: Child) -> Bool {
 }
 
 // The named words are these entries' words and no others, in order, each with its uses.
-spec fn Library.names(self, named: [WordUse], list: [Entry]) -> Bool {
+spec fn Library.spells(self, named: [WordUse], list: [Entry]) -> Bool {
   named.size == list.size and every i, entry in list {
     named[i].word == @vocabulary.spelling_of(entry.word) and named[i].uses == entry.uses
   }
@@ -187,7 +192,12 @@ pub fn Library.new(teaching_order: [Text], take families: Families = Families.em
 }
 
 // Indexes a book's text, and returns the book's number. The text isn't kept.
-pub fn Library.add_book(edit self, take title: Text, text: Str) -> BookNumber fails TooLong {
+pub fn Library.add_book(
+  edit self,
+  take title: Text,
+  text: Str,
+  names: Names = Names.empty(),
+) -> BookNumber fails TooLong {
   claim if fails { identical(self, old self) }
   claim if succeeds { @adds_book(old self, result, title) }
 
@@ -198,13 +208,17 @@ pub fn Library.add_book(edit self, take title: Text, text: Str) -> BookNumber fa
     fail TooLong { running_words }
   }
 
-  @counter.add_book(text, edit @vocabulary, edit @books)
+  @counter.add_book(text, edit @vocabulary, edit @books, names)
   @finish_book(title)
 }
 
 // Adds a book whose words have been counted already. They can be in any order, and can repeat.
-pub fn Library.add_counted_book(edit self, take title: Text, words: [WordUse]) -> BookNumber
-    fails NotOneWord | TooLong {
+pub fn Library.add_counted_book(
+  edit self,
+  take title: Text,
+  words: [WordUse],
+  names: Names = Names.empty(),
+) -> BookNumber fails NotOneWord | TooLong {
   spec length = words.sum(entry => entry.uses)
   claim if fails { identical(self, old self) }
   claim if succeeds { @adds_book(old self, result, title) }
@@ -226,7 +240,7 @@ pub fn Library.add_counted_book(edit self, take title: Text, words: [WordUse]) -
     if entry.uses > 0 { counts.get_or_insert(word, 0) += entry.uses }
   }
 
-  @add_counts(title, counts)
+  @add_counts(title, counts, names)
 }
 
 pub fn Library.book_count(self) -> Size {
@@ -242,12 +256,12 @@ pub fn Library.title(self, book: BookNumber) -> Str? {
   try @titles.get(book)
 }
 
-// Counts all of a book's words, familiar or not.
+// Counts all of a book's words, familiar or not, including its names.
 pub fn Library.count_all(self, book: BookNumber) -> Tally? {
   claim (result is not none) == (book < @books.lists.size)
   claim if result is some(tally) { is_tally_of(tally, @books.lists[book]) }
 
-  (try @words_of(book)).total
+  plus_names((try @words_of(book)).total, @books.names[book])
 }
 
 // Counts the words of a book that the child doesn't know. Returns none if there's no such book.
@@ -257,17 +271,18 @@ pub fn Library.count_unfamiliar(self, book: BookNumber, child: Child) -> Tally? 
 
   words = try @words_of(book)
   words.prefetch()
-  @knowledge_of(child).count_unfamiliar(words)
+  known = @knowledge_of(child)
+  plus_names(known.count_unfamiliar(words), known.unfamiliar_names(@books.names[book]))
 }
 
 // Names the words of a book that the child doesn't know, in lower case and in the order that a
 // rising level covers them. Untaught words come last. Returns none if there's no such book.
 pub fn Library.new_words(self, book: BookNumber, child: Child) -> List<WordUse>? {
   claim (result is not none) == (book < @books.lists.size)
-  claim if result is some(named) { @names(named, @unfamiliar_in(book, child)) }
+  claim if result is some(named) { @spells(named, @unfamiliar_in(book, child)) }
 
-  words = try @words_of(book)
-  @name_unfamiliar(words, @knowledge_of(child))
+  if book >= @books.count() { return none }
+  @spell_unfamiliar(book, @knowledge_of(child))
 }
 
 // Names the head of each new word once, with the total uses of its new words, in the order that
@@ -275,8 +290,18 @@ pub fn Library.new_words(self, book: BookNumber, child: Child) -> List<WordUse>?
 pub fn Library.new_families(self, book: BookNumber, child: Child) -> List<WordUse>? {
   claim (result is not none) == (book < @books.lists.size)
 
-  new_words = try @new_words(book, child)
-  @group_by_head(new_words) else new_words
+  if book >= @books.count() { return none }
+  known = @knowledge_of(child)
+  new_words = @spell_unfamiliar(book, known)
+  @group_by_head(new_words, known.unfamiliar_names(@books.names[book])) else new_words
+}
+
+// Lists the names that a book uses, including those with 's, sorted by code point. Returns none if
+// there's no such book.
+pub fn Library.names_used(self, book: BookNumber) -> List<WordUse>? {
+  claim (result is not none) == (book < @books.lists.size)
+
+  @spell_names(try @books.names.get(book))
 }
 
 // Returns up to `limit` books that have at least one unfamiliar word and don't go over the share.
@@ -295,7 +320,7 @@ pub fn Library.recommend(
       and offer.title == @titles.get(offer.book)
       and offer.running_words == total_uses(@books.lists[offer.book])
       and is_tally_of(offer.unfamiliar, @unfamiliar_in(offer.book, child))
-      and @names(offer.new_words, @unfamiliar_in(offer.book, child))
+      and @spells(offer.new_words, @unfamiliar_in(offer.book, child))
   }
 
   // No book goes over the share, and each has something to teach.
@@ -326,7 +351,7 @@ pub fn Library.recommend(
   offers
 }
 
-// The memory that the books' word lists, skip tables and shelves take.
+// The memory that the books' word lists, names, skip tables and shelves take.
 pub fn Library.index_bytes(self) -> Int {
   @books.size_in_bytes() + @shelves.sum(one => one.size_in_bytes())
 }
@@ -345,7 +370,17 @@ fn Library.knowledge_of(self, child: Child) -> Knowledge {
     extra.append(@forms_of(child.extra))
   }
 
-  Knowledge.new(@vocabulary.covered_by(child.level), extra, troublesome)
+  var known = Knowledge.new(@vocabulary.covered_by(child.level), extra, troublesome)
+  if @books.name_count > 0 {
+    // A name has no family, but a possessive follows its plain name in the same way.
+    possessives = @numbers_of(child.troublesome.map(word => spelling.possessive_of(word)))
+    known.set_hard_names(
+      @numbers_of(child.troublesome),
+      without(possessives, @numbers_of(child.extra)),
+    )
+  }
+
+  known
 }
 
 fn Library.numbers_of(self, words: [Text]) -> List<u32> {
@@ -377,18 +412,19 @@ fn Library.recommendation_of(self, found: Match, known: Knowledge) -> Recommenda
   claim result.book == found.book and result.running_words == found.running_words
   claim result.title == @titles.get(found.book) and found.book < @books.lists.size
   claim is_tally_of(result.unfamiliar, known.unfamiliar_in(@books.lists[found.book]))
-  claim @names(result.new_words, known.unfamiliar_in(@books.lists[found.book]))
+  claim @spells(result.new_words, known.unfamiliar_in(@books.lists[found.book]))
 
-  words = @books.words(found.book)
-  unfamiliar = known.count_unfamiliar(words)
+  hard_names = known.unfamiliar_names(@books.names[found.book])
+  unfamiliar = plus_names(known.count_unfamiliar(@books.words(found.book)), hard_names)
   if unfamiliar.uses != found.unfamiliar_uses { panic("a shelf disagrees with a book's own list") }
-  new_words = @name_unfamiliar(words, known)
+  new_words = @spell_unfamiliar(found.book, known)
   Recommendation {
     book: found.book,
     title: @titles[found.book],
     running_words: found.running_words,
     unfamiliar,
-    families_if_different: @group_by_head(new_words) else [],
+    names: @spell_names(@books.names[found.book]),
+    families_if_different: @group_by_head(new_words, hard_names) else [],
     new_words,
   }
 }
@@ -416,30 +452,61 @@ fn Library.words_of(self, book: BookNumber) -> WordList? {
   if book < @books.count() { @books.words(book) } else { none }
 }
 
-fn Library.name_unfamiliar(self, words: WordList, known: Knowledge) -> List<WordUse> {
-  claim @names(result, known.unfamiliar_in(words.entries))
-
-  known.unfamiliar_entries(words).map(entry => {
-    WordUse { word: @vocabulary.word(entry.word), uses: entry.uses }
-  })
+inline fn plus_names(tally: Tally, names: [Name]) -> Tally {
+  named = tally_of_names(names)
+  Tally { words: tally.words + named.words, uses: tally.uses + named.uses }
 }
 
-// Returns none if each word is its own head.
-fn Library.group_by_head(self, words: [WordUse]) -> List<WordUse>? {
-  if @families.is_empty() or words.all(one => @families.head_of(one.word) == one.word) {
-    return none
+// An unfamiliar name comes where its word would in any other book.
+fn Library.spell_unfamiliar(self, book: BookNumber, known: Knowledge) -> List<WordUse> {
+  var entries = known.unfamiliar_entries(@books.words(book))
+  hard_names = known.unfamiliar_names(@books.names[book])
+  if not hard_names.is_empty() {
+    for name in hard_names { entries.push(Entry { word: name.word, uses: name.uses }) }
+    entries.sort_by_int(entry => entry.word)
   }
 
-  var totals = Map<Text, u32>()
+  entries.map(entry => WordUse { word: @vocabulary.word(entry.word), uses: entry.uses })
+}
+
+fn Library.spell_names(self, names: [Name]) -> List<WordUse> {
+  var spelled = names.map(name => WordUse { word: @vocabulary.word(name.word), uses: name.uses })
+  spelled.sort_with((a, b) => a.word < b.word)
+  spelled
+}
+
+// Returns none if each word is its own head. `names` has those of the words that are names.
+fn Library.group_by_head(self, words: [WordUse], names: [Name]) -> List<WordUse>? {
+  if @families.is_empty() and names.is_empty() { return none }
+
+  var name_heads = Map<Text, Text>()
+  for name in names {
+    word = @vocabulary.word(name.word)
+    name_heads[word] = if name.is_possessive { spelling.owner_of(word) } else { copy word }
+  }
+
+  var totals = Map<Text, u32>(), is_different = false
   for one in words {
-    totals.get_or_insert(@families.head_of(one.word), 0) += one.uses
+    head: Str = if name_heads.get(one.word) is some(own) {
+      own
+    } else {
+      @families.head_of(one.word)
+    }
+
+    totals.get_or_insert(head, 0) += one.uses
+    is_different = is_different or head != one.word
   }
 
+  if not is_different { return none }
   totals.into_list().map(((word, uses)) => WordUse { word, uses })
 }
 
-fn Library.add_counts(edit self, take title: Text, counts: Map<Text, Int>) -> BookNumber
-    fails TooLong {
+fn Library.add_counts(
+  edit self,
+  take title: Text,
+  counts: Map<Text, Int>,
+  names: Names,
+) -> BookNumber fails TooLong {
   claim if fails { identical(self, old self) }
   claim if succeeds { @adds_book(old self, result, title) }
   claim if succeeds { total_uses(@books.lists[result]) == counts.values().sum() }
@@ -455,9 +522,9 @@ fn Library.add_counts(edit self, take title: Text, counts: Map<Text, Int>) -> Bo
   }
 
   entries.sort_by_int(entry => entry.word)
-  (words, uses) = (entries.map(entry => entry.word), entries.map(entry => entry.uses))
-  prove zipped(words, uses) == entries
-  @books.push(words, uses)
+  var words = entries.map(entry => entry.word), uses = entries.map(entry => entry.uses)
+  (left, used) = take_names(names, @vocabulary, edit words, edit uses)
+  @books.push(words[..left], uses[..left], used)
   @finish_book(title)
 }
 

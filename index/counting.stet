@@ -5,6 +5,7 @@ import ./bits
 import ./books { Books }
 import ./breaks
 import ./form_table { common_words }
+import ./names { Names, take_names }
 import ./piece { Piece }
 import ./spelling
 import ./vocabulary { Vocabulary }
@@ -45,14 +46,19 @@ pub fn length_if_over(text: Str, most: Size) -> Int? {
 
 // Adds the text as a book, and its new words to the vocabulary. It mustn't have more running words
 // than `word_list.max_uses`.
-pub fn Counter.add_book(edit self, text: Str, edit vocabulary: Vocabulary, edit books: Books) {
+pub fn Counter.add_book(
+  edit self,
+  text: Str,
+  edit vocabulary: Vocabulary,
+  edit books: Books,
+  names: Names = Names.empty(),
+) {
   claim books.adds_one_to(old books)
 
   @rare.clear()
   if text.size < least_to_scan {
     spelling.each_word(text, word => @rare.push(vocabulary.find_or_add(word)))
-    size = @list_rare(0)
-    books.push(@words[..size], @uses[..size])
+    @push_book(@list_rare(0), names, vocabulary, edit books)
     return
   }
 
@@ -65,9 +71,21 @@ pub fn Counter.add_book(edit self, text: Str, edit vocabulary: Vocabulary, edit 
     at = end
   }
 
-  size = @list_rare(@list_common())
-  books.push(@words[..size], @uses[..size])
+  @push_book(@list_rare(@list_common()), names, vocabulary, edit books)
   if @rare.size > most_kept { self = Counter.new() }
+}
+
+fn Counter.push_book(
+  edit self,
+  size: Size,
+  names: Names,
+  vocabulary: Vocabulary,
+  edit books: Books,
+) {
+  claim books.adds_one_to(old books)
+
+  (left, used) = take_names(names, vocabulary, edit @words[..size], edit @uses[..size])
+  books.push(@words[..left], @uses[..left], used)
 }
 
 fn Counter.add_section(edit self, text: [u8], edit vocabulary: Vocabulary) {

@@ -66,6 +66,18 @@ pub spec fn are_words(entries: [Text]) -> Bool {
   every entry in entries { one_word(entry) succeeds }
 }
 
+// These two add 's to a standard spelling, and take it off. That can change the rest of the word,
+// since a Greek sigma has its own form at the end.
+pub fn possessive_of(word: Str) -> Text { respelled("{word}'s") }
+
+pub fn owner_of(possessive: Str) -> Text {
+  respelled(possessive.strip_suffix("'s") else panic("a possessive ends in 's"))
+}
+
+fn respelled(take word: Text) -> Text {
+  if word.is_ascii() { word } else { in_lower_case(word) }
+}
+
 // A break is a hyphen and one line ending between two letters, with any spaces or tabs around the
 // line ending. Invisible characters are ignored, including a soft hyphen that isn't the break's
 // own.

@@ -99,3 +99,12 @@ test "each character that stands for several letters, or for a joined one, is sp
     }
   }
 }
+
+test "a possessive is what a text would give with 's added, and leads back to its word" (
+  text: Text,
+) {
+  each_word("{text} {text}ΟΣ İ", word => {
+    expect possessive_of(word) == one_word("{word}’S")
+    expect owner_of(possessive_of(word)) == word
+  })
+}

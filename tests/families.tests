@@ -1,22 +1,6 @@
 // Word families, as a caller sees them.
-import readable {
-  Child, Families, Family, InTwoFamilies, Library, NotOneWord, Share, Tally, WordUse,
-}
-
-fn family(head: Str, forms: [Text]) -> Family { Family { head, forms } }
-
-// Writes words as the ticket does, with their uses if there are several.
-fn listed(words: [WordUse]) -> Text {
-  words.map(one => if one.uses == 1 { one.word } else { "{one.word} {one.uses}" }).join(", ")
-}
-
-fn new_words(library: Library, book: Size, child: Child) -> Text {
-  listed(library.new_words(book, child) else panic("the book was added"))
-}
-
-fn new_families(library: Library, book: Size, child: Child) -> Text {
-  listed(library.new_families(book, child) else panic("the book was added"))
-}
+import readable { Child, Families, InTwoFamilies, Library, NotOneWord, Share, Tally }
+import ./helpers { family, listed, new_families, new_words }
 
 fn library_of(text: Str) -> Library {
   families = Families.new([

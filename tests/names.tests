@@ -1,0 +1,136 @@
+// A book's own names, as a caller sees them.
+import readable { Child, Families, Library, Names, NotOneWord, Share, Tally, TooLong, WordUse }
+import ./helpers { family, listed, new_families, new_words }
+
+fn empty_library() -> Library {
+  Library.new(["the", "cat", "sat", "rise"], Families.new([family("rise", ["rose"])]))
+}
+
+fn two_books() -> Library {
+  var library = empty_library()
+  names = Names.new(["Rose", "Mog", "Tim"])
+  _ = library.add_book("Mog", "Mog sat. Rose sat. Mog’s cat sat. The cat purred.", names)
+  _ = library.add_book("Up", "The cat rose. Mog sat.")
+  library
+}
+
+fn names_used(library: Library, book: Size) -> Text {
+  listed(library.names_used(book) else panic("the book was added"))
+}
+
+fn best(library: Library, child: Child, percent: u32, limit: Size = 10) -> List<Size> {
+  library.recommend(child, Share.percent(percent), limit).map(offer => offer.book)
+}
+
+test "a book's names are counted and reported, and known in that book alone" {
+  library = two_books()
+  expect library.count_all(0) == Tally { words: 7, uses: 10 }
+  expect names_used(library, 0) == "mog, mog's, rose"
+  expect names_used(library, 1) == "" and library.names_used(2) is none
+
+  child = Child.new(3)
+  expect new_words(library, 0, child) == "purred"
+  expect new_words(library, 1, child) == "rose, mog"
+  expect new_families(library, 1, child) == "rise, mog"
+  expect best(library, child, 10) == [0] and best(library, child, 40) == [1, 0]
+  expect best(library, Child.new(3, extra: ["purred"]), 100) == [1]
+  expect library.recommend(child, Share.percent(40), 2).map(offer => listed(offer.names))
+    == ["", "mog, mog's, rose"]
+}
+
+test "a name leaves its family, and is the head of its possessive" {
+  library = two_books()
+  child = Child.new(4, troublesome: ["Mog", "rise"])
+  expect new_words(library, 0, child) == "mog, mog's, purred"
+  expect new_families(library, 0, child) == "mog 2, purred"
+  expect new_words(library, 1, child) == "rose, mog"
+  expect new_words(library, 0, Child.new(4, ["Mog's"], ["Mog"])) == "mog, purred"
+  expect new_families(library, 0, Child.new(4, troublesome: ["Rose"])) == "rose, purred"
+}
+
+fn add_named(edit library: Library, text: Str, names: [Text]) -> Size {
+  library.add_book("A book", text, Names.new(names))
+}
+
+test "a name has to be a single word, and a book that has a bad one isn't added" {
+  var library = two_books()
+  expect add_named(edit library, "Mr. Fox ran.", ["Tim", "Mr. Fox"]) fails NotOneWord {
+    text: "Mr. Fox",
+  }
+
+  expect library.book_count() == 2
+  book = library.add_book("Ran", "Ran, fox!")
+  expect new_words(library, book, Child.new(0)) == "ran, fox"
+}
+
+test "a possessive keeps its head when the plain name isn't used, or it's given as a name too" {
+  var library = empty_library()
+  names = Names.new(each<List<Text>>(["Mog"], ["Mog's", "Mog", "mog"], ["Mog", "Mog’s"]))
+  book = library.add_book("Mog", "Mog's cat sat.", names)
+  expect names_used(library, book) == "mog's"
+  expect new_words(library, book, Child.new(4)) == ""
+  expect new_families(library, book, Child.new(4, troublesome: ["Mog"])) == "mog"
+}
+
+test "a name that's only given with 's is its own head, and makes no name of the plain word" {
+  var library = empty_library()
+  book = library.add_book("Lunch", "Joe's, Joe!", Names.new(["Joe's"]))
+  expect new_words(library, book, Child.new(0)) == "joe"
+  expect new_words(library, book, Child.new(0, troublesome: ["Joe"])) == "joe"
+  expect new_families(library, book, Child.new(0, troublesome: ["Joe's"])) == "joe's, joe"
+}
+
+test "the forms of a name that's a head keep it as their head" {
+  var library = Library.new(["rose"], Families.new([family("rose", ["roses"])]))
+  book = library.add_book("Rose", "Rose's roses, Rose!", Names.new(["Rose"]))
+  expect new_words(library, book, Child.new(0)) == "roses"
+  expect new_words(library, book, Child.new(1)) == ""
+  expect new_families(library, book, Child.new(1, troublesome: ["rose"])) == "rose 3"
+}
+
+test "names are sorted by code point, and a Greek one has its possessive" {
+  var library = empty_library()
+  names = Names.new(["Νίκος", "Éva", "Zoe", "Al"])
+  book = library.add_book("Friends", "Νίκος’s Éva, Zoe, Zoe, Al", names)
+  expect names_used(library, book) == "al, zoe 2, éva, νίκοσ's"
+  expect new_families(library, book, Child.new(0, troublesome: ["ΝΊΚΟΣ"])) == "νίκος"
+}
+
+test "a name that's unused takes no place in the order of untaught words" {
+  var library = two_books()
+  book = library.add_book("Tim", "Owls met Tim.")
+  expect new_words(library, book, Child.new(4)) == "owls, met, tim"
+}
+
+test "names count toward the longest book" {
+  var library = empty_library()
+  words = [WordUse { word: "Mog", uses: 0xffff_fffe }, WordUse { word: "owl", uses: 1 }]
+  book = library.add_counted_book("Full", words, Names.new(["Mog"]))
+  expect library.count_all(book) == Tally { words: 2, uses: 0xffff_ffff }
+  expect best(library, Child.new(0, troublesome: ["Mog"]), 100) == [book]
+  expect library.add_counted_book("Over", words[..] + words, Names.new(["Mog"])) fails TooLong {
+    ..,
+  }
+}
+
+test "a search tells apart the few books that lack a name, on a shelf or off it" {
+  var library = Library.new(["the", "jump"], Families.new([family("jump", ["jumped"])]))
+  words = [
+    WordUse { word: "the", uses: 90 },
+    WordUse { word: "jumped", uses: 4 },
+    WordUse { word: "mog", uses: 5 },
+    WordUse { word: "owl", uses: 1 },
+  ]
+
+  for book in 0..5000 {
+    names = if book is 100 | 4200 | 4999 { Names.new([]) } else { Names.new(["Mog"]) }
+    _ = library.add_counted_book("Book {book}", words, names)
+  }
+
+  expect best(library, Child.new(2), 6, limit: 4) == [100, 4200, 4999, 0]
+  expect best(library, Child.new(2), 5, limit: 2) == [0, 1]
+
+  child = Child.new(2, troublesome: ["mog"])
+  expect best(library, child, 5).is_empty()
+  expect best(library, child, 6, limit: 2) == [0, 1]
+}
