@@ -2,7 +2,8 @@
 // The plain version gets each word in its standard spelling, and the package gets any other.
 import random { Rng }
 import readable {
-  Child, Families, Family, Library, NotOneWord, Recommendation, Share, Tally, TooLong, WordUse,
+  Child, Families, Family, Library, Names, NotOneWord, Recommendation, Share, Tally, TooLong,
+  WordUse,
 }
 
 data PlainChild { level: Size, extra: List<Text>, troublesome: List<Text> }
@@ -11,6 +12,7 @@ data PlainLibrary {
   teaching_order: List<Text>,
   families: List<Family> = [],
   books: List<List<Text>> = [],
+  names: List<List<Text>> = [],
 }
 
 // The head of each form.
@@ -18,19 +20,35 @@ fn PlainLibrary.heads(self) -> Map<Text, Text> {
   Map.of_pairs(@families.flat_map(family => family.forms.map(form => (form, family.head))))
 }
 
+// The head of each of a book's names, including those with 's.
+fn PlainLibrary.name_heads(self, book: Size) -> Map<Text, Text> {
+  var heads = Map.of(@names[book], name => (name, name))
+  for name in @names[book] { heads[name.replace("ς", "σ") + "'s"] = name }
+  heads
+}
+
+fn PlainLibrary.names_used(self, book: Size) -> List<WordUse> {
+  used = @name_heads(book).map((word, _) => {
+    WordUse { word, uses: u32(@books[book].count(other => other == word)) }
+  })
+
+  used.filter(name => name.uses > 0).sorted_by(name => name.word.char_list().map(c => Int(c)))
+}
+
 // Returns each unfamiliar word of each book, as often as it's used.
 fn PlainLibrary.stumbles(self, child: PlainChild) -> List<List<Text>> {
   taught = Set.of(@teaching_order.first_items(child.level))
   (extra, troublesome) = (Set.of(child.extra), Set.of(child.troublesome))
   heads = @heads()
-  @books.map(words => {
-    words.filter(word => {
-      head = heads.get(word) else word
+  List.filled_by(@books.size, book => {
+    names = @name_heads(book)
+    @books[book].filter(word => {
+      head = names.get(word) else heads.get(word) else word
       if troublesome.has(word) { return true }
       if extra.has(word) { return false }
       if troublesome.has(head) { return true }
       if extra.has(head) { return false }
-      not (taught.has(word) or taught.has(head))
+      not (names.has(word) or taught.has(word) or taught.has(head))
     })
   })
 }
@@ -57,10 +75,14 @@ fn name_words(words: [Text], order: Map<Text, Int>) -> List<WordUse> {
   uses.map((word, count) => WordUse { word, uses: u32(count) }).sorted_by(new => order[new.word])
 }
 
-fn group_by_head(new_words: [WordUse], heads: Map<Text, Text>) -> List<WordUse> {
+fn group_by_head(
+  new_words: [WordUse],
+  names: Map<Text, Text>,
+  heads: Map<Text, Text>,
+) -> List<WordUse> {
   var families = List<WordUse>()
   for new in new_words {
-    head = heads.get(new.word) else new.word
+    head = names.get(new.word) else heads.get(new.word) else new.word
     if families.find_where(family => family.word == head) is some(at) {
       families[at].uses += new.uses
     } else {
@@ -88,12 +110,13 @@ fn PlainLibrary.recommend(
   (order, heads) = (@word_order(), @heads())
   chosen.first_items(limit).map(book => {
     new_words = name_words(stumbles[book], order)
-    families = group_by_head(new_words, heads)
+    families = group_by_head(new_words, @name_heads(book), heads)
     Recommendation {
       book,
       title: "Book {book}",
       running_words: u32(@books[book].size),
       unfamiliar: tally_of(stumbles[book]),
+      names: @names_used(book),
       families_if_different: if families == new_words { [] } else { families },
       new_words,
     }
@@ -104,11 +127,14 @@ fn PlainLibrary.recommend(
 // Each row starts with the standard spelling.
 const endings: List<List<Text>> = [
   ["w", "W"],
+  ["w's", "W’S"],
   ["n't", "n’t", "NʼT", "N'T", "n´t", "n‘t", "N`T"],
   ["café", "CAFÉ", "cafe\u{301}", "CAFE\u{301}", "ca-\nfé"],
   ["fish", "\u{fb01}sh", "Fi\u{ad}sh", "fi\u{200d}sh"],
   ["hippopotamuses", "Hippopotamuses", "hippo\u{ad}potamuses", "hip-\r\n  po\u{ad}\npotamuses"],
   ["οδος", "ΟΔΟΣ"],
+  ["οδοσ's", "ΟΔΟΣ’S", "οδος's"],
+  ["w's's", "W’s’s"],
 ]
 
 const separators: List<Text> = [
@@ -133,13 +159,20 @@ const separators: List<Text> = [
 fn standard(word: Int) -> Text { "{word / endings.size}{endings[word % endings.size][0]}" }
 
 // Both libraries, with the same books.
-type Trial { rng: Rng, language_size: Size, library: Library, plain: PlainLibrary }
+type Trial { rng: Rng, language_size: Size, is_plain: Bool, library: Library, plain: PlainLibrary }
 
 // A small language makes ties and overlapping lists common, and a large one gives books several
-// blocks. A plain trial has no families.
+// blocks. A plain trial has no families or names.
 fn Trial.new(seed: u32, language_size: Size, is_plain: Bool) -> Trial {
   plain = PlainLibrary { teaching_order: [] }
-  var trial = Trial { rng: random.new(seed), language_size, library: Library.new([]), plain }
+  var trial = Trial {
+    rng: random.new(seed),
+    language_size,
+    is_plain,
+    library: Library.new([]),
+    plain,
+  }
+
   taught = trial.any_words(2 * language_size)
   trial.plain.teaching_order = taught.map(word => standard(word))
   order = trial.entries_for(taught)
@@ -203,6 +236,8 @@ fn Trial.add_any_book(edit self, most_words: Size) {
 
   book = @plain.books.size
   most = 1 + @rng.below(most_words)
+  cast = if @is_plain { List<Int>() } else { @any_words(min(@language_size, 12), beyond: 2) }
+  names = Names.new(@entries_for(cast))
   var words = List<Text>()
   if @rng.chance(0.7) {
     var text = ""
@@ -211,7 +246,7 @@ fn Trial.add_any_book(edit self, most_words: Size) {
       words.push(standard(word))
     }
 
-    expect @library.add_book("Book {book}", text) == book
+    expect @library.add_book("Book {book}", text, names) == book
   } else {
     var counted = List<WordUse>()
     for word in @any_words(most) {
@@ -220,22 +255,24 @@ fn Trial.add_any_book(edit self, most_words: Size) {
       words.grow_by(uses, standard(word))
     }
 
-    expect @library.add_counted_book("Book {book}", counted) == book
+    expect @library.add_counted_book("Book {book}", counted, names) == book
   }
 
   @plain.books.push(words)
+  @plain.names.push(cast.map(standard))
 }
 
 // Its first words are good ones. If the library kept them, it would name later books' words in the
 // wrong order.
 fn Trial.refuse_a_book(edit self) {
   counted = @any_words(8).map(word => WordUse { word: standard(word), uses: 1 })
+  names = Names.new(counted.first_items(if @is_plain { 0 } else { 2 }).map(one => one.word))
   if @rng.chance(0.5) {
     bad = counted + [WordUse { word: "ice cream", uses: 1 }]
-    expect @library.add_counted_book("Refused", bad) fails NotOneWord { text: "ice cream" }
+    expect @library.add_counted_book("Refused", bad, names) fails NotOneWord { text: "ice cream" }
   } else {
     long = counted + [WordUse { word: "a", uses: 0xffff_ffff }, WordUse { word: "b", uses: 1 }]
-    expect @library.add_counted_book("Refused", long) fails TooLong { .. }
+    expect @library.add_counted_book("Refused", long, names) fails TooLong { .. }
   }
 }
 
@@ -246,7 +283,9 @@ fn Trial.expect_same_counts(self, child: Child, plain_child: PlainChild) {
     expect @library.count_unfamiliar(book, child) == tally_of(stumbles)
     new_words = name_words(stumbles, order)
     expect @library.new_words(book, child) == new_words
-    expect @library.new_families(book, child) == group_by_head(new_words, heads)
+    expect @library.new_families(book, child)
+      == group_by_head(new_words, @plain.name_heads(book), heads)
+    expect @library.names_used(book) == @plain.names_used(book)
   }
 
   count = @plain.books.size
@@ -297,4 +336,74 @@ test "that holds as books are put on small shelves" (seed: u32) {
 test "and as those are replaced by a large one" {
   set_time_limit(120s)
   compare_libraries(1, each(30, 400), 40, [4095, 4096, 4096 + 256 + 70])
+}
+
+fn small_trial(seed: u32) -> Trial {
+  var trial = Trial.new(seed, [4, 12, 60][seed % 3], is_plain: false)
+  for _ in 0..6 { trial.add_any_book(60) }
+  trial
+}
+
+// Rebuilds the library as README.md says to, but with these families and names.
+fn Trial.rebuild(self, families: [Family], names: [List<Text>]) -> Library {
+  var rebuilt = Library.new(@plain.teaching_order, Families.new(families))
+  for book, given in names {
+    words = @library.new_words(book, Child.new(0)) else panic("it was added")
+    used = @library.names_used(book) else panic("it was added")
+    _ = rebuilt.add_counted_book("Book {book}", words + used, Names.new(given))
+  }
+
+  rebuilt
+}
+
+fn in_any_order(words: [WordUse]) -> Map<Text, u32> { Map.of(words, one => (one.word, one.uses)) }
+
+test "a rebuilt library gives the same answers, apart from their order" (seed: u32) {
+  var trial = small_trial(seed)
+  rebuilt = trial.rebuild(trial.plain.families, trial.plain.names)
+  (child, _) = trial.any_child()
+  answers = [trial.library, rebuilt].map(library => {
+    offers = library.recommend(child, Share.percent(100), 10).map(offer => {
+      (
+        offer.book,
+        offer.unfamiliar,
+        in_any_order(offer.new_words),
+        in_any_order(offer.new_families()),
+      )
+    })
+
+    (offers, List.filled_by(6, book => (library.count_all(book), library.names_used(book))))
+  })
+
+  expect answers[0] == answers[1]
+}
+
+test "one book's names never change another book's counts" (seed: u32) {
+  var trial = small_trial(seed)
+  var names = copy trial.plain.names
+  changed = trial.rng.below(names.size)
+  names[changed] = trial.any_words(30).map(standard)
+  other = trial.rebuild(trial.plain.families, names)
+  (child, _) = trial.any_child()
+  for book in 0..names.size {
+    expect other.count_all(book) == trial.library.count_all(book)
+    if book == changed { continue }
+    expect other.count_unfamiliar(book, child) == trial.library.count_unfamiliar(book, child)
+  }
+}
+
+test "with no troublesome words, families and names never make a book harder" (seed: u32) {
+  var trial = small_trial(seed)
+  (families, names) = (trial.plain.families, trial.plain.names)
+  no_names = List.filled(names.size, List<Text>())
+  without =
+    each(trial.rebuild([], no_names), trial.rebuild([], names), trial.rebuild(families, no_names))
+  (any_child, _) = trial.any_child()
+  child = Child.new(any_child.level, any_child.extra)
+  for book in 0..names.size {
+    hard = without.new_words(book, child) else panic("it was added")
+    expect (trial.library.new_words(book, child) else panic("it was added")).all(
+      new => hard.has(new)
+    )
+  }
 }

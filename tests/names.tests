@@ -22,8 +22,24 @@ fn best(library: Library, child: Child, percent: u32, limit: Size = 10) -> List<
   library.recommend(child, Share.percent(percent), limit).map(offer => offer.book)
 }
 
+// The same library, made without its texts as README.md says to.
+fn rebuilt(library: Library, names: [List<Text>]) -> Library {
+  var copied = empty_library()
+  for book, given in names {
+    words = library.new_words(book, Child.new(0)) else panic("no such book")
+    used = library.names_used(book) else panic("no such book")
+    _ = copied.add_counted_book("Rebuilt", words + used, Names.new(given))
+  }
+
+  copied
+}
+
+fn two_books_or_rebuilt() -> Library {
+  each(two_books(), rebuilt(two_books(), [["Rose", "Mog", "Tim"], []]))
+}
+
 test "a book's names are counted and reported, and known in that book alone" {
-  library = two_books()
+  library = two_books_or_rebuilt()
   expect library.count_all(0) == Tally { words: 7, uses: 10 }
   expect names_used(library, 0) == "mog, mog's, rose"
   expect names_used(library, 1) == "" and library.names_used(2) is none
@@ -46,6 +62,18 @@ test "a name leaves its family, and is the head of its possessive" {
   expect new_words(library, 1, child) == "rose, mog"
   expect new_words(library, 0, Child.new(4, ["Mog's"], ["Mog"])) == "mog, purred"
   expect new_families(library, 0, Child.new(4, troublesome: ["Rose"])) == "rose, purred"
+}
+
+test "a rebuilt library has the same counts and recommendations for troublesome names" {
+  library = two_books_or_rebuilt()
+  child = Child.new(4, troublesome: ["Mog", "rise"])
+  expect library.count_unfamiliar(0, child) == Tally { words: 3, uses: 3 }
+  expect library.count_unfamiliar(1, child) == Tally { words: 2, uses: 2 }
+  expect best(library, child, 40) == [1, 0] and best(library, child, 39) == [0]
+
+  other = Child.new(4, extra: ["Mog's"], troublesome: ["Mog"])
+  expect library.count_unfamiliar(0, other) == Tally { words: 2, uses: 2 }
+  expect best(library, other, 20) == [0, 1] and best(library, other, 19).is_empty()
 }
 
 fn add_named(edit library: Library, text: Str, names: [Text]) -> Size {
