@@ -1,16 +1,19 @@
 // Times a reading service's day: it adds 50,000 books, and then serves 2,000 children.
 //
-//   tmp/day [BOOKS] [uniform] [one-by-one]
+//   tmp/day [BOOKS] [uniform] [one-by-one] [ten-names] [families]
 //
 // Only the package's calls are timed. The last line sums up every answer, so that two builds can be
 // compared. `uniform` makes every book as hard as the whole language. `one-by-one` writes each book
-// just before it's added, which leaves the other cores time to fall asleep.
+// just before it's added, which leaves the other cores time to fall asleep. `ten-names` gives each
+// book ten characters. `families` has those same books, and tells the library their names and
+// 10,000 families.
 import random { Rng }
-import readable { Child, Library, Share }
+import readable { Child, Families, Library, Names, Share }
 import ./prose { Language }
 
 const taught_size = 20_000
 const child_count = 2000
+const family_count = 10_000
 
 fn main() {
   args = Env.args().map(arg => "{arg}")
@@ -18,19 +21,29 @@ fn main() {
   shelf_size = if args.has("one-by-one") { 1 } else { 50 }
   var rng = random.new(1)
   language = Language.new(edit rng)
+  has_families = args.has("families")
+  cast_size: Size? = if has_families or args.has("ten-names") { 10 } else { none }
+  var family_rng = random.new(2)
+  families = language.families(edit family_rng, if has_families { family_count } else { 0 })
 
   var start = Clock.monotonic()
-  var library = Library.new(language.words[..taught_size])
+  var library = Library.new(language.words[..taught_size], Families.new(families))
   var adding = Clock.monotonic() - start
   var shelf = List<Text>.filled(shelf_size, ""), running_words = 0, text_bytes = 0
   for _ in 0..book_count / shelf_size {
+    var casts = List<List<Text>>()
     for edit text in shelf {
-      running_words += language.write_book(edit rng, args.has("uniform"), edit text)
+      (length, cast) = language.write_book(edit rng, args.has("uniform"), edit text, cast_size)
+      casts.push(if has_families { cast } else { [] })
+      running_words += length
       text_bytes += text.size
     }
 
     start = Clock.monotonic()
-    for text in shelf { _ = library.add_book("Book {library.book_count()}", text) }
+    for i, text in shelf {
+      _ = library.add_book("Book {library.book_count()}", text, Names.new(casts[i]))
+    }
+
     adding += Clock.monotonic() - start
   }
 

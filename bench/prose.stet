@@ -1,5 +1,6 @@
 // Makes up a language, and books that are written in it the way English prose is.
 import random { Rng }
+import readable { Family }
 
 pub const language_size = 200_000
 const name_count = 30_000
@@ -32,18 +33,34 @@ fn any_word(edit rng: Rng, rank: Size) -> Text {
   word
 }
 
-// Replaces the text with a book of 200 to 50,000 running words, and returns its length.
+// Each head is the commonest word that's still free, and its three forms are rarer ones.
+pub fn Language.families(self, edit rng: Rng, count: Size) -> List<Family> {
+  var free = List.filled_by(language_size, rank => rank)
+  List.filled_by(count, done => {
+    head = @words[free.remove(0)]
+    Family { head, forms: List.filled_by(3, _ => @words[free.remove(rng.below(100 + 4 * done))]) }
+  })
+}
+
+// Replaces the text with a book of 200 to 50,000 running words, and returns its length and the
+// names of its characters. There are `cast_size` of those, or else a few.
 //
 // A word's frequency falls with its rank, and falls with the square of it past the book's `reach`.
 // That's a few dozen words in an easy picture book, and thousands in a hard novel. With
 // `is_uniform`, every book draws on the whole language alike, and so is very hard.
-pub fn Language.write_book(self, edit rng: Rng, is_uniform: Bool, edit text: Text) -> Size {
+pub fn Language.write_book(
+  self,
+  edit rng: Rng,
+  is_uniform: Bool,
+  edit text: Text,
+  cast_size: Size? = none,
+) -> (Size, List<Text>) {
   bulk = rng.float()
   length = (200.0 * 250.0.pow(bulk)).to_int_clamped(200, 50_000)
   reach = if is_uniform { 1.0e7 } else { 5.0 * 2000.0.pow(0.5 * bulk + 0.5 * rng.float()) }
   lowest = (2.0 / reach).ln()
   highest = ((F64(language_size) + 2.0) / (F64(language_size) + reach)).ln()
-  cast = List.filled_by(rng.between(2, 6), _ => rng.below(1 + rng.below(name_count)))
+  cast = List.filled_by(cast_size else rng.between(2, 6), _ => rng.below(1 + rng.below(name_count)))
   name_gap = rng.between(50, 400)
 
   text.clear()
@@ -79,7 +96,7 @@ pub fn Language.write_book(self, edit rng: Rng, is_uniform: Bool, edit text: Tex
     }
   }
 
-  length
+  (length, cast.map(name => @names[name]))
 }
 
 table punctuation(roll: Int) -> Str {
