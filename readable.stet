@@ -10,6 +10,7 @@ import ./index/books { Books }
 import ./index/counting { Counter }
 import ./index/entries { Entry, Name, total_uses, zipped }
 import ./index/families
+import ./index/grouping
 import ./index/knowledge { Knowledge, tally_of_names }
 import ./index/names { take_names }
 import ./index/postings
@@ -52,7 +53,7 @@ pub type BookNumber = Size
 pub type Tally = word_list.Tally
 
 // A word, and how often a book uses it.
-pub data WordUse { word: Text, uses: u32 }
+pub type WordUse = grouping.WordUse
 
 // A child knows the first `level` entries of the teaching order and the extra words, apart from the
 // troublesome ones. A form that's on neither list goes by its head.
@@ -110,7 +111,6 @@ const small_shelf = 256
 const large_shelf = postings.max_books
 
 pub type Library {
-  families: Families,
   vocabulary: Vocabulary,
   titles: List<Text> = [],
   books: Books = Books.new(),
@@ -126,7 +126,7 @@ spec fn Library.adds_book(self, earlier: Library, book: BookNumber, title: Str) 
     and @books.adds_one_to(earlier.books)
     and @titles == earlier.titles + [title]
     and @vocabulary.covered == earlier.vocabulary.covered
-    and identical(@families, earlier.families)
+    and identical(@vocabulary.families, earlier.vocabulary.families)
 }
 
 // What checking every word of a book finds for a child. Their own lists come before the level.
@@ -151,7 +151,7 @@ spec fn Library.is_listed(self, number: u32, words: [Text]) -> Bool {
 }
 
 spec fn Library.is_form_of_listed(self, number: u32, words: [Text]) -> Bool {
-  words.any(head => @is_listed(number, @families.forms_of(head)))
+  words.any(head => @is_listed(number, @vocabulary.families.forms_of(head)))
 }
 
 // The book has an unfamiliar word, and doesn't go over the share.
@@ -185,10 +185,10 @@ pub fn Library.new(teaching_order: [Text], take families: Families = Families.em
     result.books.lists.size == 0
       and result.titles.is_empty()
       and result.vocabulary.covered.size == teaching_order.size + 1
-      and identical(result.families, old families)
+      and identical(result.vocabulary.families, old families)
   }
 
-  Library { vocabulary: Vocabulary.new(teaching_order, families), families }
+  Library { vocabulary: Vocabulary.new(teaching_order, families) }
 }
 
 // Indexes a book's text, and returns the book's number. The text isn't kept.
@@ -282,7 +282,8 @@ pub fn Library.new_words(self, book: BookNumber, child: Child) -> List<WordUse>?
   claim if result is some(named) { @spells(named, @unfamiliar_in(book, child)) }
 
   if book >= @books.count() { return none }
-  @spell_unfamiliar(book, @knowledge_of(child))
+  known = @knowledge_of(child)
+  @spell(@unfamiliar_entries(book, known, known.unfamiliar_names(@books.names[book])))
 }
 
 // Names the head of each new word once, with the total uses of its new words, in the order that
@@ -292,8 +293,9 @@ pub fn Library.new_families(self, book: BookNumber, child: Child) -> List<WordUs
 
   if book >= @books.count() { return none }
   known = @knowledge_of(child)
-  new_words = @spell_unfamiliar(book, known)
-  @group_by_head(new_words, known.unfamiliar_names(@books.names[book])) else new_words
+  hard_names = known.unfamiliar_names(@books.names[book])
+  entries = @unfamiliar_entries(book, known, hard_names)
+  grouping.by_head(entries, hard_names, @vocabulary) else @spell(entries)
 }
 
 // Lists the names that a book uses, including those with 's, sorted by code point. Returns none if
@@ -364,7 +366,7 @@ fn Library.knowledge_of(self, child: Child) -> Knowledge {
   }
 
   var extra = @numbers_of(child.extra), troublesome = @numbers_of(child.troublesome)
-  if not @families.is_empty() {
+  if not @vocabulary.families.is_empty() {
     // A form follows a troublesome head unless it's extra itself.
     troublesome.append(without(@forms_of(child.troublesome), extra))
     extra.append(@forms_of(child.extra))
@@ -393,7 +395,7 @@ fn Library.numbers_of(self, words: [Text]) -> List<u32> {
 fn Library.forms_of(self, words: [Text]) -> List<u32> {
   claim every number: u32 { result.has(number) == @is_form_of_listed(number, words) }
 
-  words.flat_map(word => @numbers_of(@families.forms_of(word)))
+  words.flat_map(word => @numbers_of(@vocabulary.families.forms_of(word)))
 }
 
 fn without(take numbers: List<u32>, left_out: [u32]) -> List<u32> {
@@ -417,15 +419,15 @@ fn Library.recommendation_of(self, found: Match, known: Knowledge) -> Recommenda
   hard_names = known.unfamiliar_names(@books.names[found.book])
   unfamiliar = plus_names(known.count_unfamiliar(@books.words(found.book)), hard_names)
   if unfamiliar.uses != found.unfamiliar_uses { panic("a shelf disagrees with a book's own list") }
-  new_words = @spell_unfamiliar(found.book, known)
+  entries = @unfamiliar_entries(found.book, known, hard_names)
   Recommendation {
     book: found.book,
     title: @titles[found.book],
     running_words: found.running_words,
     unfamiliar,
+    new_words: @spell(entries),
     names: @spell_names(@books.names[found.book]),
-    families_if_different: @group_by_head(new_words, hard_names) else [],
-    new_words,
+    families_if_different: grouping.by_head(entries, hard_names, @vocabulary) else [],
   }
 }
 
@@ -458,14 +460,25 @@ inline fn plus_names(tally: Tally, names: [Name]) -> Tally {
 }
 
 // An unfamiliar name comes where its word would in any other book.
-fn Library.spell_unfamiliar(self, book: BookNumber, known: Knowledge) -> List<WordUse> {
+fn Library.unfamiliar_entries(
+  self,
+  book: BookNumber,
+  known: Knowledge,
+  hard_names: [Name],
+) -> List<Entry> {
   var entries = known.unfamiliar_entries(@books.words(book))
-  hard_names = known.unfamiliar_names(@books.names[book])
   if not hard_names.is_empty() {
     for name in hard_names { entries.push(Entry { word: name.word, uses: name.uses }) }
     entries.sort_by_int(entry => entry.word)
   }
 
+  entries
+}
+
+fn Library.spell(self, entries: [Entry]) -> List<WordUse> {
+  claim @spells(result, entries)
+
+  @vocabulary.prefetch(entries)
   entries.map(entry => WordUse { word: @vocabulary.word(entry.word), uses: entry.uses })
 }
 
@@ -473,32 +486,6 @@ fn Library.spell_names(self, names: [Name]) -> List<WordUse> {
   var spelled = names.map(name => WordUse { word: @vocabulary.word(name.word), uses: name.uses })
   spelled.sort_with((a, b) => a.word < b.word)
   spelled
-}
-
-// Returns none if each word is its own head. `names` has those of the words that are names.
-fn Library.group_by_head(self, words: [WordUse], names: [Name]) -> List<WordUse>? {
-  if @families.is_empty() and names.is_empty() { return none }
-
-  var name_heads = Map<Text, Text>()
-  for name in names {
-    word = @vocabulary.word(name.word)
-    name_heads[word] = if name.is_possessive { spelling.owner_of(word) } else { copy word }
-  }
-
-  var totals = Map<Text, u32>(), is_different = false
-  for one in words {
-    head: Str = if name_heads.get(one.word) is some(own) {
-      own
-    } else {
-      @families.head_of(one.word)
-    }
-
-    totals.get_or_insert(head, 0) += one.uses
-    is_different = is_different or head != one.word
-  }
-
-  if not is_different { return none }
-  totals.into_list().map(((word, uses)) => WordUse { word, uses })
 }
 
 fn Library.add_counts(

@@ -14,53 +14,62 @@ InTwoFamilies is Shown {
 }
 
 pub type Families {
-  all: List<Family> = [],
+  // The heads, one after another, and where each starts and ends. A recommendation reads hundreds,
+  // which would miss the cache if each had its own allocation.
+  heads: Text = "",
+  bounds: List<Size> = [0],
 
-  // The place in `all` of each head's and form's family.
-  places: Map<Text, Size> = Map(),
+  forms: List<List<Text>> = [],
+
+  // The number of each head's and form's family, counting from 0.
+  numbers: Map<Text, u32> = Map(),
 }
 
 pub fn Families.empty() -> Families { Families {} }
 
 // A word may be repeated within its own family.
 pub fn Families.new(families: [Family]) -> Families fails NotOneWord | InTwoFamilies {
-  var all = List<Family>(), places = Map<Text, Size>()
-  for place, family in families {
+  var all = Families {}
+  for family in families {
+    number = u32(all.forms.size)
     head = spelling.one_word(family.head)
-    _ = join(head, place, edit places)
+    _ = join(head, number, edit all.numbers)
     var forms = List<Text>()
     for entry in family.forms {
       form = spelling.one_word(entry)
-      if join(form, place, edit places) { forms.push(form) }
+      if join(form, number, edit all.numbers) { forms.push(form) }
     }
 
-    all.push(Family { head, forms })
+    all.heads.add(head)
+    all.bounds.push(all.heads.size)
+    all.forms.push(forms)
   }
 
-  Families { all, places }
+  all
 }
 
-pub inline fn Families.is_empty(self) -> Bool { @places.is_empty() }
+pub inline fn Families.is_empty(self) -> Bool { @numbers.is_empty() }
 
-// A word in no family is its own head.
-pub fn Families.head_of(self, word: Str) -> Str {
-  place = @places.get(word) else return word
-  @all[place].head
+// The word has to be in its standard spelling, here and in `forms_of`.
+pub fn Families.number_of(self, word: Str) -> u32? { try @numbers.get(word) }
+
+pub inline fn Families.head(self, family: u32) -> Str {
+  @heads[@bounds[family]..@bounds[Int(family) + 1]]
 }
 
 // The other forms of a head, once each and as they were listed. Any other word has none.
 pub fn Families.forms_of(self, word: Str) -> [Text] {
-  place = @places.get(word) else return []
-  if @all[place].head == word { @all[place].forms } else { [] }
+  number = @numbers.get(word) else return []
+  if @head(number) == word { @forms[number] } else { [] }
 }
 
 // Puts a word in a family, and returns whether it's new to it.
-fn join(word: Str, place: Size, edit places: Map<Text, Size>) -> Bool fails InTwoFamilies {
-  if places.get(word) is some(earlier) {
-    if earlier != place { fail InTwoFamilies { word } }
+fn join(word: Str, number: u32, edit numbers: Map<Text, u32>) -> Bool fails InTwoFamilies {
+  if numbers.get(word) is some(earlier) {
+    if earlier != number { fail InTwoFamilies { word } }
     return false
   }
 
-  places[word] = place
+  numbers[word] = number
   true
 }

@@ -1,5 +1,6 @@
 // Gives each word a number. The taught words come first, numbered from 0 in the order that a rising
 // level covers them. Other words follow in the order that books bring them, beyond every level.
+import ./entries { Entry }
 import ./families { Families }
 import ./form_table { FormTable }
 import ./spelling { NotOneWord }
@@ -18,19 +19,26 @@ pub type Vocabulary {
 
   // For each level up to the length of the teaching order, how many numbers it covers.
   pub readonly covered: List<u32> where it.size > 0 = [0],
+
+  pub readonly families: Families,
+
+  // Each word's family, if the library has any families.
+  family_numbers: List<u32?> = [],
 }
 
 // Each entry takes a number, and a head's forms follow it unless they came earlier. A word that's
 // covered twice keeps its first number, and its second is never found.
-pub fn Vocabulary.new(teaching_order: [Text], families: Families = Families.empty()) -> Vocabulary
-    fails NotOneWord {
+pub fn Vocabulary.new(
+  teaching_order: [Text],
+  take families: Families = Families.empty(),
+) -> Vocabulary fails NotOneWord {
   claim succeeds == spelling.are_words(teaching_order)
 
-  var vocabulary = Vocabulary { forms: FormTable.new() }
+  var vocabulary = Vocabulary { forms: FormTable.new(), families }
   for entry in teaching_order {
     word = spelling.one_word(entry)
     _ = vocabulary.add(word)
-    for form in families.forms_of(word) { _ = vocabulary.find_or_add(form) }
+    for form in copy vocabulary.families.forms_of(word) { _ = vocabulary.find_or_add(form) }
     vocabulary.covered.push(u32(vocabulary.bounds.size - 1))
   }
 
@@ -75,6 +83,20 @@ pub fn Vocabulary.word(self, number: u32) -> Str {
   @spellings[@bounds[number]..@bounds[Int(number) + 1]]
 }
 
+// Starts loading these words' spellings and families.
+pub fn Vocabulary.prefetch(self, entries: [Entry]) {
+  for entry in entries {
+    @bounds.prefetch(entry.word)
+    @family_numbers.prefetch(entry.word)
+  }
+
+  for entry in entries { @spellings.bytes.prefetch(@bounds[entry.word]) }
+}
+
+pub inline fn Vocabulary.family_of(self, number: u32) -> u32? {
+  if @families.is_empty() { none } else { @family_numbers[number] }
+}
+
 pub spec fn Vocabulary.spelling_of(self, number: u32) -> [u8] {
   opaque
 
@@ -88,5 +110,6 @@ fn Vocabulary.add(edit self, word: Str) -> u32 {
   @spellings.add(word)
   @bounds.push(@spellings.size)
   @forms.add(word, number)
+  if not @families.is_empty() { @family_numbers.push(@families.number_of(word)) }
   number
 }

@@ -1,0 +1,55 @@
+// Groups a book's new words by their heads.
+//
+// A recommendation has hundreds of new words, and looking each one up by its spelling would take
+// longer than the search. So they're grouped by number, and only names need their spellings.
+import ./entries { Entry, Name }
+import ./spelling
+import ./vocabulary { Vocabulary }
+
+// A word, and how often a book uses it.
+pub data WordUse { word: Text, uses: u32 }
+
+// Returns each head once, with its words' uses, in the order that they first come. Returns none if
+// each word is its own head. `names` has those of the words that are the book's names.
+pub fn by_head(words: [Entry], names: [Name], vocabulary: Vocabulary) -> List<WordUse>? {
+  possessives = Map.of(names, name => (name.word, name.is_possessive))
+  has_other_heads = words.any(entry => {
+    possessives.get(entry.word) else is_form(entry.word, vocabulary)
+  })
+
+  if not has_other_heads { return none }
+
+  var groups = List<WordUse>(), places = Map<u32, Size>()
+  groups.reserve(words.size)
+  places.reserve(words.size)
+  for entry in words {
+    if possessives.get(entry.word) is some(is_possessive) {
+      name = vocabulary.word(entry.word)
+      head = if is_possessive { spelling.owner_of(name) } else { copy name }
+      groups.push(WordUse { word: head, uses: entry.uses })
+    } else if vocabulary.family_of(entry.word) is some(family) {
+      place = places.get_or_insert(family, groups.size)
+      if place == groups.size {
+        groups.push(WordUse { word: vocabulary.families.head(family), uses: 0 })
+      }
+
+      groups[place].uses += entry.uses
+    } else {
+      groups.push(WordUse { word: vocabulary.word(entry.word), uses: entry.uses })
+    }
+  }
+
+  // A name may share its head with its possessive, or with a family's forms.
+  if names.is_empty() { groups } else { merged(groups) }
+}
+
+fn is_form(word: u32, vocabulary: Vocabulary) -> Bool {
+  vocabulary.family_of(word) is some(family)
+    and vocabulary.families.head(family) != vocabulary.word(word)
+}
+
+fn merged(groups: [WordUse]) -> List<WordUse> {
+  var totals = Map<Text, u32>()
+  for group in groups { totals.get_or_insert(group.word, 0) += group.uses }
+  totals.into_list().map(((word, uses)) => WordUse { word, uses })
+}
