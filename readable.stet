@@ -151,7 +151,7 @@ spec fn Library.is_listed(self, number: u32, words: [Text]) -> Bool {
 }
 
 spec fn Library.is_form_of_listed(self, number: u32, words: [Text]) -> Bool {
-  words.any(head => @is_listed(number, @vocabulary.families.forms_of(head)))
+  words.any(head => @vocabulary.forms_of(head).has(number))
 }
 
 // The book has an unfamiliar word, and doesn't go over the share.
@@ -395,7 +395,9 @@ fn Library.numbers_of(self, words: [Text]) -> List<u32> {
 fn Library.forms_of(self, words: [Text]) -> List<u32> {
   claim every number: u32 { result.has(number) == @is_form_of_listed(number, words) }
 
-  words.flat_map(word => @numbers_of(@vocabulary.families.forms_of(word)))
+  var numbers = List<u32>()
+  for word in words { numbers.extend(@vocabulary.forms_of(word)) }
+  numbers
 }
 
 fn without(take numbers: List<u32>, left_out: [u32]) -> List<u32> {

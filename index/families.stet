@@ -50,6 +50,8 @@ pub fn Families.new(families: [Family]) -> Families fails NotOneWord | InTwoFami
 
 pub inline fn Families.is_empty(self) -> Bool { @numbers.is_empty() }
 
+pub fn Families.count(self) -> Size { @forms.size }
+
 // The word has to be in its standard spelling, here and in `forms_of`.
 pub fn Families.number_of(self, word: Str) -> u32? { try @numbers.get(word) }
 

@@ -22,8 +22,10 @@ pub type Vocabulary {
 
   pub readonly families: Families,
 
-  // Each word's family, if the library has any families.
+  // If there are any families: each word's family, and each family's forms that have numbers so
+  // far.
   family_numbers: List<u32?> = [],
+  form_numbers: List<List<u32>>,
 }
 
 // Each entry takes a number, and a head's forms follow it unless they came earlier. A word that's
@@ -34,7 +36,12 @@ pub fn Vocabulary.new(
 ) -> Vocabulary fails NotOneWord {
   claim succeeds == spelling.are_words(teaching_order)
 
-  var vocabulary = Vocabulary { forms: FormTable.new(), families }
+  var vocabulary = Vocabulary {
+    forms: FormTable.new(),
+    form_numbers: List.filled(families.count(), []),
+    families,
+  }
+
   for entry in teaching_order {
     word = spelling.one_word(entry)
     _ = vocabulary.add(word)
@@ -97,6 +104,13 @@ pub inline fn Vocabulary.family_of(self, number: u32) -> u32? {
   if @families.is_empty() { none } else { @family_numbers[number] }
 }
 
+// The numbers of a head's other forms. The head needn't have one itself.
+pub inline fn Vocabulary.forms_of(self, word: Str) -> [u32] {
+  found = if @find(word) is some(number) { @family_of(number) } else { @families.number_of(word) }
+  family = found else return []
+  if @families.head(family) == word { @form_numbers[family] } else { [] }
+}
+
 pub spec fn Vocabulary.spelling_of(self, number: u32) -> [u8] {
   opaque
 
@@ -110,6 +124,14 @@ fn Vocabulary.add(edit self, word: Str) -> u32 {
   @spellings.add(word)
   @bounds.push(@spellings.size)
   @forms.add(word, number)
-  if not @families.is_empty() { @family_numbers.push(@families.number_of(word)) }
+  if not @families.is_empty() { @add_to_family(word, number) }
   number
+}
+
+fn Vocabulary.add_to_family(edit self, word: Str, number: u32) {
+  found = @families.number_of(word)
+  @family_numbers.push(found)
+  if found is some(family) and @families.head(family) != word and @find(word) == number {
+    @form_numbers[family].push(number)
+  }
 }
