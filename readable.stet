@@ -6,6 +6,7 @@
 pub module
 
 import parallel
+import ./index/band
 import ./index/books { Books }
 import ./index/counting { Counter }
 import ./index/entries { Entry, Name, total_uses, zipped }
@@ -529,7 +530,8 @@ fn Library.finish_book(edit self, take title: Text) -> BookNumber {
     while search.shelved_count(@shelves) > count - size { @shelves.pop() }
 
     first = search.shelved_count(@shelves)
-    @shelves.push(Shelf.new(@books, first, count - first, @vocabulary.taught()))
+    density = if @vocabulary.families.is_empty() { band.usual_density } else { band.family_density }
+    @shelves.push(Shelf.new(@books, first, count - first, @vocabulary.taught(), density))
   }
 
   count - 1

@@ -19,7 +19,11 @@ const group_bytes = 32
 const max_in_row = 15
 
 // A group of books gets rows if they use at least one word of the band in this many.
-const least_density = 5
+pub const usual_density = 5
+
+// Families put rare forms among the common words, and a child's lists bring those in too. Rows are
+// then worth more room.
+pub const family_density = 12
 
 const cache_line = 64
 const spare_cells = 4096
@@ -83,6 +87,7 @@ pub fn Band.new(
   first_word: u32,
   word_count: Size,
   has_marks: Bool,
+  least_density: Size,
   edit scratch: Scratch,
 ) -> Band {
   require books.size > 0, 0 < word_count <= scale.max_width
@@ -91,7 +96,7 @@ pub fn Band.new(
 
   spec lists = books.map(book => book.entries)
   ranges = find_blocks(books, first_word, u32(first_word + word_count - 1))
-  row_bytes = group_bytes * dense_groups(ranges, word_count)
+  row_bytes = group_bytes * dense_groups(ranges, word_count, least_density)
   book_bits = u64(books.size - 1).bit_width()
   layout = Layout { first_word, word_count: u32(word_count), row_bytes, book_bits }
   var rows = List.filled(word_count * row_bytes, u8(0))
@@ -516,7 +521,7 @@ inline fn copy_row(source: [u32; 3 * slots], from: Int, edit row: [u32]) {
 
 // How many groups of books, from the first, are worth a place in the rows. A book's first and last
 // blocks are on average half outside the band.
-fn dense_groups(ranges: [Blocks], word_count: Size) -> Size {
+fn dense_groups(ranges: [Blocks], word_count: Size, least_density: Size) -> Size {
   claim result <= ranges.size / group_books
 
   var best = 0, best_gain = 0, gain = 0

@@ -19,21 +19,21 @@ pub fn by_head(words: [Entry], names: [Name], vocabulary: Vocabulary) -> List<Wo
 
   if not has_other_heads { return none }
 
-  var groups = List<WordUse>(), places = Map<u32, Size>()
+  // Each family's place in the groups, counted from 1. Clearing this is quicker than using a Map.
+  var places = List.filled(vocabulary.families.count(), u32(0)), groups = List<WordUse>()
   groups.reserve(words.size)
-  places.reserve(words.size)
   for entry in words {
     if possessives.get(entry.word) is some(is_possessive) {
       name = vocabulary.word(entry.word)
       head = if is_possessive { spelling.owner_of(name) } else { copy name }
       groups.push(WordUse { word: head, uses: entry.uses })
     } else if vocabulary.family_of(entry.word) is some(family) {
-      place = places.get_or_insert(family, groups.size)
-      if place == groups.size {
+      if places[family] == 0 {
         groups.push(WordUse { word: vocabulary.families.head(family), uses: 0 })
+        places[family] = u32(groups.size)
       }
 
-      groups[place].uses += entry.uses
+      groups[places[family] - 1].uses += entry.uses
     } else {
       groups.push(WordUse { word: vocabulary.word(entry.word), uses: entry.uses })
     }

@@ -64,7 +64,13 @@ spec fn is_band(one: Band, step: Int, lists: [List<Entry>]) -> Bool {
 }
 
 // No level is above `taught`.
-pub fn Shelf.new(books: Books, first_book: Size, size: Size, taught: u32) -> Shelf {
+pub fn Shelf.new(
+  books: Books,
+  first_book: Size,
+  size: Size,
+  taught: u32,
+  least_density: Size = band.usual_density,
+) -> Shelf {
   require 0 < size <= max_books
   claim result.first_book == first_book and result.order.size == size and result.is_of(books.lists)
 
@@ -74,7 +80,10 @@ pub fn Shelf.new(books: Books, first_book: Size, size: Size, taught: u32) -> She
   marked_count = (mark_before(taught) + 1) / band.mark_count + 1
   band_count = max(bands_for(lists), marked_count)
   proof scale.bands_rise(bands_for(lists), band_count)
-  var jobs = parallel.filled_by(job_count, job => make_bands(lists, job, band_count, marked_count))
+  var jobs = parallel.filled_by(
+    job_count,
+    job => make_bands(lists, job, band_count, marked_count, least_density),
+  )
   var bands = List<Band>()
   for step in 0..band_count {
     invariant bands.size == step and every done, one in bands { is_band(one, done, entries) }
@@ -125,7 +134,13 @@ fn bands_for(lists: [WordList]) -> Size {
 }
 
 // Makes one job's bands, the last one first.
-fn make_bands(lists: [WordList], job: Size, band_count: Size, marked_count: Size) -> List<Band> {
+fn make_bands(
+  lists: [WordList],
+  job: Size,
+  band_count: Size,
+  marked_count: Size,
+  least_density: Size,
+) -> List<Band> {
   require job < job_count
   spec entries = lists.map(words => words.entries)
   claim result.size == steps_before(band_count, job)
@@ -140,7 +155,7 @@ fn make_bands(lists: [WordList], job: Size, band_count: Size, marked_count: Size
 
     start = scale.start_of(step)
     width = scale.start_of(step + 1) - start
-    bands.push(Band.new(lists, u32(start), width, step < marked_count, edit scratch))
+    bands.push(Band.new(lists, u32(start), width, step < marked_count, least_density, edit scratch))
     step += job_count
   }
 
