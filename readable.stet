@@ -9,7 +9,7 @@ import parallel
 import ./index/band
 import ./index/books { Books }
 import ./index/counting { Counter }
-import ./index/entries { Entry, Name, total_uses, zipped }
+import ./index/entries { Entry, Name, is_in_order, names_among, total_uses, with_names, zipped }
 import ./index/families
 import ./index/grouping
 import ./index/knowledge { Knowledge, tally_of_names }
@@ -118,10 +118,10 @@ pub type Library {
   shelves: List<Shelf> = [],
   counter: Counter = Counter.new(),
 }
-  claim search.are_shelves_of(@shelves, @books.lists)
+  claim search.are_shelves_of(@shelves, @books)
 
-// The book has the next number, every earlier book keeps its title and its list, and no more words
-// count as taught.
+// The book has the next number, every earlier book keeps its title, list and names, and the levels
+// and families stay as they were.
 spec fn Library.adds_book(self, earlier: Library, book: BookNumber, title: Str) -> Bool {
   book == earlier.books.lists.size
     and @books.adds_one_to(earlier.books)
@@ -134,9 +134,13 @@ spec fn Library.adds_book(self, earlier: Library, book: BookNumber, title: Str) 
 spec fn Library.unfamiliar_in(self, book: Int, child: Child) -> List<Entry> {
   require 0 <= book < @books.lists.size
 
-  @books.lists[book].filter(entry => @is_unfamiliar(entry.word, child))
+  with_names(
+    @books.lists[book].filter(entry => @is_unfamiliar(entry.word, child)),
+    @books.names[book].filter(name => @is_unfamiliar_name(name, child)),
+  )
 }
 
+// The six steps, for a word that isn't one of the book's names.
 spec fn Library.is_unfamiliar(self, number: u32, child: Child) -> Bool {
   opaque
 
@@ -144,7 +148,22 @@ spec fn Library.is_unfamiliar(self, number: u32, child: Child) -> Bool {
   if @is_listed(number, child.extra) { return false }
   if @is_form_of_listed(number, child.troublesome) { return true }
   if @is_form_of_listed(number, child.extra) { return false }
-  number >= @vocabulary.covered_by(child.level)
+  not @is_covered(number, child.level)
+}
+
+// No level covers more than the last one does.
+spec fn Library.is_covered(self, number: u32, level: Size) -> Bool {
+  covered = @vocabulary.covered
+  number < covered[covered.size - 1] and (level >= covered.size or number < covered[level])
+}
+
+// The same for a name, which has no family.
+spec fn Library.is_unfamiliar_name(self, name: Name, child: Child) -> Bool {
+  opaque
+
+  if @is_listed(name.word, child.troublesome) { return true }
+  if @is_listed(name.word, child.extra) { return false }
+  name.is_possessive and @is_possessive_of_listed(name.word, child.troublesome)
 }
 
 spec fn Library.is_listed(self, number: u32, words: [Text]) -> Bool {
@@ -155,19 +174,23 @@ spec fn Library.is_form_of_listed(self, number: u32, words: [Text]) -> Bool {
   words.any(head => @vocabulary.forms_of(head).has(number))
 }
 
+spec fn Library.is_possessive_of_listed(self, number: u32, words: [Text]) -> Bool {
+  words.any(word => @vocabulary.find(spelling.possessive_of(word)) == number)
+}
+
 // The book has an unfamiliar word, and doesn't go over the share.
 spec fn Library.suits(self, book: Int, child: Child, max_share: Share) -> Bool {
   require 0 <= book < @books.lists.size
 
   stumbles = total_uses(@unfamiliar_in(book, child))
-  stumbles > 0 and stumbles * max_share.whole <= max_share.parts * total_uses(@books.lists[book])
+  stumbles > 0 and stumbles * max_share.whole <= max_share.parts * @books.length_of(book)
 }
 
 // Book a has the larger share of unfamiliar words, or an equal share and was added first.
 spec fn Library.comes_before(self, a: Int, b: Int, child: Child) -> Bool {
   if not (0 <= a < @books.lists.size and 0 <= b < @books.lists.size) { return false }
-  a_share = total_uses(@unfamiliar_in(a, child)) * total_uses(@books.lists[b])
-  b_share = total_uses(@unfamiliar_in(b, child)) * total_uses(@books.lists[a])
+  a_share = total_uses(@unfamiliar_in(a, child)) * @books.length_of(b)
+  b_share = total_uses(@unfamiliar_in(b, child)) * @books.length_of(a)
   a_share > b_share or (a_share == b_share and a < b)
 }
 
@@ -175,6 +198,20 @@ spec fn Library.comes_before(self, a: Int, b: Int, child: Child) -> Bool {
 spec fn Library.spells(self, named: [WordUse], list: [Entry]) -> Bool {
   named.size == list.size and every i, entry in list {
     named[i].word == @vocabulary.spelling_of(entry.word) and named[i].uses == entry.uses
+  }
+}
+
+// The same, with the entries put in the order of their numbers.
+spec fn Library.spells_in_order(self, named: [WordUse], list: [Entry]) -> Bool {
+  any ordered: List<Entry> {
+    is_permutation(ordered, list) and is_in_order(ordered) and @spells(named, ordered)
+  }
+}
+
+// The named words are these names and no others, each with its uses, sorted by their bytes.
+spec fn Library.spells_names(self, named: [WordUse], names: [Name]) -> Bool {
+  (every i in 1..named.size { named[i - 1].word <= named[i].word }) and any spelled: List<WordUse> {
+    is_permutation(named, spelled) and @spells(spelled, with_names([], names))
   }
 }
 
@@ -187,6 +224,11 @@ pub fn Library.new(teaching_order: [Text], take families: Families = Families.em
       and result.titles.is_empty()
       and result.vocabulary.covered.size == teaching_order.size + 1
       and identical(result.vocabulary.families, old families)
+  }
+
+  // Without families, a level covers as many numbers as it does entries.
+  claim if succeeds and (old families).is_empty() {
+    every level, count in result.vocabulary.covered { count == level }
   }
 
   Library { vocabulary: Vocabulary.new(teaching_order, families) }
@@ -225,7 +267,7 @@ pub fn Library.add_counted_book(
   claim if succeeds { @adds_book(old self, result, title) }
 
   // No use is lost, and only a book that's too long is refused as such.
-  claim if succeeds { total_uses(@books.lists[result]) == length }
+  claim if succeeds { @books.length_of(result) == length }
   claim if fails TooLong(_) { length > word_list.max_uses }
 
   // A book of single words that isn't too long is always accepted.
@@ -260,7 +302,9 @@ pub fn Library.title(self, book: BookNumber) -> Str? {
 // Counts all of a book's words, familiar or not, including its names.
 pub fn Library.count_all(self, book: BookNumber) -> Tally? {
   claim (result is not none) == (book < @books.lists.size)
-  claim if result is some(tally) { is_tally_of(tally, @books.lists[book]) }
+  claim if result is some(tally) {
+    is_tally_of(tally, with_names(@books.lists[book], @books.names[book]))
+  }
 
   plus_names((try @words_of(book)).total, @books.names[book])
 }
@@ -280,7 +324,7 @@ pub fn Library.count_unfamiliar(self, book: BookNumber, child: Child) -> Tally? 
 // rising level covers them. Untaught words come last. Returns none if there's no such book.
 pub fn Library.new_words(self, book: BookNumber, child: Child) -> List<WordUse>? {
   claim (result is not none) == (book < @books.lists.size)
-  claim if result is some(named) { @spells(named, @unfamiliar_in(book, child)) }
+  claim if result is some(named) { @spells_in_order(named, @unfamiliar_in(book, child)) }
 
   if book >= @books.count() { return none }
   known = @knowledge_of(child)
@@ -291,11 +335,15 @@ pub fn Library.new_words(self, book: BookNumber, child: Child) -> List<WordUse>?
 // they first come among those. Returns none if there's no such book.
 pub fn Library.new_families(self, book: BookNumber, child: Child) -> List<WordUse>? {
   claim (result is not none) == (book < @books.lists.size)
+  claim if result is some(heads) {
+    heads.sum(head => head.uses) == total_uses(@unfamiliar_in(book, child))
+  }
 
   if book >= @books.count() { return none }
   known = @knowledge_of(child)
   hard_names = known.unfamiliar_names(@books.names[book])
   entries = @unfamiliar_entries(book, known, hard_names)
+  prove total_uses(entries) == total_uses(@unknown_in(book, known))
   grouping.by_head(entries, hard_names, @vocabulary) else @spell(entries)
 }
 
@@ -303,6 +351,7 @@ pub fn Library.new_families(self, book: BookNumber, child: Child) -> List<WordUs
 // there's no such book.
 pub fn Library.names_used(self, book: BookNumber) -> List<WordUse>? {
   claim (result is not none) == (book < @books.lists.size)
+  claim if result is some(named) { @spells_names(named, @books.names[book]) }
 
   @spell_names(try @books.names.get(book))
 }
@@ -321,9 +370,10 @@ pub fn Library.recommend(
   claim every offer in result {
     offer.book < @books.lists.size
       and offer.title == @titles.get(offer.book)
-      and offer.running_words == total_uses(@books.lists[offer.book])
+      and offer.running_words == @books.length_of(offer.book)
       and is_tally_of(offer.unfamiliar, @unfamiliar_in(offer.book, child))
-      and @spells(offer.new_words, @unfamiliar_in(offer.book, child))
+      and @spells_in_order(offer.new_words, @unfamiliar_in(offer.book, child))
+      and @spells_names(offer.names, @books.names[offer.book])
   }
 
   // No book goes over the share, and each has something to teach.
@@ -359,12 +409,56 @@ pub fn Library.index_bytes(self) -> Int {
   @books.size_in_bytes() + @shelves.sum(one => one.size_in_bytes())
 }
 
+// What `unfamiliar_in` finds, in the index's terms.
+spec fn Library.unknown_in(self, book: Int, known: Knowledge) -> List<Entry> {
+  require 0 <= book < @books.lists.size
+
+  with_names(
+    known.unfamiliar_in(@books.lists[book]),
+    names_among(@books.names[book], known.hard_names),
+  )
+}
+
+// For a child with no troublesome words, no name is unfamiliar, and nor is any word that the level
+// or their extra words would cover by themselves.
+pub proof fn Library.is_never_harder(self, book: BookNumber, child: Child) {
+  require book < @books.lists.size, child.troublesome.is_empty()
+  claim every entry in @unfamiliar_in(book, child) {
+    @books.lists[book].has(entry)
+      and not @is_listed(entry.word, child.extra)
+      and not @is_covered(entry.word, child.level)
+  }
+}
+
 // A listed word that has no number is in no book, so it can't change a count.
 fn Library.knowledge_of(self, child: Child) -> Knowledge {
   claim every number: u32 { result.knows(number) != @is_unfamiliar(number, child) }
-  claim every book, list in @books.lists {
-    result.unfamiliar_in(list) == @unfamiliar_in(book, child)
+  claim every own in @books.names {
+    every name in own {
+      result.hard_names.has(name.key()) == @is_unfamiliar_name(name, child)
+    }
   }
+
+  claim every book in 0..@books.lists.size {
+    @unknown_in(book, result) == @unfamiliar_in(book, child)
+  }
+
+  var known = @knowledge_without_names(child)
+  if @books.name_count > 0 {
+    // A name has no family, but a possessive follows its plain name in the same way.
+    possessives = @possessives_of(child.troublesome)
+    known.set_hard_names(
+      @numbers_of(child.troublesome),
+      without(possessives, @numbers_of(child.extra)),
+    )
+  }
+
+  known
+}
+
+fn Library.knowledge_without_names(self, child: Child) -> Knowledge {
+  claim every number: u32 { result.knows(number) != @is_unfamiliar(number, child) }
+  claim result.hard_names.is_empty()
 
   var extra = @numbers_of(child.extra), troublesome = @numbers_of(child.troublesome)
   if not @vocabulary.families.is_empty() {
@@ -373,17 +467,18 @@ fn Library.knowledge_of(self, child: Child) -> Knowledge {
     extra.append(@forms_of(child.extra))
   }
 
-  var known = Knowledge.new(@vocabulary.covered_by(child.level), extra, troublesome)
-  if @books.name_count > 0 {
-    // A name has no family, but a possessive follows its plain name in the same way.
-    possessives = @numbers_of(child.troublesome.map(word => spelling.possessive_of(word)))
-    known.set_hard_names(
-      @numbers_of(child.troublesome),
-      without(possessives, @numbers_of(child.extra)),
-    )
+  prove every number: u32 {
+    extra.has(number)
+      == (@is_listed(number, child.extra) or @is_form_of_listed(number, child.extra))
   }
 
-  known
+  prove every number: u32 {
+    troublesome.has(number)
+      == (@is_listed(number, child.troublesome)
+        or (@is_form_of_listed(number, child.troublesome) and not @is_listed(number, child.extra)))
+  }
+
+  Knowledge.new(@vocabulary.covered_by(child.level), extra, troublesome)
 }
 
 fn Library.numbers_of(self, words: [Text]) -> List<u32> {
@@ -401,6 +496,14 @@ fn Library.forms_of(self, words: [Text]) -> List<u32> {
   numbers
 }
 
+fn Library.possessives_of(self, words: [Text]) -> List<u32> {
+  claim every number: u32 {
+    result.has(number) == @is_possessive_of_listed(number, words)
+  }
+
+  words.filter_map(word => @vocabulary.find(spelling.possessive_of(word)))
+}
+
 fn without(take numbers: List<u32>, left_out: [u32]) -> List<u32> {
   claim every number: u32 {
     result.has(number) == ((old numbers).has(number) and not left_out.has(number))
@@ -416,8 +519,9 @@ fn without(take numbers: List<u32>, left_out: [u32]) -> List<u32> {
 fn Library.recommendation_of(self, found: Match, known: Knowledge) -> Recommendation {
   claim result.book == found.book and result.running_words == found.running_words
   claim result.title == @titles.get(found.book) and found.book < @books.lists.size
-  claim is_tally_of(result.unfamiliar, known.unfamiliar_in(@books.lists[found.book]))
-  claim @spells(result.new_words, known.unfamiliar_in(@books.lists[found.book]))
+  claim is_tally_of(result.unfamiliar, @unknown_in(found.book, known))
+  claim @spells_in_order(result.new_words, @unknown_in(found.book, known))
+  claim @spells_names(result.names, @books.names[found.book])
 
   hard_names = known.unfamiliar_names(@books.names[found.book])
   unfamiliar = plus_names(known.count_unfamiliar(@books.words(found.book)), hard_names)
@@ -438,8 +542,8 @@ fn Library.recommendation_of(self, found: Match, known: Knowledge) -> Recommenda
 proof fn Library.matches_mean_the_same(self, known: Knowledge, child: Child, max_share: Share) {
   spec all = search.all_matches(@books, known)
 
-  require every book, list in @books.lists {
-    known.unfamiliar_in(list) == @unfamiliar_in(book, child)
+  require every book in 0..@books.lists.size {
+    @unknown_in(book, known) == @unfamiliar_in(book, child)
   }
 
   claim every book, found in all {
@@ -469,9 +573,12 @@ fn Library.unfamiliar_entries(
   known: Knowledge,
   hard_names: [Name],
 ) -> List<Entry> {
+  claim book < @books.lists.size and is_in_order(result)
+  claim is_permutation(result, with_names(known.unfamiliar_in(@books.lists[book]), hard_names))
+
   var entries = known.unfamiliar_entries(@books.words(book))
   if not hard_names.is_empty() {
-    for name in hard_names { entries.push(Entry { word: name.word, uses: name.uses }) }
+    entries.append(hard_names.map(name => Entry { word: name.word, uses: name.uses }))
     entries.sort_by_int(entry => entry.word)
   }
 
@@ -479,14 +586,17 @@ fn Library.unfamiliar_entries(
 }
 
 fn Library.spell(self, entries: [Entry]) -> List<WordUse> {
-  claim @spells(result, entries)
+  claim @spells(result, entries) and result.sum(one => one.uses) == total_uses(entries)
 
   @vocabulary.prefetch(entries)
   entries.map(entry => WordUse { word: @vocabulary.word(entry.word), uses: entry.uses })
 }
 
 fn Library.spell_names(self, names: [Name]) -> List<WordUse> {
-  var spelled = names.map(name => WordUse { word: @vocabulary.word(name.word), uses: name.uses })
+  claim @spells_names(result, names)
+
+  var spelled = @spell(names.map(name => Entry { word: name.word, uses: name.uses }))
+  prove @spells(spelled, with_names([], names))
   spelled.sort_with((a, b) => a.word < b.word)
   spelled
 }
@@ -499,7 +609,7 @@ fn Library.add_counts(
 ) -> BookNumber fails TooLong {
   claim if fails { identical(self, old self) }
   claim if succeeds { @adds_book(old self, result, title) }
-  claim if succeeds { total_uses(@books.lists[result]) == counts.values().sum() }
+  claim if succeeds { @books.length_of(result) == counts.values().sum() }
   claim fails == (counts.values().sum() > word_list.max_uses)
 
   var running_words = 0
@@ -511,9 +621,12 @@ fn Library.add_counts(
     entries.push(Entry { word: @vocabulary.find_or_add(word), uses: u32(uses) })
   }
 
+  prove total_uses(entries) == counts.values().sum()
   entries.sort_by_int(entry => entry.word)
   var words = entries.map(entry => entry.word), uses = entries.map(entry => entry.uses)
+  prove uses.sum() == counts.values().sum()
   (left, used) = take_names(names, @vocabulary, edit words, edit uses)
+  prove zipped(words[..left], uses[..left]).map(entry => entry.uses) == uses[..left]
   @books.push(words[..left], uses[..left], used)
   @finish_book(title)
 }
@@ -521,7 +634,7 @@ fn Library.add_counts(
 // Gives the newest book its title, and returns its number.
 fn Library.finish_book(edit self, take title: Text) -> BookNumber {
   claim @titles == old @titles + [title] and result == @books.lists.size - 1
-  claim @books.lists == (old @books).lists
+  claim @books.lists == (old @books).lists and @books.names == (old @books).names
 
   @titles.push(title)
   count = @books.count()

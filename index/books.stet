@@ -24,6 +24,12 @@ pub type Books {
   pub readonly lists: ProofOnly<List<List<Entry>>> = proof_only([]),
 }
   claim every list in @lists { total_uses(list) <= word_list.max_uses }
+  claim @name_count > 0 or every own in @names { own.is_empty() }
+  claim @lists.size == @places.size
+    and @names.size == @places.size
+    and every book, place in @places {
+      place.running_words == total_uses(@lists[book]) + name_uses(@names[book])
+    }
 
   // The pages still hold every book's list as it was added.
   claim @lists.size == @places.size
@@ -40,6 +46,7 @@ spec fn Place.has(self, pages: [List<u8>], list: [Entry]) -> Bool {
 // How many running words a book has, including its names.
 pub spec fn Books.length_of(self, book: Int) -> Int {
   require 0 <= book < @lists.size
+  claim 0 <= result <= word_list.max_uses
 
   total_uses(@lists[book]) + name_uses(@names[book])
 }

@@ -71,3 +71,25 @@ pub spec fn name_uses(names: [Name]) -> Int { names.sum(name => name.uses) }
 pub spec fn names_among(names: [Name], keys: [Int]) -> List<Name> {
   names.filter(name => keys.has(name.key()))
 }
+
+pub spec fn are_rising_keys(keys: [Int]) -> Bool {
+  every i in 0..keys.size {
+    every j in 0..i { keys[j] < keys[i] }
+  }
+}
+
+// The entries, and then the names as entries.
+pub spec fn with_names(entries: [Entry], names: [Name]) -> List<Entry> {
+  opaque
+
+  claim result.size == entries.size + names.size
+  claim total_uses(result) == total_uses(entries) + name_uses(names)
+
+  entries + names.map(name => Entry { word: name.word, uses: name.uses })
+}
+
+pub spec fn is_in_order(entries: [Entry]) -> Bool {
+  every i in 0..entries.size {
+    every j in 0..i { entries[j].word <= entries[i].word }
+  }
+}

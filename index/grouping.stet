@@ -2,7 +2,7 @@
 //
 // A recommendation has hundreds of new words, and looking each one up by its spelling would take
 // longer than the search. So they're grouped by number, and only names need their spellings.
-import ./entries { Entry, Name }
+import ./entries { Entry, Name, total_uses }
 import ./spelling
 import ./vocabulary { Vocabulary }
 
@@ -12,6 +12,8 @@ pub data WordUse { word: Text, uses: u32 }
 // Returns each head once, with its words' uses, in the order that they first come. Returns none if
 // each word is its own head. `names` has those of the words that are the book's names.
 pub fn by_head(words: [Entry], names: [Name], vocabulary: Vocabulary) -> List<WordUse>? {
+  claim if result is some(groups) { groups.sum(group => group.uses) == total_uses(words) }
+
   possessives = Map.of(names, name => (name.word, name.is_possessive))
   has_other_heads = words.any(entry => {
     possessives.get(entry.word) else is_form(entry.word, vocabulary)
@@ -22,7 +24,9 @@ pub fn by_head(words: [Entry], names: [Name], vocabulary: Vocabulary) -> List<Wo
   // Each family's place in the groups, counted from 1. Clearing this is quicker than using a Map.
   var places = List.filled(vocabulary.families.count(), u32(0)), groups = List<WordUse>()
   groups.reserve(words.size)
-  for entry in words {
+  for at, entry in words {
+    invariant groups.sum(group => group.uses) == total_uses(words[..at])
+
     if possessives.get(entry.word) is some(is_possessive) {
       name = vocabulary.word(entry.word)
       head = if is_possessive { spelling.owner_of(name) } else { copy name }
@@ -49,7 +53,14 @@ fn is_form(word: u32, vocabulary: Vocabulary) -> Bool {
 }
 
 fn merged(groups: [WordUse]) -> List<WordUse> {
+  claim result.sum(group => group.uses) == groups.sum(group => group.uses)
+
   var totals = Map<Text, u32>()
-  for group in groups { totals.get_or_insert(group.word, 0) += group.uses }
-  totals.into_list().map(((word, uses)) => WordUse { word, uses })
+  for at, group in groups {
+    invariant totals.values().sum() == groups[..at].sum(done => done.uses)
+
+    totals.get_or_insert(group.word, 0) += group.uses
+  }
+
+  totals.map((word, uses) => WordUse { word, uses })
 }

@@ -1,7 +1,8 @@
 // What a child knows, in word numbers, and how much of a book falls outside it.
 import sorted/numbers
 import ./entries {
-  Entry, Name, among, between, is_rising, is_vocabulary, key_of, name_uses, names_among, total_uses,
+  Entry, Name, among, are_rising_keys, between, is_rising, is_vocabulary, key_of, name_uses,
+  names_among, total_uses,
 }
 import ./word_list { Tally, WordList, is_tally_of }
 
@@ -17,6 +18,7 @@ pub type Knowledge {
 }
   claim is_rising(@extra) and every word in @extra { word >= @level }
   claim is_rising(@troublesome) and every word in @troublesome { word < @level }
+  claim are_rising_keys(@hard_names)
 
 // The level covers the words that are numbered below it. The lists can be in any order, and can
 // repeat a word or each other.
@@ -26,6 +28,8 @@ pub fn Knowledge.new(level: u32, extra: [u32], troublesome: [u32]) -> Knowledge 
   claim every word: u32 {
     extra.has(word) or troublesome.has(word) or result.knows(word) == (word < level)
   }
+
+  claim result.hard_names.is_empty()
 
   trouble = Set.of(troublesome.filter(word => word >= level))
   Knowledge {
@@ -37,6 +41,13 @@ pub fn Knowledge.new(level: u32, extra: [u32], troublesome: [u32]) -> Knowledge 
 
 // Gives the words that are unfamiliar as any name, and the others that are only so as possessives.
 pub fn Knowledge.set_hard_names(edit self, words: [u32], possessives: [u32]) {
+  claim every name: Name {
+    @hard_names.has(name.key())
+      == (words.has(name.word) or (name.is_possessive and possessives.has(name.word)))
+  }
+
+  claim @level == old @level and @extra == old @extra and @troublesome == old @troublesome
+
   var keys = words.map(word => key_of(word, false))
   for word in words + possessives { keys.push(key_of(word, true)) }
   keys.sort()
@@ -51,6 +62,11 @@ pub spec fn Knowledge.knows(self, word: u32) -> Bool {
 // What checking every word of a book finds.
 pub spec fn Knowledge.unfamiliar_in(self, book: [Entry]) -> List<Entry> {
   book.filter(entry => not @knows(entry.word))
+}
+
+// The unfamiliar uses of a book's list and its names.
+pub spec fn Knowledge.stumbles_in(self, list: [Entry], names: [Name]) -> Int {
+  total_uses(@unfamiliar_in(list)) + name_uses(names_among(names, @hard_names))
 }
 
 pub simd fn Knowledge.count_unfamiliar(self, book: WordList) -> Tally {

@@ -1,5 +1,5 @@
 // The names that a caller gives for one book, and how they're picked out of its words.
-import ./entries { Name }
+import ./entries { Name, name_uses }
 import ./spelling { NotOneWord }
 import ./vocabulary { Vocabulary }
 
@@ -26,12 +26,17 @@ pub fn take_names(
   edit uses: [u32],
 ) -> (Size, List<Name>) {
   require uses.size == words.size
+  claim result.0 <= uses.size and uses[..result.0].sum() + name_uses(result.1) == (old uses).sum()
 
   // A name that's taken is left with no uses. Possessives go first, so that one that's also given
   // as a name keeps its head.
   var taken = List<Name>(), first = words.size
   for (spellings, is_possessive) in [(names.possessives[..], true), (names.plain[..], false)] {
+    invariant first <= uses.size and uses.sum() + name_uses(taken) == (old uses).sum()
+
     for name in spellings {
+      invariant first <= uses.size and uses.sum() + name_uses(taken) == (old uses).sum()
+
       word = vocabulary.find(name) else continue
       at = words.partition_point(other => other < word)
       if words.get(at) != word or uses[at] == 0 { continue }
@@ -40,15 +45,23 @@ pub fn take_names(
     }
   }
 
-  (first + close_gaps(edit words[first..], edit uses[first..]), taken)
+  spec before = uses
+  left = first + close_gaps(edit words[first..], edit uses[first..])
+  prove before == before[..first] + before[first..]
+  prove uses[..left] == before[..first] + uses[first..][..left - first]
+  (left, taken)
 }
 
 // Moves the words that have uses to the front, and returns how many there are.
 fn close_gaps(edit words: [u32], edit uses: [u32]) -> Size {
   require uses.size == words.size
+  claim result <= uses.size and uses[..result].sum() == (old uses).sum()
 
   var kept: Size = 0
   for at in 0..words.size {
+    invariant kept <= at and uses[..kept].sum() == (old uses)[..at].sum()
+    invariant every later in at..uses.size { uses[later] == (old uses)[later] }
+
     (word, count) = (words[at], uses[at])
     (words[kept], uses[kept]) = (word, count)
     kept += Int(count != 0)

@@ -4,7 +4,7 @@ part proofs/search
 import parallel
 import ./band
 import ./books { Books }
-import ./entries { Entry, among, total_uses, uses_from }
+import ./entries { Entry, Name, among, name_uses, names_among, total_uses, uses_from }
 import ./grades { Grade, are_rising }
 import ./knowledge { Knowledge, tally_of_names }
 import ./postings { Sums, max_books, weighted }
@@ -27,23 +27,24 @@ pub spec fn all_matches(books: Books, known: Knowledge) -> List<Match> {
 
   claim are_matches_for(result, books)
   claim every book, list in books.lists {
-    result[book].unfamiliar_uses == total_uses(known.unfamiliar_in(list))
+    result[book].unfamiliar_uses == known.stumbles_in(list, books.names[book])
   }
 
   range_list(0, books.lists.size).map(book => {
     list: [Entry] = if 0 <= book < books.lists.size { books.lists[book] } else { [] }
+    names: [Name] = if 0 <= book < books.names.size { books.names[book] } else { [] }
     Match {
       book: book.clamp(0, 1 << 56),
-      unfamiliar_uses: u32(total_uses(known.unfamiliar_in(list)).clamp(0, word_list.max_uses)),
-      running_words: u32(total_uses(list).clamp(0, word_list.max_uses)),
+      unfamiliar_uses: u32(known.stumbles_in(list, names).clamp(0, word_list.max_uses)),
+      running_words: u32((total_uses(list) + name_uses(names)).clamp(0, word_list.max_uses)),
     }
   })
 }
 
 // The shelves hold the first books, in order.
-pub spec fn are_shelves_of(shelves: [Shelf], lists: [List<Entry>]) -> Bool {
+pub spec fn are_shelves_of(shelves: [Shelf], books: Books) -> Bool {
   every i, one in shelves {
-    one.is_of(lists)
+    one.is_of(books)
       and one.first_book
         == if i == 0 { 0 } else { shelves[i - 1].first_book + shelves[i - 1].order.size }
   }
@@ -63,7 +64,7 @@ pub fn best(
   limit: Size,
 ) -> List<Match> {
   spec all = all_matches(books, known)
-  proved require are_shelves_of(shelves, books.lists)
+  proved require are_shelves_of(shelves, books)
   claim result.size <= limit and are_chosen_from(result, all, max_share)
   claim every found in all { is_settled(found, result, max_share, limit) }
   claim every i in 0..result.size {
@@ -112,7 +113,7 @@ fn search_part(
   limit: Size,
 ) -> Shortlist {
   spec all = all_matches(books, known)
-  proved require are_shelves_of(shelves, books.lists)
+  proved require are_shelves_of(shelves, books)
   claim result.all == all and result.max_share == max_share and result.limit == limit
   claim result.covers(start_of(job, shelves, all.size), start_of(job + 1, shelves, all.size))
 
@@ -162,6 +163,11 @@ inline fn unfamiliar_uses_between(
   least: Int,
   most: u32,
 ) -> u32? {
+  proved require book < books.lists.size
+  spec stumbles = known.stumbles_in(books.lists[book], books.names[book])
+  claim (result is not none) == (least <= stumbles <= most)
+  claim if result is some(uses) { uses == stumbles }
+
   named = tally_of_names(known.unfamiliar_names(books.names[book])).uses
   if named > most { return none }
   (try known.count_unfamiliar_between(books.words(book), least - named, most - named)).uses + named
@@ -176,9 +182,7 @@ inline fn uses_to_beat(rival: Match, running_words: u32) -> Int {
 
 // Tries the books in rounds, the highest grades first, until none that's left could be kept.
 simd fn search_shelf(one: Shelf, books: Books, known: Knowledge, edit kept: Shortlist) {
-  proved require one.is_of(books.lists),
-    kept.all == all_matches(books, known),
-    kept.matches().size == 0
+  proved require one.is_of(books), kept.all == all_matches(books, known), kept.matches().size == 0
   claim kept.follows(old kept) and kept.covers(one.first_book, one.first_book + one.order.size)
 
   var corrections = [u32(0); max_books], all_grades = [Grade(0); max_books]
@@ -217,7 +221,7 @@ inline fn try_overlooked(
   ceiling: Grade,
   edit kept: Shortlist,
 ) {
-  proved require one.is_of(books.lists), are_matches_for(kept.all, books)
+  proved require one.is_of(books), are_matches_for(kept.all, books)
   proved require are_corrections(corrections, one, level, kept.all)
   proved require graded.size % grades.group_size == 0, has_tried(kept, one, graded, ceiling)
   claim kept.follows(old kept)
@@ -238,7 +242,7 @@ inline fn correct(one: Shelf, known: Knowledge, edit corrections: Sums) {
   proved require every sum in corrections { sum == 0 }
   claim every place, list in one.lists {
     (uses_from(list, known.level) + corrections[place]) % (1 << 32)
-      == total_uses(known.unfamiliar_in(list)) % (1 << 32)
+      == known.stumbles_in(list, one.name_index.names[place]) % (1 << 32)
   }
 
   one.add_uses(known.extra, minus_one, edit corrections)
@@ -274,7 +278,7 @@ inline fn try_books(
   corrections: Sums,
   edit kept: Shortlist,
 ) {
-  proved require one.is_of(books.lists), are_matches_for(kept.all, books)
+  proved require one.is_of(books), are_matches_for(kept.all, books)
   proved require are_corrections(corrections, one, level, kept.all), are_rising(places)
   proved require every place in places {
     place >= one.order.size or not kept.has(book_of(one, place))

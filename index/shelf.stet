@@ -5,7 +5,7 @@
 import parallel
 import ./band { Band }
 import ./books { Books }
-import ./entries { Entry, among, is_rising, total_uses, uses_from, uses_of }
+import ./entries { Entry, among, is_rising, name_uses, total_uses, uses_from, uses_of }
 import ./name_index { NameIndex }
 import ./postings { Sums, max_books, weighted }
 import ./scale { first_word_of }
@@ -34,17 +34,23 @@ pub type Shelf {
   pub readonly lists: ProofOnly<List<List<Entry>>>,
 }
   claim is_an_order(@order) and @order.size <= max_books
-  claim @lists.size == @order.size and @lengths.size == @order.size
-  claim every place, list in @lists { @lengths[place] == total_uses(list) }
+  claim @lists.size == @order.size
+    and @lengths.size == @order.size
+    and @name_index.names.size == @order.size
+  claim every place, list in @lists {
+    @lengths[place] == total_uses(list) + name_uses(@name_index.names[place])
+  }
   claim every step, one in @bands { is_band(one, step, @lists) }
   claim every list in @lists {
     every entry in list { entry.word < first_word_of(@bands.size) }
   }
 
-// The shelf was made from the lists that these books have.
-pub spec fn Shelf.is_of(self, lists: [List<Entry>]) -> Bool {
-  @first_book + @order.size <= lists.size
-    and every place, book in @order { @lists[place] == lists[@first_book + book] }
+// The shelf was made from the lists and names that these books have.
+pub spec fn Shelf.is_of(self, books: Books) -> Bool {
+  @first_book + @order.size <= books.lists.size and every place, book in @order {
+    @lists[place] == books.lists[@first_book + book]
+      and @name_index.names[place] == books.names[@first_book + book]
+  }
 }
 
 // Each book has one place.
@@ -72,7 +78,7 @@ pub fn Shelf.new(
   least_density: Size = band.usual_density,
 ) -> Shelf {
   require 0 < size <= max_books
-  claim result.first_book == first_book and result.order.size == size and result.is_of(books.lists)
+  claim result.first_book == first_book and result.order.size == size and result.is_of(books)
 
   order = largest_first(books, first_book, size)
   lists = order.map(book => books.words(first_book + book))

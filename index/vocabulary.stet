@@ -27,6 +27,7 @@ pub type Vocabulary {
   family_numbers: List<u32?> = [],
   form_numbers: List<List<u32>>,
 }
+  claim every count in @covered { count <= @covered[@covered.size - 1] }
 
 // Each entry takes a number, and a head's forms follow it unless they came earlier. A word that's
 // covered twice keeps its first number, and its second is never found.
@@ -35,6 +36,14 @@ pub fn Vocabulary.new(
   take families: Families = Families.empty(),
 ) -> Vocabulary fails NotOneWord {
   claim succeeds == spelling.are_words(teaching_order)
+  claim if succeeds {
+    result.covered.size == teaching_order.size + 1 and identical(result.families, old families)
+  }
+
+  // Without families, a level covers as many numbers as it does entries.
+  claim if succeeds and (old families).is_empty() {
+    every level, count in result.covered { count == level }
+  }
 
   var vocabulary = Vocabulary {
     forms: FormTable.new(),
@@ -43,6 +52,8 @@ pub fn Vocabulary.new(
   }
 
   for entry in teaching_order {
+    invariant vocabulary.covered[vocabulary.covered.size - 1] == vocabulary.bounds.size - 1
+
     word = spelling.one_word(entry)
     _ = vocabulary.add(word)
     for form in copy vocabulary.families.forms_of(word) { _ = vocabulary.find_or_add(form) }
@@ -106,6 +117,8 @@ pub inline fn Vocabulary.family_of(self, number: u32) -> u32? {
 
 // The numbers of a head's other forms. The head needn't have one itself.
 pub inline fn Vocabulary.forms_of(self, word: Str) -> [u32] {
+  claim if @families.is_empty() { result.is_empty() }
+
   found = if @find(word) is some(number) { @family_of(number) } else { @families.number_of(word) }
   family = found else return []
   if @families.head(family) == word { @form_numbers[family] } else { [] }

@@ -12,7 +12,7 @@ spec fn are_corrections(corrections: Sums, one: Shelf, level: u32, all: [Match])
   every place, list in one.lists {
     book = book_of(one, place)
     book < all.size
-      and all[book].running_words == total_uses(list)
+      and all[book].running_words == one.lengths[place]
       and all[book].unfamiliar_uses <= all[book].running_words
       and all[book].unfamiliar_uses == (uses_from(list, level) + corrections[place]) % (1 << 32)
   }
