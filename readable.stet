@@ -343,7 +343,6 @@ pub fn Library.new_families(self, book: BookNumber, child: Child) -> List<WordUs
   known = @knowledge_of(child)
   hard_names = known.unfamiliar_names(@books.names[book])
   entries = @unfamiliar_entries(book, known, hard_names)
-  prove total_uses(entries) == total_uses(@unknown_in(book, known))
   grouping.by_head(entries, hard_names, @vocabulary) else @spell(entries)
 }
 
@@ -465,11 +464,6 @@ fn Library.knowledge_without_names(self, child: Child) -> Knowledge {
     // A form follows a troublesome head unless it's extra itself.
     troublesome.append(without(@forms_of(child.troublesome), extra))
     extra.append(@forms_of(child.extra))
-  }
-
-  prove every number: u32 {
-    extra.has(number)
-      == (@is_listed(number, child.extra) or @is_form_of_listed(number, child.extra))
   }
 
   prove every number: u32 {
@@ -624,7 +618,6 @@ fn Library.add_counts(
   prove total_uses(entries) == counts.values().sum()
   entries.sort_by_int(entry => entry.word)
   var words = entries.map(entry => entry.word), uses = entries.map(entry => entry.uses)
-  prove uses.sum() == counts.values().sum()
   (left, used) = take_names(names, @vocabulary, edit words, edit uses)
   prove zipped(words[..left], uses[..left]).map(entry => entry.uses) == uses[..left]
   @books.push(words[..left], uses[..left], used)

@@ -49,11 +49,8 @@ pub fn NameIndex.add_uses(self, keys: [Int], edit sums: Sums) {
     proof none_are_added(@cells, from, at, keys, old sums, sums)
     while at < @cells.size and @cells[at].name.key() == key {
       invariant at <= @cells.size and has_added(@cells[..at], keys, old sums, sums)
-      invariant every j in at..@cells.size { @cells[j].name.key() >= key }
 
-      spec before = sums
       sums[@cells[at].place] +%= @cells[at].name.uses
-      proof one_is_added(@cells, at, keys, old sums, before, sums)
       at += 1
     }
   }
@@ -62,8 +59,6 @@ pub fn NameIndex.add_uses(self, keys: [Int], edit sums: Sums) {
   prove every place, own in @names {
     sums[place] == ((old sums)[place] + name_uses(names_among(own, keys))) % (1 << 32)
   } by {
-    unfold has_added(@cells[..@cells.size], keys, old sums, sums)
-    prove uses_at(@cells, place, keys) == uses_at(cells_of(@names, @names.size), place, keys)
     cells_have_names(@names, @names.size, place, keys)
   }
 }
@@ -95,16 +90,6 @@ proof fn none_are_added(cells: [Cell], from: Int, to: Int, keys: [Int], first: S
   require 0 <= from <= to <= cells.size, has_added(cells[..from], keys, first, sums)
   require every j in from..to { not keys.has(cells[j].name.key()) }
   claim has_added(cells[..to], keys, first, sums)
-}
-
-proof fn one_is_added(cells: [Cell], at: Int, keys: [Int], first: Sums, before: Sums, after: Sums) {
-  require 0 <= at < cells.size, has_added(cells[..at], keys, first, before)
-  require keys.has(cells[at].name.key())
-  require every place in 0..max_books {
-    after[place] == before[place] +% if cells[at].place == place { cells[at].name.uses } else { 0 }
-  }
-
-  claim has_added(cells[..at + 1], keys, first, after)
 }
 
 proof fn cells_have_names(names: [List<Name>], count: Int, place: Int, keys: [Int]) {

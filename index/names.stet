@@ -47,7 +47,6 @@ pub fn take_names(
 
   spec before = uses
   left = first + close_gaps(edit words[first..], edit uses[first..])
-  prove before == before[..first] + before[first..]
   prove uses[..left] == before[..first] + uses[first..][..left - first]
   (left, taken)
 }
@@ -59,7 +58,6 @@ fn close_gaps(edit words: [u32], edit uses: [u32]) -> Size {
 
   var kept: Size = 0
   for at in 0..words.size {
-    invariant kept <= at and uses[..kept].sum() == (old uses)[..at].sum()
     invariant every later in at..uses.size { uses[later] == (old uses)[later] }
 
     (word, count) = (words[at], uses[at])
