@@ -50,17 +50,17 @@ pub fn Families.new(families: [Family]) -> Families fails NotOneWord | InTwoFami
 
 pub inline fn Families.is_empty(self) -> Bool { @numbers.is_empty() }
 
-pub fn Families.count(self) -> Size { @forms.size }
+internal fn Families.count(self) -> Size { @forms.size }
 
 // The word has to be in its standard spelling, here and in `forms_of`.
-pub fn Families.number_of(self, word: Str) -> u32? { try @numbers.get(word) }
+internal fn Families.number_of(self, word: Str) -> u32? { try @numbers.get(word) }
 
-pub inline fn Families.head(self, family: u32) -> Str {
+internal inline fn Families.head(self, family: u32) -> Str {
   @heads[@bounds[family]..@bounds[Int(family) + 1]]
 }
 
 // The other forms of a head, once each and as they were listed. Any other word has none.
-pub fn Families.forms_of(self, word: Str) -> [Text] {
+internal fn Families.forms_of(self, word: Str) -> [Text] {
   number = @numbers.get(word) else return []
   if @head(number) == word { @forms[number] } else { [] }
 }
