@@ -94,3 +94,18 @@ test "a family's entries have to be single words" {
   expect Families.new([family("go", ["good-bye"])]) fails NotOneWord { text: "good-bye" }
   expect Families.new([family("", ["goes"])]) fails NotOneWord { text: "" }
 }
+
+type FewWords = List<u8> where 1 <= it.size <= 4
+type FewFamilies = List<FewWords> where it.size <= 4
+
+test "families are refused exactly when they share a word" (numbers: FewFamilies) {
+  groups = numbers.map(group => group.map(number => "w{number % 16}"))
+  given = groups.map(words => family(words[0], words[1..]))
+  shared = groups.join([]).filter(word => groups.count(words => words.has(word)) > 1)
+  _ = Families.new(given) catch InTwoFamilies { word } {
+    expect shared.has(word)
+    return
+  }
+
+  expect shared.is_empty()
+}
