@@ -317,7 +317,9 @@ pub fn Library.count_unfamiliar(self, book: BookNumber, child: Child) -> Tally? 
   words = try @words_of(book)
   words.prefetch()
   known = @knowledge_of(child)
-  plus_names(known.count_unfamiliar(words), known.unfamiliar_names(@books.names[book]))
+  tally = known.count_unfamiliar(words)
+  if known.hard_names.is_empty() { return tally }
+  plus_names(tally, known.unfamiliar_names(@books.names[book]))
 }
 
 // Names the words of a book that the child doesn't know, in lower case and in the order that a
