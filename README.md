@@ -28,16 +28,19 @@ That prints `Mog: 3 of 10 (on, dog, ran)`. demo/main.stet is a longer example, w
 
 | Call | What it does |
 |-|-|
-| `Library.new(teaching_order)` | Starts an empty library. |
-| `add_book(title, text)` | Indexes a text, and returns the book's number, counting from 0. |
-| `add_counted_book(title, words)` | The same, for words that you've counted yourself. |
+| `Library.new(teaching_order, families)` | Starts an empty library. The families can be left out. |
+| `add_book(title, text, names)` | Indexes a text, and returns the book's number, counting from 0. The names can be left out. |
+| `add_counted_book(title, words, names)` | The same, for words that you've counted yourself. |
+| `Families.new(families)`, `Names.new(names)` | Check a library's word families, and a book's own names. |
 | `Child.new(level, extra, troublesome)` | A child who knows the first `level` entries of the teaching order and the extra words, but not the troublesome ones. |
 | `Share.percent(2)`, `Share.new(1, 200)` | An exact share of a book's running words. One over 100%, or out of 0, panics. |
-| `recommend(child, max_share, limit)` | The books that have something new and don't go over the share, closest to it first, each with its new words. |
+| `recommend(child, max_share, limit)` | The books that have something new and don't go over the share, closest to it first, each with its `new_words`, `new_families()` and `names`. |
 | `count_unfamiliar(book, child)` | How many different `words` the child doesn't know, and their `uses` in all. |
-| `new_words(book, child)` | Those words and their uses, in teaching order, with untaught ones last. |
+| `new_words(book, child)` | Those words and their uses, in the order that a rising level covers them, with untaught ones last. |
+| `new_families(book, child)` | The head of each new word once, with the total uses of its new words. |
+| `names_used(book)` | The names that the book uses, including those with 's, and their uses, sorted by code point. |
 | `title(book)`, `count_all(book)`, `book_count()` | What the library holds. |
-| `index_bytes()` | The size of the books' lists and shelves, without the titles or the table of words. |
+| `index_bytes()` | The size of the books' lists, names and shelves, without the titles or the table of words. |
 
 A call that takes a book's number returns none if there's no such book.
 
@@ -45,13 +48,47 @@ A word is a run of letters and digits with at least one letter, and may have apo
 
 A word that's broken by a hyphen at the end of a line is read as one, so "ele-" with "phant" on the next line is "elephant". A text can't show whether that hyphen was a real one, so it's always dropped: "well-" with "known" on the next line becomes "wellknown", though "well-known" within a line is two words.
 
-A library lives in memory, and only grows. To rebuild one without the texts, save each book's `new_words(book, Child.new(0))`, which is its whole vocabulary, and pass that to `add_counted_book`.
+## Families and names
+
+A child who knows "jump" can read "jumped", and a character's name is simply read out. You supply both, and the package guesses neither.
+
+```stet
+families = Families.new([Family { head: "jump", forms: ["jumps", "jumped"] }])
+var library = Library.new(["the", "cat", "jump"], families)
+book = library.add_book("Mog", "Mog jumped. Mog’s cat jumps.", Names.new(["Mog"]))
+```
+
+At level 3, nothing in that book is new. At level 2, its new words are "jumps" and "jumped", and its one new family is "jump", with two uses. The names that it uses are "mog" and "mog's".
+
+A word in no family is its own head, and a word in two families fails with `InTwoFamilies`. A level covers a form from its head's place, or from its own if that's earlier. In its own book alone, a name leaves any family and is its own head, and the name with 's is a name that has it as its head. The first of these that applies says whether a child knows a word:
+
+1. The word is troublesome: unfamiliar.
+2. The word is extra: known.
+3. Its head is troublesome: unfamiliar.
+4. Its head is extra: known.
+5. It's one of this book's names, or the level covers it: known.
+6. Otherwise it's unfamiliar.
+
+Case doesn't matter for names either. So in a book where Rose is a name, the flower is too, and counts as known.
+
+## Rebuilding a library
+
+A library lives in memory, and only grows. To rebuild one without the texts, start it with the same teaching order and families, and add each book's saved words with the names that you gave for it:
+
+```stet
+words = library.new_words(book, Child.new(0)) else panic("no such book")
+used = library.names_used(book) else panic("no such book")
+_ = rebuilt.add_counted_book(title, words + used, Names.new(given_names))
+```
+
+Those two lists are the book's whole vocabulary, and every answer is the same apart from the order of untaught words. Save the names as you gave them, since `names_used` can't stand in for them: for a book that only says "Mog's", it leaves out "Mog", which is that word's head.
 
 ## How it works
 
-A book's words are stored as rising numbers in packed blocks of 32, with running counts of use and a skip table (index/word_list.stet). One skip says how much of the book lies beyond a level, and at most one more for each word on the child's lists corrects that. Every count that the package reports comes from those skips.
+A book's words are stored as rising numbers in packed blocks of 32, with running counts of use and a skip table (index/word_list.stet). One skip says how much of the book lies beyond a level, and at most one more for each word on the child's lists corrects that. Every count that the package reports comes from those skips and the book's names.
 
 - **Adding a book.** Vector code cuts the text at spaces and punctuation, and looks up each run of bytes as it stands (index/forms.stet, index/piece.stet). Broken words are joined first (index/breaks.stet). The rest of the rules of spelling only run the first time that a run is seen. A long text is shared among up to four cores.
+- **Families and names.** Words are numbered in the order that a rising level covers them, so a level still takes one skip (index/vocabulary.stet). A head on a child's list brings its forms. A book's names are kept beside its list and not in it (index/names.stet), and each shelf indexes them for a child who finds one troublesome (index/name_index.stet).
 - **Recommending.** Books are summarized by word on shelves of 256, and then of 4,096 (index/shelf.stet). Those show which books could be among the best, so most need no skip (index/search.stet). A search uses every core. The call that adds every 256th book also builds a shelf, so it takes longer than the others. Shelves are about half of `index_bytes()`.
 
 ## Speed
@@ -66,24 +103,29 @@ bench/day.stet times a reading service's day. It adds 50,000 made-up books, with
 
 The index is 151 MB, and the whole benchmark peaks at about 225 MB. bench/main.stet checks and times a library of 100,000 books.
 
+`tmp/day families` has 10,000 families of four words, and ten names in each book. Against the same books without them (`tmp/day ten-names`), adding takes about 1.1 times as long, recommending 1.7 to 1.8 times and counting 3.3 times, and the index is 211 MB. Most of that time comes from the forms of the words on a child's lists, so larger families cost more.
+
 ## What's proved
 
-The proofs start from a book's *list*: the word numbers and counts that reading it produced. They cover everything from there to the answers, for any library, child, share and limit. The claims are in readable.stet, and the longer lemmas are in index/proofs/.
+The proofs start from a book's *list* and its names: the word numbers and counts that reading it produced. They cover everything from there to the answers, for any library, child, share and limit. The claims are in readable.stet, and the longer lemmas are in index/proofs/.
 
-- **Counts.** `count_unfamiliar` gives exactly what checking every entry of the book's list would, and so do a recommendation's counts. That covers packing the list, every skip, and the correction by the child's lists.
-- **The child's lists override the level,** in the counts and in the named words. A troublesome word's number is unfamiliar, any other extra word's is known, and no level covers an untaught word.
+- **Counts.** `count_unfamiliar` gives exactly what checking every entry of the book's list and names by the six steps would, and so do a recommendation's counts. That covers packing the list, every skip, and the correction by the child's lists.
+- **The child's lists override the level,** in the counts and in the named words. A troublesome word's number is unfamiliar, any other extra word's is known, and no level covers more numbers than the whole teaching order does.
+- **For a child with no troublesome words,** no name is unfamiliar, and nor is an extra word or a number that the level covers.
 - **The share.** A recommended book's own count for this child is above zero, and no more than the chosen share of its running words, with no rounding.
 - **The best books are returned.** A book that suits the child is only left out if there are `limit` others, and each has a larger share, or an equal one and was added earlier. They come in that order, and none comes twice. That covers the shelves and their bounds. Nothing is proved of the float grades, but they can't change an answer: a pass in whole numbers confirms that the books which they pass over can be left out, and otherwise those are tried too.
-- **The named words are the counted ones,** in the order of their numbers, each with its uses and the spelling that's stored for its number.
-- **Adding a book** leaves every earlier book's list and title identical, and makes no word a taught one. A book that's refused leaves the library exactly as it was. A counted book's uses add up to those that it was given.
-- **Good input is accepted.** A text of up to 8 GB is never refused. A teaching order, a child's lists or a counted book is only refused if the rules of spelling say that an entry isn't one word, or if the book is too long.
+- **The named words are the counted ones,** in the order of their numbers, each with its uses and the spelling that's stored for its number. The names that a book uses are the stored ones, sorted. The uses in `new_families(book, child)` add up to the unfamiliar count.
+- **Adding a book** leaves every earlier book's list, names and title identical, and changes no level or family. A book that's refused leaves the library exactly as it was. A counted book's uses add up to those that it was given.
+- **Good input is accepted.** A text of up to 8 GB is never refused. A teaching order, a child's lists, a book's names or a counted book is only refused if the rules of spelling say that an entry isn't one word, or if the book is too long.
 - **No word's count wraps unnoticed.** The wrapping sums in the lists and the shelves are covered by the proofs above. The fast reader's 16-bit counts are proved to be no more than a count of a piece's forms. That count and the reader's 32-bit totals are checked on every call, so a slip in a limit would panic.
 
 The proofs are about calls that return, and don't rule out a panic. Indexes and ordinary sums are checked at run time, so one that goes out of range panics. They also take std's claims as given, and that work on several cores has a plain loop's result.
 
 ## What's only tested
 
-- **That a book's list has the words of its text.** The rules for splitting text into words are tested on examples, and case, ligatures and invisible characters in a break are also tested against Unicode's data. Generated texts and entries have to give the same words with any apostrophe marks and any breaks (tests/retyping.tests), and test/breaks.stet moves breaks across the places where a long text is cut up. The fast reader is compared with those rules on real prose and on generated text, and test/reading.stet does so in an optimized build with threads. Only some of its tricks with bytes and hashes are proved, each by itself. That a counted book's uses go to the right words is tested too.
-- **That each word has one number, and keeps it.** That includes matching its spellings, numbering it in teaching order, and storing its spelling. The claims use the library's own lookup of a child's words, so they wouldn't notice a bug there. So "adding a book never changes another's counts" is proved of the lists, and tested of the lookup.
-- **The whole package** is compared with a plain version that checks every word (tests/model.tests). That grows libraries past a small shelf and a large one, with texts and counted books, refusals between them, and several spellings of each word. test/scale.stet makes a like check of 5,000 books in an optimized build.
+- **That a book's list has the words of its text.** The rules for splitting text into words are tested on examples, and case, ligatures and invisible characters in a break are also tested against Unicode's data. Generated texts and entries have to give the same words with any apostrophe marks and any breaks (tests/retyping.tests), and test/breaks.stet moves breaks across the places where a long text is cut up. The fast reader is compared with those rules on real prose and on generated text, and test/reading.stet does so in an optimized build with threads. Only some of its tricks with bytes and hashes are proved, each by itself. That a counted book's uses go to the right words is tested too, and so is picking a book's names out of its words.
+- **That each word has one number, and keeps it.** That includes matching its spellings, numbering it in the order that levels cover words, and storing its spelling. The claims use the library's own lookup of a child's words, their forms and their spellings with 's, so they wouldn't notice a bug there. So "adding a book, with any names, never changes another's counts" is proved of the lists, and tested of the lookup.
+- **Which families are refused, and which head each new word is grouped under,** along with the new families' order and a recommendation's `new_families()`.
+- **That families and names never make a book harder** than a library without them finds it, and that a rebuilt library gives the same answers.
+- **The whole package** is compared with a plain version that checks every word (tests/model.tests). That grows libraries past a small shelf and a large one, with and without families and names, with texts and counted books, refusals between them, and several spellings of each word. test/scale.stet makes a like check of 5,000 books in an optimized build, and test/families.stet does so with families and names.
 - **That the grades are good enough** for a search never to fall back on trying every book of a shelf.
