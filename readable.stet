@@ -59,8 +59,8 @@ pub type WordUse = grouping.WordUse
 // A child knows the first `level` entries of the teaching order and the extra words, apart from the
 // troublesome ones. A form that's on neither list goes by its head.
 //
-// The lists hold words and not numbers, so a Child suits any library, and an
-// extra word still counts if it first turns up in a book that's added later.
+// The lists hold words and not numbers, so a Child suits any library, and an extra word still
+// counts if it first turns up in a book that's added later.
 pub type Child {
   pub readonly level: Size,
   pub readonly extra: List<Text>,
