@@ -1,15 +1,12 @@
 # Notes
 
 ## Open questions
-The rules for names leave these open. Each has the answer that the package gives today.
-
-- **When a name is a family's head, what becomes of its forms in that book?** They keep it as their head. Where Rose is a name, "roses" is still covered from the place of "rose", and isn't a name. Otherwise a name could make a book harder, against rule 10.
-- **If "Mog" and "Mog's" are both given as names, which is the head of "mog's"?** It's "mog", just as if only "Mog" were given. A name such as "McDonald's" that's given without its plain name is its own head.
+- **May a book that's over the chosen share take a spare place in a filled list?** Today it may not. The request for filling gives those places to "the library's other books", nearest to the share first, which would let in books that are too hard. But SPEC.md and rule 3 say that no recommended book goes over the share, and the request doesn't lift that. So at 20%, a book at 21% is never offered, though one at 0% is, and a child who finds every book too hard still gets an empty list.
 
 ## Rules that must always hold
 1. A book's unfamiliar count is exactly what I'd get by checking every word in it by the six steps below.
 2. My child's own lists always override the level: a troublesome word is unfamiliar, and any other extra word is known.
-3. No recommended book goes over the share that I chose, not even by rounding.
+3. No recommended book goes over the share that I chose, not even by rounding, or to fill a list.
 4. No book that suits my child is passed over for one that suits them less.
 5. The new words named for a book are all of its unfamiliar words, and no others.
 6. A book that's refused leaves the library as it was, and adding a book never changes another's counts.
@@ -17,6 +14,8 @@ The rules for names leave these open. Each has the answer that the package gives
 8. A book has the same words and counts whether or not its words are broken between letters at line ends, however long it is and wherever the breaks fall.
 9. One book's names never change another book's counts.
 10. For a child with no troublesome words, families and names never make a book harder.
+11. A filled list begins with exactly the list that I'd get without filling.
+12. No book comes twice in a list, and no list is longer than my limit.
 
 Whether a child knows a word of a book is settled by the first of these that applies:
 1. The word is troublesome: unfamiliar.
@@ -30,7 +29,8 @@ Whether a child knows a word of a book is settled by the first of these that app
 - A book's different words and its running words are both counted. The share is of running words, since that's how often the child stumbles.
 - A word that's on both of a child's lists is unfamiliar.
 - The books closest to the chosen share come first, and ties go to the one that was added first.
-- A book with no unfamiliar word isn't recommended, so neither is one whose only strange words are its names.
+- Unless I ask for the list to be filled, a book with no unfamiliar word isn't recommended, so neither is one whose only strange words are its names.
+- In a filled list, those books take the spare places, as ordinary recommendations. They're all equally far from the share, so they come in the order that they were added. The list is still short if they run out.
 - A level counts entries of the teaching order. It covers a form from its head's place, or from the form's own if that's earlier. Knowing a form says nothing about its head or the other forms.
 - A word is untaught if the teaching order has neither it nor its head. No level covers one, even a level past the end of the order.
 - A word that the teaching order lists twice is known from its first place. The repeat still counts as an entry, so no other word's level moves.
@@ -38,6 +38,8 @@ Whether a child knows a word of a book is settled by the first of these that app
 - The caller supplies families and names, and neither is guessed. Their entries follow the rules for any list's entry.
 - A word in no family is its own head, and a head needn't be taught. A word in two families, as head or form, is refused by an error that names it in its standard spelling. A repeat within one family is harmless.
 - In its own book alone, a name leaves any family and is its own head. The name with 's added is a name too, and has the plain name as its head. Names count toward the book's running words and different words.
+- The forms of a name that's a head keep it as their head. Where Rose is a name, "roses" is still covered from the place of "rose", and isn't a name.
+- If "Mog" and "Mog's" are both given as names, the head of "mog's" is "mog". A name such as "McDonald's" that's given without its plain name is its own head.
 - The names that a book uses are reported with their uses, sorted by code point, whoever the child is. An unused name is never reported.
 - A break is a letter with any accents, one hyphen ("-", U+2010 or a soft hyphen), one line ending (LF, CR LF or CR) and a letter, with any spaces or tabs on either side of the line ending. Its two sides are one word, without the hyphen, in a list's entry as in a text. A soft hyphen beside the break's own hyphen is ignored. A word may have several breaks.
 - Nothing else joins: not a hyphen within a line, two hyphens, a dash, a hyphen after a space, a digit on either side, or a blank line between. So "well-known" is two words, and all other punctuation separates words too.
@@ -52,4 +54,4 @@ Whether a child knows a word of a book is settled by the first of these that app
 - A listed word that's in no book is accepted, and counts once a book that has it is added.
 - New words have one order for every book: that in which a rising level covers them, leaving names aside. At one place, the head comes first, and then its forms as the family lists them. Untaught words come last, in the order that books first used them, whether or not as names.
 - A book's new families are the heads of its new words, each once, with the total uses of its new words, in the order that they first come among those.
-- Titles needn't be unique, and an empty book can be added but is never recommended.
+- Titles needn't be unique, and an empty book can be added but is never recommended, even to fill a list.
