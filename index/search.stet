@@ -95,6 +95,44 @@ pub fn best(
   kept.best_first()
 }
 
+// Returns every book's match, in order. A shelved book takes one skip, however long the child's
+// lists are.
+pub fn count_every_book(books: Books, shelves: [Shelf], known: Knowledge) -> List<Match> {
+  proved require are_shelves_of(shelves, books)
+  claim result == all_matches(books, known)
+
+  var matches = List<Match>()
+  for one in shelves { matches.append(count_shelf(one, books, known)) }
+  for book in shelved_count(shelves)..books.count() {
+    running_words = books.running_words(book)
+    unfamiliar_uses = unfamiliar_uses_between(books, book, known, 0, running_words)
+      else panic("a count is part of the total")
+    matches.push(Match { book, unfamiliar_uses, running_words })
+  }
+
+  matches
+}
+
+simd fn count_shelf(one: Shelf, books: Books, known: Knowledge) -> List<Match> {
+  proved require one.is_of(books)
+  claim result == all_matches(books, known)[one.first_book..one.first_book + one.order.size]
+
+  var corrections = [u32(0); max_books]
+  correct(one, known, edit corrections)
+  var matches = List.filled(one.order.size, Match { book: 0, unfamiliar_uses: 0, running_words: 0 })
+  for place, running_words in one.lengths {
+    book = one.book_at(u16(place))
+    beyond = books.total(book).uses - books.words(book).tally_below(known.level).uses
+    matches[one.order[place]] = Match {
+      book,
+      unfamiliar_uses: beyond +% corrections[place],
+      running_words,
+    }
+  }
+
+  matches
+}
+
 // The first book of a job. There's one job for each shelf, and then one for each batch.
 spec fn start_of(job: Size, shelves: [Shelf], book_count: Int) -> Int {
   opaque

@@ -102,6 +102,9 @@ test "shelves of any books give what counting every book does" (seed: u32) {
       List.filled_by(rng.below(1 << rng.below(5)), _ => any_word(edit rng, word_count)),
     )
 
+    expect count_every_book(books, shelves, known)
+      == List.filled_by(books.count(), book => plain_match(books, book, known))
+
     // A share that's exactly some book's is where rounding would show.
     model = plain_match(books, rng.below(books.count()), known)
     max_share = if model.running_words > 0 and rng.chance(0.6) {
