@@ -186,6 +186,13 @@ spec fn Library.suits(self, book: Int, child: Child, max_share: Share) -> Bool {
   stumbles > 0 and stumbles * max_share.whole <= max_share.parts * @books.length_of(book)
 }
 
+// The book has words, and the child knows them all.
+spec fn Library.has_nothing_new(self, book: Int, child: Child) -> Bool {
+  require 0 <= book < @books.lists.size
+
+  @books.length_of(book) > 0 and total_uses(@unfamiliar_in(book, child)) == 0
+}
+
 // Book a has the larger share of unfamiliar words, or an equal share and was added first.
 spec fn Library.comes_before(self, a: Int, b: Int, child: Child) -> Bool {
   if not (0 <= a < @books.lists.size and 0 <= b < @books.lists.size) { return false }
@@ -359,11 +366,15 @@ pub fn Library.names_used(self, book: BookNumber) -> List<WordUse>? {
 
 // Returns up to `limit` books that have at least one unfamiliar word and don't go over the share.
 // Those closest to the share come first, and among equals, those that were added first.
+//
+// With `fill`, any spare places go to books that have nothing new, in the order that they were
+// added. A book that's empty or over the share never takes one.
 pub fn Library.recommend(
   self,
   child: Child,
   max_share: Share,
   limit: Size,
+  fill: Bool = false,
 ) -> List<Recommendation> {
   claim result.size <= limit
 
@@ -377,9 +388,10 @@ pub fn Library.recommend(
       and @spells_names(offer.names, @books.names[offer.book])
   }
 
-  // No book goes over the share, and each has something to teach.
+  // No book is empty or goes over the share. Without filling, each has something to teach.
   claim every offer in result {
-    offer.unfamiliar.uses > 0
+    offer.running_words > 0
+      and (fill or offer.unfamiliar.uses > 0)
       and offer.unfamiliar.uses * max_share.whole <= max_share.parts * offer.running_words
   }
 
@@ -390,15 +402,21 @@ pub fn Library.recommend(
     }
   }
 
-  // A book that suits the child is only left out if the list is full of better ones.
+  // A book that could be offered is only left out if the list is full of better ones.
   claim every book in 0..@books.lists.size {
-    if @suits(book, child, max_share) and not result.any(offer => offer.book == book) {
+    is_wanted = @suits(book, child, max_share) or (fill and @has_nothing_new(book, child))
+    if is_wanted and not result.any(offer => offer.book == book) {
       result.size == limit and every offer in result { @comes_before(offer.book, book, child) }
     }
   }
 
   known = @knowledge_of(child)
-  best = search.best(@books, @shelves, known, max_share, limit)
+  var best = search.best(@books, @shelves, known, max_share, limit)
+  if fill and best.size < limit {
+    // Every other book that has something new is over the share.
+    best.append(search.with_nothing_new(@books, @shelves, known, limit - best.size))
+  }
+
   offers = parallel.map(best, found => @recommendation_of(found, known))
   proof @matches_mean_the_same(known, child, max_share)
   prove every i, found in best { offers[i].book == found.book }

@@ -95,9 +95,24 @@ pub fn best(
   kept.best_first()
 }
 
+// Returns the first books that have words, but no unfamiliar ones.
+pub fn with_nothing_new(
+  books: Books,
+  shelves: [Shelf],
+  known: Knowledge,
+  limit: Size,
+) -> List<Match> {
+  proved require are_shelves_of(shelves, books)
+
+  var matches = count_every_book(books, shelves, known)
+  matches.retain(found => found.unfamiliar_uses == 0 and found.running_words > 0)
+  matches.truncate(limit)
+  matches
+}
+
 // Returns every book's match, in order. A shelved book takes one skip, however long the child's
 // lists are.
-pub fn count_every_book(books: Books, shelves: [Shelf], known: Knowledge) -> List<Match> {
+fn count_every_book(books: Books, shelves: [Shelf], known: Knowledge) -> List<Match> {
   proved require are_shelves_of(shelves, books)
   claim result == all_matches(books, known)
 
