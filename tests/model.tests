@@ -99,6 +99,7 @@ fn PlainLibrary.recommend(
   child: PlainChild,
   max_share: Share,
   limit: Size,
+  fill: Bool = false,
 ) -> List<Recommendation> {
   stumbles = @stumbles(child)
   var chosen = List.filled_by(@books.size, book => book)
@@ -107,6 +108,7 @@ fn PlainLibrary.recommend(
   })
 
   chosen.sort_by(book => -F64(stumbles[book].size) / F64(@books[book].size))
+  if fill { chosen.append(@other_books(chosen, stumbles, max_share)) }
   (order, heads) = (@word_order(), @heads())
   chosen.first_items(limit).map(book => {
     new_words = name_words(stumbles[book], order)
@@ -121,6 +123,23 @@ fn PlainLibrary.recommend(
       new_words,
     }
   })
+}
+
+// The books that could take a spare place, nearest to the share first. None may go over it.
+fn PlainLibrary.other_books(
+  self,
+  chosen: [Int],
+  stumbles: [List<Text>],
+  max_share: Share,
+) -> List<Int> {
+  taken = Set.of(chosen)
+  var others = List.filled_by(@books.size, book => book)
+  others.retain(book => not taken.has(book) and not @books[book].is_empty())
+  others.retain(
+    book => stumbles[book].size * max_share.whole <= max_share.parts * @books[book].size
+  )
+  wanted = F64(max_share.parts) / F64(max_share.whole)
+  others.sorted_by(book => (F64(stumbles[book].size) / F64(@books[book].size) - wanted).abs())
 }
 
 // A word is a number and one of these endings, so no separator makes a break.
@@ -307,6 +326,8 @@ fn Trial.expect_same_recommendations(edit self, child: Child, plain_child: Plain
   limit = if @rng.chance(0.2) { @plain.books.size } else { @rng.below(9) }
   expect @library.recommend(child, max_share, limit)
     == @plain.recommend(plain_child, max_share, limit)
+  expect @library.recommend(child, max_share, limit, fill: true)
+    == @plain.recommend(plain_child, max_share, limit, fill: true)
 }
 
 // Grows both libraries, and compares them at each of these sizes. One child stays throughout, so
@@ -342,6 +363,22 @@ fn small_trial(seed: u32) -> Trial {
   var trial = Trial.new(seed, [4, 12, 60][seed % 3], is_plain: false)
   for _ in 0..6 { trial.add_any_book(60) }
   trial
+}
+
+test "a filled list begins with the usual one, and has no repeat or book that's too hard" (
+  seed: u32,
+) {
+  var trial = small_trial(seed)
+  (child, _) = trial.any_child()
+  for percent in [0, trial.rng.between(1, 99), 100] {
+    for limit in 0..8 {
+      usual = trial.library.recommend(child, Share.percent(u32(percent)), limit)
+      filled = trial.library.recommend(child, Share.percent(u32(percent)), limit, fill: true)
+      expect filled.first_items(usual.size) == usual
+      expect Set.of(filled.map(offer => offer.book)).size == filled.size <= limit
+      expect filled.all(offer => 100 * offer.unfamiliar.uses <= percent * offer.running_words)
+    }
+  }
 }
 
 // Rebuilds the library as README.md says to, but with these families and names.
