@@ -1,12 +1,12 @@
 // Times a reading service's day: it adds 50,000 books, and then serves 2,000 children.
 //
-//   tmp/day [BOOKS] [uniform] [one-by-one] [ten-names] [families]
+//   tmp/day [BOOKS] [uniform] [one-by-one] [ten-names] [families] [fill]
 //
 // Only the package's calls are timed. The last line sums up every answer, so that two builds can be
 // compared. `uniform` makes every book as hard as the whole language. `one-by-one` writes each book
 // just before it's added, which leaves the other cores time to fall asleep. `ten-names` gives each
 // book ten characters. `families` has those same books, and tells the library their names and
-// 10,000 families.
+// 10,000 families. `fill` asks for filled lists at a share of 0%, so that every place is spare.
 import random { Rng }
 import readable { Child, Families, Library, Names, Share }
 import ./prose { Language }
@@ -47,7 +47,8 @@ fn main() {
     adding += Clock.monotonic() - start
   }
 
-  var recommending = 0s, counting = 0s, digest = Digest {}, offer_count = 0
+  fill = args.has("fill")
+  var recommending = 0s, slowest = 0s, counting = 0s, digest = Digest {}, offer_count = 0
   for number in 0..child_count {
     level = (100.0 * 100.0.pow(rng.float())).to_int_clamped(100, 10_000)
     (extra_count, troublesome_count) = match number % 20 {
@@ -63,11 +64,12 @@ fn main() {
 
     start = Clock.monotonic()
     child = Child.new(level, extra, troublesome)
-    offers = library.recommend(child, share, limit: 20)
+    offers = library.recommend(child, if fill { Share.percent(0) } else { share }, limit: 20, fill)
     recommended = Clock.monotonic()
     tallies = books.map(book => library.count_unfamiliar(book, child) else panic("it was added"))
     counting += Clock.monotonic() - recommended
     recommending += recommended - start
+    slowest = max(slowest, recommended - start)
 
     offer_count += offers.size
     digest.add("{offers} {tallies}")
@@ -77,7 +79,7 @@ fn main() {
   Console.print("{library.book_count()} books, {running_words} words, {text_bytes} bytes of text")
   Console.print("{entries.sum()} entries in {library.index_bytes()} bytes of index")
   Console.print("adding {adding}, recommending {recommending}, counting {counting}")
-  Console.print("in all {adding + recommending + counting}")
+  Console.print("in all {adding + recommending + counting}, and the slowest list {slowest}")
   Console.print("{offer_count} offers, digest {digest.value.hex(16)}")
 }
 

@@ -68,6 +68,11 @@ fn check(library: Library, reader: Reader, lengths: [Int]) {
     named = offer.new_words.sum(new => new.uses)
     if named != reader.stumbles[offer.book] { panic("book {offer.book} has the wrong new words") }
   }
+
+  // There's room for every book, so each that has nothing new takes a spare place.
+  easy = List.filled_by(lengths.size, book => Size(book)).filter(book => reader.stumbles[book] == 0)
+  filled = library.recommend(reader.child, Share.percent(max_percent), lengths.size, fill: true)
+  if filled.map(offer => offer.book) != suitable + easy { panic("the wrong filled list") }
 }
 
 // Returns the median of several calls.

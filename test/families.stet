@@ -91,6 +91,10 @@ fn check(library: Library, reader: Reader, lengths: [Int]) {
       panic("book {offer.book} has the wrong new families")
     }
   }
+
+  easy = List.filled_by(book_count, book => Size(book)).filter(book => reader.stumbles[book] == 0)
+  filled = library.recommend(reader.child, Share.percent(5), book_count, fill: true)
+  if filled.map(offer => offer.book) != suitable + easy { panic("the wrong filled list") }
 }
 
 // This would take hours if any step were quadratic.
