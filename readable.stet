@@ -412,15 +412,32 @@ pub fn Library.recommend(
 
   known = @knowledge_of(child)
   var best = search.best(@books, @shelves, known, max_share, limit)
+  spec all = search.all_matches(@books, known)
+  proof @matches_mean_the_same(known, child, max_share)
   if fill and best.size < limit {
     // Every other book that has something new is over the share.
     best.append(search.with_nothing_new(@books, @shelves, known, limit - best.size))
   }
 
+  prove every found in all {
+    is_wanted = shortlist.suits(found, max_share) or (fill and found.has_nothing_new())
+    if is_wanted and not best.has(found) {
+      best.size == limit and every other in best { shortlist.beats(other, found) }
+    }
+  }
+
   offers = parallel.map(best, found => @recommendation_of(found, known))
-  proof @matches_mean_the_same(known, child, max_share)
   prove every i, found in best { offers[i].book == found.book }
   offers
+}
+
+// A filled list begins with exactly the list that the same call gives without filling.
+pub proof fn Library.filling_only_adds(self, child: Child, max_share: Share, limit: Size) {
+  claim if @recommend(child, max_share, limit) returns usual {
+    if @recommend(child, max_share, limit, fill: true) returns filled {
+      usual.size <= filled.size and every i, offer in usual { filled[i] == offer }
+    }
+  }
 }
 
 // The memory that the books' word lists, names, skip tables and shelves take.
@@ -562,6 +579,7 @@ proof fn Library.matches_mean_the_same(self, known: Knowledge, child: Child, max
 
   claim every book, found in all {
     shortlist.suits(found, max_share) == @suits(book, child, max_share)
+      and found.has_nothing_new() == @has_nothing_new(book, child)
   }
 
   claim every a in 0..all.size {

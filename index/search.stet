@@ -102,10 +102,24 @@ pub fn with_nothing_new(
   known: Knowledge,
   limit: Size,
 ) -> List<Match> {
+  spec all = all_matches(books, known)
   proved require are_shelves_of(shelves, books)
+  claim result.size <= limit
+  claim every i, found in result {
+    found.book < all.size
+      and found == all[found.book]
+      and found.has_nothing_new()
+      and every j in 0..i { result[j].book < found.book }
+  }
+
+  claim every found in all {
+    if found.has_nothing_new() and not result.has(found) {
+      result.size == limit and every other in result { other.book < found.book }
+    }
+  }
 
   var matches = count_every_book(books, shelves, known)
-  matches.retain(found => found.unfamiliar_uses == 0 and found.running_words > 0)
+  matches.retain(found => found.has_nothing_new())
   matches.truncate(limit)
   matches
 }
@@ -129,15 +143,21 @@ fn count_every_book(books: Books, shelves: [Shelf], known: Knowledge) -> List<Ma
 }
 
 simd fn count_shelf(one: Shelf, books: Books, known: Knowledge) -> List<Match> {
+  spec all = all_matches(books, known)
   proved require one.is_of(books)
-  claim result == all_matches(books, known)[one.first_book..one.first_book + one.order.size]
+  claim result == all[one.first_book..one.first_book + one.order.size]
 
   var corrections = [u32(0); max_books]
   correct(one, known, edit corrections)
+  prove are_corrections(corrections, one, known.level, all)
   var matches = List.filled(one.order.size, Match { book: 0, unfamiliar_uses: 0, running_words: 0 })
   for place, running_words in one.lengths {
+    invariant matches.size == one.order.size
+    invariant every done in 0..place { matches[one.order[done]] == all[book_of(one, done)] }
+
     book = one.book_at(u16(place))
     beyond = books.total(book).uses - books.words(book).tally_below(known.level).uses
+    proof beyond_is_the_rest(one.lists[place], known.level)
     matches[one.order[place]] = Match {
       book,
       unfamiliar_uses: beyond +% corrections[place],

@@ -7,6 +7,8 @@ import ./share { Share }
 // A book, and how much of it the child doesn't know.
 pub data Match { book: Size, unfamiliar_uses: u32, running_words: u32 }
 
+pub inline fn Match.has_nothing_new(self) -> Bool { @unfamiliar_uses == 0 and @running_words > 0 }
+
 // The book has something to teach the child, and isn't too hard.
 pub spec fn suits(found: Match, max_share: Share) -> Bool {
   found.unfamiliar_uses > 0
