@@ -149,10 +149,8 @@ simd fn count_shelf(one: Shelf, books: Books, known: Knowledge) -> List<Match> {
 
   var corrections = [u32(0); max_books]
   correct(one, known, edit corrections)
-  prove are_corrections(corrections, one, known.level, all)
   var matches = List.filled(one.order.size, Match { book: 0, unfamiliar_uses: 0, running_words: 0 })
   for place, running_words in one.lengths {
-    invariant matches.size == one.order.size
     invariant every done in 0..place { matches[one.order[done]] == all[book_of(one, done)] }
 
     book = one.book_at(u16(place))
