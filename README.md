@@ -34,7 +34,7 @@ That prints `Mog: 3 of 10 (on, dog, ran)`. demo/main.stet is a longer example, w
 | `Families.new(families)`, `Names.new(names)` | Check a library's word families, and a book's own names. |
 | `Child.new(level, extra, troublesome)` | A child who knows the first `level` entries of the teaching order and the extra words, but not the troublesome ones. |
 | `Share.percent(2)`, `Share.new(1, 200)` | An exact share of a book's running words. One over 100%, or out of 0, panics. |
-| `recommend(child, max_share, limit)` | The books that have something new and don't go over the share, closest to it first, each with its `new_words`, `new_families()` and `names`. |
+| `recommend(child, max_share, limit, fill)` | The books that have something new and don't go over the share, closest to it first, each with its `new_words`, `new_families()` and `names`. With `fill: true`, books that have nothing new take any spare places. |
 | `count_unfamiliar(book, child)` | How many different `words` the child doesn't know, and their `uses` in all. |
 | `new_words(book, child)` | Those words and their uses, in the order that a rising level covers them, with untaught ones last. |
 | `new_families(book, child)` | The head of each new word once, with the total uses of its new words. |
@@ -47,6 +47,18 @@ A call that takes a book's number returns none if there's no such book.
 A word is a run of letters and digits with at least one letter, and may have apostrophes inside. Case doesn't matter, and words are named in lower case. But I is always read as i and SS as ss, never as the Turkish ı or the German ß. Each entry of a word list has to be exactly one word, so "ice cream" and "good-bye" fail with `NotOneWord`. A book of more than 4,294,967,295 running words fails with `TooLong`. NOTES.md has the finer rules.
 
 A word that's broken by a hyphen at the end of a line is read as one, so "ele-" with "phant" on the next line is "elephant". A text can't show whether that hyphen was a real one, so it's always dropped: "well-" with "known" on the next line becomes "wellknown", though "well-known" within a line is two words.
+
+## Filling a short list
+
+A small library may have few books that teach a child something, or none. To fill the spare places, ask for it:
+
+```stet
+offers = library.recommend(child, Share.percent(20), limit: 10, fill: true)
+```
+
+The list begins with exactly the books that you'd get without filling. After them come the books in which the child knows every word, in the order that they were added. Each is an ordinary recommendation, whose `unfamiliar.uses` is 0.
+
+A book that's over the share never takes a spare place, however near it is, and nor does an empty one. So a filled list can still be short. To offer harder books, raise the share.
 
 ## Families and names
 
@@ -90,6 +102,7 @@ A book's words are stored as rising numbers in packed blocks of 32, with running
 - **Adding a book.** Vector code cuts the text at spaces and punctuation, and looks up each run of bytes as it stands (index/forms.stet, index/piece.stet). Broken words are joined first (index/breaks.stet). The rest of the rules of spelling only run the first time that a run is seen. A long text is shared among up to four cores.
 - **Families and names.** Words are numbered in the order that a rising level covers them, so a level still takes one skip (index/vocabulary.stet). A head on a child's list brings its forms. A book's names are kept beside its list and not in it (index/names.stet), and each shelf indexes them for a child who finds one troublesome (index/name_index.stet).
 - **Recommending.** Books are summarized by word on shelves of 256, and then of 4,096 (index/shelf.stet). Those show which books could be among the best, so most need no skip (index/search.stet). A search uses every core. The call that adds every 256th book also builds a shelf, so it takes longer than the others. Shelves are about half of `index_bytes()`.
+- **Filling.** If there are spare places, every book is counted on one core, with one skip for each that's on a shelf.
 
 ## Speed
 
@@ -105,6 +118,8 @@ The index is 151 MB, and the whole benchmark peaks at about 225 MB. bench/main.s
 
 `tmp/day families` has 10,000 families of four words, and ten names in each book. Against the same books without them (`tmp/day ten-names`), adding takes about 1.1 times as long, recommending 1.7 to 1.8 times and counting 3.3 times, and the index is 211 MB. Most of that time comes from the forms of the words on a child's lists, so larger families cost more.
 
+`tmp/day fill` asks for filled lists in which every place is spare. Each takes about 15 ms, with or without families, and the slowest of 2,000 took 25 ms.
+
 ## What's proved
 
 The proofs start from a book's *list* and its names: the word numbers and counts that reading it produced. They cover everything from there to the answers, for any library, child, share and limit. The claims are in readable.stet, and the longer lemmas are in index/proofs/.
@@ -112,8 +127,9 @@ The proofs start from a book's *list* and its names: the word numbers and counts
 - **Counts.** `count_unfamiliar` gives exactly what checking every entry of the book's list and names by the six steps would, and so do a recommendation's counts. That covers packing the list, every skip, and the correction by the child's lists.
 - **The child's lists override the level,** in the counts and in the named words. A troublesome word's number is unfamiliar, any other extra word's is known, and no level covers more numbers than the whole teaching order does.
 - **For a child with no troublesome words,** no name is unfamiliar, and nor is an extra word or a number that the level covers.
-- **The share.** A recommended book's own count for this child is above zero, and no more than the chosen share of its running words, with no rounding.
+- **The share.** A recommended book isn't empty, and its own count for this child is no more than the chosen share of its running words, with no rounding, whether or not the list is filled. Without filling, the count is above zero.
 - **The best books are returned.** A book that suits the child is only left out if there are `limit` others, and each has a larger share, or an equal one and was added earlier. They come in that order, and none comes twice. That covers the shelves and their bounds. Nothing is proved of the float grades, but they can't change an answer: a pass in whole numbers confirms that the books which they pass over can be left out, and otherwise those are tried too.
+- **A filled list begins with exactly the unfilled one.** It's in the same order, has no book twice and is no longer than the limit. A book that has words, but no unfamiliar ones, is only left out of it if there are `limit` others that come before it.
 - **The named words are the counted ones,** in the order of their numbers, each with its uses and the spelling that's stored for its number. The names that a book uses are the stored ones, sorted. The uses in `new_families(book, child)` add up to the unfamiliar count.
 - **Adding a book** leaves every earlier book's list, names and title identical, and changes no level or family. A book that's refused leaves the library exactly as it was. A counted book's uses add up to those that it was given.
 - **Good input is accepted.** A text of up to 8 GB is never refused. A teaching order, a child's lists, a book's names or a counted book is only refused if the rules of spelling say that an entry isn't one word, or if the book is too long.
@@ -127,5 +143,5 @@ The proofs are about calls that return, and don't rule out a panic. Indexes and 
 - **That each word has one number, and keeps it.** That includes matching its spellings, numbering it in the order that levels cover words, and storing its spelling. The claims use the library's own lookup of a child's words, their forms and their spellings with 's, so they wouldn't notice a bug there. So "adding a book, with any names, never changes another's counts" is proved of the lists, and tested of the lookup.
 - **Which families are refused, and which head each new word is grouped under,** along with the new families' order and a recommendation's `new_families()`.
 - **That families and names never make a book harder** than a library without them finds it, and that a rebuilt library gives the same answers.
-- **The whole package** is compared with a plain version that checks every word (tests/model.tests). That grows libraries past a small shelf and a large one, with and without families and names, with texts and counted books, refusals between them, and several spellings of each word. test/scale.stet makes a like check of 5,000 books in an optimized build, and test/families.stet does so with families and names.
+- **The whole package** is compared with a plain version that checks every word (tests/model.tests). That grows libraries past a small shelf and a large one, with and without families, names and filling, with texts and counted books, refusals between them, and several spellings of each word. test/scale.stet makes a like check of 5,000 books in an optimized build, and test/families.stet does so with families and names.
 - **That the grades are good enough** for a search never to fall back on trying every book of a shelf.
