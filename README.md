@@ -122,26 +122,29 @@ The index is 151 MB, and the whole benchmark peaks at about 225 MB. bench/main.s
 
 ## What's proved
 
-The proofs start from a book's *list* and its names: the word numbers and counts that reading it produced. They cover everything from there to the answers, for any library, child, share and limit. The claims are in readable.stet, and the longer lemmas are in index/proofs/.
+These rules are proved for any library, child, share and limit, starting from the words, counts and names that are stored for each book.
 
-- **Counts.** `count_unfamiliar` gives exactly what checking every entry of the book's list and names by the six steps would, and so do a recommendation's counts. That covers packing the list, every skip, and the correction by the child's lists.
-- **The child's lists override the level,** in the counts and in the named words. A troublesome word's number is unfamiliar, any other extra word's is known, and no level covers more numbers than the whole teaching order does.
-- **For a child with no troublesome words,** no name is unfamiliar, and nor is an extra word or a number that the level covers.
-- **The share.** A recommended book isn't empty, and its own count for this child is no more than the chosen share of its running words, with no rounding, whether or not the list is filled. Without filling, the count is above zero.
-- **The best books are returned.** A book that suits the child is only left out if there are `limit` others, and each has a larger share, or an equal one and was added earlier. They come in that order, and none comes twice. That covers the shelves and their bounds. Nothing is proved of the float grades, but they can't change an answer: a pass in whole numbers confirms that the books which they pass over can be left out, and otherwise those are tried too.
-- **A filled list begins with exactly the unfilled one.** It's in the same order, has no book twice and is no longer than the limit. A book that has words, but no unfamiliar ones, is only left out of it if there are `limit` others that come before it.
-- **The named words are the counted ones,** in the order of their numbers, each with its uses and the spelling that's stored for its number. The names that a book uses are the stored ones, sorted. The uses in `new_families(book, child)` add up to the unfamiliar count.
-- **Adding a book** leaves every earlier book's list, names and title identical, and changes no level or family. A book that's refused leaves the library exactly as it was. A counted book's uses add up to those that it was given.
-- **Good input is accepted.** A text of up to 8 GB is never refused. A teaching order, a child's lists, a book's names or a counted book is only refused if the rules of spelling say that an entry isn't one word, or if the book is too long.
-- **No word's count wraps unnoticed.** The wrapping sums in the lists and the shelves are covered by the proofs above. The fast reader's 16-bit counts are proved to be no more than a count of a piece's forms. That count and the reader's 32-bit totals are checked on every call, so a slip in a limit would panic.
+They all share one gap: the proofs know a word only by its number. Reading a text, matching a child's words and their forms to a book's, and working out which words a level covers are only tested. A slip in one of those could give a wrong count, and so a wrong recommendation, with every proof still true.
 
-The proofs are about calls that return, and don't rule out a panic. Indexes and ordinary sums are checked at run time, so one that goes out of range panics. They also take std's claims as given, and that work on several cores has a plain loop's result.
+- **Counts are exact.** `count_unfamiliar` gives what checking every stored word by the six steps would, and so does a recommendation.
+- **The child's lists override the level,** in the counts and in the new words. A troublesome word is unfamiliar, and any other extra word is known.
+- **For a child with no troublesome words,** every name is known, and so is every word that the level covers.
+- **No recommended book goes over the share,** even by rounding or in a filled list, and none is empty. Without filling, each has something new.
+- **The best books are returned.** A book that has something new and is within the share is only left out if the list is full of better ones. A better book has a larger share of unfamiliar words, or an equal share and was added earlier. The best comes first, none comes twice, and no list is longer than the limit.
+- **A filled list begins with exactly the unfilled one.** The spare places go to books that have words but nothing new, in the order that they were added, until the list is full or they run out.
+- **The new words are exactly the ones that were counted as unfamiliar,** each with its uses. The names that are reported are the book's stored ones, sorted. Of `new_families(book, child)`, it's only proved that the uses add up to the unfamiliar count.
+- **Adding a book** leaves every earlier book's stored words, names and title as they were, and likewise the levels and the families that you gave. That earlier books' counts stay the same is only tested, since it depends on matching words. A counted book's length is the sum of the uses that you gave.
+- **A book that's refused** leaves the library exactly as it was.
+- **Input is only refused for a stated reason.** A text of up to 8 GB is never refused. A teaching order, a child's lists, a book's names or a counted book is only refused for an entry that isn't one word, or for being too long a book. Deciding whether an entry is one word is only tested, and so is refusing families.
+- **No word's count overflows unnoticed.** That's proved of the stored books and the search. While a text is being read, it rests partly on checks that run on every call, and would panic.
+
+The proofs are about calls that return, and don't rule out a panic, as from an index or a sum that goes out of range. They take the standard library's claims as given, and assume that work on several cores has a plain loop's result. The claims are in readable.stet, and the longer lemmas are in index/proofs/.
 
 ## What's only tested
 
-- **That a book's list has the words of its text.** The rules for splitting text into words are tested on examples, and case, ligatures and invisible characters in a break are also tested against Unicode's data. Generated texts and entries have to give the same words with any apostrophe marks and any breaks (tests/retyping.tests), and test/breaks.stet moves breaks across the places where a long text is cut up. The fast reader is compared with those rules on real prose and on generated text, and test/reading.stet does so in an optimized build with threads. Only some of its tricks with bytes and hashes are proved, each by itself. That a counted book's uses go to the right words is tested too, and so is picking a book's names out of its words.
-- **That each word has one number, and keeps it.** That includes matching its spellings, numbering it in the order that levels cover words, and storing its spelling. The claims use the library's own lookup of a child's words, their forms and their spellings with 's, so they wouldn't notice a bug there. So "adding a book, with any names, never changes another's counts" is proved of the lists, and tested of the lookup.
+- **That a book's stored words are those of its text.** The rules for splitting text into words, which also say whether an entry is one word, are tested on examples, and case, ligatures and invisible characters in a break are also tested against Unicode's data. Generated texts and entries have to give the same words with any apostrophe marks and any breaks (tests/retyping.tests), and test/breaks.stet moves breaks across the places where a long text is cut up. The fast reader is compared with those rules on real prose and on generated text, and test/reading.stet does so in an optimized build with threads. Only some of its tricks with bytes and hashes are proved, each by itself. That a counted book's uses go to the right words is tested too, and so is picking a book's names out of its words.
+- **That each word has one number, and keeps it.** That includes matching its spellings, numbering it in the order that levels cover words, and storing its spelling. It also includes looking up a child's words, their forms and their spellings with 's.
 - **Which families are refused, and which head each new word is grouped under,** along with the new families' order and a recommendation's `new_families()`.
 - **That families and names never make a book harder** than a library without them finds it, and that a rebuilt library gives the same answers.
 - **The whole package** is compared with a plain version that checks every word (tests/model.tests). That grows libraries past a small shelf and a large one, with and without families, names and filling, with texts and counted books, refusals between them, and several spellings of each word. test/scale.stet makes a like check of 5,000 books in an optimized build, and test/families.stet does so with families and names.
-- **That the grades are good enough** for a search never to fall back on trying every book of a shelf.
+- **That a search's estimates are good enough** for it never to fall back on trying every book of a shelf. A bad estimate is proved not to change an answer.
