@@ -1,0 +1,48 @@
+// What counts as one word, as a caller sees it.
+import readable { Child, Families, InTwoFamilies, Library, Names, Share }
+import ./helpers { family, listed, new_words }
+
+// All of a book's words, in the order first met. The padding sends a text to the fast reader.
+fn words_in(text: Str) -> Text {
+  var library = Library.new([])
+  book = library.add_book("A book", text + each("", " ".repeat(200)))
+  new_words(library, book, Child.new(0))
+}
+
+test "a stress mark doesn't make a known word new" {
+  var library = Library.new(["кошка", "сидит", "на", "окне"])
+  book = library.add_book("Кошка", "Ко\u{301}шка сиди\u{301}т на окне\u{301}.")
+  expect new_words(library, book, Child.new(4)) == ""
+  expect library.recommend(Child.new(3), Share.percent(25), 5).map(offer => listed(offer.new_words))
+    == ["окне"]
+  expect library.recommend(Child.new(3), Share.percent(24), 5).is_empty()
+  expect new_words(library, book, Child.new(4, troublesome: ["ко\u{301}шка"])) == "кошка"
+
+  names = Names.new(["Ма\u{301}ша"])
+  second = library.add_book("Маша", "Ма\u{301}ша сиди\u{301}т. Маша!", names)
+  expect new_words(library, second, Child.new(4)) == ""
+  expect listed(library.names_used(second) else panic("the book was added")) == "маша 2"
+}
+
+test "Hebrew's and Arabic's marks are ignored, and so is the stretching stroke" {
+  (text, words) = each(
+    ("סֵפֶר סַפָּר ספר \u{fb2a}\u{5dd} שם", "ספר 3, שם 2"),
+    ("كِتَاب كتـاب كتاب \u{640}\u{640}\u{640}", "كتاب 3"),
+    (
+      "\u{623}\u{64e}\u{628} \u{627}\u{654}\u{628} \u{627}\u{628}",
+      "\u{623}\u{628} 2, \u{627}\u{628}",
+    ),
+  )
+
+  expect words_in(text) == words
+}
+
+test "every other accent still matters" {
+  expect words_in("е\u{308}\u{301}ж ёж еж мой мои ѓ г\u{301} г cafe\u{301} cafe ΓΑΤΑ γάτα")
+    == "ёж 2, еж, мой, мои, ѓ 2, г, café, cafe, γατα, γάτα"
+}
+
+test "words that differ only in stress are one word, so they can't head two families" {
+  castle_and_lock = [family("за\u{301}мок", ["замка"]), family("замо\u{301}к", ["замки"])]
+  expect Families.new(castle_and_lock) fails InTwoFamilies { word: "замок" }
+}
