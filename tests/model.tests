@@ -154,6 +154,9 @@ const endings: List<List<Text>> = [
   ["οδος", "ΟΔΟΣ"],
   ["οδοσ's", "ΟΔΟΣ’S", "οδος's"],
   ["w's's", "W’s’s"],
+  ["ёжик", "Ё\u{301}жик", "е\u{344}жик"],
+  ["שם", "שֵׁם", "\u{fb2a}ם"],
+  ["كتاب", "كِتَاب", "كتـ-\nـاب"],
 ]
 
 const separators: List<Text> = [

@@ -21,7 +21,7 @@ fn listed_as(entry: Text) -> Text? {
 // These are separated by bars.
 const scraps =
   "a|n|The|eighteens|42|é|e\u{301}|Σ|Жук|किताब|\u{fb01}|'|'|'|'|\u{301}|\u{ad}|\u{200d}|"
-    + "\u{200b}|“|—|-|.|\n| | | "
+    + "Ё|и|\u{306}|ספר|كتاب|\u{654}|-\n|\u{2010}\n|\u{200b}|“|—|-|.|\n| | | "
 
 fn any_text(edit rng: Rng, scrap_count: Size) -> Text {
   choices = scraps.split('|').list()
@@ -50,6 +50,74 @@ test "nor what a list's entry stands for, or whether it's refused" (seed: u32) {
   for _ in 0..20 {
     entry = any_text(edit rng, rng.below(6))
     expect listed_as(with_any_apostrophes(edit rng, entry)) == listed_as(entry)
+  }
+}
+
+// The marks that help a beginner with Hebrew or Arabic, and the vowels that take a stress mark.
+fn is_pointing(c: Char) -> Bool {
+  (c is '\u{591}'..='\u{5c7}' and unicode.category(c) is :nonspacing_mark)
+    or c is '\u{64b}'..='\u{652}' | '\u{670}' | '\u{640}'
+}
+
+const vowels: List<Char> = "аеёиоуыэюяєіїАЕЁИОУЫЭЮЯЄІЇ".char_list()
+
+fn chars_where(is_wanted: fn(Char) -> Bool) -> List<Char> {
+  List.filled_by(0x2_0000, code => u32(code)).filter_map(code => Char.of(code)).filter(is_wanted)
+}
+
+const pointing: List<Char> = chars_where(is_pointing)
+
+// Stresses some of the vowels, and puts the other marks anywhere at all.
+fn with_any_marks(edit rng: Rng, text: Str) -> Text {
+  var marked = ""
+  for c in text.chars {
+    while rng.chance(0.2) { marked.push_char(pointing[rng.below(pointing.size)]) }
+    marked.push_char(c)
+    while rng.chance(0.2) { marked.push_char(pointing[rng.below(pointing.size)]) }
+    while vowels.has(c) and rng.chance(0.4) { marked.add(["\u{301}", "\u{341}"][rng.below(2)]) }
+  }
+
+  marked
+}
+
+test "putting in a beginner's marks never changes a book's words" (seed: u32) {
+  var rng = random.new(seed)
+  text = any_text(edit rng, rng.below(1 << rng.below(13)))
+  marked = with_any_marks(edit rng, text)
+  expect words_in(marked) == words_in(text)
+  expect words_in(unicode.nfc(marked)) == words_in(text)
+}
+
+test "nor which word an entry is, or whether it's refused" (seed: u32) {
+  var rng = random.new(seed)
+  for _ in 0..20 {
+    entry = any_text(edit rng, rng.below(6))
+    expect listed_as(with_any_marks(edit rng, entry)) == listed_as(entry)
+  }
+}
+
+test "those are the only accents that are ignored" {
+  for c in chars_where(c => unicode.category(c) is :nonspacing_mark | :spacing_mark) {
+    if unicode.is_default_ignorable(c) { continue }
+    expect (listed_as("ב{c}") == "ב") == is_pointing(c)
+    expect (listed_as("а{c}") == "а") == (is_pointing(c) or unicode.nfd("{c}") == "\u{301}")
+  }
+
+  for c in chars_where(c => unicode.is_letter(c) and unicode.script(c) is :cyrillic | :latin) {
+    expect (listed_as("{c}\u{301}") == listed_as("{c}")) == vowels.has(unicode.fold_char(c))
+  }
+}
+
+// Text from print has a letter with its marks, or marks on a space or a stroke, as one character.
+test "the marks are ignored in any character that stands for them" {
+  for c in chars_where(c => unicode.nfkd("{c}").chars.any(is_pointing)) {
+    var letters = ""
+    for part in unicode.nfkd("{c}").chars {
+      if not is_pointing(part) and part != ' ' { letters.push_char(part) }
+    }
+
+    expect words_in("{c} ب{c}ب ب'{c} {c}1")
+      == words_in("{letters} ب{letters}ب ب'{letters} {letters}1")
   }
 }
 
@@ -147,12 +215,12 @@ test "a break has a letter on each side, and accents only after the first" {
 }
 
 // This goes by Unicode's own data, since the fast reader knows how those characters start.
-test "any invisible character is ignored, anywhere in a break" {
+test "any invisible character or Hebrew or Arabic mark is ignored, anywhere in a break" {
   hyphen = each("-", "\u{2010}", "\u{ad}")
   var text = "", count = u32(0)
   for code in 0..0xf_0000 {
     c = Char.of(u32(code)) else continue
-    if not unicode.is_default_ignorable(c) or c == '\u{200b}' { continue }
+    if not (unicode.is_default_ignorable(c) or is_pointing(c)) or c == '\u{200b}' { continue }
     text.add("a{c}{hyphen}{c} {c}\r{c}\n{c}\t{c}b ")
     count += 1
   }
