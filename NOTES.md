@@ -16,6 +16,7 @@
 10. For a child with no troublesome words, families and names never make a book harder.
 11. A filled list begins with exactly the list that I'd get without filling.
 12. No book comes twice in a list, and no list is longer than my limit.
+13. Putting in or taking out the marks that help a beginner never changes an answer.
 
 Whether a child knows a word of a book is settled by the first of these that applies:
 1. The word is troublesome: unfamiliar.
@@ -45,7 +46,9 @@ Whether a child knows a word of a book is settled by the first of these that app
 - Nothing else joins: not a hyphen within a line, two hyphens, a dash, a hyphen after a space, a digit on either side, or a blank line between. So "well-known" is two words, and all other punctuation separates words too.
 - The marks ', ’, ʼ, ‘, ´ and ` are all apostrophes. Inside a word, one is named as a straight one. At either end it's dropped, and two in a row separate words.
 - A number with no letter, such as a page number, isn't a word, and doesn't count toward a book's length.
-- Accents matter, but not how they were typed. Invisible characters are ignored, including a soft hyphen that makes no break, apart from the zero-width space, which separates words. Printers' ligatures such as "ﬁ" and "ĳ", and the joined shapes of Arabic letters, are spelled out. Those that a language spells with, such as "œ", are left alone, and so is one that stands for a whole phrase.
+- The marks that help a beginner are Hebrew's combining marks from U+0591 to U+05C7; Arabic's U+064B to U+0652 and U+0670, and its stretching stroke U+0640; and an acute accent on а, е, ё, и, о, у, ы, э, ю, я, є, і or ї, in either case. They're ignored however they were typed, including as printers' forms such as U+FB2A and U+FE76, in a list's entry as in a text.
+- An acute still counts once an earlier accent has made one of those vowels into another letter, such as й or ӣ. A ´ after a vowel is an apostrophe, and a Latin ó is never a stressed о.
+- Every other accent matters, but not how it was typed. Invisible characters are ignored, including a soft hyphen that makes no break, apart from the zero-width space, which separates words. Printers' ligatures such as "ﬁ" and "ĳ", and the joined shapes of Arabic letters, are spelled out. Those that a language spells with, such as "œ", are left alone, and so is one that stands for a whole phrase.
 - A library has no language, so ı and ß stay as they are: "Işık" isn't "ışık", and "GROSS" isn't "groß".
 - The Turkish İ is a capital i. A Greek σ and ς are one letter, which is named as ς at the end of a word.
 - Text in a language that's written without spaces has to be split into words by the caller.

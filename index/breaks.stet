@@ -78,8 +78,8 @@ inline fn starts_other_hyphen(first: u8, second: u8, third: u8, fourth: u8) -> B
     | ((first == 0xe2) & (second == 0x80) & (third == 0x90) & may_start_blank(fourth))
 }
 
-// White space, or the first byte of an invisible character. Some books have a soft hyphen after
+// White space, or the first byte of a character that's ignored. Some books have a soft hyphen after
 // every syllable, so this has to rule out most letters.
 inline fn may_start_blank(byte: u8) -> Bool {
-  (byte <= ' ') | (byte == 0xc2) | (byte == 0xcd) | (byte == 0xd8) | (byte >= 0xe1)
+  (byte <= ' ') | (byte == 0xc2) | (byte == 0xcd) | (byte -% 0xd6 < 4) | (byte >= 0xe1)
 }

@@ -5,7 +5,9 @@ import unicode
 const zero_width_space = '\u{200b}'
 const white_space = ascii_set(" \t\r\n")
 const dot_above = '\u{307}'
+const acute = '\u{301}'
 
+// Hebrew's and Arabic's marks count as invisible, since they're ignored wherever they are.
 type Kind = letter | digit | accent | apostrophe | invisible | separator
 
 // Text that should have been a single word, and is several or none.
@@ -16,7 +18,7 @@ NotOneWord is Shown {
 }
 
 // Calls visit with each word of the text, in its standard spelling: lower case, with composed
-// accents and a straight apostrophe.
+// accents and a straight apostrophe, and without the marks that help a beginner.
 //
 // A word is a run of letters and digits that has a letter, and may have apostrophes inside it.
 // It carries on across a break at the end of a line.
@@ -169,13 +171,32 @@ inline fn kind_of(c: Char) -> Kind {
 
 fn kind_beyond_ascii(c: Char) -> Kind {
   if c == zero_width_space { return :separator }
-  if unicode.is_default_ignorable(c) { return :invisible }
+  if is_pointing(c) or unicode.is_default_ignorable(c) { return :invisible }
   if unicode.is_letter(c) { return :letter }
   match unicode.category(c) {
     :decimal_number => :digit
     :nonspacing_mark | :spacing_mark => :accent
     else => :separator
   }
+}
+
+// The marks that help a beginner to read Hebrew or Arabic, and the stroke that stretches a word.
+inline fn is_pointing(c: Char) -> Bool {
+  match c {
+    // Hebrew has four punctuation marks among them.
+    '\u{591}'..='\u{5c7}' => c is not '\u{5be}' | '\u{5c0}' | '\u{5c3}' | '\u{5c6}'
+    '\u{64b}'..='\u{652}' | '\u{670}' | '\u{640}' => true
+
+    // Arabic's marks as printers have them, on a space or a stroke
+    '\u{fc5e}'..='\u{fc63}' | '\u{fcf2}'..='\u{fcf4}' => true
+    '\u{fe70}'..='\u{fe72}' | '\u{fe74}' | '\u{fe76}'..='\u{fe7f}' => true
+    else => false
+  }
+}
+
+// An acute accent on one of these only shows the stress.
+inline fn is_cyrillic_vowel(c: Char) -> Bool {
+  c is 'а' | 'е' | 'ё' | 'и' | 'о' | 'у' | 'ы' | 'э' | 'ю' | 'я' | 'є' | 'і' | 'ї'
 }
 
 // Letters beyond ASCII keep their case until the word is whole.
@@ -199,8 +220,8 @@ inline fn is_ligature(c: Char) -> Bool {
   }
 }
 
-// A few Arabic ligatures stand for a phrase, or for a vowel on a space. Those stay as they are,
-// since a word with a space in it wouldn't read back as itself.
+// A few Arabic ligatures stand for a phrase. Those stay as they are, since a word with a space in
+// it wouldn't read back as itself.
 fn spelled_out(ligature: Char) -> Text {
   letters = unicode.nfkc("{ligature}")
   if letters.has(' ') { "{ligature}" } else { letters }
@@ -213,15 +234,20 @@ inline fn finish(word: Str, visit: fn(Str)) {
 // `unicode.lower` isn't enough, since it keeps a letter's variants apart, such as σ and ς, and adds
 // a second dot to the i of a Turkish İ.
 fn in_lower_case(word: Str) -> Text {
-  var folded = "", letter = ' '
+  // `accented` is the letter that its accents so far have made, which tells й from и.
+  var folded = "", letter = ' ', accented = ' '
   for c in unicode.nfd(word).chars {
+    // A ligature can bring pointing with it.
+    if is_pointing(c) or (c == acute and is_cyrillic_vowel(accented)) { continue }
     if kind_of(c) is not :accent {
       letter = unicode.fold_char(c)
+      accented = letter
 
       // A capital sigma is lowered to the form that suits its place.
       folded.push_char(if letter == 'σ' { 'Σ' } else { letter })
     } else if not (letter == 'i' and c == dot_above) {
       folded.push_char(c)
+      accented = unicode.compose_chars(accented, c) else accented
     }
   }
 

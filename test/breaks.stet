@@ -9,7 +9,7 @@ fn main() {
 
   // Each cut falls on each byte of these in turn. The second is no break, so it has to stay cut.
   for (part, word) in [
-    ("сло\u{301}\u{200d}\u{2010}\u{ad} \t\r\u{feff}\n \u{ad} ны ", "сло\u{301}ны"),
+    ("сло\u{301}\u{200d}\u{2010}\u{ad} \t\r\u{feff}\n \u{ad} ны ", "слоны"),
     ("up- \r\n \n ", "up"),
     ("a\u{ad} \r b.", "ab"),
   ] {
