@@ -46,3 +46,16 @@ test "words that differ only in stress are one word, so they can't head two fami
   castle_and_lock = [family("за\u{301}мок", ["замка"]), family("замо\u{301}к", ["замки"])]
   expect Families.new(castle_and_lock) fails InTwoFamilies { word: "замок" }
 }
+
+test "a word that's broken across a page, or with any space or line ending, is one word" {
+  text = "ele-\n\u{c}phant ele-\u{c}phant ele-\r\n\r\n\u{c}\n  phant ele-\n\u{a0}\u{a0}phant "
+    + "ele-\u{2009}\n\u{3000}phant ele-\u{2028}phant ele-\u{85}phant ele-\u{b}phant"
+  expect words_in(text) == "elephant 8"
+  expect Child.new(0, extra: ["ele-\n\u{c}phant"]).extra == ["elephant"]
+}
+
+test "a blank line, a new paragraph or a page number still keeps the sides apart" {
+  text = "up\u{c}down up-\n\u{a0}\ndown up-\u{2028}\u{2028}down up-\u{2029}down up-\u{a0}down "
+    + "up-\n12\n\u{c}down up--\u{c}down"
+  expect words_in(text) == "up 7, down 7"
+}
