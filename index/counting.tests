@@ -32,7 +32,7 @@ fn expect_agreement(teaching_order: [Text], texts: [Text]) {
 const scraps = "a|The|THE|cat|Z|42|3rd|sevenup|eighteen|eighteens|fifteenlettersx|sixteenlettersxy|"
   + "é|É|e\u{301}|Σ|ΟΔΟΣ|Жук|किताब|\u{fb01}|'|’|ʼ|‘|´|“|”|—|…|🐈|\u{0}|@|[|`|\{|/|:|-|"
   + "İ|\u{307}|ς|\u{132}|\u{fefb}|\u{fdfa}|"
-  + "\u{200b}|\u{200d}|\u{ad}|\u{a0}|\u{2028}|, |.\n|-\n|\u{2010}|\r|\n|\t| | | | | | "
+  + "\u{200b}|\u{200d}|\u{ad}|\u{a0}|\u{2028}|, |.\n|-\n|\u{2010}|\r|\n|\u{c}|\t| | | | | | "
 
 fn any_text(edit rng: Rng, scrap_count: Size) -> Text {
   choices = scraps.split('|').list()
@@ -61,7 +61,16 @@ test "so are words that aren't common" {
 }
 
 test "so is each scrap at each place in a block, and at the end of a stretch" {
-  scrap = each("’", "”", "—é", "eighteens", "sixteenlettersxy", "-\n", "\u{2010} \r\n")
+  scrap = each(
+    "’",
+    "”",
+    "—é",
+    "eighteens",
+    "sixteenlettersxy",
+    "-\n",
+    "\u{2010} \r\n",
+    "-\u{a0}\n\u{c}\n",
+  )
   for gap in [least_to_scan, forms.stretch_size - 128] {
     texts = List.filled_by(70, shift => "{".".repeat(gap + shift)}a{scrap}b {scrap}")
     expect_agreement([], texts)

@@ -12,6 +12,9 @@ fn main() {
     ("сло\u{301}\u{200d}\u{2010}\u{ad} \t\r\u{feff}\n \u{ad} ны ", "слоны"),
     ("up- \r\n \n ", "up"),
     ("a\u{ad} \r b.", "ab"),
+    ("a-\u{a0}\n\u{2028}\t\u{c}\u{85}\r\n\u{3000}\u{b}\u{5b8} b ", "ab"),
+    ("a\u{2010}\u{2009} \u{2028} b.", "ab"),
+    ("up-\u{a0}\n\u{c}\u{2029} ", "up"),
   ] {
     for indent in 0..part.size {
       check(" ".repeat(indent) + part.repeat(100_000), [WordUse { word, uses: 100_000 }])
@@ -19,10 +22,16 @@ fn main() {
   }
 
   // A break, or a broken word, can be longer than any piece. None of these may take long.
-  for filler in [" ", "\u{ad}", "\u{ad} ", "\u{200d}"] {
+  for filler in [" ", "\u{ad}", "\u{ad} ", "\u{200d}", "\u{a0}", "\u{3000} ", "\u{640}"] {
     long = filler.repeat(1_000_000)
     check("a-{long}\n{long}b a\u{ad}{long}\nb", [WordUse { word: "ab", uses: 2 }])
     check("a-{long}\n{long}\na{long}.", [WordUse { word: "a", uses: 2 }])
+  }
+
+  for filler in ["\n", "\u{c}", "\u{2028}", "\r\n\u{a0}"] {
+    long = filler.repeat(1_000_000)
+    check("a-{long}\u{c}b a\u{ad}\u{c}{long}b", [WordUse { word: "ab", uses: 2 }])
+    check("a-\u{c}{long}\u{2029}a", [WordUse { word: "a", uses: 2 }])
   }
 
   check("a-\n".repeat(1_000_000), [WordUse { word: "a".repeat(1_000_000), uses: 1 }])

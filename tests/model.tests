@@ -149,7 +149,14 @@ const endings: List<List<Text>> = [
   ["w's", "W’S"],
   ["n't", "n’t", "NʼT", "N'T", "n´t", "n‘t", "N`T"],
   ["café", "CAFÉ", "cafe\u{301}", "CAFE\u{301}", "ca-\nfé"],
-  ["fish", "\u{fb01}sh", "Fi\u{ad}sh", "fi\u{200d}sh"],
+  [
+    "fish",
+    "\u{fb01}sh",
+    "Fi\u{ad}sh",
+    "fi\u{200d}sh",
+    "fi-\n\u{c}\nsh",
+    "fi\u{ad}\u{2028}\u{a0}sh",
+  ],
   ["hippopotamuses", "Hippopotamuses", "hippo\u{ad}potamuses", "hip-\r\n  po\u{ad}\npotamuses"],
   ["οδος", "ΟΔΟΣ"],
   ["οδοσ's", "ΟΔΟΣ’S", "οδος's"],

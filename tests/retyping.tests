@@ -123,9 +123,33 @@ test "the marks are ignored in any character that stands for them" {
 
 fn any_break(edit rng: Rng) -> Text {
   hyphen = ["-", "-", "\u{2010}", "\u{ad}"][rng.below(4)]
-  line_ending = ["\n", "\r\n", "\r"][rng.below(3)]
-  blanks = ["", "", "", " ", "\t ", "\u{feff}", " \u{ad}", " ".repeat(70)]
-  "{hyphen}{blanks[rng.below(blanks.size)]}{line_ending}{blanks[rng.below(blanks.size)]}"
+  line_ending = if rng.chance(0.3) {
+    "{any_lines(edit rng)}\u{c}{any_lines(edit rng)}"
+  } else {
+    any_line_ending(edit rng)
+  }
+
+  "{hyphen}{any_blank(edit rng)}{line_ending}{any_blank(edit rng)}"
+}
+
+fn any_line_ending(edit rng: Rng) -> Text {
+  ["\n", "\r\n", "\r", "\u{b}", "\u{85}", "\u{2028}"][rng.below(6)]
+}
+
+const spaces: List<Char> = chars_where(c => unicode.category(c) is :space_separator)
+
+fn any_blank(edit rng: Rng) -> Text {
+  space = spaces[rng.below(spaces.size)]
+  ["", "", "", " ", "\t ", "\u{feff}", " \u{ad}", " ".repeat(70), "{space}"][rng.below(9)]
+}
+
+// The empty lines or pages on one side of a form feed.
+fn any_lines(edit rng: Rng) -> Text {
+  List
+    .filled_by(rng.below(3), _ => {
+      any_blank(edit rng) + if rng.chance(0.2) { "\u{c}" } else { any_line_ending(edit rng) }
+    })
+    .join("")
 }
 
 // Breaks the text at this share of the places between two letters.
@@ -166,7 +190,13 @@ fn leaves_one_word(gap: Str) -> Bool {
   visible = marks.replace("\u{ad}", "")
   if visible.is_empty() { return true }
   if not (visible.starts_with("-") or marks.starts_with("\u{ad}")) { return false }
-  visible.trim_prefix("-").trim_chars(ascii_set(" \t")) is "\n" | "\r\n" | "\r"
+  endings = visible.trim_prefix("-")
+    .replace("\r\n", "\n")
+    .char_list()
+    .filter(c => { c != '\t' and not spaces.has(c) })
+
+  endings.all(c => c is '\n' | '\r' | '\u{b}' | '\u{85}' | '\u{2028}' | '\u{c}')
+    and (endings.size == 1 or endings.has('\u{c}'))
 }
 
 // Every sequence of up to this many of the parts.
@@ -185,6 +215,7 @@ test "two letters are joined by a break, and by nothing else" {
   gaps = each(
     all_gaps("-\u{ad}\u{200d} \r\n", 5),
     all_gaps("-\u{2010}\u{2011}—\u{ad}\u{200b} \t\u{a0}\n\u{c}\u{85}\u{2028}.", 3),
+    all_gaps("\u{ad}\u{3000}\r\n\u{b}\u{c}\u{2029}", 4).map(gap => "-{gap}"),
   )
 
   var text = "", expected = ""
@@ -194,6 +225,21 @@ test "two letters are joined by a break, and by nothing else" {
     expect listed_as(left + gap + right) == if is_one { left + right } else { none }
     text.add("{left}{gap}{right} ")
     expected.add(if is_one { "{left}{right} " } else { "{left} {right} " })
+  }
+
+  expect words_in(text) == words_in(expected)
+}
+
+// This goes by Unicode's own data, and tries each character alone and beside a line ending.
+test "any space or line ending can be in a break, and no other character that separates words" {
+  hyphen = each("-", "\u{2010}", "\u{ad}")
+  var text = "", expected = ""
+  for c in chars_where(c => c.is_space() or unicode.category(c) is :control) {
+    for k, gap in ["{c}", "{c}\n", "\n{c}", "{c}\u{c}{c}"] {
+      (left, right) = ("{Int(c)}a{k}a", "b{Int(c)}b{k}")
+      text.add("{left}{hyphen}{gap}{right} ")
+      expected.add(if leaves_one_word(hyphen + gap) { "{left}{right} " } else { "{left} {right} " })
+    }
   }
 
   expect words_in(text) == words_in(expected)
