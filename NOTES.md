@@ -11,7 +11,7 @@
 5. The new words named for a book are all of its unfamiliar words, and no others.
 6. A book that's refused leaves the library as it was, and adding a book never changes another's counts.
 7. Which of the six apostrophe marks was typed never changes an answer.
-8. A book has the same words and counts whether or not its words are broken between letters at line ends, however long it is and wherever the breaks fall.
+8. A book has the same words and counts whether or not its words are broken between letters at the ends of lines or pages, however long it is and wherever the breaks fall.
 9. One book's names never change another book's counts.
 10. For a child with no troublesome words, families and names never make a book harder.
 11. A filled list begins with exactly the list that I'd get without filling.
@@ -42,8 +42,8 @@ Whether a child knows a word of a book is settled by the first of these that app
 - The forms of a name that's a head keep it as their head. Where Rose is a name, "roses" is still covered from the place of "rose", and isn't a name.
 - If "Mog" and "Mog's" are both given as names, the head of "mog's" is "mog". A name such as "McDonald's" that's given without its plain name is its own head.
 - The names that a book uses are reported with their uses, sorted by code point, whoever the child is. An unused name is never reported.
-- A break is a letter with any accents, one hyphen ("-", U+2010 or a soft hyphen), one line ending (LF, CR LF or CR) and a letter, with any spaces or tabs on either side of the line ending. Its two sides are one word, without the hyphen, in a list's entry as in a text. A soft hyphen beside the break's own hyphen is ignored. A word may have several breaks.
-- Nothing else joins: not a hyphen within a line, two hyphens, a dash, a hyphen after a space, a digit on either side, or a blank line between. So "well-known" is two words, and all other punctuation separates words too.
+- A break is a letter with any accents, one hyphen ("-", U+2010 or a soft hyphen), one line ending (LF, CR LF, CR, U+000B, U+0085 or U+2028) and a letter, with any spaces (category Zs) or tabs on either side of the line ending. If there's a form feed, there may be any number of line endings and form feeds, or no line ending. Its two sides are one word, without the hyphen, in a list's entry as in a text. A soft hyphen beside the break's own hyphen is ignored. A word may have several breaks.
+- Nothing else joins: not a hyphen within a line, two hyphens, a dash, a hyphen after a space, a digit on either side, a blank line with no form feed, or U+2029 even with one. So "well-known" is two words, and all other punctuation separates words too.
 - The marks ', ’, ʼ, ‘, ´ and ` are all apostrophes. Inside a word, one is named as a straight one. At either end it's dropped, and two in a row separate words.
 - A number with no letter, such as a page number, isn't a word, and doesn't count toward a book's length.
 - The marks that help a beginner are Hebrew's combining marks from U+0591 to U+05C7; Arabic's U+064B to U+0652 and U+0670, and its stretching stroke U+0640; and an acute accent on а, е, ё, и, о, у, ы, э, ю, я, є, і or ї, in either case. They're ignored however they were typed, including as printers' forms such as U+FB2A and U+FE76, in a list's entry as in a text.

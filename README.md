@@ -48,7 +48,7 @@ A word is a run of letters and digits with at least one letter, and may have apo
 
 Marks that help a beginner are ignored, and words are named without them. Those are Hebrew's points, Arabic's vowel marks and stretching stroke, and the stress mark on a Cyrillic vowel, so "ко́шка" is "кошка". Words that differ only in those marks are one word, and the package doesn't guess between them: a child who knows "за́мок" (castle) counts as knowing "замо́к" (lock), and the two can't be in different families. Every other accent matters, so "ΓΑΤΑ", whose capitals drop the accent, still isn't "γάτα".
 
-A word that's broken by a hyphen at the end of a line is read as one, so "ele-" with "phant" on the next line is "elephant". A text can't show whether that hyphen was a real one, so it's always dropped: "well-" with "known" on the next line becomes "wellknown", though "well-known" within a line is two words.
+A word that's broken by a hyphen at the end of a line or a page is read as one, so "ele-" with "phant" on the next line is "elephant". A form feed marks a new page, and may have blank lines around it. Any other blank line keeps the two sides apart, and so does a page number or a heading between them, so take those out first. A text can't show whether that hyphen was a real one, so it's always dropped: "well-" with "known" on the next line becomes "wellknown", though "well-known" within a line is two words.
 
 ## Filling a short list
 

@@ -1,4 +1,5 @@
-// Joins the words that are broken at the ends of lines, before the fast reader cuts a text up.
+// Joins the words that are broken at the ends of lines or pages, before the fast reader cuts a text
+// up.
 //
 // Vector code finds the few hyphens that could start a break, and spelling.stet says which do. No
 // text that's passed here may begin inside a form or a break.
@@ -78,8 +79,8 @@ inline fn starts_other_hyphen(first: u8, second: u8, third: u8, fourth: u8) -> B
     | ((first == 0xe2) & (second == 0x80) & (third == 0x90) & may_start_blank(fourth))
 }
 
-// White space, or the first byte of a character that's ignored. Some books have a soft hyphen after
-// every syllable, so this has to rule out most letters.
+// The first byte of white space, or of a character that's ignored. Some books have a soft hyphen
+// after every syllable, so this has to rule out most letters.
 inline fn may_start_blank(byte: u8) -> Bool {
   (byte <= ' ') | (byte == 0xc2) | (byte == 0xcd) | (byte -% 0xd6 < 4) | (byte >= 0xe1)
 }

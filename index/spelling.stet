@@ -3,7 +3,8 @@
 import unicode
 
 const zero_width_space = '\u{200b}'
-const white_space = ascii_set(" \t\r\n")
+const form_feed = '\u{c}'
+const paragraph_separator = '\u{2029}'
 const dot_above = '\u{307}'
 const acute = '\u{301}'
 
@@ -21,7 +22,7 @@ NotOneWord is Shown {
 // accents and a straight apostrophe, and without the marks that help a beginner.
 //
 // A word is a run of letters and digits that has a letter, and may have apostrophes inside it.
-// It carries on across a break at the end of a line.
+// It carries on across a break at the end of a line or a page.
 pub fn each_word(text: Str, visit: fn(Str)) {
   var word = "", has_letter = false, is_after_apostrophe = false
   var rest = text, read_to: Size = 0, is_break = false
@@ -80,9 +81,9 @@ fn respelled(take word: Text) -> Text {
   if word.is_ascii() { word } else { in_lower_case(word) }
 }
 
-// A break is a hyphen and one line ending between two letters, with any spaces or tabs around the
-// line ending. Invisible characters are ignored, including a soft hyphen that isn't the break's
-// own.
+// A break is a hyphen and a gap between two letters. The gap has one line ending, or else a form
+// feed and any number of them. Invisible characters are ignored, including a soft hyphen that isn't
+// the break's own.
 //
 // Reads on from a hyphen for as long as the text could be a break. Returns where it stopped, and
 // whether it was one. No other break starts before there, so no text needs reading twice.
@@ -92,26 +93,26 @@ pub inline fn read_break(text: [u8], hyphen: Size) -> (Size, Bool) {
     at = skip(text, at + char_at(text, at).utf8_size(), c => is_invisible(c))
   }
 
-  if char_at(text, at) is not ' ' | '\t' | '\r' | '\n' { return (at, false) }
-  if not ends_in_letter(text[..hyphen]) { return (at, false) }
+  if not is_gap(char_at(text, at)) or not ends_in_letter(text[..hyphen]) { return (at, false) }
 
-  line_end = skip(text, at, c => is_blank(c))
-  at = line_end
-  if char_at(text, at) == '\r' { at = skip(text, at + 1, c => is_invisible(c)) }
-  if char_at(text, at) == '\n' { at += 1 }
-  if at == line_end { return (at, false) }
+  var line_endings = 0, has_form_feed = false, previous = ' '
+  while is_gap(char_at(text, at)) {
+    c = char_at(text, at)
+    if is_line_ending(c) and not (previous == '\r' and c == '\n') { line_endings += 1 }
+    has_form_feed = has_form_feed or c == form_feed
+    previous = c
+    at = skip(text, at + c.utf8_size(), next => is_invisible(next))
+  }
 
-  at = skip(text, at, c => is_blank(c))
-  (at, kind_of(char_at(text, at)) is :letter)
+  (at, (line_endings == 1 or has_form_feed) and kind_of(char_at(text, at)) is :letter)
 }
 
 // If the ASCII character at `at` is part of a break, returns where that ends.
 pub fn end_of_break_around(text: [u8], at: Size) -> Size? {
   var start = at + 1, hyphen: Size? = none
   loop {
-    start = text[..start].trim_end_chars(white_space).size
     c = last_char(text[..start])
-    if not (is_hyphen(c) or is_invisible(c)) { break }
+    if not (is_gap(c) or is_hyphen(c) or is_invisible(c)) { break }
     start -= c.utf8_size()
     if is_hyphen(c) { hyphen = start }
   }
@@ -156,7 +157,10 @@ inline fn last_char(text: [u8]) -> Char {
 
 inline fn is_hyphen(c: Char) -> Bool { c is '-' | '\u{2010}' | '\u{ad}' }
 
-inline fn is_blank(c: Char) -> Bool { c is ' ' | '\t' or is_invisible(c) }
+// A space of any kind, a tab, a line ending or a form feed.
+inline fn is_gap(c: Char) -> Bool { c.is_space() and c != paragraph_separator }
+
+inline fn is_line_ending(c: Char) -> Bool { c is '\n' | '\r' | '\u{b}' | '\u{85}' | '\u{2028}' }
 
 inline fn is_invisible(c: Char) -> Bool { Int(c) >= 128 and kind_of(c) is :invisible }
 
