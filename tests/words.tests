@@ -59,3 +59,14 @@ test "a blank line, a new paragraph or a page number still keeps the sides apart
     + "up-\n12\n\u{c}down up--\u{c}down"
   expect words_in(text) == "up 7, down 7"
 }
+
+test "a comma, a full stop or a colon between digits is part of the word" {
+  expect words_in("1,000th 3.5mm 10:30am 1,000 3.5 1st,2nd 1,2,3,go B2.Go")
+    == "1,000th, 3.5mm, 10:30am, 1st, 2nd, go 2, b2"
+}
+
+test "knowing one such word doesn't make another known" {
+  var library = Library.new([])
+  book = library.add_book("Birthdays", "1,000th 2,000th" + each("", " ".repeat(200)))
+  expect new_words(library, book, Child.new(0, extra: ["1,000th"])) == "2,000th"
+}
