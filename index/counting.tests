@@ -31,7 +31,7 @@ fn expect_agreement(teaching_order: [Text], texts: [Text]) {
 // These are separated by bars.
 const scraps = "a|The|THE|cat|Z|42|3rd|sevenup|eighteen|eighteens|fifteenlettersx|sixteenlettersxy|"
   + "é|É|e\u{301}|Σ|ΟΔΟΣ|Жук|किताब|\u{fb01}|'|’|ʼ|‘|´|“|”|—|…|🐈|\u{0}|@|[|`|\{|/|:|-|"
-  + "İ|\u{307}|ς|\u{132}|\u{fefb}|\u{fdfa}|"
+  + "1,0|7.|:5|\u{5b8}|İ|\u{307}|ς|\u{132}|\u{fefb}|\u{fdfa}|"
   + "\u{200b}|\u{200d}|\u{ad}|\u{a0}|\u{2028}|, |.\n|-\n|\u{2010}|\r|\n|\u{c}|\t| | | | | | "
 
 fn any_text(edit rng: Rng, scrap_count: Size) -> Text {
@@ -70,6 +70,9 @@ test "so is each scrap at each place in a block, and at the end of a stretch" {
     "-\n",
     "\u{2010} \r\n",
     "-\u{a0}\n\u{c}\n",
+    "1,2.3:4",
+    "1\u{200d},\u{640}2",
+    "1,,2",
   )
   for gap in [least_to_scan, forms.stretch_size - 128] {
     texts = List.filled_by(70, shift => "{".".repeat(gap + shift)}a{scrap}b {scrap}")
@@ -90,7 +93,7 @@ test "so is a text with no plain separator, or with as many words as can be" {
 // The first piece has all the forms that its size allows, and then runs on to the end of a stretch.
 test "so is a piece that runs over its size" {
   dense = "a ".repeat(piece.max_size / 2 - 1)
-  overrun = each("a—".repeat(450), "a'".repeat(1100), "a—".repeat(70_000))
+  overrun = each("a—".repeat(450), "a'".repeat(1100), "a—".repeat(70_000), "1,2a—".repeat(250))
   expect_agreement(["a"], ["{dense}{overrun} {dense.repeat(3)}"])
 }
 

@@ -161,6 +161,8 @@ const endings: List<List<Text>> = [
   ["οδος", "ΟΔΟΣ"],
   ["οδοσ's", "ΟΔΟΣ’S", "οδος's"],
   ["w's's", "W’s’s"],
+  [",000th", ",000TH", "\u{200d},\u{ad}000t-\nh"],
+  [":30.5am", ":30.5AM"],
   ["ёжик", "Ё\u{301}жик", "е\u{344}жик"],
   ["שם", "שֵׁם", "\u{fb2a}ם"],
   ["كتاب", "كِتَاب", "كتـ-\nـاب"],
@@ -170,6 +172,8 @@ const separators: List<Text> = [
   " ",
   " ",
   ", ",
+  ",",
+  ":",
   ".\r\n",
   "-",
   "-\n",

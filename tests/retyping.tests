@@ -21,7 +21,7 @@ fn listed_as(entry: Text) -> Text? {
 // These are separated by bars.
 const scraps =
   "a|n|The|eighteens|42|é|e\u{301}|Σ|Жук|किताब|\u{fb01}|'|'|'|'|\u{301}|\u{ad}|\u{200d}|"
-    + "Ё|и|\u{306}|ספר|كتاب|\u{654}|-\n|\u{2010}\n|\u{200b}|“|—|-|.|\n| | | "
+    + "Ё|и|\u{306}|ספר|كتاب|\u{654}|-\n|\u{2010}\n|1,0|7:|.5|\u{200b}|“|—|-|.|\n| | | "
 
 fn any_text(edit rng: Rng, scrap_count: Size) -> Text {
   choices = scraps.split('|').list()
@@ -272,4 +272,37 @@ test "any invisible character or Hebrew or Arabic mark is ignored, anywhere in a
   }
 
   expect words_in(text) == [WordUse { word: "ab", uses: count }]
+}
+
+// The plain version of the rule. The one invisible character that it knows is U+200D.
+fn words_with_numbers(text: Str) -> List<Text> {
+  chars = " {text.replace("\u{200d}", "")} ".char_list()
+  var spaced = ""
+  for i, c in chars {
+    is_kept = c is not ',' | '.' | ':' | ';'
+      or (c != ';' and chars[i - 1] is '0'..='9' and chars[i + 1] is '0'..='9')
+    spaced.push_char(if is_kept { c } else { ' ' })
+  }
+
+  spaced.words().filter(word => word.chars.any(c => unicode.is_letter(c))).map(word => copy word)
+}
+
+test "punctuation is kept between two digits from 0 to 9, and nowhere else" {
+  var text = "", expected = Map<Text, u32>()
+  for middle in each(all_gaps("09,.:;ж٣ ", 4), all_gaps("1,x\u{200d}", 5)) {
+    entry = "a{middle}b"
+    words = words_with_numbers(entry)
+    expect listed_as(entry) == if words.size == 1 { words[0] } else { none }
+    text.add("{entry} ")
+    for word in words { expected.get_or_insert(word, 0) += 1 }
+  }
+
+  expect words_in(text) == expected.map((word, uses) => WordUse { word, uses })
+}
+
+test "an accent or an apostrophe keeps a digit from its punctuation" {
+  (between, padding) = (each("\u{301}", "'", "’", "\u{200b}", "-\n"), each("", " ".repeat(200)))
+  for (left, right) in [("a1{between}", "2b"), ("a1", "{between}2b")] {
+    expect words_in("{left},{right}{padding}") == words_in("{left} {right}")
+  }
 }
