@@ -43,9 +43,10 @@ Whether a child knows a word of a book is settled by the first of these that app
 - If "Mog" and "Mog's" are both given as names, the head of "mog's" is "mog". A name such as "McDonald's" that's given without its plain name is its own head.
 - The names that a book uses are reported with their uses, sorted by code point, whoever the child is. An unused name is never reported.
 - A break is a letter with any accents, one hyphen ("-", U+2010 or a soft hyphen), one line ending (LF, CR LF, CR, U+000B, U+0085 or U+2028) and a letter, with any spaces (category Zs) or tabs on either side of the line ending. If there's a form feed, there may be any number of line endings and form feeds, or no line ending. Its two sides are one word, without the hyphen, in a list's entry as in a text. A soft hyphen beside the break's own hyphen is ignored. A word may have several breaks.
-- Nothing else joins: not a hyphen within a line, two hyphens, a dash, a hyphen after a space, a digit on either side, a blank line with no form feed, or U+2029 even with one. So "well-known" is two words, and all other punctuation separates words too.
+- Nothing else joins: not a hyphen within a line, two hyphens, a dash, a hyphen after a space, a digit on either side, a blank line with no form feed, or U+2029 even with one. So "well-known" is two words, and all other punctuation separates words too, apart from a number's.
 - The marks ', ’, ʼ, ‘, ´ and ` are all apostrophes. Inside a word, one is named as a straight one. At either end it's dropped, and two in a row separate words.
-- A number with no letter, such as a page number, isn't a word, and doesn't count toward a book's length.
+- A comma, full stop or colon with a digit from 0 to 9 directly on each side is part of the word, in a list's entry as in a text. Invisible characters beside it are ignored, as they are anywhere, and so are Hebrew's and Arabic's marks.
+- A number with no letter, such as a page number or "1,000", isn't a word, and doesn't count toward a book's length.
 - The marks that help a beginner are Hebrew's combining marks from U+0591 to U+05C7; Arabic's U+064B to U+0652 and U+0670, and its stretching stroke U+0640; and an acute accent on а, е, ё, и, о, у, ы, э, ю, я, є, і or ї, in either case. They're ignored however they were typed, including as printers' forms such as U+FB2A and U+FE76, in a list's entry as in a text.
 - An acute still counts once an earlier accent has made one of those vowels into another letter, such as й or ӣ. A ´ after a vowel is an apostrophe, and a Latin ó is never a stressed о.
 - Every other accent matters, but not how it was typed. Invisible characters are ignored, including a soft hyphen that makes no break, apart from the zero-width space, which separates words. Printers' ligatures such as "ﬁ" and "ĳ", and the joined shapes of Arabic letters, are spelled out. Those that a language spells with, such as "œ", are left alone, and so is one that stands for a whole phrase.

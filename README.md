@@ -44,7 +44,9 @@ That prints `Mog: 3 of 10 (on, dog, ran)`. demo/main.stet is a longer example, w
 
 A call that takes a book's number returns none if there's no such book.
 
-A word is a run of letters and digits with at least one letter, and may have apostrophes inside. Case doesn't matter, and words are named in lower case. But I is always read as i and SS as ss, never as the Turkish ı or the German ß. Each entry of a word list has to be exactly one word, so "ice cream" and "good-bye" fail with `NotOneWord`. A book of more than 4,294,967,295 running words fails with `TooLong`. NOTES.md has the finer rules.
+A word is a run of letters and digits with at least one letter, and may have apostrophes inside. A comma, full stop or colon between two digits from 0 to 9 is part of it too, so "1,000th" and "10:30am" are each one word, and "1,000" is none. Case doesn't matter, and words are named in lower case. But I is always read as i and SS as ss, never as the Turkish ı or the German ß. Each entry of a word list has to be exactly one word, so "ice cream" and "good-bye" fail with `NotOneWord`. A book of more than 4,294,967,295 running words fails with `TooLong`. NOTES.md has the finer rules.
+
+A text must be plain, since markup is read as words: `<p>The&nbsp;cat</p>` would teach "p" and "nbsp".
 
 Marks that help a beginner are ignored, and words are named without them. Those are Hebrew's points, Arabic's vowel marks and stretching stroke, and the stress mark on a Cyrillic vowel, so "ко́шка" is "кошка". Words that differ only in those marks are one word, and the package doesn't guess between them: a child who knows "за́мок" (castle) counts as knowing "замо́к" (lock), and the two can't be in different families. Every other accent matters, so "ΓΑΤΑ", whose capitals drop the accent, still isn't "γάτα".
 
@@ -144,7 +146,7 @@ The proofs are about calls that return, and don't rule out a panic, as from an i
 
 ## What's only tested
 
-- **That a book's stored words are those of its text.** The rules for splitting text into words, which also say whether an entry is one word, are tested on examples, and case, ligatures, a beginner's marks and invisible characters in a break are also tested against Unicode's data. Generated texts and entries have to give the same words with any apostrophe marks, any of a beginner's marks and any breaks (tests/retyping.tests), and test/breaks.stet moves breaks across the places where a long text is cut up. The fast reader is compared with those rules on real prose and on generated text, and test/reading.stet does so in an optimized build with threads. Only some of its tricks with bytes and hashes are proved, each by itself. That a counted book's uses go to the right words is tested too, and so is picking a book's names out of its words.
+- **That a book's stored words are those of its text.** The rules for splitting text into words, which also say whether an entry is one word, are tested on examples, and case, ligatures, a beginner's marks and invisible characters in a break are also tested against Unicode's data. Generated texts and entries have to give the same words with any apostrophe marks, any of a beginner's marks and any breaks (tests/retyping.tests), and test/breaks.stet moves breaks and numbers across the places where a long text is cut up. The fast reader is compared with those rules on real prose and on generated text, and test/reading.stet does so in an optimized build with threads. Only some of its tricks with bytes and hashes are proved, each by itself. That a counted book's uses go to the right words is tested too, and so is picking a book's names out of its words.
 - **That each word has one number, and keeps it.** That includes matching its spellings, numbering it in the order that levels cover words, and storing its spelling. It also includes looking up a child's words, their forms and their spellings with 's.
 - **Which families are refused, and which head each new word is grouped under,** along with the new families' order and a recommendation's `new_families()`.
 - **That families and names never make a book harder** than a library without them finds it, and that a rebuilt library gives the same answers.

@@ -1,10 +1,11 @@
 // Cuts a text into forms, 64 bytes at a time.
 //
 // A form is a run of bytes between two characters that always separate words: ASCII that isn't a
-// letter, a digit or an apostrophe, and the usual dashes and double quotes. So the words of a text
-// are those of its forms, and only spelling.stet has to know what a form says. Most are one word,
-// as "Don’t" is, but "42" is none and "a''b" is two.
+// letter, a digit, an apostrophe or a number's punctuation, and the usual dashes and double quotes.
+// So the words of a text are those of its forms, and only spelling.stet has to know what a form
+// says. Most are one word, as "Don’t" is, but "42" is none and "a''b" is two.
 import masks
+import ./spelling
 
 // The most text that's cut up at once. Its scratch space has to fit in the fastest cache.
 pub const stretch_size = 2048
@@ -61,7 +62,7 @@ pub inline fn Stretch.read(edit self, text: [u8], next: [u8]) {
   require text.size <= stretch_size
 
   size = text.size
-  var in_form = u64(0), spill = u64(0), padded = [u8(0); 66]
+  var in_form = u64(0), spill = u64(0), stop_spill = u64(0), padded = [u8(0); 66]
   for block in 0..size.ceil_div(64) {
     at = 64 * block
     var bytes = [u8(0); 64], second = [u8(0); 64], third = [u8(0); 64]
@@ -79,6 +80,12 @@ pub inline fn Stretch.read(edit self, text: [u8], next: [u8]) {
     marks = masks.bitmask_x64(k => starts_mark(bytes[k], second[k], third[k]))
     var inside = masks.bitmask_x64(k => is_form_byte(bytes[k]))
     inside &= ~(marks | (marks <<% 1) | (marks <<% 2) | spill)
+
+    // These bits are for the bytes from `at + 1` on.
+    var stops = masks.bitmask_x64(k => may_be_in_number(bytes[k], second[k], third[k]))
+    if stops != 0 { stops = inside_numbers(text, at + 1, stops) }
+    inside |= (stops <<% 1) | stop_spill
+    stop_spill = stops >> 63
     for k in 0..64 {
       lower = if bytes[k] -% 'A' < 26 { bytes[k] | 32 } else { bytes[k] }
       @folded[at + k] = if (inside >> k) & 1 != 0 { lower } else { 0 }
@@ -189,7 +196,10 @@ pub simd fn Stretch.form(self, form: Size) -> [u8] {
 // Returns the first place from `at` on where the text can be cut without splitting a form.
 pub fn cut_after(text: [u8], at: Size) -> Size {
   var cut = min(at, text.size)
-  while cut < text.size and is_form_byte(text[cut]) { cut += 1 }
+  while cut < text.size and (is_form_byte(text[cut]) or spelling.is_inside_number(text, cut)) {
+    cut += 1
+  }
+
   cut
 }
 
@@ -205,6 +215,30 @@ inline fn starts_mark(first: u8, second: u8, third: u8) -> Bool {
   claim result == (first == 0xe2 and second == 0x80 and third is 0x90..=0x97 | 0x9a..=0xa7)
 
   (first == 0xe2) & (second == 0x80) & (third -% 0x90 < 0x18) & (third | 1 != 0x99)
+}
+
+// A byte beyond ASCII could be part of an invisible character, with a digit past it.
+inline fn may_be_in_number(before: u8, byte: u8, after: u8) -> Bool {
+  claim result
+    == (byte is ',' | '.' | ':'
+      and before is '0'..='9' | 128..=255
+      and after is '0'..='9' | 128..=255)
+
+  ((byte | 2 == '.') | (byte == ':'))
+    & ((before -% '0' < 10) | (before >= 128))
+    & ((after -% '0' < 10) | (after >= 128))
+}
+
+// Given a bit for some of the 64 bytes from `at` on, keeps those that are a number's punctuation.
+fn inside_numbers(text: [u8], at: Size, likely: u64) -> u64 {
+  var left = likely, found = u64(0)
+  while left != 0 {
+    k = masks.first_set_bit(left)
+    if spelling.is_inside_number(text, at + k) { found |= u64(1) << k }
+    left = masks.clear_first_set_bit(left)
+  }
+
+  found
 }
 
 // Its lowest set bit is the top bit of the first zero byte, if there is one.

@@ -21,17 +21,18 @@ NotOneWord is Shown {
 // Calls visit with each word of the text, in its standard spelling: lower case, with composed
 // accents and a straight apostrophe, and without the marks that help a beginner.
 //
-// A word is a run of letters and digits that has a letter, and may have apostrophes inside it.
-// It carries on across a break at the end of a line or a page.
+// A word is a run of letters and digits that has a letter, and may have apostrophes or a number's
+// punctuation inside it. It carries on across a break at the end of a line or a page.
 pub fn each_word(text: Str, visit: fn(Str)) {
   var word = "", has_letter = false, is_after_apostrophe = false
   var rest = text, read_to: Size = 0, is_break = false
   while rest.next_char() is some(c) {
-    kind = kind_of(c)
+    var kind = kind_of(c)
     if kind is :separator | :invisible {
       at = text.size - rest.size - c.utf8_size()
       if at >= read_to and is_hyphen(c) { (read_to, is_break) = read_break(text, at) }
       if at < read_to and is_break { continue }
+      if is_inside_number(text, at) { kind = :digit }
     }
 
     if kind is :invisible or (kind is :accent and word.is_empty()) { continue }
@@ -119,6 +120,16 @@ pub fn end_of_break_around(text: [u8], at: Size) -> Size? {
 
   (end, is_break) = read_break(text, try hyphen)
   if is_break { end } else { none }
+}
+
+// Whether the byte at `at` is a comma, a full stop or a colon between two digits from 0 to 9, as in
+// "1,000th". Invisible characters are ignored.
+pub inline fn is_inside_number(text: [u8], at: Size) -> Bool {
+  if text[at] is not ',' | '.' | ':' { return false }
+  var start = at
+  while is_invisible(last_char(text[..start])) { start -= last_char(text[..start]).utf8_size() }
+  last_char(text[..start]) is '0'..='9'
+    and char_at(text, skip(text, at + 1, c => is_invisible(c))) is '0'..='9'
 }
 
 // The letter may have accents.
