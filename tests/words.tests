@@ -70,3 +70,7 @@ test "knowing one such word doesn't make another known" {
   book = library.add_book("Birthdays", "1,000th 2,000th" + each("", " ".repeat(200)))
   expect new_words(library, book, Child.new(0, extra: ["1,000th"])) == "2,000th"
 }
+
+test "the Greek accents that Unicode makes the same as ´ and ` are apostrophes" {
+  expect words_in("don\u{1ffd}t don\u{1fef}t don't") == "don't 3"
+}
