@@ -108,3 +108,16 @@ test "a possessive is what a text would give with 's added, and leads back to it
     expect owner_of(possessive_of(word)) == word
   })
 }
+
+// Words are found before they're normalized, so this tries each place where a character could
+// decide where one ends.
+test "characters that Unicode makes the same give the same words" {
+  for code in 0..0x3_0000 {
+    c = Char.of(u32(code)) else continue
+    same = unicode.nfd("{c}")
+    if same == "{c}" { continue }
+    for text in ["_", "a_b", "a'_b", "a_'b", "1_2a", "a1_,_2", "о_\u{301}", "a_\nb", "a_-\n_b"] {
+      expect words_of(text.replace("_", "{c}")) == words_of(text.replace("_", same))
+    }
+  }
+}

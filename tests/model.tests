@@ -147,7 +147,7 @@ fn PlainLibrary.other_books(
 const endings: List<List<Text>> = [
   ["w", "W"],
   ["w's", "W’S"],
-  ["n't", "n’t", "NʼT", "N'T", "n´t", "n‘t", "N`T"],
+  ["n't", "n’t", "NʼT", "N'T", "n´t", "n‘t", "N`T", "n\u{1ffd}t", "n\u{1fef}t"],
   ["café", "CAFÉ", "cafe\u{301}", "CAFE\u{301}", "ca-\nfé"],
   [
     "fish",

@@ -28,7 +28,7 @@ fn any_text(edit rng: Rng, scrap_count: Size) -> Text {
   List.filled_by(scrap_count, _ => choices[rng.below(choices.size)]).join("")
 }
 
-const apostrophes: List<Char> = "'’ʼ´‘`".char_list()
+const apostrophes: List<Char> = "'’ʼ´‘`\u{1ffd}\u{1fef}".char_list()
 
 fn with_any_apostrophes(edit rng: Rng, text: Str) -> Text {
   var retyped = ""
