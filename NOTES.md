@@ -10,7 +10,7 @@
 4. No book that suits my child is passed over for one that suits them less.
 5. The new words named for a book are all of its unfamiliar words, and no others.
 6. A book that's refused leaves the library as it was, and adding a book never changes another's counts.
-7. Which of the six apostrophe marks was typed never changes an answer.
+7. Which of the apostrophe marks was typed never changes an answer.
 8. A book has the same words and counts whether or not its words are broken between letters at the ends of lines or pages, however long it is and wherever the breaks fall.
 9. One book's names never change another book's counts.
 10. For a child with no troublesome words, families and names never make a book harder.
@@ -44,7 +44,7 @@ Whether a child knows a word of a book is settled by the first of these that app
 - The names that a book uses are reported with their uses, sorted by code point, whoever the child is. An unused name is never reported.
 - A break is a letter with any accents, one hyphen ("-", U+2010 or a soft hyphen), one line ending (LF, CR LF, CR, U+000B, U+0085 or U+2028) and a letter, with any spaces (category Zs) or tabs on either side of the line ending. If there's a form feed, there may be any number of line endings and form feeds, or no line ending. Its two sides are one word, without the hyphen, in a list's entry as in a text. A soft hyphen beside the break's own hyphen is ignored. A word may have several breaks.
 - Nothing else joins: not a hyphen within a line, two hyphens, a dash, a hyphen after a space, a digit on either side, a blank line with no form feed, or U+2029 even with one. So "well-known" is two words, and all other punctuation separates words too, apart from a number's.
-- The marks ', ’, ʼ, ‘, ´ and ` are all apostrophes. Inside a word, one is named as a straight one. At either end it's dropped, and two in a row separate words.
+- The marks ', ’, ʼ, ‘, ´ and ` are all apostrophes, and so are U+1FFD and U+1FEF, which Unicode makes the same as the last two. Inside a word, one is named as a straight one. At either end it's dropped, and two in a row separate words.
 - A comma, full stop or colon with a digit from 0 to 9 directly on each side is part of the word, in a list's entry as in a text. Invisible characters beside it are ignored, as they are anywhere, and so are Hebrew's and Arabic's marks.
 - A number with no letter, such as a page number or "1,000", isn't a word, and doesn't count toward a book's length.
 - The marks that help a beginner are Hebrew's combining marks from U+0591 to U+05C7; Arabic's U+064B to U+0652 and U+0670, and its stretching stroke U+0640; and an acute accent on а, е, ё, и, о, у, ы, э, ю, я, є, і or ї, in either case. They're ignored however they were typed, including as printers' forms such as U+FB2A and U+FE76, in a list's entry as in a text.

@@ -146,7 +146,7 @@ The proofs are about calls that return, and don't rule out a panic, as from an i
 
 ## What's only tested
 
-- **That a book's stored words are those of its text.** The rules for splitting text into words, which also say whether an entry is one word, are tested on examples, and case, ligatures, a beginner's marks and invisible characters in a break are also tested against Unicode's data. Generated texts and entries have to give the same words with any apostrophe marks, any of a beginner's marks and any breaks (tests/retyping.tests), and test/breaks.stet moves breaks and numbers across the places where a long text is cut up. The fast reader is compared with those rules on real prose and on generated text, and test/reading.stet does so in an optimized build with threads. Only some of its tricks with bytes and hashes are proved, each by itself. That a counted book's uses go to the right words is tested too, and so is picking a book's names out of its words.
+- **That a book's stored words are those of its text.** The rules for splitting text into words, which also say whether an entry is one word, are tested on examples, and case, normalizing, ligatures, a beginner's marks, and the spaces and invisible characters in a break are also tested against Unicode's data. Generated texts and entries have to give the same words with any apostrophe marks, any of a beginner's marks and any breaks (tests/retyping.tests), and test/breaks.stet moves breaks and numbers across the places where a long text is cut up. The fast reader is compared with those rules on real prose and on generated text, and test/reading.stet does so in an optimized build with threads. Only some of its tricks with bytes and hashes are proved, each by itself. That a counted book's uses go to the right words is tested too, and so is picking a book's names out of its words.
 - **That each word has one number, and keeps it.** That includes matching its spellings, numbering it in the order that levels cover words, and storing its spelling. It also includes looking up a child's words, their forms and their spellings with 's.
 - **Which families are refused, and which head each new word is grouped under,** along with the new families' order and a recommendation's `new_families()`.
 - **That families and names never make a book harder** than a library without them finds it, and that a rebuilt library gives the same answers.

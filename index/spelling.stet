@@ -180,6 +180,7 @@ inline fn kind_of(c: Char) -> Kind {
     'a'..='z' | 'A'..='Z' => :letter
     '0'..='9' => :digit
     '\'' | '’' | 'ʼ' | '‘' | '´' | '`' => :apostrophe
+    '\u{1ffd}' | '\u{1fef}' => :apostrophe  // Unicode makes these the same as ´ and `.
     else => if Int(c) < 128 { :separator } else { kind_beyond_ascii(c) }
   }
 }
