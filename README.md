@@ -64,6 +64,21 @@ The list begins with exactly the books that you'd get without filling. After the
 
 A book that's over the share never takes a spare place, however near it is, and nor does an empty one. So a filled list can still be short. To offer harder books, raise the share.
 
+## Counting a whole library
+
+Each call of `count_unfamiliar` looks up the child's lists again, so calling it for every book is slow if those are long. Ask for one filled list at 100% instead:
+
+```stet
+offers = library.recommend(child, Share.percent(100), limit: library.book_count(), fill: true)
+for offer in offers {
+  Console.print("Book {offer.book}: {offer.unfamiliar.uses} of {offer.running_words}")
+}
+```
+
+That leaves out empty books, which have no words to count. It has every other book once, the hardest first.
+
+With 50,000 of the benchmark's books, 20,000 families and a child with 5,500 listed words, the list took 1.3 s, and counting book by book took 9.5 s. The list also names every book's new words. There were 21 million of those, and the program peaked at 2.2 GB.
+
 ## Families and names
 
 A child who knows "jump" can read "jumped", and a character's name is simply read out. You supply both, and the package guesses neither.

@@ -395,6 +395,19 @@ test "a filled list begins with the usual one, and has no repeat or book that's 
   }
 }
 
+test "a filled list at 100% has every book's count, apart from the empty books" (seed: u32) {
+  var trial = small_trial(seed)
+  _ = trial.library.add_book("Empty", "1,000")
+  (child, _) = trial.any_child()
+  library = trial.library
+  offers = library.recommend(child, Share.percent(100), limit: library.book_count(), fill: true)
+  counts = Map.of(offers, offer => (offer.book, offer.unfamiliar))
+  for book in 0..library.book_count() {
+    is_empty = library.count_all(book)?.uses == 0
+    expect counts.get(book) == if is_empty { none } else { library.count_unfamiliar(book, child) }
+  }
+}
+
 // Rebuilds the library as README.md says to, but with these families and names.
 fn Trial.rebuild(self, families: [Family], names: [List<Text>]) -> Library {
   var rebuilt = Library.new(@plain.teaching_order, Families.new(families))
