@@ -1,7 +1,7 @@
 # Notes
 
 ## Open questions
-- **May a book that's over the chosen share take a spare place in a filled list?** Today it may not. The request for filling gives those places to "the library's other books", nearest to the share first, which would let in books that are too hard. But SPEC.md and rule 3 say that no recommended book goes over the share, and the request doesn't lift that. So at 20%, a book at 21% is never offered, though one at 0% is, and a child who finds every book too hard still gets an empty list.
+None.
 
 ## Rules that must always hold
 1. A book's unfamiliar count is exactly what I'd get by checking every word in it by the six steps below.
@@ -31,7 +31,7 @@ Whether a child knows a word of a book is settled by the first of these that app
 - A word that's on both of a child's lists is unfamiliar.
 - The books closest to the chosen share come first, and ties go to the one that was added first.
 - Unless I ask for the list to be filled, a book with no unfamiliar word isn't recommended, so neither is one whose only strange words are its names.
-- In a filled list, those books take the spare places, as ordinary recommendations. They're all equally far from the share, so they come in the order that they were added. The list is still short if they run out.
+- In a filled list, those books take the spare places, as ordinary recommendations. They're all equally far from the share, so they come in the order that they were added. A book that's over the share never takes one, so the list is still short if they run out.
 - A level counts entries of the teaching order. It covers a form from its head's place, or from the form's own if that's earlier. Knowing a form says nothing about its head or the other forms.
 - A word is untaught if the teaching order has neither it nor its head. No level covers one, even a level past the end of the order.
 - A word that the teaching order lists twice is known from its first place. The repeat still counts as an entry, so no other word's level moves.
