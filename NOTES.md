@@ -48,7 +48,7 @@ Whether a child knows a word of a book is settled by the first of these that app
 - A comma, full stop or colon with a digit from 0 to 9 directly on each side is part of the word, in a list's entry as in a text. Invisible characters beside it are ignored, as they are anywhere, and so are Hebrew's and Arabic's marks.
 - A number with no letter, such as a page number or "1,000", isn't a word, and doesn't count toward a book's length.
 - The marks that help a beginner are Hebrew's combining marks from U+0591 to U+05C7; Arabic's U+064B to U+0652 and U+0670, and its stretching stroke U+0640; and an acute accent on а, е, ё, и, о, у, ы, э, ю, я, є, і or ї, in either case. They're ignored however they were typed, including as printers' forms such as U+FB2A and U+FE76, in a list's entry as in a text.
-- An acute still counts once an earlier accent has made one of those vowels into another letter, such as й or ӣ. A ´ after a vowel is an apostrophe, and a Latin ó is never a stressed о.
+- An acute still counts once earlier accents, however many there are, have made one of those vowels into another letter, such as й or ӣ. A ´ after a vowel is an apostrophe, and a Latin ó is never a stressed о.
 - Every other accent matters, but not how it was typed. Invisible characters are ignored, including a soft hyphen that makes no break, apart from the zero-width space, which separates words. Printers' ligatures such as "ﬁ" and "ĳ", and the joined shapes of Arabic letters, are spelled out. Those that a language spells with, such as "œ", are left alone, and so is one that stands for a whole phrase.
 - A library has no language, so ı and ß stay as they are: "Işık" isn't "ışık", and "GROSS" isn't "groß".
 - The Turkish İ is a capital i. A Greek σ and ς are one letter, which is named as ς at the end of a word.

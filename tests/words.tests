@@ -42,6 +42,11 @@ test "every other accent still matters" {
     == "ёж 2, еж, мой, мои, ѓ 2, г, café, cafe, γατα, γάτα"
 }
 
+test "an acute counts once earlier accents have made a vowel into another letter, however many" {
+  letter = each("и\u{306}", "и\u{304}", "о\u{306}\u{308}", "и\u{323}\u{328}\u{306}\u{30a}")
+  expect words_in("{letter}\u{301}") != words_in(letter)
+}
+
 test "words that differ only in stress are one word, so they can't head two families" {
   castle_and_lock = [family("за\u{301}мок", ["замка"]), family("замо\u{301}к", ["замки"])]
   expect Families.new(castle_and_lock) fails InTwoFamilies { word: "замок" }
