@@ -103,3 +103,24 @@ test "a large library's spare places are filled in the order that its books were
   others = List.filled_by(5000, book => book).filter(book => book is not 300 | 4500)
   expect filled(library, Child.new(2), 2, limit: 10_000) == [300, 4500] + others
 }
+
+test "a filled list goes by each book's own names, on a shelf and off it" {
+  var library = Library.new(["the", "cat"])
+  for book in 0..300 {
+    text = match book {
+      7 => "1,000 3.5"
+      280 => "Mog!"
+      else => "The cat, Mog."
+    }
+
+    names = if book is 7 | 100 { Names.new([]) } else { Names.new(["Mog"]) }
+    _ = library.add_book("Book {book}", text, names)
+  }
+
+  others = List.filled_by(300, book => book).filter(book => book is not 7 | 100)
+  expect filled(library, Child.new(2), 100, limit: 300) == [100] + others
+
+  child = Child.new(2, troublesome: ["Mog"])
+  expect filled(library, child, 100, limit: 4) == [280, 0, 1, 2]
+  expect filled(library, child, 33, limit: 4).is_empty()
+}

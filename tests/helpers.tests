@@ -15,3 +15,7 @@ pub fn new_words(library: Library, book: Size, child: Child) -> Text {
 pub fn new_families(library: Library, book: Size, child: Child) -> Text {
   listed(library.new_families(book, child) else panic("the book was added"))
 }
+
+pub fn names_used(library: Library, book: Size) -> Text {
+  listed(library.names_used(book) else panic("the book was added"))
+}

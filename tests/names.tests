@@ -1,6 +1,6 @@
 // A book's own names, as a caller sees them.
 import readable { Child, Families, Library, Names, NotOneWord, Share, Tally, TooLong, WordUse }
-import ./helpers { family, listed, new_families, new_words }
+import ./helpers { family, listed, names_used, new_families, new_words }
 
 fn empty_library() -> Library {
   Library.new(["the", "cat", "sat", "rise"], Families.new([family("rise", ["rose"])]))
@@ -12,10 +12,6 @@ fn two_books() -> Library {
   _ = library.add_book("Mog", "Mog sat. Rose sat. Mog’s cat sat. The cat purred.", names)
   _ = library.add_book("Up", "The cat rose. Mog sat.")
   library
-}
-
-fn names_used(library: Library, book: Size) -> Text {
-  listed(library.names_used(book) else panic("the book was added"))
 }
 
 fn best(library: Library, child: Child, percent: u32, limit: Size = 10) -> List<Size> {
@@ -74,6 +70,52 @@ test "a rebuilt library has the same counts and recommendations for troublesome 
   other = Child.new(4, extra: ["Mog's"], troublesome: ["Mog"])
   expect library.count_unfamiliar(0, other) == Tally { words: 2, uses: 2 }
   expect best(library, other, 20) == [0, 1] and best(library, other, 19).is_empty()
+}
+
+// The same book twice: as a text, and as counted words.
+fn text_and_counted() -> Library {
+  families = Families.new([family("jump", ["jumps", "jumped"])])
+  var library = Library.new(["the", "mog", "jump", "cat"], families)
+  _ = library.add_book("Text", "Mog's cat jumped. The owl jumps. Mog jumped.", Names.new(["Mog"]))
+  counts = [
+    ("owl", 1),
+    ("jumped", 2),
+    ("MOG", 1),
+    ("the", 1),
+    ("Mog’s", 1),
+    ("cat", 1),
+    ("jumps", 1),
+  ]
+  words = counts.map(((word, uses)) => WordUse { word, uses: u32(uses) })
+  _ = library.add_counted_book("Counted", words, Names.new(["Mog"]))
+  library
+}
+
+test "every call counts a troublesome name, in a text and in a counted book" {
+  (library, child) = (text_and_counted(), Child.new(1, troublesome: ["Mog"]))
+  (words, heads) = ("mog, jumps, jumped 2, cat, mog's, owl", "mog 2, jump 3, cat, owl")
+  offers = library.recommend(child, Share.new(7, 8), 10)
+  expect offers.map(offer => offer.book) == [0, 1]
+  for book, offer in offers {
+    expect library.count_unfamiliar(book, child) == Tally { words: 6, uses: 7 }
+    expect offer.unfamiliar == Tally { words: 6, uses: 7 } and offer.running_words == 8
+    expect new_words(library, book, child) == words and listed(offer.new_words) == words
+    expect new_families(library, book, child) == heads and listed(offer.new_families()) == heads
+    expect listed(offer.names) == "mog, mog's"
+  }
+
+  expect best(library, child, 87).is_empty()
+}
+
+test "a possessive's own place on a child's lists comes before its name's" {
+  (library, book) = (text_and_counted(), each(0, 1))
+  child = Child.new(4, extra: ["mog's", "jumps"], troublesome: ["Mog", "jump"])
+  expect new_words(library, book, child) == "mog, jumped 2, owl"
+  expect new_families(library, book, child) == "mog, jump 2, owl"
+
+  other = Child.new(4, extra: ["Mog"], troublesome: ["mog’s"])
+  expect new_words(library, book, other) == "mog's, owl"
+  expect new_families(library, book, other) == "mog, owl"
 }
 
 fn add_named(edit library: Library, text: Str, names: [Text]) -> Size {

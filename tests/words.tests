@@ -1,6 +1,6 @@
 // What counts as one word, as a caller sees it.
-import readable { Child, Families, InTwoFamilies, Library, Names, Share }
-import ./helpers { family, listed, new_words }
+import readable { Child, Families, InTwoFamilies, Library, Names, NotOneWord, Share }
+import ./helpers { family, listed, names_used, new_families, new_words }
 
 // All of a book's words, in the order first met. The padding sends a text to the fast reader.
 fn words_in(text: Str) -> Text {
@@ -78,4 +78,30 @@ test "knowing one such word doesn't make another known" {
 
 test "the Greek accents that Unicode makes the same as ´ and ` are apostrophes" {
   expect words_in("don\u{1ffd}t don\u{1fef}t don't") == "don't 3"
+}
+
+test "names and families are matched through stress marks, breaks and any apostrophe" {
+  var library = Library.new(["кошка"], Families.new([family("ко\u{301}шка", ["ко\u{301}шки"])]))
+  text = "Ма\u{301}-\n\u{c}ша\u{1ffd}s ко\u{301}ш-\u{2028}ки, Маша!"
+  book = library.add_book("Маша", text, Names.new(["Маша"]))
+  expect new_words(library, book, Child.new(1)) == ""
+  expect names_used(library, book) == "маша, маша's"
+
+  child = Child.new(0, troublesome: ["Ма\u{301}ша"])
+  expect new_words(library, book, child) == "кошки, маша's, маша"
+  expect new_families(library, book, child) == "кошка, маша 2"
+}
+
+test "a word with a number's punctuation can be taught, be a form and be a name" {
+  var library = Library.new(["1,000th"], Families.new([family("1,000th", ["1,000ths"])]))
+  book = library.add_book("Robots", "R2.5's 1,000ths 2,000ths R2. 5", Names.new(["R2.5"]))
+  expect library.count_all(book)?.uses == 4
+  expect new_words(library, book, Child.new(1)) == "2,000ths, r2"
+  expect names_used(library, book) == "r2.5's"
+  expect Child.new(0, extra: ["1,000"]) fails NotOneWord { text: "1,000" }
+}
+
+test "what only looks like a beginner's mark isn't ignored" {
+  expect words_in("й\u{301} й о´к бо\u{301}б б\u{f3}б בית\u{5be}ספר a-\r\u{ad}\nb")
+    == "й\u{301}, й, о'к, боб, б\u{f3}б, בית, ספר, ab"
 }
