@@ -8,6 +8,7 @@ pub module
 import parallel
 import ./index/band
 import ./index/books { Books }
+import ./index/children
 import ./index/counting { Counter }
 import ./index/entries { Entry, Name, is_in_order, names_among, total_uses, with_names, zipped }
 import ./index/families
@@ -56,34 +57,8 @@ pub type Tally = word_list.Tally
 // A word, and how often a book uses it.
 pub type WordUse = grouping.WordUse
 
-// A child knows the first `level` entries of the teaching order and the extra words, apart from the
-// troublesome ones. A form that's on neither list goes by its head.
-//
-// The lists hold words and not numbers, so a Child suits any library, and an extra word still
-// counts if it first turns up in a book that's added later.
-pub type Child {
-  pub readonly level: Size,
-  pub readonly extra: List<Text>,
-  pub readonly troublesome: List<Text>,
-}
-
-pub fn Child.new(level: Size, extra: [Text] = [], troublesome: [Text] = []) -> Child
-    fails NotOneWord {
-  claim succeeds == (spelling.are_words(extra) and spelling.are_words(troublesome))
-  claim if succeeds {
-    result.level == level
-      and result.extra.size == extra.size
-      and result.troublesome.size == troublesome.size
-      and (every i, entry in extra { result.extra[i] == spelling.one_word(entry) })
-      and every i, entry in troublesome { result.troublesome[i] == spelling.one_word(entry) }
-  }
-
-  Child {
-    level,
-    extra: extra.map(entry => spelling.one_word(entry)),
-    troublesome: troublesome.map(entry => spelling.one_word(entry)),
-  }
-}
+// A child's level and personal lists, as in `Child.new(6, extra: ["Mog"], troublesome: ["on"])`.
+pub type Child = children.Child
 
 // A limit on how many of a book's running words may be unfamiliar, as in `Share.percent(2)`.
 pub type Share = share.Share
@@ -135,47 +110,9 @@ spec fn Library.unfamiliar_in(self, book: Int, child: Child) -> List<Entry> {
   require 0 <= book < @books.lists.size
 
   with_names(
-    @books.lists[book].filter(entry => @is_unfamiliar(entry.word, child)),
-    @books.names[book].filter(name => @is_unfamiliar_name(name, child)),
+    @books.lists[book].filter(entry => children.is_unfamiliar(entry.word, child, @vocabulary)),
+    @books.names[book].filter(name => children.is_unfamiliar_name(name, child, @vocabulary)),
   )
-}
-
-// The six steps, for a word that isn't one of the book's names.
-spec fn Library.is_unfamiliar(self, number: u32, child: Child) -> Bool {
-  opaque
-
-  if @is_listed(number, child.troublesome) { return true }
-  if @is_listed(number, child.extra) { return false }
-  if @is_form_of_listed(number, child.troublesome) { return true }
-  if @is_form_of_listed(number, child.extra) { return false }
-  not @is_covered(number, child.level)
-}
-
-// No level covers more than the last one does.
-spec fn Library.is_covered(self, number: u32, level: Size) -> Bool {
-  covered = @vocabulary.covered
-  number < covered[covered.size - 1] and (level >= covered.size or number < covered[level])
-}
-
-// The same for a name, which has no family.
-spec fn Library.is_unfamiliar_name(self, name: Name, child: Child) -> Bool {
-  opaque
-
-  if @is_listed(name.word, child.troublesome) { return true }
-  if @is_listed(name.word, child.extra) { return false }
-  name.is_possessive and @is_possessive_of_listed(name.word, child.troublesome)
-}
-
-spec fn Library.is_listed(self, number: u32, words: [Text]) -> Bool {
-  words.any(word => @vocabulary.find(word) == number)
-}
-
-spec fn Library.is_form_of_listed(self, number: u32, words: [Text]) -> Bool {
-  words.any(head => @vocabulary.forms_of(head).has(number))
-}
-
-spec fn Library.is_possessive_of_listed(self, number: u32, words: [Text]) -> Bool {
-  words.any(word => @vocabulary.find(spelling.possessive_of(word)) == number)
 }
 
 // The book has an unfamiliar word, and doesn't go over the share.
@@ -461,89 +398,17 @@ pub proof fn Library.is_never_harder(self, book: BookNumber, child: Child) {
   require book < @books.lists.size, child.troublesome.is_empty()
   claim every entry in @unfamiliar_in(book, child) {
     @books.lists[book].has(entry)
-      and not @is_listed(entry.word, child.extra)
-      and not @is_covered(entry.word, child.level)
+      and not children.is_listed(entry.word, child.extra, @vocabulary)
+      and not children.is_covered(entry.word, child.level, @vocabulary)
   }
 }
 
-// A listed word that has no number is in no book, so it can't change a count.
 fn Library.knowledge_of(self, child: Child) -> Knowledge {
-  claim every number: u32 { result.knows(number) != @is_unfamiliar(number, child) }
-  claim every own in @books.names {
-    every name in own {
-      result.hard_names.has(name.key()) == @is_unfamiliar_name(name, child)
-    }
-  }
-
   claim every book in 0..@books.lists.size {
     @unknown_in(book, result) == @unfamiliar_in(book, child)
   }
 
-  var known = @knowledge_without_names(child)
-  if @books.name_count > 0 {
-    // A name has no family, but a possessive follows its plain name in the same way.
-    possessives = @possessives_of(child.troublesome)
-    known.set_hard_names(
-      @numbers_of(child.troublesome),
-      without(possessives, @numbers_of(child.extra)),
-    )
-  }
-
-  known
-}
-
-fn Library.knowledge_without_names(self, child: Child) -> Knowledge {
-  claim every number: u32 { result.knows(number) != @is_unfamiliar(number, child) }
-  claim result.hard_names.is_empty()
-
-  var extra = @numbers_of(child.extra), troublesome = @numbers_of(child.troublesome)
-  if not @vocabulary.families.is_empty() {
-    // A form follows a troublesome head unless it's extra itself.
-    troublesome.append(without(@forms_of(child.troublesome), extra))
-    extra.append(@forms_of(child.extra))
-  }
-
-  prove every number: u32 {
-    troublesome.has(number)
-      == (@is_listed(number, child.troublesome)
-        or (@is_form_of_listed(number, child.troublesome) and not @is_listed(number, child.extra)))
-  }
-
-  Knowledge.new(@vocabulary.covered_by(child.level), extra, troublesome)
-}
-
-fn Library.numbers_of(self, words: [Text]) -> List<u32> {
-  claim every number: u32 { result.has(number) == @is_listed(number, words) }
-
-  words.filter_map(word => @vocabulary.find(word))
-}
-
-// The numbers of the other forms of those words that are heads.
-fn Library.forms_of(self, words: [Text]) -> List<u32> {
-  claim every number: u32 { result.has(number) == @is_form_of_listed(number, words) }
-
-  var numbers = List<u32>()
-  for word in words { numbers.extend(@vocabulary.forms_of(word)) }
-  numbers
-}
-
-fn Library.possessives_of(self, words: [Text]) -> List<u32> {
-  claim every number: u32 {
-    result.has(number) == @is_possessive_of_listed(number, words)
-  }
-
-  words.filter_map(word => @vocabulary.find(spelling.possessive_of(word)))
-}
-
-fn without(take numbers: List<u32>, left_out: [u32]) -> List<u32> {
-  claim every number: u32 {
-    result.has(number) == ((old numbers).has(number) and not left_out.has(number))
-  }
-
-  if numbers.is_empty() { return numbers }
-  unwanted = Set.of(left_out)
-  numbers.retain(number => not unwanted.has(number))
-  numbers
+  children.knowledge_of(child, @vocabulary, has_names: @books.name_count > 0)
 }
 
 // The count is taken again from the book's own list, which also gives its different words.

@@ -62,9 +62,21 @@ pub spec fn uses_from(entries: [Entry], word: Int) -> Int {
 pub data Name { word: u32, uses: u32, is_possessive: Bool }
 
 // Names that have the same key are known by the same children.
-pub inline fn key_of(word: u32, is_possessive: Bool) -> Int { 2 * Int(word) + Int(is_possessive) }
+inline fn key_of(word: u32, is_possessive: Bool) -> Int { 2 * Int(word) + Int(is_possessive) }
 
 pub inline fn Name.key(self) -> Int { key_of(@word, @is_possessive) }
+
+// The keys of these words as names of either kind, and of those others as possessives alone.
+pub fn name_keys(words: [u32], possessives: [u32]) -> List<Int> {
+  claim every name: Name {
+    result.has(name.key())
+      == (words.has(name.word) or (name.is_possessive and possessives.has(name.word)))
+  }
+
+  var keys = words.map(word => key_of(word, false))
+  for word in words + possessives { keys.push(key_of(word, true)) }
+  keys
+}
 
 pub spec fn name_uses(names: [Name]) -> Int { names.sum(name => name.uses) }
 

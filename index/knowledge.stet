@@ -1,8 +1,8 @@
 // What a child knows, in word numbers, and how much of a book falls outside it.
 import sorted/numbers
 import ./entries {
-  Entry, Name, among, are_rising_keys, between, is_rising, is_vocabulary, key_of, name_uses,
-  names_among, total_uses,
+  Entry, Name, among, are_rising_keys, between, is_rising, is_vocabulary, name_uses, names_among,
+  total_uses,
 }
 import ./word_list { Tally, WordList, is_tally_of }
 
@@ -14,7 +14,7 @@ pub type Knowledge {
   pub readonly troublesome: List<u32>,
 
   // The keys of the words that are unfamiliar even as a book's own names. Other names are known.
-  pub readonly hard_names: List<Int> = [],
+  pub readonly hard_names: List<Int>,
 }
   claim is_rising(@extra) and every word in @extra { word >= @level }
   claim is_rising(@troublesome) and every word in @troublesome { word < @level }
@@ -22,37 +22,29 @@ pub type Knowledge {
 
 // The level covers the words that are numbered below it. The lists can be in any order, and can
 // repeat a word or each other.
-pub fn Knowledge.new(level: u32, extra: [u32], troublesome: [u32]) -> Knowledge {
+pub fn Knowledge.new(
+  level: u32,
+  extra: [u32],
+  troublesome: [u32],
+  take hard_names: List<Int> = [],
+) -> Knowledge {
   claim every word in troublesome { not result.knows(word) }
   claim every word in extra { result.knows(word) or troublesome.has(word) }
   claim every word: u32 {
     extra.has(word) or troublesome.has(word) or result.knows(word) == (word < level)
   }
 
-  claim result.hard_names.is_empty()
+  claim every key: Int { result.hard_names.has(key) == (old hard_names).has(key) }
 
+  hard_names.sort()
+  hard_names.dedup()
   trouble = Set.of(troublesome.filter(word => word >= level))
   Knowledge {
     level,
     extra: rising(extra.filter(word => word >= level and not trouble.has(word))),
     troublesome: rising(troublesome.filter(word => word < level)),
+    hard_names,
   }
-}
-
-// Gives the words that are unfamiliar as any name, and the others that are only so as possessives.
-pub fn Knowledge.set_hard_names(edit self, words: [u32], possessives: [u32]) {
-  claim every name: Name {
-    @hard_names.has(name.key())
-      == (words.has(name.word) or (name.is_possessive and possessives.has(name.word)))
-  }
-
-  claim @level == old @level and @extra == old @extra and @troublesome == old @troublesome
-
-  var keys = words.map(word => key_of(word, false))
-  for word in words + possessives { keys.push(key_of(word, true)) }
-  keys.sort()
-  keys.dedup()
-  @hard_names = keys
 }
 
 pub spec fn Knowledge.knows(self, word: u32) -> Bool {

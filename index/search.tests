@@ -1,5 +1,5 @@
 import random { Rng }
-import ./entries { Name }
+import ./entries { Name, name_keys }
 
 fn plain_match(books: Books, book: Size, known: Knowledge) -> Match {
   (words, names) = (books.words(book), books.names[book])
@@ -91,15 +91,14 @@ test "shelves of any books give what counting every book does" (seed: u32) {
 
   shelves = shelve(books, sizes, u32(taught))
   for _ in 0..6 {
-    var known = Knowledge.new(
+    known = Knowledge.new(
       u32([0, taught, rng.between(0, taught)][rng.below(3)]),
       List.filled_by(rng.below(1 << rng.below(8)), _ => any_word(edit rng, word_count + 100)),
       List.filled_by(rng.below(1 << rng.below(5)), _ => any_word(edit rng, word_count)),
-    )
-
-    known.set_hard_names(
-      List.filled_by(rng.below(1 << rng.below(5)), _ => any_word(edit rng, word_count)),
-      List.filled_by(rng.below(1 << rng.below(5)), _ => any_word(edit rng, word_count)),
+      name_keys(
+        List.filled_by(rng.below(1 << rng.below(5)), _ => any_word(edit rng, word_count)),
+        List.filled_by(rng.below(1 << rng.below(5)), _ => any_word(edit rng, word_count)),
+      ),
     )
 
     expect count_every_book(books, shelves, known)
