@@ -13,7 +13,7 @@ import ./index/counting { Counter }
 import ./index/entries { Entry, Name, is_in_order, names_among, total_uses, with_names, zipped }
 import ./index/families
 import ./index/grouping
-import ./index/knowledge { Knowledge, tally_of_names }
+import ./index/knowledge { Knowledge, plus_names }
 import ./index/names { take_names }
 import ./index/postings
 import ./index/search
@@ -21,8 +21,9 @@ import ./index/shelf { Shelf }
 import ./index/share
 import ./index/shortlist { Match }
 import ./index/spelling
+import ./index/unfamiliar { Unfamiliar, unknown_in }
 import ./index/vocabulary { Vocabulary }
-import ./index/word_list { WordList, is_tally_of }
+import ./index/word_list { is_tally_of }
 
 // An entry of a word list, such as "ice cream" or "42", isn't exactly one word.
 pub type NotOneWord = spelling.NotOneWord
@@ -250,7 +251,8 @@ pub fn Library.count_all(self, book: BookNumber) -> Tally? {
     is_tally_of(tally, with_names(@books.lists[book], @books.names[book]))
   }
 
-  plus_names((try @words_of(book)).total, @books.names[book])
+  if book >= @books.count() { return none }
+  plus_names(@books.total(book), @books.names[book])
 }
 
 // Counts the words of a book that the child doesn't know. Returns none if there's no such book.
@@ -258,12 +260,10 @@ pub fn Library.count_unfamiliar(self, book: BookNumber, child: Child) -> Tally? 
   claim (result is not none) == (book < @books.lists.size)
   claim if result is some(tally) { is_tally_of(tally, @unfamiliar_in(book, child)) }
 
-  words = try @words_of(book)
-  words.prefetch()
+  if book >= @books.count() { return none }
+  @books.words(book).prefetch()
   known = @knowledge_of(child)
-  tally = known.count_unfamiliar(words)
-  if known.hard_names.is_empty() { return tally }
-  plus_names(tally, known.unfamiliar_names(@books.names[book]))
+  Unfamiliar.of(@books, book, known).count()
 }
 
 // Names the words of a book that the child doesn't know, in lower case and in the order that a
@@ -274,7 +274,7 @@ pub fn Library.new_words(self, book: BookNumber, child: Child) -> List<WordUse>?
 
   if book >= @books.count() { return none }
   known = @knowledge_of(child)
-  @spell(@unfamiliar_entries(book, known, known.unfamiliar_names(@books.names[book])))
+  @spell(Unfamiliar.of(@books, book, known).entries())
 }
 
 // Names the head of each new word once, with the total uses of its new words, in the order that
@@ -287,9 +287,9 @@ pub fn Library.new_families(self, book: BookNumber, child: Child) -> List<WordUs
 
   if book >= @books.count() { return none }
   known = @knowledge_of(child)
-  hard_names = known.unfamiliar_names(@books.names[book])
-  entries = @unfamiliar_entries(book, known, hard_names)
-  grouping.by_head(entries, hard_names, @vocabulary) else @spell(entries)
+  words = Unfamiliar.of(@books, book, known)
+  entries = words.entries()
+  grouping.by_head(entries, words.names, @vocabulary) else @spell(entries)
 }
 
 // Lists the names that a book uses, including those with 's, sorted by code point. Returns none if
@@ -382,16 +382,6 @@ pub fn Library.index_bytes(self) -> Int {
   @books.size_in_bytes() + @shelves.sum(one => one.size_in_bytes())
 }
 
-// What `unfamiliar_in` finds, in the index's terms.
-spec fn Library.unknown_in(self, book: Int, known: Knowledge) -> List<Entry> {
-  require 0 <= book < @books.lists.size
-
-  with_names(
-    known.unfamiliar_in(@books.lists[book]),
-    names_among(@books.names[book], known.hard_names),
-  )
-}
-
 // For a child with no troublesome words, no name is unfamiliar, and nor is any word that the level
 // or their extra words would cover by themselves.
 pub proof fn Library.is_never_harder(self, book: BookNumber, child: Child) {
@@ -405,7 +395,7 @@ pub proof fn Library.is_never_harder(self, book: BookNumber, child: Child) {
 
 fn Library.knowledge_of(self, child: Child) -> Knowledge {
   claim every book in 0..@books.lists.size {
-    @unknown_in(book, result) == @unfamiliar_in(book, child)
+    unknown_in(@books, book, result) == @unfamiliar_in(book, child)
   }
 
   children.knowledge_of(child, @vocabulary, has_names: @books.name_count > 0)
@@ -415,22 +405,22 @@ fn Library.knowledge_of(self, child: Child) -> Knowledge {
 fn Library.recommendation_of(self, found: Match, known: Knowledge) -> Recommendation {
   claim result.book == found.book and result.running_words == found.running_words
   claim result.title == @titles.get(found.book) and found.book < @books.lists.size
-  claim is_tally_of(result.unfamiliar, @unknown_in(found.book, known))
-  claim @spells_in_order(result.new_words, @unknown_in(found.book, known))
+  claim is_tally_of(result.unfamiliar, unknown_in(@books, found.book, known))
+  claim @spells_in_order(result.new_words, unknown_in(@books, found.book, known))
   claim @spells_names(result.names, @books.names[found.book])
 
-  hard_names = known.unfamiliar_names(@books.names[found.book])
-  unfamiliar = plus_names(known.count_unfamiliar(@books.words(found.book)), hard_names)
-  if unfamiliar.uses != found.unfamiliar_uses { panic("a shelf disagrees with a book's own list") }
-  entries = @unfamiliar_entries(found.book, known, hard_names)
+  words = Unfamiliar.of(@books, found.book, known)
+  tally = words.count()
+  if tally.uses != found.unfamiliar_uses { panic("a shelf disagrees with a book's own list") }
+  entries = words.entries()
   Recommendation {
     book: found.book,
     title: @titles[found.book],
     running_words: found.running_words,
-    unfamiliar,
+    unfamiliar: tally,
     new_words: @spell(entries),
     names: @spell_names(@books.names[found.book]),
-    families_if_different: grouping.by_head(entries, hard_names, @vocabulary) else [],
+    families_if_different: grouping.by_head(entries, words.names, @vocabulary) else [],
   }
 }
 
@@ -439,7 +429,7 @@ proof fn Library.matches_mean_the_same(self, known: Knowledge, child: Child, max
   spec all = search.all_matches(@books, known)
 
   require every book in 0..@books.lists.size {
-    @unknown_in(book, known) == @unfamiliar_in(book, child)
+    unknown_in(@books, book, known) == @unfamiliar_in(book, child)
   }
 
   claim every book, found in all {
@@ -452,34 +442,6 @@ proof fn Library.matches_mean_the_same(self, known: Knowledge, child: Child, max
       shortlist.beats(all[a], all[b]) == @comes_before(a, b, child)
     }
   }
-}
-
-fn Library.words_of(self, book: BookNumber) -> WordList? {
-  if book < @books.count() { @books.words(book) } else { none }
-}
-
-inline fn plus_names(tally: Tally, names: [Name]) -> Tally {
-  named = tally_of_names(names)
-  Tally { words: tally.words + named.words, uses: tally.uses + named.uses }
-}
-
-// An unfamiliar name comes where its word would in any other book.
-fn Library.unfamiliar_entries(
-  self,
-  book: BookNumber,
-  known: Knowledge,
-  hard_names: [Name],
-) -> List<Entry> {
-  claim book < @books.lists.size and is_in_order(result)
-  claim is_permutation(result, with_names(known.unfamiliar_in(@books.lists[book]), hard_names))
-
-  var entries = known.unfamiliar_entries(@books.words(book))
-  if not hard_names.is_empty() {
-    entries.append(hard_names.map(name => Entry { word: name.word, uses: name.uses }))
-    entries.sort_by_int(entry => entry.word)
-  }
-
-  entries
 }
 
 fn Library.spell(self, entries: [Entry]) -> List<WordUse> {

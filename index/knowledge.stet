@@ -61,15 +61,16 @@ pub spec fn Knowledge.stumbles_in(self, list: [Entry], names: [Name]) -> Int {
   total_uses(@unfamiliar_in(list)) + name_uses(names_among(names, @hard_names))
 }
 
-pub simd fn Knowledge.count_unfamiliar(self, book: WordList) -> Tally {
+// Counts the unfamiliar words of a book's list, which leaves out its names.
+pub simd fn Knowledge.count_in_list(self, book: WordList) -> Tally {
   claim is_tally_of(result, @unfamiliar_in(book.entries))
 
-  @count_unfamiliar_between(book, 0, book.total.uses) else panic("a count is part of the total")
+  @count_in_list_between(book, 0, book.total.uses) else panic("a count is part of the total")
 }
 
 // Returns the count, or none if its uses are outside `least..=most`. It takes one skip for the
 // level and one for each exception to it, but stops as soon as the count can't be in that range.
-pub inline fn Knowledge.count_unfamiliar_between(
+pub inline fn Knowledge.count_in_list_between(
   self,
   book: WordList,
   least: Int,
@@ -102,8 +103,8 @@ pub inline fn Knowledge.count_unfamiliar_between(
   if least <= uses <= most { Tally { words, uses } } else { none }
 }
 
-// Lists the book's unfamiliar words, lowest number first.
-pub simd fn Knowledge.unfamiliar_entries(self, book: WordList) -> List<Entry> {
+// Lists the unfamiliar words of a book's list, lowest number first.
+pub simd fn Knowledge.entries_in_list(self, book: WordList) -> List<Entry> {
   claim result == @unfamiliar_in(book.entries)
 
   var entries = List<Entry>()
@@ -132,6 +133,11 @@ pub inline fn tally_of_names(names: [Name]) -> Tally {
   claim result.words == names.size and result.uses == name_uses(names)
 
   Tally { words: u32(names.size), uses: u32(names.sum(name => name.uses)) }
+}
+
+pub inline fn plus_names(tally: Tally, names: [Name]) -> Tally {
+  named = tally_of_names(names)
+  Tally { words: tally.words + named.words, uses: tally.uses + named.uses }
 }
 
 fn rising(take words: List<u32>) -> List<u32> {

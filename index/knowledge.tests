@@ -16,12 +16,12 @@ test "a count is returned exactly when it's in the range" {
       troublesome.has(entry.word) or not (entry.word < level or extra.has(entry.word))
     })
 
-    expect known.unfamiliar_entries(book) == unfamiliar
+    expect known.entries_in_list(book) == unfamiliar
     tally = Tally { words: u32(unfamiliar.size), uses: u32(unfamiliar.sum(entry => entry.uses)) }
     for least in 0..=16 {
       for most in 0..=16 {
         expected: Tally? = if least <= tally.uses <= most { tally } else { none }
-        expect known.count_unfamiliar_between(book, least, u32(most)) == expected
+        expect known.count_in_list_between(book, least, u32(most)) == expected
       }
     }
   }

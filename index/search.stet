@@ -6,11 +6,12 @@ import ./band
 import ./books { Books }
 import ./entries { Entry, Name, among, name_uses, names_among, total_uses, uses_from }
 import ./grades { Grade, are_rising }
-import ./knowledge { Knowledge, tally_of_names }
+import ./knowledge { Knowledge }
 import ./postings { Sums, max_books, weighted }
 import ./share { Share }
 import ./shelf { Shelf }
 import ./shortlist { Match, Shortlist, are_chosen_from, are_matches_for, beats, is_settled }
+import ./unfamiliar { Unfamiliar }
 import ./word_list
 
 // Each core takes this many of the books that aren't on a shelf yet at a time.
@@ -134,7 +135,7 @@ fn count_every_book(books: Books, shelves: [Shelf], known: Knowledge) -> List<Ma
   for one in shelves { matches.append(count_shelf(one, books, known)) }
   for book in shelved_count(shelves)..books.count() {
     running_words = books.running_words(book)
-    unfamiliar_uses = unfamiliar_uses_between(books, book, known, 0, running_words)
+    unfamiliar_uses = Unfamiliar.of(books, book, known).uses_between(0, running_words)
       else panic("a count is part of the total")
     matches.push(Match { book, unfamiliar_uses, running_words })
   }
@@ -210,7 +211,7 @@ simd fn search_loose(books: Books, start: Size, end: Size, known: Knowledge, edi
     rival = kept.rival()
     least = if rival is some(worst) { uses_to_beat(worst, running_words) } else { 1 }
     most = kept.max_share.allowance(running_words)
-    if unfamiliar_uses_between(books, book, known, least, most) is some(uses) {
+    if Unfamiliar.of(books, book, known).uses_between(least, most) is some(uses) {
       kept.offer(book, uses)
     } else {
       spec uses = kept.all[book].unfamiliar_uses
@@ -224,24 +225,6 @@ simd fn search_loose(books: Books, start: Size, end: Size, known: Knowledge, edi
       prove kept.settles(book)
     }
   }
-}
-
-// Returns the book's unfamiliar uses, including those of names, if they're in `least..=most`.
-inline fn unfamiliar_uses_between(
-  books: Books,
-  book: Size,
-  known: Knowledge,
-  least: Int,
-  most: u32,
-) -> u32? {
-  proved require book < books.lists.size
-  spec stumbles = known.stumbles_in(books.lists[book], books.names[book])
-  claim (result is not none) == (least <= stumbles <= most)
-  claim if result is some(uses) { uses == stumbles }
-
-  named = tally_of_names(known.unfamiliar_names(books.names[book])).uses
-  if named > most { return none }
-  (try known.count_unfamiliar_between(books.words(book), least - named, most - named)).uses + named
 }
 
 // The fewest unfamiliar uses that give a later book of this length a larger share than its rival.

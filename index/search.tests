@@ -6,7 +6,7 @@ fn plain_match(books: Books, book: Size, known: Knowledge) -> Match {
   hard = names.filter(name => known.hard_names.has(name.key()))
   Match {
     book,
-    unfamiliar_uses: u32(known.count_unfamiliar(words).uses + hard.sum(name => name.uses)),
+    unfamiliar_uses: u32(known.count_in_list(words).uses + hard.sum(name => name.uses)),
     running_words: u32(words.total.uses + names.sum(name => name.uses)),
   }
 }
