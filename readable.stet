@@ -289,7 +289,8 @@ pub fn Library.new_families(self, book: BookNumber, child: Child) -> List<WordUs
   known = @knowledge_of(child)
   words = Unfamiliar.of(@books, book, known)
   entries = words.entries()
-  grouping.by_head(entries, words.names, @vocabulary) else @spell(entries)
+  heads = grouping.families_if_different(entries, words.names, @vocabulary)
+  if heads.is_empty() { @spell(entries) } else { heads }
 }
 
 // Lists the names that a book uses, including those with 's, sorted by code point. Returns none if
@@ -420,7 +421,7 @@ fn Library.recommendation_of(self, found: Match, known: Knowledge) -> Recommenda
     unfamiliar: tally,
     new_words: @spell(entries),
     names: @spell_names(@books.names[found.book]),
-    families_if_different: grouping.by_head(entries, words.names, @vocabulary) else [],
+    families_if_different: grouping.families_if_different(entries, words.names, @vocabulary),
   }
 }
 

@@ -9,17 +9,22 @@ import ./vocabulary { Vocabulary }
 // A word, and how often a book uses it.
 pub data WordUse { word: Text, uses: u32 }
 
-// Returns each head once, with its words' uses, in the order that they first come. Returns none if
-// each word is its own head. `names` has those of the words that are the book's names.
-pub fn by_head(words: [Entry], names: [Name], vocabulary: Vocabulary) -> List<WordUse>? {
-  claim if result is some(groups) { groups.sum(group => group.uses) == total_uses(words) }
+// Returns each head once, with its words' uses, in the order that they first come. The list is
+// empty if each word is its own head, since the families are then just the words. `names` has those
+// of the words that are the book's names.
+pub fn families_if_different(
+  words: [Entry],
+  names: [Name],
+  vocabulary: Vocabulary,
+) -> List<WordUse> {
+  claim result.is_empty() or result.sum(group => group.uses) == total_uses(words)
 
   possessives = Map.of(names, name => (name.word, name.is_possessive))
   has_other_heads = words.any(entry => {
     possessives.get(entry.word) else is_form(entry.word, vocabulary)
   })
 
-  if not has_other_heads { return none }
+  if not has_other_heads { return [] }
 
   // Each family's place in the groups, counted from 1. Clearing this is quicker than using a Map.
   var places = List.filled(vocabulary.families.count(), u32(0)), groups = List<WordUse>()
