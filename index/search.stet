@@ -154,12 +154,9 @@ simd fn count_shelf(one: Shelf, books: Books, known: Knowledge) -> List<Match> {
   for place, running_words in one.lengths {
     invariant every done in 0..place { matches[one.order[done]] == all[book_of(one, done)] }
 
-    book = one.book_at(u16(place))
-    beyond = books.total(book).uses - books.words(book).tally_below(known.level).uses
-    proof beyond_is_the_rest(one.lists[place], known.level)
     matches[one.order[place]] = Match {
-      book,
-      unfamiliar_uses: beyond +% corrections[place],
+      book: one.book_at(u16(place)),
+      unfamiliar_uses: unfamiliar_uses_at(one, u16(place), books, known.level, corrections),
       running_words,
     }
   }
@@ -317,13 +314,31 @@ inline fn correct(one: Shelf, known: Knowledge, edit corrections: Sums) {
   one.name_index.add_uses(known.hard_names, edit corrections)
 }
 
+// One skip to the level, and the book's correction, give its exact count.
+inline fn unfamiliar_uses_at(
+  one: Shelf,
+  place: u16,
+  books: Books,
+  level: u32,
+  corrections: Sums,
+) -> u32 {
+  proved require one.is_of(books)
+  claim place < one.order.size
+    and result == (uses_from(one.lists[place], level) + corrections[place]) % (1 << 32)
+
+  book = one.book_at(place)
+  beyond = books.total(book).uses - books.words(book).tally_below(level).uses
+  proof beyond_is_the_rest(one.lists[place], level)
+  beyond +% corrections[place]
+}
+
 // The lowest grade that a book could have and still be kept.
 inline fn lowest_hope(kept: Shortlist) -> Grade {
   rival = kept.rival() else return 1
   grades.grade_of(rival.unfamiliar_uses, rival.running_words) - 1
 }
 
-// One skip to the level, and the book's correction, give its exact count.
+// Counts the books at these places exactly, and offers each to the shortlist.
 inline fn try_books(
   one: Shelf,
   places: [u16],
@@ -347,10 +362,7 @@ inline fn try_books(
       prefetch(one, places[i..].first_items(skip_batch), books, level)
     }
 
-    book = one.book_at(place)
-    beyond = books.total(book).uses - books.words(book).tally_below(level).uses
-    proof beyond_is_the_rest(one.lists[place], level)
-    kept.offer(book, beyond +% corrections[place])
+    kept.offer(one.book_at(place), unfamiliar_uses_at(one, place, books, level, corrections))
   }
 }
 
