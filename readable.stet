@@ -6,7 +6,6 @@
 pub module
 
 import parallel
-import ./index/band
 import ./index/books { Books }
 import ./index/children
 import ./index/counting { Counter }
@@ -15,10 +14,10 @@ import ./index/families
 import ./index/grouping
 import ./index/knowledge { Knowledge, plus_names }
 import ./index/names { take_names }
-import ./index/postings
 import ./index/search
 import ./index/shelf { Shelf }
 import ./index/share
+import ./index/shelving
 import ./index/shortlist { Match }
 import ./index/spelling
 import ./index/unfamiliar { Unfamiliar, unknown_in }
@@ -82,11 +81,6 @@ pub fn Recommendation.new_families(self) -> [WordUse] {
   if @families_if_different.is_empty() { @new_words } else { @families_if_different }
 }
 
-// New books are put on a small shelf once there are enough of them, and searched one by one until
-// then. Small shelves are in turn replaced by a large one, which is quicker to search.
-const small_shelf = 256
-const large_shelf = postings.max_books
-
 pub type Library {
   vocabulary: Vocabulary,
   titles: List<Text> = [],
@@ -94,7 +88,7 @@ pub type Library {
   shelves: List<Shelf> = [],
   counter: Counter = Counter.new(),
 }
-  claim search.are_shelves_of(@shelves, @books)
+  claim shelving.are_shelves_of(@shelves, @books)
 
 // The book has the next number, every earlier book keeps its title, list and names, and the levels
 // and families stay as they were.
@@ -490,21 +484,12 @@ fn Library.add_counts(
   @finish_book(title)
 }
 
-// Gives the newest book its title, and returns its number.
+// Brings the titles and the shelves up to date with the newest book, and returns its number.
 fn Library.finish_book(edit self, take title: Text) -> BookNumber {
   claim @titles == old @titles + [title] and result == @books.lists.size - 1
   claim @books.lists == (old @books).lists and @books.names == (old @books).names
 
   @titles.push(title)
-  count = @books.count()
-  if count % small_shelf == 0 {
-    size = if count % large_shelf == 0 { large_shelf } else { small_shelf }
-    while search.shelved_count(@shelves) > count - size { @shelves.pop() }
-
-    first = search.shelved_count(@shelves)
-    density = if @vocabulary.families.is_empty() { band.usual_density } else { band.family_density }
-    @shelves.push(Shelf.new(@books, first, count - first, @vocabulary.taught(), density))
-  }
-
-  count - 1
+  shelving.shelve_new_books(edit @shelves, @books, @vocabulary)
+  @books.count() - 1
 }

@@ -225,7 +225,7 @@ test "the closest to the share come first, and ties go to the earlier book" {
 }
 
 test "books are found on a large shelf, on a small one, and before they're shelved" {
-  count = large_shelf + small_shelf + 2
+  count = shelving.large_shelf + shelving.small_shelf + 2
   books = List.filled_by(
     count,
     book => (u32(if book % 4096 == 257 or book == 4100 { 49 } else { 99 }), u32(1)),

@@ -10,6 +10,7 @@ import ./knowledge { Knowledge }
 import ./postings { Sums, max_books, weighted }
 import ./share { Share }
 import ./shelf { Shelf }
+import ./shelving { are_shelves_of, shelved_count }
 import ./shortlist { Match, Shortlist, are_chosen_from, are_matches_for, beats, is_settled }
 import ./unfamiliar { Unfamiliar }
 import ./word_list
@@ -40,20 +41,6 @@ pub spec fn all_matches(books: Books, known: Knowledge) -> List<Match> {
       running_words: u32((total_uses(list) + name_uses(names)).clamp(0, word_list.max_uses)),
     }
   })
-}
-
-// The shelves hold the first books, in order.
-pub spec fn are_shelves_of(shelves: [Shelf], books: Books) -> Bool {
-  every i, one in shelves {
-    one.is_of(books)
-      and one.first_book
-        == if i == 0 { 0 } else { shelves[i - 1].first_book + shelves[i - 1].order.size }
-  }
-}
-
-pub inline fn shelved_count(shelves: [Shelf]) -> Size {
-  last = shelves.last() else return 0
-  last.first_book + last.order.size
 }
 
 // Returns the best matches, best first.
