@@ -8,12 +8,13 @@ pub module
 import parallel
 import ./index/books { Books }
 import ./index/children
+import ./index/counted
 import ./index/counting { Counter }
 import ./index/entries { Entry, Name, is_in_order, names_among, total_uses, with_names, zipped }
 import ./index/families
 import ./index/grouping
 import ./index/knowledge { Knowledge, plus_names }
-import ./index/names { take_names }
+import ./index/names
 import ./index/search
 import ./index/shelf { Shelf }
 import ./index/share
@@ -214,15 +215,12 @@ pub fn Library.add_counted_book(
     == (length <= word_list.max_uses
       and every entry in words { spelling.one_word(entry.word) succeeds })
 
-  var counts = Map<Text, Int>()
-  for at, entry in words {
-    invariant counts.values().sum() == words[..at].sum(done => done.uses)
+  counts = counted.by_spelling(words)
+  running_words = words.sum(entry => entry.uses)
+  if running_words > word_list.max_uses { fail TooLong { running_words } }
 
-    word = spelling.one_word(entry.word)
-    if entry.uses > 0 { counts.get_or_insert(word, 0) += entry.uses }
-  }
-
-  @add_counts(title, counts, names)
+  counted.add_book(counts, edit @vocabulary, edit @books, names)
+  @finish_book(title)
 }
 
 pub fn Library.book_count(self) -> Size {
@@ -453,35 +451,6 @@ fn Library.spell_names(self, names: [Name]) -> List<WordUse> {
   prove @spells(spelled, with_names([], names))
   spelled.sort_with((a, b) => a.word < b.word)
   spelled
-}
-
-fn Library.add_counts(
-  edit self,
-  take title: Text,
-  counts: Map<Text, Int>,
-  names: Names,
-) -> BookNumber fails TooLong {
-  claim if fails { identical(self, old self) }
-  claim if succeeds { @adds_book(old self, result, title) }
-  claim if succeeds { @books.length_of(result) == counts.values().sum() }
-  claim fails == (counts.values().sum() > word_list.max_uses)
-
-  var running_words = 0
-  for _, uses in counts { running_words += uses }
-  if running_words > word_list.max_uses { fail TooLong { running_words } }
-
-  var entries = List<Entry>()
-  for word, uses in counts {
-    entries.push(Entry { word: @vocabulary.find_or_add(word), uses: u32(uses) })
-  }
-
-  prove total_uses(entries) == counts.values().sum()
-  entries.sort_by_int(entry => entry.word)
-  var words = entries.map(entry => entry.word), uses = entries.map(entry => entry.uses)
-  (left, used) = take_names(names, @vocabulary, edit words, edit uses)
-  prove zipped(words[..left], uses[..left]).map(entry => entry.uses) == uses[..left]
-  @books.push(words[..left], uses[..left], used)
-  @finish_book(title)
 }
 
 // Brings the titles and the shelves up to date with the newest book, and returns its number.

@@ -5,7 +5,7 @@ import ./bits
 import ./books { Books }
 import ./breaks
 import ./form_table { common_words }
-import ./names { Names, take_names }
+import ./names { Names, push_book }
 import ./piece { Piece }
 import ./spelling
 import ./vocabulary { Vocabulary }
@@ -56,12 +56,23 @@ pub fn Counter.add_book(
   claim books.adds_one_to(old books)
 
   @rare.clear()
-  if text.size < least_to_scan {
-    spelling.each_word(text, word => @rare.push(vocabulary.find_or_add(word)))
-    @push_book(@list_rare(0), names, vocabulary, edit books)
-    return
+  size = if text.size < least_to_scan {
+    @count_plainly(text, edit vocabulary)
+  } else {
+    @count_fast(text, edit vocabulary)
   }
 
+  push_book(edit @words[..size], edit @uses[..size], names, vocabulary, edit books)
+  if @rare.size > most_kept { self = Counter.new() }
+}
+
+// These two put the text's entries in `words` and `uses`, and return how many there are.
+fn Counter.count_plainly(edit self, text: Str, edit vocabulary: Vocabulary) -> Size {
+  spelling.each_word(text, word => @rare.push(vocabulary.find_or_add(word)))
+  @list_rare(0)
+}
+
+fn Counter.count_fast(edit self, text: Str, edit vocabulary: Vocabulary) -> Size {
   @common.clear()
   @common.grow_to(common_words, 0)
   var at: Size = 0
@@ -71,21 +82,7 @@ pub fn Counter.add_book(
     at = end
   }
 
-  @push_book(@list_rare(@list_common()), names, vocabulary, edit books)
-  if @rare.size > most_kept { self = Counter.new() }
-}
-
-fn Counter.push_book(
-  edit self,
-  size: Size,
-  names: Names,
-  vocabulary: Vocabulary,
-  edit books: Books,
-) {
-  claim books.adds_one_to(old books)
-
-  (left, used) = take_names(names, vocabulary, edit @words[..size], edit @uses[..size])
-  books.push(@words[..left], @uses[..left], used)
+  @list_rare(@list_common())
 }
 
 fn Counter.add_section(edit self, text: [u8], edit vocabulary: Vocabulary) {

@@ -1,5 +1,6 @@
 // The names that a caller gives for one book, and how they're picked out of its words.
-import ./entries { Name, name_uses }
+import ./books { Books }
+import ./entries { Name, name_uses, zipped }
 import ./spelling { NotOneWord }
 import ./vocabulary { Vocabulary }
 
@@ -16,10 +17,28 @@ pub fn Names.new(entries: [Text]) -> Names fails NotOneWord {
   Names { possessives: plain.map(name => spelling.possessive_of(name)), plain }
 }
 
+// Adds a book that has these rising words and uses, with its names kept apart from its list. The
+// two slices are left as scratch. It isn't a method of Names, since the package's callers would see
+// one.
+pub fn push_book(
+  edit words: [u32],
+  edit uses: [u32],
+  names: Names,
+  vocabulary: Vocabulary,
+  edit books: Books,
+) {
+  require uses.size == words.size
+  claim books.adds_one_to(old books)
+  claim books.length_of(books.lists.size - 1) == (old uses).sum()
+
+  (left, used) = take_names(names, vocabulary, edit words, edit uses)
+  prove zipped(words[..left], uses[..left]).map(entry => entry.uses) == uses[..left]
+  books.push(words[..left], uses[..left], used)
+}
+
 // Takes the names out of a book's rising words and their uses, and moves the rest to the front.
-// Returns how many words are left, and the names that were used. It isn't a method, since
-// the package's callers would see one.
-pub fn take_names(
+// Returns how many words are left, and the names that were used.
+fn take_names(
   names: Names,
   vocabulary: Vocabulary,
   edit words: [u32],
