@@ -2,15 +2,19 @@
 //
 // A Library numbers words in teaching order, and keeps just each book's vocabulary. It never needs
 // a book's text again once the book has been added.
+//
+// Each call begins with its claims, whose terms are defined in terms.stet.
 
 pub module
+
+part terms
 
 import parallel
 import ./index/books { Books }
 import ./index/children
 import ./index/counted
 import ./index/counting { Counter }
-import ./index/entries { Entry, Name, is_in_order, names_among, total_uses, with_names, zipped }
+import ./index/entries { Entry, Name, is_in_order, total_uses, with_names }
 import ./index/families
 import ./index/grouping
 import ./index/knowledge { Knowledge, plus_names }
@@ -90,70 +94,6 @@ pub type Library {
   counter: Counter = Counter.new(),
 }
   claim shelving.are_shelves_of(@shelves, @books)
-
-// The book has the next number, every earlier book keeps its title, list and names, and the levels
-// and families stay as they were.
-spec fn Library.adds_book(self, earlier: Library, book: BookNumber, title: Str) -> Bool {
-  book == earlier.books.lists.size
-    and @books.adds_one_to(earlier.books)
-    and @titles == earlier.titles + [title]
-    and @vocabulary.covered == earlier.vocabulary.covered
-    and identical(@vocabulary.families, earlier.vocabulary.families)
-}
-
-// What checking every word of a book finds for a child. Their own lists come before the level.
-spec fn Library.unfamiliar_in(self, book: Int, child: Child) -> List<Entry> {
-  require 0 <= book < @books.lists.size
-
-  with_names(
-    @books.lists[book].filter(entry => children.is_unfamiliar(entry.word, child, @vocabulary)),
-    @books.names[book].filter(name => children.is_unfamiliar_name(name, child, @vocabulary)),
-  )
-}
-
-// The book has an unfamiliar word, and doesn't go over the share.
-spec fn Library.suits(self, book: Int, child: Child, max_share: Share) -> Bool {
-  require 0 <= book < @books.lists.size
-
-  stumbles = total_uses(@unfamiliar_in(book, child))
-  stumbles > 0 and stumbles * max_share.whole <= max_share.parts * @books.length_of(book)
-}
-
-// The book has words, and the child knows them all.
-spec fn Library.has_nothing_new(self, book: Int, child: Child) -> Bool {
-  require 0 <= book < @books.lists.size
-
-  @books.length_of(book) > 0 and total_uses(@unfamiliar_in(book, child)) == 0
-}
-
-// Book a has the larger share of unfamiliar words, or an equal share and was added first.
-spec fn Library.comes_before(self, a: Int, b: Int, child: Child) -> Bool {
-  if not (0 <= a < @books.lists.size and 0 <= b < @books.lists.size) { return false }
-  a_share = total_uses(@unfamiliar_in(a, child)) * @books.length_of(b)
-  b_share = total_uses(@unfamiliar_in(b, child)) * @books.length_of(a)
-  a_share > b_share or (a_share == b_share and a < b)
-}
-
-// The named words are these entries' words and no others, in order, each with its uses.
-spec fn Library.spells(self, named: [WordUse], list: [Entry]) -> Bool {
-  named.size == list.size and every i, entry in list {
-    named[i].word == @vocabulary.spelling_of(entry.word) and named[i].uses == entry.uses
-  }
-}
-
-// The same, with the entries put in the order of their numbers.
-spec fn Library.spells_in_order(self, named: [WordUse], list: [Entry]) -> Bool {
-  any ordered: List<Entry> {
-    is_permutation(ordered, list) and is_in_order(ordered) and @spells(named, ordered)
-  }
-}
-
-// The named words are these names and no others, each with its uses, sorted by their bytes.
-spec fn Library.spells_names(self, named: [WordUse], names: [Name]) -> Bool {
-  (every i in 1..named.size { named[i - 1].word <= named[i].word }) and any spelled: List<WordUse> {
-    is_permutation(named, spelled) and @spells(spelled, with_names([], names))
-  }
-}
 
 // Starts an empty library. The teaching order has one word in each entry, first taught first.
 pub fn Library.new(teaching_order: [Text], take families: Families = Families.empty()) -> Library
@@ -361,6 +301,11 @@ pub fn Library.recommend(
   offers
 }
 
+// The memory that the books' word lists, names, skip tables and shelves take.
+pub fn Library.index_bytes(self) -> Int {
+  @books.size_in_bytes() + @shelves.sum(one => one.size_in_bytes())
+}
+
 // A filled list begins with exactly the list that the same call gives without filling.
 pub proof fn Library.filling_only_adds(self, child: Child, max_share: Share, limit: Size) {
   claim if @recommend(child, max_share, limit) returns usual {
@@ -370,14 +315,9 @@ pub proof fn Library.filling_only_adds(self, child: Child, max_share: Share, lim
   }
 }
 
-// The memory that the books' word lists, names, skip tables and shelves take.
-pub fn Library.index_bytes(self) -> Int {
-  @books.size_in_bytes() + @shelves.sum(one => one.size_in_bytes())
-}
-
-// For a child with no troublesome words, no name is unfamiliar, and nor is any word that the level
-// or their extra words would cover by themselves.
-pub proof fn Library.is_never_harder(self, book: BookNumber, child: Child) {
+// A child with no troublesome words knows every name, every word that their level covers, and each
+// of their extra words.
+pub proof fn Library.knows_names_and_covered_words(self, book: BookNumber, child: Child) {
   require book < @books.lists.size, child.troublesome.is_empty()
   claim every entry in @unfamiliar_in(book, child) {
     @books.lists[book].has(entry)
@@ -414,26 +354,6 @@ fn Library.recommendation_of(self, found: Match, known: Knowledge) -> Recommenda
     new_words: @spell(entries),
     names: @spell_names(@books.names[found.book]),
     families_if_different: grouping.families_if_different(entries, words.names, @vocabulary),
-  }
-}
-
-// The search's terms say what `recommend`'s do.
-proof fn Library.matches_mean_the_same(self, known: Knowledge, child: Child, max_share: Share) {
-  spec all = search.all_matches(@books, known)
-
-  require every book in 0..@books.lists.size {
-    unknown_in(@books, book, known) == @unfamiliar_in(book, child)
-  }
-
-  claim every book, found in all {
-    shortlist.suits(found, max_share) == @suits(book, child, max_share)
-      and found.has_nothing_new() == @has_nothing_new(book, child)
-  }
-
-  claim every a in 0..all.size {
-    every b in 0..all.size {
-      shortlist.beats(all[a], all[b]) == @comes_before(a, b, child)
-    }
   }
 }
 
