@@ -1,28 +1,89 @@
-// Joins the words that are broken at the ends of lines or pages, before the fast reader cuts a text
-// up.
+// Finds the words that are broken at the ends of lines or pages.
 //
-// Vector code finds the few hyphens that could start a break, and spelling.stet says which do. No
-// text that's passed here may begin inside a form or a break.
+// `read_break` is the rule. The fast reader joins broken words before it cuts a text up, and uses
+// vector code to find the few hyphens that the rule need look at. No text that's passed here may
+// begin inside a form or a break.
 import masks
+import ./characters { char_at, is_invisible, kind_of, last_char, skip_invisible }
 import ./forms
-import ./spelling
+
+const form_feed = '\u{c}'
+const paragraph_separator = '\u{2029}'
 
 // A block, and room to see past a hyphen at its end.
 const window_size = 64 + 3
+
+// A break is a hyphen and a gap between two letters. The gap has one line ending, or else a form
+// feed and any number of them. Invisible characters are ignored, including a soft hyphen that isn't
+// the break's own.
+//
+// Reads on from a hyphen for as long as the text could be a break. Returns where it stopped, and
+// whether it was one. No other break starts before there, so no text needs reading twice.
+pub inline fn read_break(text: [u8], hyphen: Size) -> (Size, Bool) {
+  var at = skip_invisible(text, hyphen)
+  if is_hyphen(char_at(text, at)) {
+    at = skip_invisible(text, at + char_at(text, at).utf8_size())
+  }
+
+  if not is_gap(char_at(text, at)) or not ends_in_letter(text[..hyphen]) { return (at, false) }
+
+  var line_endings = 0, has_form_feed = false, previous = ' '
+  while is_gap(char_at(text, at)) {
+    c = char_at(text, at)
+    if is_line_ending(c) and not (previous == '\r' and c == '\n') { line_endings += 1 }
+    has_form_feed = has_form_feed or c == form_feed
+    previous = c
+    at = skip_invisible(text, at + c.utf8_size())
+  }
+
+  (at, (line_endings == 1 or has_form_feed) and kind_of(char_at(text, at)) is :letter)
+}
+
+// The letter may have accents.
+inline fn ends_in_letter(text: [u8]) -> Bool {
+  var end = text.size
+  loop {
+    c = last_char(text[..end])
+    kind = kind_of(c)
+    if kind is not :accent | :invisible { return kind is :letter }
+    end -= c.utf8_size()
+  }
+}
+
+pub inline fn is_hyphen(c: Char) -> Bool { c is '-' | '\u{2010}' | '\u{ad}' }
+
+// A space of any kind, a tab, a line ending or a form feed.
+inline fn is_gap(c: Char) -> Bool { c.is_space() and c != paragraph_separator }
+
+inline fn is_line_ending(c: Char) -> Bool { c is '\n' | '\r' | '\u{b}' | '\u{85}' | '\u{2028}' }
 
 // Returns the first place from `at` on where the text can be cut without splitting a form or a
 // break.
 pub fn cut_after(text: [u8], at: Size) -> Size {
   var cut = forms.cut_after(text, at)
-  while cut < text.size and spelling.end_of_break_around(text, cut) is some(end) {
+  while cut < text.size and end_of_break_around(text, cut) is some(end) {
     cut = forms.cut_after(text, end)
   }
 
   cut
 }
 
-// Returns the same cut. If there are breaks before it, `joined` gets the text up to the cut without
-// them. Otherwise it's left empty.
+// If the ASCII character at `at` is part of a break, returns where that ends.
+fn end_of_break_around(text: [u8], at: Size) -> Size? {
+  var start = at + 1, hyphen: Size? = none
+  loop {
+    c = last_char(text[..start])
+    if not (is_gap(c) or is_hyphen(c) or is_invisible(c)) { break }
+    start -= c.utf8_size()
+    if is_hyphen(c) { hyphen = start }
+  }
+
+  (end, is_break) = read_break(text, try hyphen)
+  if is_break { end } else { none }
+}
+
+// Returns what `cut_after` would for `size`. If there are breaks before that cut, `joined` gets the
+// text up to it without them. Otherwise it's left empty.
 pub simd fn join_up_to(text: [u8], size: Size, edit joined: List<u8>) -> Size {
   joined.clear()
   var cut = forms.cut_after(text, size), copied: Size = 0, at: Size = 0
@@ -35,7 +96,7 @@ pub simd fn join_up_to(text: [u8], size: Size, edit joined: List<u8>) -> Size {
 
     hyphen = at + masks.first_set_bit(hyphens)
     if hyphen > cut { break }
-    (end, is_break) = spelling.read_break(text, hyphen)
+    (end, is_break) = read_break(text, hyphen)
     if is_break {
       joined.extend(text[copied..hyphen])
       copied = end

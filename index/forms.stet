@@ -5,7 +5,7 @@
 // So the words of a text are those of its forms, and only spelling.stet has to know what a form
 // says. Most are one word, as "Don’t" is, but "42" is none and "a''b" is two.
 import masks
-import ./spelling
+import ./numerals
 
 // The most text that's cut up at once. Its scratch space has to fit in the fastest cache.
 pub const stretch_size = 2048
@@ -196,7 +196,7 @@ pub simd fn Stretch.form(self, form: Size) -> [u8] {
 // Returns the first place from `at` on where the text can be cut without splitting a form.
 pub fn cut_after(text: [u8], at: Size) -> Size {
   var cut = min(at, text.size)
-  while cut < text.size and (is_form_byte(text[cut]) or spelling.is_inside_number(text, cut)) {
+  while cut < text.size and (is_form_byte(text[cut]) or numerals.is_inside_number(text, cut)) {
     cut += 1
   }
 
@@ -234,7 +234,7 @@ fn inside_numbers(text: [u8], at: Size, likely: u64) -> u64 {
   var left = likely, found = u64(0)
   while left != 0 {
     k = masks.first_set_bit(left)
-    if spelling.is_inside_number(text, at + k) { found |= u64(1) << k }
+    if numerals.is_inside_number(text, at + k) { found |= u64(1) << k }
     left = masks.clear_first_set_bit(left)
   }
 
