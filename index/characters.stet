@@ -22,11 +22,13 @@ fn kind_beyond_ascii(c: Char) -> Kind {
   if c == zero_width_space { return :separator }
   if is_pointing(c) or unicode.is_default_ignorable(c) { return :invisible }
   if unicode.is_letter(c) { return :letter }
-  match unicode.category(c) {
-    :decimal_number => :digit
-    :nonspacing_mark | :spacing_mark => :accent
-    else => :separator
-  }
+  if is_combining(c) { return :accent }
+  if unicode.category(c) is :decimal_number { :digit } else { :separator }
+}
+
+// A character that goes on the letter before it is an accent, unless it's invisible.
+pub inline fn is_combining(c: Char) -> Bool {
+  unicode.category(c) is :nonspacing_mark | :spacing_mark
 }
 
 // The marks that help a beginner to read Hebrew or Arabic, and the stroke that stretches a word.

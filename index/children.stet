@@ -2,6 +2,7 @@
 import ./entries { Name, name_keys }
 import ./knowledge { Knowledge }
 import ./spelling { NotOneWord }
+import ./standard
 import ./vocabulary { Vocabulary }
 
 // A child knows the first `level` entries of the teaching order and the extra words, apart from the
@@ -68,7 +69,7 @@ spec fn is_form_of_listed(number: u32, words: [Text], vocabulary: Vocabulary) ->
 }
 
 spec fn is_possessive_of_listed(number: u32, words: [Text], vocabulary: Vocabulary) -> Bool {
-  words.any(word => vocabulary.find(spelling.possessive_of(word)) == number)
+  words.any(word => vocabulary.find(standard.possessive_of(word)) == number)
 }
 
 // A listed word that has no number is in no book, so it can't change a count. Looking up names
@@ -132,7 +133,7 @@ fn possessives_of(words: [Text], vocabulary: Vocabulary) -> List<u32> {
     result.has(number) == is_possessive_of_listed(number, words, vocabulary)
   }
 
-  words.filter_map(word => vocabulary.find(spelling.possessive_of(word)))
+  words.filter_map(word => vocabulary.find(standard.possessive_of(word)))
 }
 
 fn without(take numbers: List<u32>, left_out: [u32]) -> List<u32> {

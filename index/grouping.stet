@@ -3,7 +3,7 @@
 // A recommendation has hundreds of new words, and looking each one up by its spelling would take
 // longer than the search. So they're grouped by number, and only names need their spellings.
 import ./entries { Entry, Name, total_uses }
-import ./spelling
+import ./standard
 import ./vocabulary { Vocabulary }
 
 // A word, and how often a book uses it.
@@ -34,7 +34,7 @@ pub fn families_if_different(
 
     if possessives.get(entry.word) is some(is_possessive) {
       name = vocabulary.word(entry.word)
-      head = if is_possessive { spelling.owner_of(name) } else { copy name }
+      head = if is_possessive { standard.owner_of(name) } else { copy name }
       groups.push(WordUse { word: head, uses: entry.uses })
     } else if vocabulary.family_of(entry.word) is some(family) {
       if places[family] == 0 {

@@ -2,6 +2,7 @@
 import ./books { Books }
 import ./entries { Name, name_uses, zipped }
 import ./spelling { NotOneWord }
+import ./standard
 import ./vocabulary { Vocabulary }
 
 // Each name in its standard spelling, and the same with 's added.
@@ -14,7 +15,7 @@ pub fn Names.new(entries: [Text]) -> Names fails NotOneWord {
   claim succeeds == spelling.are_words(entries)
 
   plain = entries.map(entry => spelling.one_word(entry))
-  Names { possessives: plain.map(name => spelling.possessive_of(name)), plain }
+  Names { possessives: plain.map(name => standard.possessive_of(name)), plain }
 }
 
 // Adds a book that has these rising words and uses, with its names kept apart from its list. The

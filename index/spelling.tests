@@ -1,3 +1,6 @@
+import unicode
+import ./standard { owner_of, possessive_of }
+
 fn words_of(text: Str) -> Text {
   var words = List<Text>()
   each_word(text, word => words.push(word))
