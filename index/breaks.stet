@@ -19,7 +19,7 @@ const window_size = 64 + 3
 //
 // Reads on from a hyphen for as long as the text could be a break. Returns where it stopped, and
 // whether it was one. No other break starts before there, so no text needs reading twice.
-pub inline fn read_break(text: [u8], hyphen: Size) -> (Size, Bool) {
+inline fn read_break(text: [u8], hyphen: Size) -> (Size, Bool) {
   var at = skip_invisible(text, hyphen)
   if is_hyphen(char_at(text, at)) {
     at = skip_invisible(text, at + char_at(text, at).utf8_size())
@@ -50,12 +50,26 @@ inline fn ends_in_letter(text: [u8]) -> Bool {
   }
 }
 
-pub inline fn is_hyphen(c: Char) -> Bool { c is '-' | '\u{2010}' | '\u{ad}' }
+inline fn is_hyphen(c: Char) -> Bool { c is '-' | '\u{2010}' | '\u{ad}' }
 
 // A space of any kind, a tab, a line ending or a form feed.
 inline fn is_gap(c: Char) -> Bool { c.is_space() and c != paragraph_separator }
 
 inline fn is_line_ending(c: Char) -> Bool { c is '\n' | '\r' | '\u{b}' | '\u{85}' | '\u{2028}' }
+
+// Finds the breaks for a reader that goes through a text in order. It remembers how far it has
+// looked, so that a long row of hyphens is only read once.
+pub type BreakFinder { read_to: Size = 0 }
+
+pub inline fn BreakFinder.new() -> BreakFinder { BreakFinder {} }
+
+// If the character c, which is at `at`, starts a break, returns where that ends.
+pub inline fn BreakFinder.end_of_break(edit self, text: [u8], c: Char, at: Size) -> Size? {
+  if not is_hyphen(c) or at < @read_to { return none }
+  (end, is_break) = read_break(text, at)
+  @read_to = end
+  if is_break { end } else { none }
+}
 
 // Returns the first place from `at` on where the text can be cut without splitting a form or a
 // break.

@@ -1,6 +1,9 @@
 // Finds the words in a text. Books, the teaching order and a child's lists all come through here,
 // so they agree on when two spellings are the same word.
-import ./breaks { is_hyphen, read_break }
+//
+// It draws on characters.stet, breaks.stet and numerals.stet for where a word ends, and on
+// standard.stet for how it's spelled.
+import ./breaks { BreakFinder }
 import ./characters { kind_of }
 import ./numerals { is_inside_number }
 import ./standard
@@ -18,33 +21,22 @@ NotOneWord is Shown {
 // A word is a run of letters and digits that has a letter, and may have apostrophes or a number's
 // punctuation inside it. It carries on across a break at the end of a line or a page.
 pub fn each_word(text: Str, visit: fn(Str)) {
-  var word = "", has_letter = false, is_after_apostrophe = false
-  var rest = text, read_to: Size = 0, is_break = false
+  var word = Draft {}, finder = BreakFinder.new(), rest = text
   while rest.next_char() is some(c) {
-    var kind = kind_of(c)
-    if kind is :separator | :invisible {
-      at = text.size - rest.size - c.utf8_size()
-      if at >= read_to and is_hyphen(c) { (read_to, is_break) = read_break(text, at) }
-      if at < read_to and is_break { continue }
-      if is_inside_number(text, at) { kind = :digit }
-    }
-
-    if kind is :invisible or (kind is :accent and word.is_empty()) { continue }
-    if kind is :letter | :digit | :accent {
-      if is_after_apostrophe { word.push('\'') }
-      word.push_char(c.lower_ascii())
-      has_letter = has_letter or kind is :letter
-      is_after_apostrophe = false
-    } else if kind is :apostrophe and not word.is_empty() and not is_after_apostrophe {
-      is_after_apostrophe = true
-    } else {
-      if has_letter { finish(word, visit) }
-      word.clear()
-      (has_letter, is_after_apostrophe) = (false, false)
+    at = text.size - rest.size - c.utf8_size()
+    match kind_of(c) {
+      :letter => word.add_letter(c)
+      :digit => word.add(c)
+      :accent => if not word.text.is_empty() { word.add(c) }
+      :apostrophe if word.can_take_apostrophe() => word.add('\'')
+      :separator | :invisible if finder.end_of_break(text, c, at) is some(end) => rest = text[end..]
+      :separator if is_inside_number(text, at) => word.add(c)
+      :apostrophe | :separator => word.finish(visit)
+      :invisible => {}
     }
   }
 
-  if has_letter { finish(word, visit) }
+  word.finish(visit)
 }
 
 // Returns the standard spelling of an entry in a list of words. An entry such as "ice cream" is
@@ -64,6 +56,30 @@ pub spec fn are_words(entries: [Text]) -> Bool {
   every entry in entries { one_word(entry) succeeds }
 }
 
-inline fn finish(word: Str, visit: fn(Str)) {
-  if word.is_ascii() { visit(word) } else { visit(standard.spelling_of(word)) }
+// The part of a word that's been read so far. Its ligatures are spelled out and its ASCII is put in
+// lower case as they come, so most words need no more work once they're whole.
+type Draft { text: Text = "", has_letter: Bool = false }
+
+inline fn Draft.add(edit self, c: Char) { @text.push_char(c.lower_ascii()) }
+
+inline fn Draft.add_letter(edit self, c: Char) {
+  if standard.is_ligature(c) { @text.add(standard.spelled_out(c)) } else { @add(c) }
+  @has_letter = true
+}
+
+// A word can't begin with an apostrophe, or have two in a row.
+inline fn Draft.can_take_apostrophe(self) -> Bool {
+  not @text.is_empty() and not @text.ends_with("'")
+}
+
+// Passes the word on without any apostrophe at its end, unless it has no letter. Then starts the
+// next.
+inline fn Draft.finish(edit self, visit: fn(Str)) {
+  if @has_letter {
+    word = @text.trim_suffix("'")
+    if word.is_ascii() { visit(word) } else { visit(standard.normalized(word)) }
+  }
+
+  @text.clear()
+  @has_letter = false
 }

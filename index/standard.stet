@@ -5,28 +5,10 @@ import ./characters { is_combining, is_pointing }
 const dot_above = '\u{307}'
 const acute = '\u{301}'
 
-// Returns a word in lower case, with composed accents, and without ligatures or stress marks. It
-// has to be as spelling.stet finds it: with its ASCII in lower case, straight apostrophes and no
-// invisible characters. So a word that's all ASCII is its own standard spelling.
-pub fn spelling_of(word: Str) -> Text {
-  if word.chars.any(is_ligature) { respelled(without_ligatures(word)) } else { normalized(word) }
-}
-
-// These two add 's to a standard spelling, and take it off. That can change the rest of the word,
-// since a Greek sigma has its own form at the end.
-pub fn possessive_of(word: Str) -> Text { respelled("{word}'s") }
-
-pub fn owner_of(possessive: Str) -> Text {
-  respelled(possessive.strip_suffix("'s") else panic("a possessive ends in 's"))
-}
-
-fn respelled(take word: Text) -> Text {
-  if word.is_ascii() { word } else { normalized(word) }
-}
-
-// Takes the word apart into letters and accents, folds the letters' case, keeps the accents that
-// count, and puts it together again.
-fn normalized(word: Str) -> Text {
+// Takes a word apart into letters and accents, folds the letters' case, keeps the accents that
+// count, and puts it together again. Its ligatures have to be spelled out already, and it mustn't
+// have invisible characters.
+pub fn normalized(word: Str) -> Text {
   var folded = "", letter = Letter.new(' ')
   folded.reserve(word.size)
   for c in unicode.nfd(word).chars {
@@ -40,6 +22,18 @@ fn normalized(word: Str) -> Text {
   }
 
   unicode.nfc(unicode.lower(folded))
+}
+
+// These two add 's to a standard spelling, and take it off. That can change the rest of the word,
+// since a Greek sigma has its own form at the end.
+pub fn possessive_of(word: Str) -> Text { respelled("{word}'s") }
+
+pub fn owner_of(possessive: Str) -> Text {
+  respelled(possessive.strip_suffix("'s") else panic("a possessive ends in 's"))
+}
+
+fn respelled(take word: Text) -> Text {
+  if word.is_ascii() { word } else { normalized(word) }
 }
 
 // A letter with its case folded, and what its accents so far have made of it, which tells й from и.
@@ -70,22 +64,8 @@ inline fn is_cyrillic_vowel(c: Char) -> Bool {
   c is 'а' | 'е' | 'ё' | 'и' | 'о' | 'у' | 'ы' | 'э' | 'ю' | 'я' | 'є' | 'і' | 'ї'
 }
 
-fn without_ligatures(word: Str) -> Text {
-  var letters = ""
-  letters.reserve(word.size)
-  for (at, c) in unicode.char_indices(word) {
-    if is_ligature(c) {
-      spell_out(word[at..at + c.utf8_size()], edit letters)
-    } else {
-      letters.push_char(c)
-    }
-  }
-
-  letters
-}
-
 // These turn up in text that was taken from print.
-inline fn is_ligature(c: Char) -> Bool {
+pub inline fn is_ligature(c: Char) -> Bool {
   match c {
     // ij, dž, lj, nj and dz
     '\u{132}'..='\u{133}' | '\u{1c4}'..='\u{1cc}' | '\u{1f1}'..='\u{1f3}' => true
@@ -96,16 +76,17 @@ inline fn is_ligature(c: Char) -> Bool {
   }
 }
 
-// A few Arabic ligatures stand for a phrase. Those stay as they are, since a word with a space in
-// it wouldn't read back as itself. Others bring Hebrew's or Arabic's marks, which are left out.
-inline fn spell_out(ligature: Str, edit letters: Text) {
-  parts = unicode.nfkc(ligature)
-  if parts.has(' ') {
-    letters.add(ligature)
-    return
-  }
+// Returns a ligature's letters, with ASCII in lower case, and without any Hebrew or Arabic marks
+// that it brings. A few Arabic ligatures stand for a phrase. Those stay as they are, since a word
+// with a space in it wouldn't read back as itself.
+pub fn spelled_out(ligature: Char) -> Text {
+  parts = unicode.nfkc("{ligature}")
+  if parts.has(' ') { return "{ligature}" }
 
+  var letters = ""
   for c in parts.chars {
     if not is_pointing(c) { letters.push_char(c.lower_ascii()) }
   }
+
+  letters
 }
