@@ -74,9 +74,9 @@ pub inline fn BreakFinder.end_of_break(edit self, text: [u8], c: Char, at: Size)
 // Returns the first place from `at` on where the text can be cut without splitting a form or a
 // break.
 pub fn cut_after(text: [u8], at: Size) -> Size {
-  var cut = forms.cut_after(text, at)
+  var cut = forms.next_separator(text, at)
   while cut < text.size and end_of_break_around(text, cut) is some(end) {
-    cut = forms.cut_after(text, end)
+    cut = forms.next_separator(text, end)
   }
 
   cut
@@ -100,7 +100,7 @@ fn end_of_break_around(text: [u8], at: Size) -> Size? {
 // text up to it without them. Otherwise it's left empty.
 pub simd fn join_up_to(text: [u8], size: Size, edit joined: List<u8>) -> Size {
   joined.clear()
-  var cut = forms.cut_after(text, size), copied: Size = 0, at: Size = 0
+  var cut = forms.next_separator(text, size), copied: Size = 0, at: Size = 0
   while at <= cut {
     hyphens = likely_hyphens(text, at)
     if hyphens == 0 {
@@ -114,7 +114,7 @@ pub simd fn join_up_to(text: [u8], size: Size, edit joined: List<u8>) -> Size {
     if is_break {
       joined.extend(text[copied..hyphen])
       copied = end
-      if end > cut { cut = forms.cut_after(text, end) }
+      if end > cut { cut = forms.next_separator(text, end) }
     }
 
     at = end
@@ -143,19 +143,29 @@ inline fn likely_hyphens_in(window: [u8]) -> u64 {
   })
 }
 
+// As a signed number, a byte beyond ASCII is negative, so one comparison finds both kinds.
 inline fn is_space_or_beyond_ascii(byte: u8) -> Bool {
   claim result == (byte <= ' ' or byte >= 128)
 
   i8.wrap(byte) <= 32
 }
 
+// A soft hyphen is 0xc2 0xad, and U+2010 is 0xe2 0x80 0x90.
 inline fn starts_other_hyphen(first: u8, second: u8, third: u8, fourth: u8) -> Bool {
   ((first == 0xc2) & (second == 0xad) & may_start_blank(third))
     | ((first == 0xe2) & (second == 0x80) & (third == 0x90) & may_start_blank(fourth))
 }
 
 // The first byte of white space, or of a character that's ignored. Some books have a soft hyphen
-// after every syllable, so this has to rule out most letters.
+// after every syllable, so this has to rule out most letters. It may let others through, since
+// `read_break` decides.
+//
+//   up to ' '     ASCII's spaces and line endings
+//   0xc2          U+0085, the no-break space and the soft hyphen
+//   0xcd          U+034F, the grapheme joiner
+//   0xd6, 0xd7    Hebrew's marks
+//   0xd8, 0xd9    U+061C, which sets the direction, and Arabic's marks and stretching stroke
+//   from 0xe1 on  all the rest, which are from U+115F on
 inline fn may_start_blank(byte: u8) -> Bool {
   (byte <= ' ') | (byte == 0xc2) | (byte == 0xcd) | (byte -% 0xd6 < 4) | (byte >= 0xe1)
 }

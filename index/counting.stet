@@ -93,7 +93,8 @@ fn Counter.add_section(edit self, text: [u8], edit vocabulary: Vocabulary) {
     @pieces[0].read(text, vocabulary.forms)
     add_counts(@pieces[0].common, edit @common)
   } else {
-    // A section only runs over its size by its last form.
+    // A section only runs over its size to finish a form, along with any breaks in it and the forms
+    // that they join on. The last piece's cut runs on in the same way, so it reaches the end.
     size = min(text.size.ceil_div(count), piece.max_size)
     @pieces.parallel_each((k, edit part) => {
       start = if k == 0 { 0 } else { breaks.cut_after(text, k * size) }

@@ -61,45 +61,87 @@ pub fn Stretch.new() -> Stretch { Stretch {} }
 pub inline fn Stretch.read(edit self, text: [u8], next: [u8]) {
   require text.size <= stretch_size
 
-  size = text.size
-  var in_form = u64(0), spill = u64(0), stop_spill = u64(0), padded = [u8(0); 66]
-  for block in 0..size.ceil_div(64) {
+  block_count = text.size.ceil_div(64)
+  var overhang = Overhang {}, ended_in_form = u64(0)
+  for block in 0..block_count {
     at = 64 * block
-    var bytes = [u8(0); 64], second = [u8(0); 64], third = [u8(0); 64]
-    if at + 66 <= text.size {
-      for k in 0..64 {
-        (bytes[k], second[k], third[k]) = (text[at + k], text[at + k + 1], text[at + k + 2])
-      }
-    } else {
-      padded = pad(text[at..])
-      for k in 0..64 {
-        (bytes[k], second[k], third[k]) = (padded[k], padded[k + 1], padded[k + 2])
-      }
-    }
-
-    marks = masks.bitmask_x64(k => starts_mark(bytes[k], second[k], third[k]))
-    var inside = masks.bitmask_x64(k => is_form_byte(bytes[k]))
-    inside &= ~(marks | (marks <<% 1) | (marks <<% 2) | spill)
-
-    // These bits are for the bytes from `at + 1` on.
-    var stops = masks.bitmask_x64(k => may_be_in_number(bytes[k], second[k], third[k]))
-    if stops != 0 { stops = inside_numbers(text, at + 1, stops) }
-    inside |= (stops <<% 1) | stop_spill
-    stop_spill = stops >> 63
-    for k in 0..64 {
-      lower = if bytes[k] -% 'A' < 26 { bytes[k] | 32 } else { bytes[k] }
-      @folded[at + k] = if (inside >> k) & 1 != 0 { lower } else { 0 }
-    }
-
-    @starts[block] = inside & ~((inside <<% 1) | in_form)
-    (in_form, spill) = (inside >> 63, (marks >> 63) | (marks >> 62))
+    bytes = Lookahead.at(text, at)
+    inside = bytes_in_forms(bytes, text, at, edit overhang)
+    @fold(at, bytes.first, inside)
+    @starts[block] = inside & ~((inside <<% 1) | ended_in_form)
+    ended_in_form = inside >> 63
   }
 
-  @folded[size] = 0
+  @folded[text.size] = 0
+  @fill_windows(block_count, next)
+}
 
-  // The number of forms can't be predicted, so 16 are copied whether they exist or not.
+// A block's 64 bytes, and the two that follow each. Those past the text's end are zeros.
+type Lookahead { first: [u8; 64] = [0; 64], second: [u8; 64] = [0; 64], third: [u8; 64] = [0; 64] }
+
+inline fn Lookahead.at(text: [u8], at: Size) -> Lookahead {
+  if at + 66 <= text.size { Lookahead.of(text[at..at + 66]) } else { Lookahead.of(pad(text[at..])) }
+}
+
+inline fn Lookahead.of(bytes: [u8]) -> Lookahead {
+  require bytes.size == 66
+
+  var block = Lookahead {}
+  for k in 0..64 {
+    (block.first[k], block.second[k], block.third[k]) = (bytes[k], bytes[k + 1], bytes[k + 2])
+  }
+
+  block
+}
+
+fn pad(bytes: [u8]) -> [u8; 66] {
+  var padded = [u8(0); 66]
+  padded[..bytes.size].copy_from(bytes)
+  padded
+}
+
+// What one block finds out about the start of the next, with a bit for each byte there.
+type Overhang {
+  // The last one or two bytes of a wide separator that began before the block's end.
+  separator: u64 = 0,
+
+  // A number's punctuation, which is found from the byte before it.
+  punctuation: u64 = 0,
+}
+
+// Returns a bit for each byte of the block at `at` that's part of a form. It's given the last
+// block's overhang, and leaves this one's.
+inline fn bytes_in_forms(bytes: Lookahead, text: [u8], at: Size, edit overhang: Overhang) -> u64 {
+  wide =
+    masks.bitmask_x64(k => starts_wide_separator(bytes.first[k], bytes.second[k], bytes.third[k]))
+  var inside = masks.bitmask_x64(k => is_form_byte(bytes.first[k]))
+  inside &= ~(wide | (wide <<% 1) | (wide <<% 2) | overhang.separator)
+
+  // Punctuation is the middle byte of its three, so these bits are for the bytes from `at + 1` on.
+  var punctuation =
+    masks.bitmask_x64(k => may_be_in_number(bytes.first[k], bytes.second[k], bytes.third[k]))
+  if punctuation != 0 { punctuation = inside_numbers(text, at + 1, punctuation) }
+  inside |= (punctuation <<% 1) | overhang.punctuation
+
+  overhang = Overhang { separator: (wide >> 63) | (wide >> 62), punctuation: punctuation >> 63 }
+  inside
+}
+
+// Stores a block with its ASCII in lower case, and zeros for the bytes that aren't inside a form.
+inline fn Stretch.fold(edit self, at: Size, bytes: [u8; 64], inside: u64) {
+  for k in 0..64 {
+    lower = if bytes[k] -% 'A' < 26 { bytes[k] | 32 } else { bytes[k] }
+    @folded[at + k] = if (inside >> k) & 1 != 0 { lower } else { 0 }
+  }
+}
+
+// Copies each form's window, and counts the forms. The number in a block can't be predicted, so 16
+// are copied whether they exist or not. This loop waits for no memory, so it also fetches `next`.
+inline fn Stretch.fill_windows(edit self, block_count: Size, next: [u8]) {
+  require block_count <= stretch_size / 64
+
   var count = 0
-  for block in 0..size.ceil_div(64) {
+  for block in 0..block_count {
     next.prefetch(64 * block)
     starts = @starts[block]
     bytes = @folded[64 * block..64 * block + 80]
@@ -132,12 +174,6 @@ inline fn copy_one(bytes: [u8], starts: u64, edit window: [u8]) -> u64 {
   start = masks.first_set_bit(starts)
   window.copy_from(bytes[start..start + 16])
   masks.clear_first_set_bit(starts)
-}
-
-fn pad(bytes: [u8]) -> [u8; 66] {
-  var padded = [u8(0); 66]
-  padded[..bytes.size].copy_from(bytes)
-  padded
 }
 
 // A form's bytes, if it has at most 8. Otherwise it's 8 bytes that no form has: 0xff isn't UTF-8.
@@ -193,31 +229,35 @@ pub simd fn Stretch.form(self, form: Size) -> [u8] {
   rest[..rest.find_or_end(0)]
 }
 
-// Returns the first place from `at` on where the text can be cut without splitting a form.
-pub fn cut_after(text: [u8], at: Size) -> Size {
-  var cut = min(at, text.size)
-  while cut < text.size and (is_form_byte(text[cut]) or numerals.is_inside_number(text, cut)) {
-    cut += 1
+// Returns where the first ASCII separator from `at` on is, or else the text's end. No form spans
+// that place, but a break may, so use `breaks.cut_after` to cut a text.
+pub fn next_separator(text: [u8], at: Size) -> Size {
+  var next = min(at, text.size)
+  while next < text.size and (is_form_byte(text[next]) or numerals.is_inside_number(text, next)) {
+    next += 1
   }
 
-  cut
+  next
 }
 
+// In these vector tests, `byte -% low < n` is one comparison for the n bytes from `low` on, and
+// `byte | 32` puts a letter in lower case.
 inline fn is_form_byte(byte: u8) -> Bool {
   claim result == (byte is 'a'..='z' | 'A'..='Z' | '0'..='9' | '\'' | '`' | 128..=255)
 
   ((byte | 32) -% 'a' < 26) | (byte -% '0' < 10) | (byte == '\'') | (byte == '`') | (byte >= 128)
 }
 
-// U+2010 to U+2027 are dashes, quotes, dots and the like. U+2018 and U+2019 are left out, as
-// they're apostrophes.
-inline fn starts_mark(first: u8, second: u8, third: u8) -> Bool {
+// The wide separators are U+2010 to U+2027: dashes, quotes, dots and the like, of three bytes each.
+// U+2018 and U+2019 are left out, as they're apostrophes. `third | 1` tests for both at once.
+inline fn starts_wide_separator(first: u8, second: u8, third: u8) -> Bool {
   claim result == (first == 0xe2 and second == 0x80 and third is 0x90..=0x97 | 0x9a..=0xa7)
 
   (first == 0xe2) & (second == 0x80) & (third -% 0x90 < 0x18) & (third | 1 != 0x99)
 }
 
-// A byte beyond ASCII could be part of an invisible character, with a digit past it.
+// A byte beyond ASCII could be part of an invisible character, with a digit past it. A comma (0x2c)
+// and a full stop (0x2e) differ only in the bit that's worth 2, so `byte | 2` finds both at once.
 inline fn may_be_in_number(before: u8, byte: u8, after: u8) -> Bool {
   claim result
     == (byte is ',' | '.' | ':'
