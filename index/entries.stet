@@ -23,9 +23,9 @@ pub spec fn is_vocabulary(entries: [Entry]) -> Bool {
 
 pub spec fn total_uses(entries: [Entry]) -> Int { entries.sum(entry => entry.uses) }
 
-pub spec fn is_rising(words: [u32]) -> Bool {
-  every i in 0..words.size {
-    every j in 0..i { words[j] < words[i] }
+pub spec fn is_rising<T: Exact + Ordered>(numbers: [T]) -> Bool {
+  every i in 0..numbers.size {
+    every j in 0..i { numbers[j] < numbers[i] }
   }
 }
 
@@ -82,12 +82,6 @@ pub spec fn name_uses(names: [Name]) -> Int { names.sum(name => name.uses) }
 
 pub spec fn names_among(names: [Name], keys: [Int]) -> List<Name> {
   names.filter(name => keys.has(name.key()))
-}
-
-pub spec fn are_rising_keys(keys: [Int]) -> Bool {
-  every i in 0..keys.size {
-    every j in 0..i { keys[j] < keys[i] }
-  }
 }
 
 // The entries, and then the names as entries.

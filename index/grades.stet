@@ -1,6 +1,7 @@
 // Ranks a shelf's books by the most that each could offer a child, without a skip in any of them.
 import masks
 import ./band
+import ./entries { is_rising }
 import ./postings { Sums, max_books }
 import ./shelf { Shelf }
 
@@ -98,17 +99,11 @@ pub spec fn lists_between(
   high: Grade,
 ) -> Bool {
   end <= grades.size
-    and are_rising(places)
+    and is_rising(places)
     and (every place in places { place < end and low <= grades[place] <= high })
     and every place in 0..end {
       not (low <= grades[place] <= high) or any one in places { one == place }
     }
-}
-
-pub spec fn are_rising(places: [u16]) -> Bool {
-  every i in 0..places.size {
-    every j in 0..i { places[j] < places[i] }
-  }
 }
 
 // A shelf has too few books for a count to wrap. It only sizes a round, so it can't change an

@@ -1,8 +1,7 @@
 // What a child knows, in word numbers, and how much of a book falls outside it.
 import sorted/numbers
 import ./entries {
-  Entry, Name, among, are_rising_keys, between, is_rising, is_vocabulary, name_uses, names_among,
-  total_uses,
+  Entry, Name, among, between, is_rising, is_vocabulary, name_uses, names_among, total_uses,
 }
 import ./word_list { Tally, WordList, is_tally_of }
 
@@ -18,7 +17,7 @@ pub type Knowledge {
 }
   claim is_rising(@extra) and every word in @extra { word >= @level }
   claim is_rising(@troublesome) and every word in @troublesome { word < @level }
-  claim are_rising_keys(@hard_names)
+  claim is_rising(@hard_names)
 
 // The level covers the words that are numbered below it. The lists can be in any order, and can
 // repeat a word or each other.
@@ -112,7 +111,7 @@ pub simd fn Knowledge.entries_in_list(self, book: WordList) -> List<Entry> {
     invariant entries == among(book.entries, @troublesome[..at])
 
     book.append_between(word, word, [], edit entries)
-    proof one_more_word(book.entries, @troublesome, at)
+    proof next_word_appends_its_entry(book.entries, @troublesome, at)
   }
 
   proof @troublesome_come_first(book.entries)
@@ -159,7 +158,7 @@ pub proof fn Knowledge.corrects_the_level(self, book: [Entry]) {
     == total_uses(book) - total_uses(covered) - total_uses(extra) + total_uses(troublesome)
 }
 
-proof fn one_more_word(book: [Entry], words: [u32], at: Int) {
+proof fn next_word_appends_its_entry(book: [Entry], words: [u32], at: Int) {
   require is_vocabulary(book), is_rising(words), 0 <= at < words.size
   claim among(book, words[..at + 1])
     == among(book, words[..at]) + between(book, words[at], words[at], [])

@@ -1,5 +1,5 @@
 // For a shelf, which books use each name, and how often.
-import ./entries { Name, are_rising_keys, name_uses, names_among }
+import ./entries { Name, is_rising, name_uses, names_among }
 import ./postings { Sums, max_books }
 
 data Cell { name: Name, place: u16 }
@@ -34,7 +34,7 @@ pub fn NameIndex.new(names: [[Name]]) -> NameIndex {
 
 // Adds each book's uses of the names that have these rising keys to the sum for its place.
 pub fn NameIndex.add_uses(self, keys: [Int], edit sums: Sums) {
-  proved require are_rising_keys(keys)
+  proved require is_rising(keys)
   claim every place, own in @names {
     sums[place] == ((old sums)[place] + name_uses(names_among(own, keys))) % (1 << 32)
   }

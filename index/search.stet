@@ -4,8 +4,8 @@ part proofs/search
 import parallel
 import ./band
 import ./books { Books }
-import ./entries { Entry, Name, among, name_uses, names_among, total_uses, uses_from }
-import ./grades { Grade, are_rising }
+import ./entries { Entry, Name, among, is_rising, name_uses, names_among, total_uses, uses_from }
+import ./grades { Grade }
 import ./knowledge { Knowledge }
 import ./postings { Sums, max_books, weighted }
 import ./share { Share }
@@ -335,7 +335,7 @@ inline fn try_books(
   edit kept: Shortlist,
 ) {
   proved require one.is_of(books), are_matches_for(kept.all, books)
-  proved require are_corrections(corrections, one, level, kept.all), are_rising(places)
+  proved require are_corrections(corrections, one, level, kept.all), is_rising(places)
   proved require every place in places {
     place >= one.order.size or not kept.has(book_of(one, place))
   }

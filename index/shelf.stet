@@ -220,7 +220,7 @@ pub simd fn Shelf.add_uses(self, rising: [u32], weight: u32, edit sums: Sums) {
       prove every place, list in @lists {
         sums[place] == weighted((old sums)[place], weight, total_uses(among(list, words[..i + 1])))
       } by {
-        one_more_word(list, words, i)
+        next_word_adds_its_uses(list, words, i)
         postings.weights_add_up(
           (old sums)[place],
           weight,
@@ -262,7 +262,7 @@ spec fn word_at_mark(mark: Size) -> Int {
   first_word_of(step) + mark % band.mark_count * (width / band.mark_count)
 }
 
-proof fn one_more_word(list: [Entry], words: [u32], at: Int) {
+proof fn next_word_adds_its_uses(list: [Entry], words: [u32], at: Int) {
   require is_rising(words), 0 <= at < words.size
   claim total_uses(among(list, words[..at + 1]))
     == total_uses(among(list, words[..at])) + uses_of(list, words[at])

@@ -54,11 +54,6 @@ pub proof fn weights_add_up(sum: u32, weight: u32, uses: Int, more: Int) {
   claim weighted(weighted(sum, weight, uses), weight, more) == weighted(sum, weight, uses + more)
 }
 
-pub proof fn weighted_wraps(sum: u32, weight: u32, uses: u32) {
-  claim weighted(sum, weight, uses) == sum +% uses *% weight
-  claim weighted(sum, weight, 0) == sum
-}
-
 proof fn nothing_is_added(
   cells: [Entry],
   first_cell: Int,
