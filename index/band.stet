@@ -152,9 +152,6 @@ pub inline fn Band.add_uses(self, word: u32, weight: u32, edit sums: Sums) {
   @postings.add_uses(offset, weight, edit sums)
   prove every place, list in @lists {
     sums[place] == weighted((old sums)[place], weight, uses_of(list, word))
-  } by {
-    in_row = in_rows(@rows, @row_bytes, offset, place)
-    prove in_row == half_for(row, place) by { unfold in_rows(@rows, @row_bytes, offset, place) }
   }
 }
 
@@ -328,10 +325,6 @@ inline fn add_below(
     invariant sums[..].sum()
       == (old sums)[..].sum() + uses_below(filled[..min(k, filled.size)], limit)
 
-    proof if k < filled.size {
-      prove uses_below(filled[..k + 1], limit) <= total_uses(filled[..k + 1]) <= total_uses(filled)
-    }
-
     sums[k] +%= if words[k] < limit { uses[k] } else { 0 }
   }
 }
@@ -456,7 +449,6 @@ inline fn put_in_rows(
     spec before = rows
     proof layout.target_fits(offsets[k], column)
     rows[targets[k]] |= u8.wrap(halves[k])
-    proof unused(filled[..k], filled[k].word)
     proof layout.one_is_added(before, rows, filled[k], place)
     proof layout.additions_join(old rows, before, rows, filled[..k], [filled[k]], place)
   }

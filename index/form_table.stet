@@ -78,12 +78,6 @@ pub fn FormTable.add(edit self, form: [u8], number: u32) {
 pub inline fn short_hash(bytes: u64) -> u64 {
   claim (result * multiplier_inverse) % (1 << 64) == bytes
 
-  spec carried = bytes * multiplier / (1 << 64)
-  prove bytes *% multiplier == bytes * multiplier - carried * (1 << 64)
-  prove (bytes *% multiplier) * multiplier_inverse
-    == bytes
-      + (bytes * (multiplier * multiplier_inverse / (1 << 64)) - carried * multiplier_inverse)
-        * (1 << 64)
   bytes *% multiplier
 }
 

@@ -40,9 +40,8 @@ pub fn NameIndex.add_uses(self, keys: [Int], edit sums: Sums) {
   }
 
   var at: Size = 0
-  for i, key in keys {
+  for key in keys {
     invariant at <= @cells.size and has_added(@cells[..at], keys, old sums, sums)
-    invariant every j in at..@cells.size { i == 0 or @cells[j].name.key() > keys[i - 1] }
 
     spec from = at
     at += @cells[at..].partition_point(cell => cell.name.key() < key)

@@ -1,6 +1,6 @@
 // The names that a caller gives for one book, and how they're picked out of its words.
 import ./books { Books }
-import ./entries { Name, name_uses, zipped }
+import ./entries { Name, name_uses }
 import ./spelling { NotOneWord }
 import ./standard
 import ./vocabulary { Vocabulary }
@@ -33,7 +33,6 @@ pub fn push_book(
   claim books.length_of(books.lists.size - 1) == (old uses).sum()
 
   (left, used) = take_names(names, vocabulary, edit words, edit uses)
-  prove zipped(words[..left], uses[..left]).map(entry => entry.uses) == uses[..left]
   books.push(words[..left], uses[..left], used)
 }
 
@@ -78,8 +77,6 @@ fn close_gaps(edit words: [u32], edit uses: [u32]) -> Size {
 
   var kept: Size = 0
   for at in 0..words.size {
-    invariant every later in at..uses.size { uses[later] == (old uses)[later] }
-
     (word, count) = (words[at], uses[at])
     (words[kept], uses[kept]) = (word, count)
     kept += Int(count != 0)

@@ -111,6 +111,8 @@ pub inline fn Postings.add_uses(self, word: u16, weight: u32, edit sums: Sums) {
     invariant 0 <= next < @offsets.size and at == @offsets[next]
     invariant floor >= floor_at(@cells, done)
       and (done == @cells.size or floor == floor_at(@cells, done))
+
+    // The cells so far have been added to the sums, and no others.
     invariant has_added(@cells[..done], first_cell, book_count, weight, old sums, sums)
 
     proof block.block_reads_back(@bytes, at, @cells, done)
@@ -254,11 +256,7 @@ simd fn sort_by_word(
   }
 
   spec words = cells.map(cell => cell >> book_bits)
-  for i, cell in cells {
-    invariant every j in 0..i { words[j] < places.size }
-
-    places[cell >> book_bits] += 1
-  }
+  for cell in cells { places[cell >> book_bits] += 1 }
 
   var total = u32(0)
   for word, edit place in places {

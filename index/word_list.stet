@@ -196,8 +196,6 @@ pub inline fn WordList.append_between(
       not (first <= @entries[i].word <= last)
     }
 
-    invariant next_out == 0 or (done > 0 and left_out[next_out - 1] < @entries[done - 1].word)
-
     block = @block(at)
     words = @words_in(block, at)
     uses = block.uses()

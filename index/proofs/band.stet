@@ -211,11 +211,6 @@ proof fn Layout.others_are_outside(
 
   start = min(blocks.start * slots, entries.size)
   prove entries[..start].filter(entry => @is_listed(entry, place)) == []
-  prove every word in 0..@word_count {
-    uses_of(entries, @first_word + word) == uses_of(inside, @first_word + word)
-  } by {
-    unused(entries[..start], @first_word + word)
-  }
 }
 
 // The words rise, so those that are in the band are side by side.
@@ -348,7 +343,6 @@ proof fn Layout.book_cells_add_up(self, entries: [Entry], place: Int, word: Int,
   if entries.size > 0 {
     (rest, last) = (entries[..entries.size - 1], entries[entries.size - 1])
     @book_cells_add_up(rest, place, word, other)
-    unused(rest, last.word)
     same_place(1 << @book_bits, word, other, last.word - @first_word, place)
     prove @cells_for(entries, place)
       == @cells_for(rest, place)

@@ -151,8 +151,6 @@ proof fn below_is_a_prefix(entries: [Entry], first: Int, word: u32) {
 
   claim entries.filter(entry => entry.word < word)
     == entries[..first] + entries[first..end].filter(entry => entry.word < word)
-
-  prove entries[end..].filter(entry => entry.word < word) == []
 }
 
 pub proof fn rest_are_absent(entries: [Entry], wanted: [u32], next: Int) {
@@ -177,7 +175,6 @@ proof fn more_are_found(entries: [Entry], first: Int, wanted: [u32], from: Int, 
   (earlier, more, both) = (wanted[..from], wanted[from..next], wanted[..next])
   prove among(entries[..first], more) == []
   prove among(entries[end..], more) == []
-  prove among(entries, more) == among(entries[first..end], more)
   filters_join(
     entries,
     wanted[from],
