@@ -7,7 +7,7 @@ part proofs/band
 
 import masks
 import ./block { Row, slots }
-import ./entries { Entry, is_vocabulary, total_uses, unused, used_once, uses_from, uses_of, zipped }
+import ./entries { Entry, is_vocabulary, total_uses, uses_from, uses_of, zipped }
 import ./postings { BookBits, Postings, Sums, is_in_book_order, max_books, weighted }
 import ./scale
 import ./word_list { Blocks, WordList, in_blocks, rows_hold }

@@ -4,7 +4,7 @@ part proofs/search
 import parallel
 import ./band
 import ./books { Books }
-import ./entries { Entry, Name, among, is_rising, name_uses, names_among, total_uses, uses_from }
+import ./entries { Entry, Name, among, is_rising, name_uses, total_uses, uses_from }
 import ./grades { Grade }
 import ./knowledge { Knowledge }
 import ./postings { Sums, max_books, weighted }
