@@ -1,3 +1,5 @@
+import ./tests/helpers { padding, words_in }
+
 const first_words: List<Text> = ["the", "a", "cat", "sat", "on", "mat", "dog", "ran"]
 
 fn Library.entries(self, book: BookNumber) -> List<(u32, u32)> {
@@ -96,19 +98,8 @@ test "a word is the same with a printer's ligature, beyond English too" {
   expect_same_word(listed, printed)
 }
 
-// All of a book's words and their uses, in the order that they're first met.
-fn words_in(text: Str) -> Text {
-  var library = Library.new([])
-  book = library.add_book("A book", text)
-  words = library.new_words(book, Child.new(0)) else panic("the book was just added")
-  words.map(new => "{new.word} {new.uses}").join(", ")
-}
-
 test "an accent or an opening quote that's typed for an apostrophe counts as one" {
-  // The padding sends a text to the fast reader.
-  padding = each("", " ".repeat(200))
-  expect words_in("Don´t don‘t don`t don’t ‘run’ `run´ do´´nt{padding}")
-    == "don't 4, run 2, do 1, nt 1"
+  expect words_in("Don´t don‘t don`t don’t ‘run’ `run´ do´´nt") == "don't 4, run 2, do, nt"
 }
 
 test "so it does in a teaching order, a child's lists and a counted book" {
@@ -140,10 +131,10 @@ test "that takes one hyphen and one line ending, between two letters" {
       "elephant 6",
     ),
     ("up--\ndown up—\ndown up -\ndown up-\n\ndown up- down up-down up-\n", "up 7, down 6"),
-    ("well-\nknown page-\n42 3-\nyear cafe\u{301}-\ns", "wellknown 1, page 1, year 1, cafés 1"),
+    ("well-\nknown page-\n42 3-\nyear cafe\u{301}-\ns", "wellknown, page, year, cafés"),
   )
 
-  expect words_in(each("", " ".repeat(200)) + text) == words
+  expect words_in(text) == words
 }
 
 test "a list's entry can be broken too, but can't have a hyphen within a line" {
@@ -277,8 +268,8 @@ test "adding any text changes no earlier book's counts or words" (texts: Texts, 
   var library = Library.new(first_words), answers = List<(Tally?, List<WordUse>?)>()
   for text in texts {
     // The padding sends a text to the fast reader, which remembers how words were spelled.
-    for padding in ["", " ".repeat(200)] {
-      newest = library.add_book("A book", "{story} {text}{padding}")
+    for ending in ["", padding] {
+      newest = library.add_book("A book", "{story} {text}{ending}")
       answers.push((library.count_unfamiliar(newest, child), library.new_words(newest, child)))
     }
 

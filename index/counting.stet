@@ -10,8 +10,9 @@ import ./piece { Piece }
 import ./spelling
 import ./vocabulary { Vocabulary }
 
-// A text that's shorter than this isn't worth clearing the counts for, so all its words are sorted.
-const least_to_scan = 128
+// A text that's shorter than this goes to the plain reader, since it isn't worth clearing the fast
+// one's counts for.
+pub const least_to_scan = 128
 
 // A text that's shorter than this is counted sooner than other cores could join in.
 const least_to_share = 12_000

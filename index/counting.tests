@@ -1,6 +1,7 @@
-import random { Rng }
+import random
 import ./entries { Entry }
 import ./forms
+import ../tests/helpers { jumble, padding }
 
 // The plain version, which spells out every word and numbers it by its place in a Set.
 fn plain_count(text: Str, edit met: Set<Text>) -> List<(Text, Int)> {
@@ -34,28 +35,23 @@ const scraps = "a|The|THE|cat|Z|42|3rd|sevenup|eighteen|eighteens|fifteenletters
   + "1,0|7.|:5|\u{5b8}|İ|\u{307}|ς|\u{132}|\u{fefb}|\u{fdfa}|"
   + "\u{200b}|\u{200d}|\u{ad}|\u{a0}|\u{2028}|, |.\n|-\n|\u{2010}|\r|\n|\u{c}|\t| | | | | | "
 
-fn any_text(edit rng: Rng, scrap_count: Size) -> Text {
-  choices = scraps.split('|').list()
-  List.filled_by(scrap_count, _ => choices[rng.below(choices.size)]).join("")
-}
-
 // This many words leave room for only a few more common ones.
 fn long_teaching_order() -> List<Text> { List.filled_by(common_words - 5, number => "w{number}") }
 
 test "any text is counted as the plain version counts it" (text: Text) {
-  expect_agreement(["the"], [text, text + " ".repeat(least_to_scan)])
+  expect_agreement(["the"], [text, text + padding])
 }
 
 test "so are jumbles of awkward scraps, on one core or several" (seed: u32) {
   var rng = random.new(seed)
-  texts = List.filled_by(3, _ => any_text(edit rng, rng.below(1 << rng.below(13))))
+  texts = List.filled_by(3, _ => jumble(edit rng, scraps, rng.below(1 << rng.below(13))))
   expect_agreement(["the", "cat", "a", "eighteen"], texts)
 }
 
 test "so are words that aren't common" {
   var rng = random.new(1)
   expect_agreement(long_teaching_order(), [
-    any_text(edit rng, 5000),
+    jumble(edit rng, scraps, 5000),
     "w0 w63 w64 w4090 W4000 w0 ".repeat(9),
   ])
 }

@@ -1,6 +1,6 @@
 // Filling the spare places in a short list, as a caller sees it.
 import readable { Child, Families, Library, Names, Recommendation, Share, Tally, WordUse }
-import ./helpers { family, listed }
+import ./helpers { family, filled, listed, unfilled }
 
 fn classroom() -> Library {
   var library = Library.new(["the", "cat", "sat", "on", "mat", "dog", "ran"])
@@ -10,14 +10,6 @@ fn classroom() -> Library {
   _ = library.add_book("Dog", "The dog sat on the mat.")
   _ = library.add_book("Storm", "Thunder rolled across the valley.")
   library
-}
-
-fn unfilled(library: Library, child: Child, percent: u32, limit: Size) -> List<Size> {
-  library.recommend(child, Share.percent(percent), limit).map(offer => offer.book)
-}
-
-fn filled(library: Library, child: Child, percent: u32, limit: Size) -> List<Size> {
-  library.recommend(child, Share.percent(percent), limit, fill: true).map(offer => offer.book)
 }
 
 fn shares(offers: [Recommendation]) -> List<Text> {

@@ -1,5 +1,10 @@
-// Short ways to write families and answers.
-import readable { Child, Family, Library, WordUse }
+// Short ways to write texts, families and answers.
+import random { Rng }
+import readable { Child, Family, Library, Share, WordUse }
+import ../index/counting { least_to_scan }
+
+// Adding this to a text sends it to the fast reader, and changes none of its words.
+pub const padding = " ".repeat(least_to_scan)
 
 pub fn family(head: Str, forms: [Text]) -> Family { Family { head, forms } }
 
@@ -18,4 +23,37 @@ pub fn new_families(library: Library, book: Size, child: Child) -> Text {
 
 pub fn names_used(library: Library, book: Size) -> Text {
   listed(library.names_used(book) else panic("the book was added"))
+}
+
+// The books that are recommended without filling, and with it.
+pub fn unfilled(library: Library, child: Child, percent: u32, limit: Size = 10) -> List<Size> {
+  library.recommend(child, Share.percent(percent), limit).map(offer => offer.book)
+}
+
+pub fn filled(library: Library, child: Child, percent: u32, limit: Size) -> List<Size> {
+  library.recommend(child, Share.percent(percent), limit, fill: true).map(offer => offer.book)
+}
+
+// All of a text's words, as `listed` writes them, in the order that they're first met. A short text
+// has to give the same ones to both readers.
+pub fn words_in(text: Str) -> Text {
+  words = read_twice(text)
+  expect read_twice(text + padding) == words
+  expect read_twice(padding + text) == words
+  words
+}
+
+// The fast reader remembers spellings, so it takes another path the second time.
+fn read_twice(text: Str) -> Text {
+  var library = Library.new([])
+  (first, second) = (library.add_book("First", text), library.add_book("Second", text))
+  words = new_words(library, first, Child.new(0))
+  expect new_words(library, second, Child.new(0)) == words
+  words
+}
+
+// Strings together this many of the scraps, which are separated by bars.
+pub fn jumble(edit rng: Rng, scraps: Str, count: Size) -> Text {
+  choices = scraps.split('|').list()
+  List.filled_by(count, _ => choices[rng.below(choices.size)]).join("")
 }

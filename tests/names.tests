@@ -1,6 +1,6 @@
 // A book's own names, as a caller sees them.
 import readable { Child, Families, Library, Names, NotOneWord, Share, Tally, TooLong, WordUse }
-import ./helpers { family, listed, names_used, new_families, new_words }
+import ./helpers { family, listed, names_used, new_families, new_words, unfilled }
 
 fn empty_library() -> Library {
   Library.new(["the", "cat", "sat", "rise"], Families.new([family("rise", ["rose"])]))
@@ -12,10 +12,6 @@ fn two_books() -> Library {
   _ = library.add_book("Mog", "Mog sat. Rose sat. Mog’s cat sat. The cat purred.", names)
   _ = library.add_book("Up", "The cat rose. Mog sat.")
   library
-}
-
-fn best(library: Library, child: Child, percent: u32, limit: Size = 10) -> List<Size> {
-  library.recommend(child, Share.percent(percent), limit).map(offer => offer.book)
 }
 
 // The same library, made without its texts as README.md says to.
@@ -44,8 +40,8 @@ test "a book's names are counted and reported, and known in that book alone" {
   expect new_words(library, 0, child) == "purred"
   expect new_words(library, 1, child) == "rose, mog"
   expect new_families(library, 1, child) == "rise, mog"
-  expect best(library, child, 10) == [0] and best(library, child, 40) == [1, 0]
-  expect best(library, Child.new(3, extra: ["purred"]), 100) == [1]
+  expect unfilled(library, child, 10) == [0] and unfilled(library, child, 40) == [1, 0]
+  expect unfilled(library, Child.new(3, extra: ["purred"]), 100) == [1]
   expect library.recommend(child, Share.percent(40), 2).map(offer => listed(offer.names))
     == ["", "mog, mog's, rose"]
 }
@@ -65,11 +61,11 @@ test "a rebuilt library has the same counts and recommendations for troublesome 
   child = Child.new(4, troublesome: ["Mog", "rise"])
   expect library.count_unfamiliar(0, child) == Tally { words: 3, uses: 3 }
   expect library.count_unfamiliar(1, child) == Tally { words: 2, uses: 2 }
-  expect best(library, child, 40) == [1, 0] and best(library, child, 39) == [0]
+  expect unfilled(library, child, 40) == [1, 0] and unfilled(library, child, 39) == [0]
 
   other = Child.new(4, extra: ["Mog's"], troublesome: ["Mog"])
   expect library.count_unfamiliar(0, other) == Tally { words: 2, uses: 2 }
-  expect best(library, other, 20) == [0, 1] and best(library, other, 19).is_empty()
+  expect unfilled(library, other, 20) == [0, 1] and unfilled(library, other, 19).is_empty()
 }
 
 // The same book twice: as a text, and as counted words.
@@ -104,7 +100,7 @@ test "every call counts a troublesome name, in a text and in a counted book" {
     expect listed(offer.names) == "mog, mog's"
   }
 
-  expect best(library, child, 87).is_empty()
+  expect unfilled(library, child, 87).is_empty()
 }
 
 test "a possessive's own place on a child's lists comes before its name's" {
@@ -177,7 +173,7 @@ test "names count toward the longest book" {
   words = [WordUse { word: "Mog", uses: 0xffff_fffe }, WordUse { word: "owl", uses: 1 }]
   book = library.add_counted_book("Full", words, Names.new(["Mog"]))
   expect library.count_all(book) == Tally { words: 2, uses: 0xffff_ffff }
-  expect best(library, Child.new(0, troublesome: ["Mog"]), 100) == [book]
+  expect unfilled(library, Child.new(0, troublesome: ["Mog"]), 100) == [book]
   expect library.add_counted_book("Over", words[..] + words, Names.new(["Mog"])) fails TooLong {
     ..,
   }
@@ -197,10 +193,10 @@ test "a search tells apart the few books that lack a name, on a shelf or off it"
     _ = library.add_counted_book("Book {book}", words, names)
   }
 
-  expect best(library, Child.new(2), 6, limit: 4) == [100, 4200, 4999, 0]
-  expect best(library, Child.new(2), 5, limit: 2) == [0, 1]
+  expect unfilled(library, Child.new(2), 6, limit: 4) == [100, 4200, 4999, 0]
+  expect unfilled(library, Child.new(2), 5, limit: 2) == [0, 1]
 
   child = Child.new(2, troublesome: ["mog"])
-  expect best(library, child, 5).is_empty()
-  expect best(library, child, 6, limit: 2) == [0, 1]
+  expect unfilled(library, child, 5).is_empty()
+  expect unfilled(library, child, 6, limit: 2) == [0, 1]
 }

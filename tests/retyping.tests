@@ -1,16 +1,8 @@
 // Types the same words in different ways, and expects the same answers from the package.
 import random { Rng }
-import readable { Child, Library, WordUse }
+import readable { Child, WordUse }
 import unicode
-
-// A text's words and their uses. It's added twice, since the fast reader remembers spellings.
-fn words_in(text: Str) -> List<WordUse> {
-  var library = Library.new([])
-  (first, second) = (library.add_book("First", text), library.add_book("Second", text))
-  words = library.new_words(first, Child.new(0)) else panic("the book was just added")
-  expect library.new_words(second, Child.new(0)) == words
-  words
-}
+import ./helpers { jumble, listed, words_in }
 
 // The word that an entry stands for, or none if it's refused.
 fn listed_as(entry: Text) -> Text? {
@@ -22,11 +14,6 @@ fn listed_as(entry: Text) -> Text? {
 const scraps =
   "a|n|The|eighteens|42|é|e\u{301}|Σ|Жук|किताब|\u{fb01}|'|'|'|'|\u{301}|\u{ad}|\u{200d}|"
     + "Ё|и|\u{306}|ספר|كتاب|\u{654}|-\n|\u{2010}\n|1,0|7:|.5|\u{200b}|“|—|-|.|\n| | | "
-
-fn any_text(edit rng: Rng, scrap_count: Size) -> Text {
-  choices = scraps.split('|').list()
-  List.filled_by(scrap_count, _ => choices[rng.below(choices.size)]).join("")
-}
 
 const apostrophes: List<Char> = "'’ʼ´‘`\u{1ffd}\u{1fef}".char_list()
 
@@ -41,14 +28,14 @@ fn with_any_apostrophes(edit rng: Rng, text: Str) -> Text {
 
 test "which apostrophe mark was typed never changes a book's words" (seed: u32) {
   var rng = random.new(seed)
-  text = any_text(edit rng, rng.below(1 << rng.below(14)))
+  text = jumble(edit rng, scraps, rng.below(1 << rng.below(14)))
   expect words_in(with_any_apostrophes(edit rng, text)) == words_in(text)
 }
 
 test "nor what a list's entry stands for, or whether it's refused" (seed: u32) {
   var rng = random.new(seed)
   for _ in 0..20 {
-    entry = any_text(edit rng, rng.below(6))
+    entry = jumble(edit rng, scraps, rng.below(6))
     expect listed_as(with_any_apostrophes(edit rng, entry)) == listed_as(entry)
   }
 }
@@ -82,7 +69,7 @@ fn with_any_marks(edit rng: Rng, text: Str) -> Text {
 
 test "putting in a beginner's marks never changes a book's words" (seed: u32) {
   var rng = random.new(seed)
-  text = any_text(edit rng, rng.below(1 << rng.below(13)))
+  text = jumble(edit rng, scraps, rng.below(1 << rng.below(13)))
   marked = with_any_marks(edit rng, text)
   expect words_in(marked) == words_in(text)
   expect words_in(unicode.nfc(marked)) == words_in(text)
@@ -91,7 +78,7 @@ test "putting in a beginner's marks never changes a book's words" (seed: u32) {
 test "nor which word an entry is, or whether it's refused" (seed: u32) {
   var rng = random.new(seed)
   for _ in 0..20 {
-    entry = any_text(edit rng, rng.below(6))
+    entry = jumble(edit rng, scraps, rng.below(6))
     expect listed_as(with_any_marks(edit rng, entry)) == listed_as(entry)
   }
 }
@@ -171,14 +158,14 @@ fn with_any_breaks(edit rng: Rng, text: Str, share: F64) -> Text {
 
 test "breaking a book's words between letters never changes them" (seed: u32) {
   var rng = random.new(seed)
-  text = any_text(edit rng, rng.below(1 << rng.below(13)))
+  text = jumble(edit rng, scraps, rng.below(1 << rng.below(13)))
   expect words_in(with_any_breaks(edit rng, text, [0.02, 0.3, 1.0][seed % 3])) == words_in(text)
 }
 
 test "nor what an entry stands for" (seed: u32) {
   var rng = random.new(seed)
   for _ in 0..20 {
-    entry = any_text(edit rng, rng.below(6))
+    entry = jumble(edit rng, scraps, rng.below(6))
     expect listed_as(with_any_breaks(edit rng, entry, 0.3)) == listed_as(entry)
   }
 }
@@ -248,11 +235,11 @@ test "any space or line ending can be in a break, and no other character that se
 test "a break has a letter on each side, and accents only after the first" {
   letters: List<Text> = ["a", "Z", "é", "Ж", "\u{fb01}", "𐐀"]
   others: List<Text> = ["", "3", "٣", "'", "ʼ", "`", "\u{301}", "”", "\u{200b}", "🐈"]
-  (padding, hyphen) = (each("", " ".repeat(200)), each("-", "\u{ad}"))
+  hyphen = each("-", "\u{ad}")
   for last in letters + others {
     for accents in ["", "\u{301}", "\u{200d}\u{328}\u{ad}\u{93e}\u{200d}"] {
       for first in letters + others {
-        (left, right) = ("x1{last}{accents}", "{first}2y{padding}")
+        (left, right) = ("x1{last}{accents}", "{first}2y")
         between = if letters.has(last) and letters.has(first) { "" } else { " " }
         expect words_in("{left}{hyphen}\n{right}") == words_in(left + between + right)
       }
@@ -271,7 +258,7 @@ test "any invisible character or Hebrew or Arabic mark is ignored, anywhere in a
     count += 1
   }
 
-  expect words_in(text) == [WordUse { word: "ab", uses: count }]
+  expect words_in(text) == "ab {count}"
 }
 
 // The plain version of the rule. The one invisible character that it knows is U+200D.
@@ -297,12 +284,12 @@ test "punctuation is kept between two digits from 0 to 9, and nowhere else" {
     for word in words { expected.get_or_insert(word, 0) += 1 }
   }
 
-  expect words_in(text) == expected.map((word, uses) => WordUse { word, uses })
+  expect words_in(text) == listed(expected.map((word, uses) => WordUse { word, uses }))
 }
 
 test "an accent or an apostrophe keeps a digit from its punctuation" {
-  (between, padding) = (each("\u{301}", "'", "’", "\u{200b}", "-\n"), each("", " ".repeat(200)))
+  between = each("\u{301}", "'", "’", "\u{200b}", "-\n")
   for (left, right) in [("a1{between}", "2b"), ("a1", "{between}2b")] {
-    expect words_in("{left},{right}{padding}") == words_in("{left} {right}")
+    expect words_in("{left},{right}") == words_in("{left} {right}")
   }
 }

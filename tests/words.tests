@@ -1,13 +1,6 @@
 // What counts as one word, as a caller sees it.
 import readable { Child, Families, InTwoFamilies, Library, Names, NotOneWord, Share }
-import ./helpers { family, listed, names_used, new_families, new_words }
-
-// All of a book's words, in the order first met. The padding sends a text to the fast reader.
-fn words_in(text: Str) -> Text {
-  var library = Library.new([])
-  book = library.add_book("A book", text + each("", " ".repeat(200)))
-  new_words(library, book, Child.new(0))
-}
+import ./helpers { family, listed, names_used, new_families, new_words, padding, words_in }
 
 test "a stress mark doesn't make a known word new" {
   var library = Library.new(["кошка", "сидит", "на", "окне"])
@@ -72,7 +65,7 @@ test "a comma, a full stop or a colon between digits is part of the word" {
 
 test "knowing one such word doesn't make another known" {
   var library = Library.new([])
-  book = library.add_book("Birthdays", "1,000th 2,000th" + each("", " ".repeat(200)))
+  book = library.add_book("Birthdays", "1,000th 2,000th" + each("", padding))
   expect new_words(library, book, Child.new(0, extra: ["1,000th"])) == "2,000th"
 }
 
