@@ -1,4 +1,5 @@
 import ./tests/helpers { padding, words_in }
+import ./tests/spelling/samples { expect_same_word }
 
 const first_words: List<Text> = ["the", "a", "cat", "sat", "on", "mat", "dog", "ran"]
 
@@ -71,48 +72,6 @@ test "a level covers the start of the teaching order, and never an untaught word
 test "personal lists override the level, however they're spelled" {
   expect unfamiliar_in(story, Child.new(6, extra: ["RAN", "mog", "ran"])) == (1, 1)
   expect unfamiliar_in(story, Child.new(6, troublesome: ["The", "the"])) == (4, 7)
-}
-
-// A child's level and both of their lists have to take these two spellings for one word.
-fn expect_same_word(listed: Text, printed: Str) {
-  var library = Library.new([listed, printed])
-  book = library.add_book("A book", printed)
-  expect library.count_unfamiliar(book, Child.new(1))?.uses == 0
-  expect library.count_unfamiliar(book, Child.new(0, extra: [listed]))?.uses == 0
-  expect library.count_unfamiliar(book, Child.new(2, troublesome: [listed]))?.uses == 1
-}
-
-test "a word is the same in capitals, beyond English too" {
-  (listed, printed) = each(("iki", "İki"), ("ασ’", "ΑΣ’"), ("οδοσ", "ΟΔΟΣ"), ("ſaid", "Said"))
-  expect_same_word(listed, printed)
-}
-
-test "a word is the same with a printer's ligature, beyond English too" {
-  (listed, printed) = each(
-    ("ijs", "\u{132}s"),
-    ("մնալ", "\u{fb13}ալ"),
-    ("سلام", "س\u{fefc}م"),
-    ("باب", "\u{fe91}\u{fe8e}\u{fe8f}"),
-  )
-
-  expect_same_word(listed, printed)
-}
-
-test "an accent or an opening quote that's typed for an apostrophe counts as one" {
-  expect words_in("Don´t don‘t don`t don’t ‘run’ `run´ do´´nt") == "don't 4, run 2, do, nt"
-}
-
-test "so it does in a teaching order, a child's lists and a counted book" {
-  var library = Library.new(["don´t", "run"])
-  book = library.add_book("Stop", "Don't run, don`t!")
-  expect library.count_all(book) == Tally { words: 2, uses: 3 }
-  expect library.count_unfamiliar(book, Child.new(2)) == Tally { words: 0, uses: 0 }
-  expect library.new_words(book, Child.new(2, troublesome: ["don‘t"]))
-    == [WordUse { word: "don't", uses: 2 }]
-
-  words = [WordUse { word: "don´t", uses: 2 }, WordUse { word: "don't", uses: 3 }]
-  counted = library.add_counted_book("Counted", words)
-  expect library.new_words(counted, Child.new(0)) == [WordUse { word: "don't", uses: 5 }]
 }
 
 test "a word that's broken at the end of a line is one word" {

@@ -1,56 +1,10 @@
 // Types the same words in different ways, and expects the same answers from the package.
 import random { Rng }
-import readable { Child, WordUse }
 import unicode
-import ./helpers { jumble, listed, words_in }
-
-// The word that an entry stands for, or none if it's refused.
-fn listed_as(entry: Text) -> Text? {
-  child = Child.new(0, extra: [entry]) catch _ { return none }
-  child.extra[0]
-}
-
-// These are separated by bars.
-const scraps =
-  "a|n|The|eighteens|42|é|e\u{301}|Σ|Жук|किताब|\u{fb01}|'|'|'|'|\u{301}|\u{ad}|\u{200d}|"
-    + "Ё|и|\u{306}|ספר|كتاب|\u{654}|-\n|\u{2010}\n|1,0|7:|.5|\u{200b}|“|—|-|.|\n| | | "
-
-const apostrophes: List<Char> = "'’ʼ´‘`\u{1ffd}\u{1fef}".char_list()
-
-fn with_any_apostrophes(edit rng: Rng, text: Str) -> Text {
-  var retyped = ""
-  for c in text.chars {
-    retyped.push_char(if c == '\'' { apostrophes[rng.below(apostrophes.size)] } else { c })
-  }
-
-  retyped
-}
-
-test "which apostrophe mark was typed never changes a book's words" (seed: u32) {
-  var rng = random.new(seed)
-  text = jumble(edit rng, scraps, rng.below(1 << rng.below(14)))
-  expect words_in(with_any_apostrophes(edit rng, text)) == words_in(text)
-}
-
-test "nor what a list's entry stands for, or whether it's refused" (seed: u32) {
-  var rng = random.new(seed)
-  for _ in 0..20 {
-    entry = jumble(edit rng, scraps, rng.below(6))
-    expect listed_as(with_any_apostrophes(edit rng, entry)) == listed_as(entry)
-  }
-}
-
-// The marks that help a beginner with Hebrew or Arabic, and the vowels that take a stress mark.
-fn is_pointing(c: Char) -> Bool {
-  (c is '\u{591}'..='\u{5c7}' and unicode.category(c) is :nonspacing_mark)
-    or c is '\u{64b}'..='\u{652}' | '\u{670}' | '\u{640}'
-}
+import ./helpers { jumble, words_in }
+import ./spelling/samples { all_sequences, chars_where, is_pointing, listed_as, scraps }
 
 const vowels: List<Char> = "аеёиоуыэюяєіїАЕЁИОУЫЭЮЯЄІЇ".char_list()
-
-fn chars_where(is_wanted: fn(Char) -> Bool) -> List<Char> {
-  List.filled_by(0x2_0000, code => u32(code)).filter_map(code => Char.of(code)).filter(is_wanted)
-}
 
 const pointing: List<Char> = chars_where(is_pointing)
 
@@ -186,23 +140,12 @@ fn leaves_one_word(gap: Str) -> Bool {
     and (endings.size == 1 or endings.has('\u{c}'))
 }
 
-// Every sequence of up to this many of the parts.
-fn all_gaps(parts: Str, most: Size) -> List<Text> {
-  var gaps: List<Text> = [""], longest: List<Text> = [""]
-  for _ in 0..most {
-    longest = longest.flat_map(gap => parts.char_list().map(part => "{gap}{part}"))
-    gaps.extend(longest)
-  }
-
-  gaps
-}
-
 // The entries go to the plain reader, and the book to the fast one.
 test "two letters are joined by a break, and by nothing else" {
   gaps = each(
-    all_gaps("-\u{ad}\u{200d} \r\n", 5),
-    all_gaps("-\u{2010}\u{2011}—\u{ad}\u{200b} \t\u{a0}\n\u{c}\u{85}\u{2028}.", 3),
-    all_gaps("\u{ad}\u{3000}\r\n\u{b}\u{c}\u{2029}", 4).map(gap => "-{gap}"),
+    all_sequences("-\u{ad}\u{200d} \r\n", 5),
+    all_sequences("-\u{2010}\u{2011}—\u{ad}\u{200b} \t\u{a0}\n\u{c}\u{85}\u{2028}.", 3),
+    all_sequences("\u{ad}\u{3000}\r\n\u{b}\u{c}\u{2029}", 4).map(gap => "-{gap}"),
   )
 
   var text = "", expected = ""
@@ -259,37 +202,4 @@ test "any invisible character or Hebrew or Arabic mark is ignored, anywhere in a
   }
 
   expect words_in(text) == "ab {count}"
-}
-
-// The plain version of the rule. The one invisible character that it knows is U+200D.
-fn words_with_numbers(text: Str) -> List<Text> {
-  chars = " {text.replace("\u{200d}", "")} ".char_list()
-  var spaced = ""
-  for i, c in chars {
-    is_kept = c is not ',' | '.' | ':' | ';'
-      or (c != ';' and chars[i - 1] is '0'..='9' and chars[i + 1] is '0'..='9')
-    spaced.push_char(if is_kept { c } else { ' ' })
-  }
-
-  spaced.words().filter(word => word.chars.any(c => unicode.is_letter(c))).map(word => copy word)
-}
-
-test "punctuation is kept between two digits from 0 to 9, and nowhere else" {
-  var text = "", expected = Map<Text, u32>()
-  for middle in each(all_gaps("09,.:;ж٣ ", 4), all_gaps("1,x\u{200d}", 5)) {
-    entry = "a{middle}b"
-    words = words_with_numbers(entry)
-    expect listed_as(entry) == if words.size == 1 { words[0] } else { none }
-    text.add("{entry} ")
-    for word in words { expected.get_or_insert(word, 0) += 1 }
-  }
-
-  expect words_in(text) == listed(expected.map((word, uses) => WordUse { word, uses }))
-}
-
-test "an accent or an apostrophe keeps a digit from its punctuation" {
-  between = each("\u{301}", "'", "’", "\u{200b}", "-\n")
-  for (left, right) in [("a1{between}", "2b"), ("a1", "{between}2b")] {
-    expect words_in("{left},{right}") == words_in("{left} {right}")
-  }
 }

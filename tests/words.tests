@@ -1,6 +1,6 @@
 // What counts as one word, as a caller sees it.
-import readable { Child, Families, InTwoFamilies, Library, Names, NotOneWord, Share }
-import ./helpers { family, listed, names_used, new_families, new_words, padding, words_in }
+import readable { Child, Families, InTwoFamilies, Library, Names, Share }
+import ./helpers { family, listed, names_used, new_families, new_words, words_in }
 
 test "a stress mark doesn't make a known word new" {
   var library = Library.new(["кошка", "сидит", "на", "окне"])
@@ -58,21 +58,6 @@ test "a blank line, a new paragraph or a page number still keeps the sides apart
   expect words_in(text) == "up 7, down 7"
 }
 
-test "a comma, a full stop or a colon between digits is part of the word" {
-  expect words_in("1,000th 3.5mm 10:30am 1,000 3.5 1st,2nd 1,2,3,go B2.Go")
-    == "1,000th, 3.5mm, 10:30am, 1st, 2nd, go 2, b2"
-}
-
-test "knowing one such word doesn't make another known" {
-  var library = Library.new([])
-  book = library.add_book("Birthdays", "1,000th 2,000th" + each("", padding))
-  expect new_words(library, book, Child.new(0, extra: ["1,000th"])) == "2,000th"
-}
-
-test "the Greek accents that Unicode makes the same as ´ and ` are apostrophes" {
-  expect words_in("don\u{1ffd}t don\u{1fef}t don't") == "don't 3"
-}
-
 test "names and families are matched through stress marks, breaks and any apostrophe" {
   var library = Library.new(["кошка"], Families.new([family("ко\u{301}шка", ["ко\u{301}шки"])]))
   text = "Ма\u{301}-\n\u{c}ша\u{1ffd}s ко\u{301}ш-\u{2028}ки, Маша!"
@@ -83,15 +68,6 @@ test "names and families are matched through stress marks, breaks and any apostr
   child = Child.new(0, troublesome: ["Ма\u{301}ша"])
   expect new_words(library, book, child) == "кошки, маша's, маша"
   expect new_families(library, book, child) == "кошка, маша 2"
-}
-
-test "a word with a number's punctuation can be taught, be a form and be a name" {
-  var library = Library.new(["1,000th"], Families.new([family("1,000th", ["1,000ths"])]))
-  book = library.add_book("Robots", "R2.5's 1,000ths 2,000ths R2. 5", Names.new(["R2.5"]))
-  expect library.count_all(book)?.uses == 4
-  expect new_words(library, book, Child.new(1)) == "2,000ths, r2"
-  expect names_used(library, book) == "r2.5's"
-  expect Child.new(0, extra: ["1,000"]) fails NotOneWord { text: "1,000" }
 }
 
 test "what only looks like a beginner's mark isn't ignored" {
