@@ -1,5 +1,4 @@
-import ./tests/helpers { padding, words_in }
-import ./tests/spelling/samples { expect_same_word }
+import ./tests/helpers { padding }
 
 const first_words: List<Text> = ["the", "a", "cat", "sat", "on", "mat", "dog", "ran"]
 
@@ -72,38 +71,6 @@ test "a level covers the start of the teaching order, and never an untaught word
 test "personal lists override the level, however they're spelled" {
   expect unfamiliar_in(story, Child.new(6, extra: ["RAN", "mog", "ran"])) == (1, 1)
   expect unfamiliar_in(story, Child.new(6, troublesome: ["The", "the"])) == (4, 7)
-}
-
-test "a word that's broken at the end of a line is one word" {
-  var library = Library.new(["the", "elephant", "ran"])
-  book = library.add_book("Jumbo", "The ele-\nphant ran. The ele-\nphant!")
-  expect library.count_all(book) == Tally { words: 3, uses: 5 }
-  expect library.recommend(Child.new(2), Share.percent(20), 1).map(offer => offer.new_words)
-    == [[WordUse { word: "ran", uses: 1 }]]
-  expect library.recommend(Child.new(2), Share.percent(19), 1).is_empty()
-}
-
-test "that takes one hyphen and one line ending, between two letters" {
-  (text, words) = each(
-    (
-      "ele-\r\nphant ele-\rphant ele\u{ad}\nphant ELE- \n\t PHANT el-\ne-\nphant ele\u{2010}\nphant",
-      "elephant 6",
-    ),
-    ("up--\ndown up—\ndown up -\ndown up-\n\ndown up- down up-down up-\n", "up 7, down 6"),
-    ("well-\nknown page-\n42 3-\nyear cafe\u{301}-\ns", "wellknown, page, year, cafés"),
-  )
-
-  expect words_in(text) == words
-}
-
-test "a list's entry can be broken too, but can't have a hyphen within a line" {
-  expect_same_word("ele-\nphant", "elephant")
-  var library = Library.new([])
-  book = library.add_counted_book("Counted", [WordUse { word: "Ele-\r\nphant", uses: 2 }])
-  expect library.new_words(book, Child.new(0)) == [WordUse { word: "elephant", uses: 2 }]
-
-  expect Library.new(["good-bye"]) fails NotOneWord { text: "good-bye" }
-  expect Child.new(0, extra: ["good-bye"]) fails NotOneWord { text: "good-bye" }
 }
 
 test "a list that agrees with the level, or names a word in no book, changes nothing" {

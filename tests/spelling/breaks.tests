@@ -1,65 +1,53 @@
-// Types the same words in different ways, and expects the same answers from the package.
+// A word that's broken at the end of a line or a page is one word, and nothing else joins two.
 import random { Rng }
+import readable { Child, Library, NotOneWord, Share, Tally, WordUse }
 import unicode
-import ./helpers { jumble, words_in }
-import ./spelling/samples { all_sequences, chars_where, is_pointing, listed_as, scraps }
+import ../helpers { jumble, words_in }
+import ./samples { all_sequences, chars_where, expect_same_word, is_pointing, listed_as, scraps }
 
-const vowels: List<Char> = "аеёиоуыэюяєіїАЕЁИОУЫЭЮЯЄІЇ".char_list()
-
-const pointing: List<Char> = chars_where(is_pointing)
-
-// Stresses some of the vowels, and puts the other marks anywhere at all.
-fn with_any_marks(edit rng: Rng, text: Str) -> Text {
-  var marked = ""
-  for c in text.chars {
-    while rng.chance(0.2) { marked.push_char(pointing[rng.below(pointing.size)]) }
-    marked.push_char(c)
-    while rng.chance(0.2) { marked.push_char(pointing[rng.below(pointing.size)]) }
-    while vowels.has(c) and rng.chance(0.4) { marked.add(["\u{301}", "\u{341}"][rng.below(2)]) }
-  }
-
-  marked
+test "a word that's broken at the end of a line is one word" {
+  var library = Library.new(["the", "elephant", "ran"])
+  book = library.add_book("Jumbo", "The ele-\nphant ran. The ele-\nphant!")
+  expect library.count_all(book) == Tally { words: 3, uses: 5 }
+  expect library.recommend(Child.new(2), Share.percent(20), 1).map(offer => offer.new_words)
+    == [[WordUse { word: "ran", uses: 1 }]]
+  expect library.recommend(Child.new(2), Share.percent(19), 1).is_empty()
 }
 
-test "putting in a beginner's marks never changes a book's words" (seed: u32) {
-  var rng = random.new(seed)
-  text = jumble(edit rng, scraps, rng.below(1 << rng.below(13)))
-  marked = with_any_marks(edit rng, text)
-  expect words_in(marked) == words_in(text)
-  expect words_in(unicode.nfc(marked)) == words_in(text)
+test "a break takes one hyphen and one line ending, between two letters" {
+  (text, words) = each(
+    (
+      "ele-\r\nphant ele-\rphant ele\u{ad}\nphant ELE- \n\t PHANT el-\ne-\nphant ele\u{2010}\nphant",
+      "elephant 6",
+    ),
+    ("up--\ndown up—\ndown up -\ndown up-\n\ndown up- down up-down up-\n", "up 7, down 6"),
+    ("well-\nknown page-\n42 3-\nyear cafe\u{301}-\ns", "wellknown, page, year, cafés"),
+  )
+
+  expect words_in(text) == words
 }
 
-test "nor which word an entry is, or whether it's refused" (seed: u32) {
-  var rng = random.new(seed)
-  for _ in 0..20 {
-    entry = jumble(edit rng, scraps, rng.below(6))
-    expect listed_as(with_any_marks(edit rng, entry)) == listed_as(entry)
-  }
+test "a word that's broken across a page, or with any space or line ending, is one word" {
+  text = "ele-\n\u{c}phant ele-\u{c}phant ele-\r\n\r\n\u{c}\n  phant ele-\n\u{a0}\u{a0}phant "
+    + "ele-\u{2009}\n\u{3000}phant ele-\u{2028}phant ele-\u{85}phant ele-\u{b}phant"
+  expect words_in(text) == "elephant 8"
+  expect Child.new(0, extra: ["ele-\n\u{c}phant"]).extra == ["elephant"]
 }
 
-test "those are the only accents that are ignored" {
-  for c in chars_where(c => unicode.category(c) is :nonspacing_mark | :spacing_mark) {
-    if unicode.is_default_ignorable(c) { continue }
-    expect (listed_as("ב{c}") == "ב") == is_pointing(c)
-    expect (listed_as("а{c}") == "а") == (is_pointing(c) or unicode.nfd("{c}") == "\u{301}")
-  }
-
-  for c in chars_where(c => unicode.is_letter(c) and unicode.script(c) is :cyrillic | :latin) {
-    expect (listed_as("{c}\u{301}") == listed_as("{c}")) == vowels.has(unicode.fold_char(c))
-  }
+test "a blank line, a new paragraph or a page number keeps a hyphen's sides apart" {
+  text = "up\u{c}down up-\n\u{a0}\ndown up-\u{2028}\u{2028}down up-\u{2029}down up-\u{a0}down "
+    + "up-\n12\n\u{c}down up--\u{c}down"
+  expect words_in(text) == "up 7, down 7"
 }
 
-// Text from print has a letter with its marks, or marks on a space or a stroke, as one character.
-test "the marks are ignored in any character that stands for them" {
-  for c in chars_where(c => unicode.nfkd("{c}").chars.any(is_pointing)) {
-    var letters = ""
-    for part in unicode.nfkd("{c}").chars {
-      if not is_pointing(part) and part != ' ' { letters.push_char(part) }
-    }
+test "a list's entry can be broken too, but can't have a hyphen within a line" {
+  expect_same_word("ele-\nphant", "elephant")
+  var library = Library.new([])
+  book = library.add_counted_book("Counted", [WordUse { word: "Ele-\r\nphant", uses: 2 }])
+  expect library.new_words(book, Child.new(0)) == [WordUse { word: "elephant", uses: 2 }]
 
-    expect words_in("{c} ب{c}ب ب'{c} {c}1")
-      == words_in("{letters} ب{letters}ب ب'{letters} {letters}1")
-  }
+  expect Library.new(["good-bye"]) fails NotOneWord { text: "good-bye" }
+  expect Child.new(0, extra: ["good-bye"]) fails NotOneWord { text: "good-bye" }
 }
 
 fn any_break(edit rng: Rng) -> Text {
@@ -116,7 +104,7 @@ test "breaking a book's words between letters never changes them" (seed: u32) {
   expect words_in(with_any_breaks(edit rng, text, [0.02, 0.3, 1.0][seed % 3])) == words_in(text)
 }
 
-test "nor what an entry stands for" (seed: u32) {
+test "breaking an entry between letters never changes its word, or its refusal" (seed: u32) {
   var rng = random.new(seed)
   for _ in 0..20 {
     entry = jumble(edit rng, scraps, rng.below(6))
