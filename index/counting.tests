@@ -42,13 +42,13 @@ test "any text is counted as the plain version counts it" (text: Text) {
   expect_agreement(["the"], [text, text + padding])
 }
 
-test "so are jumbles of awkward scraps, on one core or several" (seed: u32) {
+test "the two readers agree on jumbles of awkward scraps, on one core or several" (seed: u32) {
   var rng = random.new(seed)
   texts = List.filled_by(3, _ => jumble(edit rng, scraps, rng.below(1 << rng.below(13))))
   expect_agreement(["the", "cat", "a", "eighteen"], texts)
 }
 
-test "so are words that aren't common" {
+test "the two readers agree on words that aren't common" {
   var rng = random.new(1)
   expect_agreement(long_teaching_order(), [
     jumble(edit rng, scraps, 5000),
@@ -56,7 +56,7 @@ test "so are words that aren't common" {
   ])
 }
 
-test "so is each scrap at each place in a block, and at the end of a stretch" {
+test "the two readers agree on each scrap at each place in a block, and at a stretch's end" {
   scrap = each(
     "’",
     "”",
@@ -76,18 +76,18 @@ test "so is each scrap at each place in a block, and at the end of a stretch" {
   }
 }
 
-test "so is each character that starts with the same two bytes as a curly quote" {
-  marks = List.filled_by(64, k => Char.of(u32(0x2000 + k)) else panic("it's a character"))
-  expect_agreement([], marks.map(mark => "a{mark}b {mark}{mark}c{mark}".repeat(10)))
+test "the two readers agree on each character that starts with a curly quote's first two bytes" {
+  chars = List.filled_by(64, k => Char.of(u32(0x2000 + k)) else panic("it's a character"))
+  expect_agreement([], chars.map(c => "a{c}b {c}{c}c{c}".repeat(10)))
 }
 
-test "so is a text with no plain separator, or with as many words as can be" {
+test "the two readers agree on a text with no plain separator, or with as many words as can be" {
   expect_agreement(["a"], ["x".repeat(9000), "b {"a\u{a0}".repeat(70_000)} c"])
   expect_agreement(["a"], ["a ".repeat(2 * piece.max_size + 100)])
 }
 
 // The first piece has all the forms that its size allows, and then runs on to the end of a stretch.
-test "so is a piece that runs over its size" {
+test "the two readers agree on a piece that runs over its size" {
   dense = "a ".repeat(piece.max_size / 2 - 1)
   overrun = each("a—".repeat(450), "a'".repeat(1100), "a—".repeat(70_000), "1,2a—".repeat(250))
   expect_agreement(["a"], ["{dense}{overrun} {dense.repeat(3)}"])
@@ -130,6 +130,6 @@ const passage = """
   if I fell off the top of the house!” (Which was very likely true.)
   """
 
-test "so is real prose" {
+test "the two readers agree on real prose" {
   expect_agreement(["the", "of", "and", "wouldn't"], [passage, passage.repeat(40)])
 }

@@ -40,7 +40,7 @@ test "a word that was found reads back as itself" (text: Text) {
   expect_words_read_back("A {text}")
 }
 
-test "that holds for each character that's in common use" {
+test "a word with any character that's in common use reads back as itself" {
   for code in 0..0x1_0000 {
     c = Char.of(u32(code)) else continue
     expect_words_read_back("{c} A'{c}e")

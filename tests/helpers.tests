@@ -6,6 +6,10 @@ import ../index/counting { least_to_scan }
 // Adding this to a text sends it to the fast reader, and changes none of its words.
 pub const padding = " ".repeat(least_to_scan)
 
+// A teaching order, and a story that has one untaught word.
+pub const first_words: List<Text> = ["the", "a", "cat", "sat", "on", "mat", "dog", "ran"]
+pub const story = "The cat sat on the mat. The dog ran. Mog ran!"
+
 pub fn family(head: Str, forms: [Text]) -> Family { Family { head, forms } }
 
 // Writes words in a row, with their uses if there are several.

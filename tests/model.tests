@@ -363,12 +363,12 @@ test "counts, new words and recommendations are those that checking every word f
   compare_libraries(seed, language_size, 3 * language_size, [1, 2, 3, 4, 5, 6, 7, 8])
 }
 
-test "that holds as books are put on small shelves" (seed: u32) {
+test "answers match the plain version's as books are put on small shelves" (seed: u32) {
   set_time_limit(120s)
   compare_libraries(seed, [4, 30, 400][seed % 3], 60, [255, 256, 257, 512 + seed % 70])
 }
 
-test "and as those are replaced by a large one" {
+test "answers match the plain version's as small shelves are replaced by a large one" {
   set_time_limit(120s)
   compare_libraries(1, each(30, 400), 40, [4095, 4096, 4096 + 256 + 70])
 }
