@@ -2,11 +2,11 @@
 // prints how long it takes.
 import random { Rng }
 import readable { Child, Library, Share }
+import ./answers { limit }
 
 const language_size = 200_000
 const taught_size = 20_000
 const max_percent = 2
-const limit = 20
 
 // A child, with a plain account of them: which words they know, and their stumbles in each book.
 type Reader { child: Child, knows: List<Bool>, stumbles: List<Int> = [] }
@@ -43,36 +43,11 @@ pub fn run(book_count: Size) {
   Console.print("{book_count} books, {lengths.sum()} running words, added in {adding_time}")
   Console.print("{text_bytes} bytes of text, {library.index_bytes()} of index, {entries} entries")
   for reader in readers {
-    check(library, reader, lengths)
     child = reader.child
+    _ = answers.check(library, child, max_percent, reader.stumbles, lengths)
     lists = "{child.extra.size} extra and {child.troublesome.size} troublesome words"
     Console.print("level {child.level}, {lists}: {time_to_recommend(library, child)}")
   }
-}
-
-fn check(library: Library, reader: Reader, lengths: [Int]) {
-  var suitable = List<Size>()
-  for book, stumbles in reader.stumbles {
-    counted = library.count_unfamiliar(book, reader.child)?.uses else panic("a book is missing")
-    if counted != stumbles {
-      panic("book {book} has {stumbles} unfamiliar words, not {counted}")
-    }
-
-    if 0 < 100 * stumbles <= max_percent * lengths[book] { suitable.push(book) }
-  }
-
-  suitable.sort_by(book => -F64(reader.stumbles[book]) / F64(lengths[book]))
-  offers = library.recommend(reader.child, Share.percent(max_percent), limit)
-  if offers.map(offer => offer.book) != suitable.first_items(limit) { panic("the wrong books") }
-  for offer in offers {
-    named = offer.new_words.sum(new => new.uses)
-    if named != reader.stumbles[offer.book] { panic("book {offer.book} has the wrong new words") }
-  }
-
-  // There's room for every book, so each that has nothing new takes a spare place.
-  easy = List.filled_by(lengths.size, book => Size(book)).filter(book => reader.stumbles[book] == 0)
-  filled = library.recommend(reader.child, Share.percent(max_percent), lengths.size, fill: true)
-  if filled.map(offer => offer.book) != suitable + easy { panic("the wrong filled list") }
 }
 
 // Returns the median of several calls.

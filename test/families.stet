@@ -2,6 +2,7 @@
 // and then with one very large family and a book of nothing but names.
 import random
 import readable { Child, Families, Family, Library, Names, Share }
+import ../bench/answers
 import ../bench/prose { Language }
 import ../index/spelling
 
@@ -62,7 +63,10 @@ fn check_prose() {
     }
   }
 
-  for reader in readers { check(library, reader, lengths) }
+  for reader in readers {
+    offer_count = answers.check(library, reader.child, max_percent: 5, reader.stumbles, lengths)
+    if offer_count < answers.limit { panic("too few books suit the child for a full list") }
+  }
 }
 
 fn Reader.knows(self, word: Str, head: Str, is_name: Bool) -> Bool {
@@ -71,30 +75,6 @@ fn Reader.knows(self, word: Str, head: Str, is_name: Bool) -> Bool {
   if @troublesome.has(head) { return false }
   if @extra.has(head) { return true }
   is_name or @taught.has(word) or @taught.has(head)
-}
-
-fn check(library: Library, reader: Reader, lengths: [Int]) {
-  var suitable = List<Size>()
-  for book, stumbles in reader.stumbles {
-    if library.count_unfamiliar(book, reader.child)?.uses != u32(stumbles) {
-      panic("book {book} has the wrong count")
-    }
-
-    if 0 < 100 * stumbles <= 5 * lengths[book] { suitable.push(book) }
-  }
-
-  suitable.sort_by(book => -F64(reader.stumbles[book]) / F64(lengths[book]))
-  offers = library.recommend(reader.child, Share.percent(5), 20)
-  if offers.map(offer => offer.book) != suitable[..20] { panic("the wrong books") }
-  for offer in offers {
-    if offer.new_families().sum(new => new.uses) != reader.stumbles[offer.book] {
-      panic("book {offer.book} has the wrong new families")
-    }
-  }
-
-  easy = List.filled_by(book_count, book => Size(book)).filter(book => reader.stumbles[book] == 0)
-  filled = library.recommend(reader.child, Share.percent(5), book_count, fill: true)
-  if filled.map(offer => offer.book) != suitable + easy { panic("the wrong filled list") }
 }
 
 // This would take hours if any step were quadratic.
