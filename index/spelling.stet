@@ -29,7 +29,9 @@ pub fn each_word(text: Str, visit: fn(Str)) {
       :digit => word.add(c)
       :accent => if not word.text.is_empty() { word.add(c) }
       :apostrophe if word.can_take_apostrophe() => word.add('\'')
-      :separator | :invisible if finder.end_of_break(text, c, at) is some(end) => rest = text[end..]
+      :separator | :invisible if finder.end_of_break(text, c, at) is some(end) => {
+        rest = rest.last_bytes(text.size - end)
+      }
       :separator if is_inside_number(text, at) => word.add(c)
       :apostrophe | :separator => word.finish(visit)
       :invisible => {}
