@@ -81,6 +81,7 @@ pub inline fn is_ligature(c: Char) -> Bool {
 // with a space in it wouldn't read back as itself.
 pub fn spelled_out(ligature: Char) -> Text {
   parts = unicode.nfkc("{ligature}")
+  if parts.is_ascii() { return parts.lower_ascii() }
   if parts.has(' ') { return "{ligature}" }
 
   var letters = ""
